@@ -1,0 +1,15 @@
+# Notes
+
+## Open questions about the spec
+- **What does a summary rule out?** A region that isn't loaded can't know whether a freed range joins its neighbors. Here a summary rules out every request longer than the longest run that it can vouch for. So no load is wasted, but a file may be split although some unloaded region could have held it whole.
+- **Fewer blocks than what?** A condensed log is compared with the log as it stands on the device, before its waiting changes are appended. That's the stricter reading.
+- **How much of a file system?** The spec is about free space, so files have flat names, and are written and read whole.
+
+## Rules that must always hold
+1. Replaying the logs gives exactly the blocks that no file or bookkeeping uses.
+2. A region is never loaded for a request that its current summary rules out.
+3. A log is condensed only when the result takes fewer blocks.
+4. I read back what I wrote, or I'm told that it's damaged. A power cut loses nothing that I committed, and never leaves half a file.
+5. Scattered deletions cost a few appends, and startup replays no more than the shared log's limit.
+6. Only the regions that I'm allocating from have their free ranges in memory. Deleting a file doesn't load its regions.
+7. However full the device is, I can delete files and use their space again.
