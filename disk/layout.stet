@@ -1,0 +1,23 @@
+// How a device is divided up. This is fixed when it's formatted.
+
+// Each block of bookkeeping sets this many bytes aside for its header.
+pub const header_size = 64
+
+// These ranges are what the format's fields and the allocator's arithmetic can hold.
+pub type BlockSize = Int where 256 <= it <= 1 << 20
+pub type DeviceBlocks = Int where 1 <= it <= 1 << 40
+pub type RegionBlocks = Int where 64 <= it <= 1 << 30
+pub type SharedLogBlocks = Int where 1 <= it <= 1 << 30
+
+pub data Layout {
+  block_size: BlockSize,
+  blocks: DeviceBlocks,
+  region_blocks: RegionBlocks,
+  shared_log_blocks: SharedLogBlocks,
+}
+
+// How many bytes of a log fit in one block.
+pub fn Layout.payload(self) -> Size { @block_size - header_size }
+
+// How many blocks a log of this many bytes takes.
+pub fn Layout.log_blocks(self, bytes: Size) -> Size { bytes.ceil_div(@payload()) }

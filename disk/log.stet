@@ -1,0 +1,73 @@
+// The log of one region or shelf: a chain of blocks on the device, and after it the records that so
+// far are only in the shared log.
+//
+// A flush is planned first and carried out later, because allocating its blocks in between may add
+// records to this very log. Those wait for the next flush.
+
+import ./blocks { Chain, Link }
+import ./layout { Layout, header_size }
+
+// The part of a log that's on the device. Only its last block may be partly filled.
+pub data Stored { last: Link = Link {}, size: Size = 0 }
+
+pub type Log { pub readonly stored: Stored = Stored {}, pub waiting: List<u8> = [] }
+
+pub fn Log.new(stored: Stored = Stored {}) -> Log { Log { stored } }
+
+pub fn Log.size(self) -> Int { @stored.size + @waiting.size }
+
+pub fn Log.blocks(self, layout: Layout) -> Size { layout.log_blocks(@stored.size) }
+
+// Returns the log's blocks and all of its records, including those that are waiting.
+pub fn Log.read(self, layout: Layout) -> Chain {
+  claim if succeeds { result.links.size == @blocks(layout) }
+
+  var chain = blocks.read_chain(layout, @stored.last, @blocks(layout))
+  chain.bytes.truncate(@stored.size)
+  chain.bytes.extend(@waiting)
+  chain
+}
+
+pub type Flush {
+  // The part of the log that stays as it is, and the bytes to write after it.
+  pub readonly kept: Stored,
+  pub readonly bytes: List<u8>,
+  // The blocks that the log won't need any more.
+  pub readonly dropped: List<Link>,
+  // How many of the waiting bytes this flush accounts for.
+  covers: Size,
+}
+
+pub fn Flush.blocks_needed(self, layout: Layout) -> Size { layout.log_blocks(@bytes.size) }
+
+// Plans to append the waiting records. A partly filled last block is written again elsewhere, so
+// that the log stays dense and what's committed is never overwritten.
+pub fn Log.plan_append(self, layout: Layout) -> Flush {
+  partial = @stored.size % layout.payload()
+  if partial == 0 or @waiting.is_empty() {
+    return Flush { kept: @stored, bytes: @waiting, dropped: [], covers: @waiting.size }
+  }
+
+  block = blocks.read_linked(layout, @stored.last)
+  Flush {
+    kept: Stored { last: Link.load(block), size: @stored.size - partial },
+    bytes: concat([block[header_size..header_size + partial], @waiting]),
+    dropped: [@stored.last],
+    covers: @waiting.size,
+  }
+}
+
+// Writes a flush to blocks that were allocated for it, and returns the links to them.
+pub fn Log.flush(edit self, layout: Layout, plan: Flush, targets: [Size]) -> List<Link> {
+  require targets.size == plan.blocks_needed(layout)
+
+  var last = plan.kept.last, links = List<Link>()
+  for at, target in targets {
+    last = blocks.write_linked(layout, target, last, plan.bytes.chunk_up_to(at, layout.payload()))
+    links.push(last)
+  }
+
+  @stored = Stored { last, size: plan.kept.size + plan.bytes.size }
+  @waiting = copy @waiting[plan.covers..]
+  links
+}
