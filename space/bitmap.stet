@@ -37,6 +37,8 @@ pub fn Bitmap.mark(edit self, extent: Extent, use: Use) -> Bool {
   true
 }
 
+pub fn Bitmap.count_free(self) -> Int { @words.sum(word => word.count_ones()) }
+
 // Returns every run of blocks that have this use, in order, and each as long as it can be.
 pub fn Bitmap.runs(self, use: Use) -> List<Extent> {
   other: Use = if use == :free { :used } else { :free }

@@ -1,0 +1,35 @@
+// The numbers and strings that records are made of. A number is a varint, so small ones are short.
+
+import leb128
+import ../problem { Problem }
+
+pub fn put(edit out: List<u8>, number: Size) { leb128.put(edit out, u64(number)) }
+
+pub fn put_bytes(edit out: List<u8>, bytes: [u8]) {
+  put(edit out, bytes.size)
+  out.extend(bytes)
+}
+
+// Each read fails with :damaged if what it expects isn't there.
+pub type Reader { source: [u8], pub readonly at: Int = 0 }
+
+pub fn Reader.new(source: [u8]) -> Reader { Reader { source } }
+
+pub fn Reader.is_done(self) -> Bool { @at >= @source.size }
+
+pub fn Reader.number(edit self) -> Size {
+  number = leb128.read(@source, edit @at) else fail Problem.damaged
+  Size.of(number) else fail Problem.damaged
+}
+
+pub fn Reader.checksum(edit self) -> u32 {
+  checksum = @source.le32(@at) else fail Problem.damaged
+  @at += 4
+  checksum
+}
+
+pub fn Reader.bytes(edit self, count: Size) -> [u8] {
+  bytes = @source.slice(@at, @at + count) else fail Problem.damaged
+  @at += count
+  bytes
+}

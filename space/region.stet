@@ -1,0 +1,120 @@
+// One region of the device: its log, its summary and, while it's loaded, its free ranges.
+//
+// The log starts from a region that's all free. Each record is an extent that was allocated or
+// freed, written as its start times two, plus one if it was freed, and then its length.
+
+import ../disk/extent { Extent }
+import ../disk/layout { Layout }
+import ../disk/log { Log }
+import ../disk/wire { Reader }
+import ../problem { Problem }
+import ./bitmap { Bitmap, Use }
+import ./free_ranges { FreeRanges }
+import ./summary { Summary }
+
+pub type Region {
+  pub log: Log,
+  // The summary and the ranges leave out the held blocks.
+  pub readonly summary: Summary,
+  ranges: Box<FreeRanges>? = none,
+  // What was freed since the last commit. After a power cut these blocks would be in use again, so
+  // nothing may be written to them yet.
+  held: List<Extent> = [],
+}
+
+pub fn Region.new(summary: Summary, take log: Log) -> Region { Region { log, summary } }
+
+pub fn Region.is_loaded(self) -> Bool { @ranges is not none }
+
+pub fn Region.has_held_blocks(self) -> Bool { not @held.is_empty() }
+
+// Reads the region's free ranges into memory, in order to allocate `request` blocks in a row.
+pub fn Region.load(edit self, layout: Layout, request: Size) {
+  proved require request >= 1 and not @summary.rules_out(request)
+  claim if succeeds { @is_loaded() and @summary.longest >= request }
+
+  ranges = @usable_ranges(@replay(layout))
+  @learn_longest(ranges.longest())
+  @ranges = Box.of(ranges)
+}
+
+pub fn Region.unload(edit self) { @ranges = none }
+
+// Returns the free blocks according to the log, which include the held ones.
+pub fn Region.replay(self, layout: Layout) -> Bitmap {
+  replay_records(@log.read(layout).bytes, @summary.blocks)
+}
+
+fn Region.usable_ranges(self, take free: Bitmap) -> FreeRanges {
+  for extent in @held {
+    if not free.mark(extent, :used) { fail Problem.damaged }
+  }
+
+  if free.count_free() != @summary.free { fail Problem.damaged }
+  FreeRanges.new(free)
+}
+
+// Takes in the true length of the longest run, which can't be less than the summary promised.
+fn Region.learn_longest(edit self, longest: Size) {
+  if longest < @summary.longest { fail Problem.damaged }
+  @summary = Summary.of(@summary.blocks, @summary.free, longest) else fail Problem.damaged
+}
+
+pub fn Region.allocate(edit self, length: Size) -> Extent {
+  edit ranges = @ranges else panic("only a loaded region can be allocated from")
+  extent = ranges.allocate(length)
+  @summary = @summary.after_allocation(length, ranges.longest()) else panic("the blocks were free")
+  put_record(edit @log.waiting, extent, :used)
+  extent
+}
+
+// Frees an extent, and holds it until `release_held`. The region needn't be loaded.
+pub fn Region.free(edit self, extent: Extent) {
+  put_record(edit @log.waiting, extent, :free)
+  @held.push(extent)
+}
+
+pub fn Region.release_held(edit self) {
+  @summary = @summary_with_held()
+  held = @held.take()
+  edit ranges = @ranges else return
+  for extent in held { ranges.release(extent) }
+  @learn_longest(ranges.longest())
+}
+
+// The summary that the region will have once what's been done so far is committed.
+pub fn Region.summary_with_held(self) -> Summary {
+  var summary = @summary
+  for extent in @held {
+    summary = summary.after_free(extent.length) else fail Problem.damaged
+  }
+
+  summary
+}
+
+// At startup, these repeat a change that's in the shared log but not yet in the region's own.
+pub fn Region.redo_allocate(edit self, extent: Extent, longest_left: Size) {
+  @summary = @summary.after_allocation(extent.length, longest_left) else fail Problem.damaged
+  put_record(edit @log.waiting, extent, :used)
+}
+
+pub fn Region.redo_free(edit self, extent: Extent) {
+  @summary = @summary.after_free(extent.length) else fail Problem.damaged
+  put_record(edit @log.waiting, extent, :free)
+}
+
+fn put_record(edit out: List<u8>, extent: Extent, use: Use) {
+  wire.put(edit out, 2 * extent.start + Int(use == :free))
+  wire.put(edit out, extent.length)
+}
+
+fn replay_records(records: [u8], blocks: Size) -> Bitmap {
+  var free = Bitmap.all_free(blocks), reader = Reader.new(records)
+  while not reader.is_done() {
+    head = reader.number()
+    extent = Extent { start: head / 2, length: reader.number() }
+    if not free.mark(extent, if head % 2 == 1 { :free } else { :used }) { fail Problem.damaged }
+  }
+
+  free
+}
