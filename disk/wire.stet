@@ -33,3 +33,9 @@ pub fn Reader.bytes(edit self, count: Size) -> [u8] {
   @at += count
   bytes
 }
+
+// Reads what `put_bytes` wrote.
+pub fn Reader.sized_bytes(edit self) -> [u8] {
+  count = @number()
+  @bytes(count)
+}

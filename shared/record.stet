@@ -1,0 +1,98 @@
+// The records of the shared log. Each is about one region or one shelf of the catalog.
+
+import ../disk/blocks { Link }
+import ../disk/extent { Extent }
+import ../disk/log { Stored }
+import ../disk/wire { Reader }
+import ../problem { Problem }
+
+// Where a region's or a shelf's own log is. That log has all of its changes from before position
+// `since` of the shared log. Startup finds every log by its newest checkpoint, so there's no table
+// of logs to keep up to date.
+pub data Checkpoint { stored: Stored, since: Size }
+
+// These are the totals as of a checkpoint's `since`.
+pub data RegionTotals { free: Size, longest: Size }
+pub data ShelfTotals { files: Size, live_bytes: Size }
+
+pub type Event =
+  // The number is the longest run that's left, which keeps the summary true without a load.
+  | allocated(Extent, Size)
+  | freed(Extent)
+  | region_flushed(Checkpoint, RegionTotals)
+  // A file's entry in the catalog.
+  | added([u8])
+  // The part of the shelf's log that held a file's entry.
+  | removed(Span)
+  | shelf_flushed(Checkpoint, ShelfTotals)
+
+pub data Span { offset: Size, size: Size }
+
+// `index` is the number of the region or the shelf.
+pub data Record { index: Size, event: Event }
+
+// A record starts with its index times this, plus its kind.
+const kinds = 8
+
+pub fn Record.put(self, edit out: List<u8>) {
+  head = @index * kinds
+  match @event {
+    :allocated(extent, longest) => put_all(edit out, [head, extent.start, extent.length, longest])
+    :freed(extent) => put_all(edit out, [head + 1, extent.start, extent.length])
+    :region_flushed(checkpoint, totals) => {
+      wire.put(edit out, head + 2)
+      checkpoint.put(edit out)
+      put_all(edit out, [totals.free, totals.longest])
+    }
+    :added(entry) => {
+      wire.put(edit out, head + 3)
+      wire.put_bytes(edit out, entry)
+    }
+    :removed(span) => put_all(edit out, [head + 4, span.offset, span.size])
+    :shelf_flushed(checkpoint, totals) => {
+      wire.put(edit out, head + 5)
+      checkpoint.put(edit out)
+      put_all(edit out, [totals.files, totals.live_bytes])
+    }
+  }
+}
+
+pub fn Record.read(edit from: Reader) -> Record {
+  head = from.number()
+  event: Event = match head % kinds {
+    0 => :allocated(read_extent(edit from), from.number())
+    1 => :freed(read_extent(edit from))
+    2 => {
+      checkpoint = Checkpoint.read(edit from)
+      :region_flushed(checkpoint, RegionTotals { free: from.number(), longest: from.number() })
+    }
+    3 => :added(from.sized_bytes())
+    4 => :removed(Span { offset: from.number(), size: from.number() })
+    5 => {
+      checkpoint = Checkpoint.read(edit from)
+      :shelf_flushed(checkpoint, ShelfTotals { files: from.number(), live_bytes: from.number() })
+    }
+    else => fail Problem.damaged
+  }
+
+  Record { index: head / kinds, event }
+}
+
+fn put_all(edit out: List<u8>, numbers: [Size]) {
+  for number in numbers { wire.put(edit out, number) }
+}
+
+fn read_extent(edit from: Reader) -> Extent {
+  Extent { start: from.number(), length: from.number() }
+}
+
+fn Checkpoint.put(self, edit out: List<u8>) {
+  wire.put(edit out, @stored.last.block)
+  out.put_le32(@stored.last.checksum)
+  put_all(edit out, [@stored.size, @since])
+}
+
+fn Checkpoint.read(edit from: Reader) -> Checkpoint {
+  last = Link { block: from.number(), checksum: from.checksum() }
+  Checkpoint { stored: Stored { last, size: from.number() }, since: from.number() }
+}
