@@ -1,0 +1,106 @@
+// The root, which is the only block that's ever overwritten. Writing it is what commits a change.
+//
+// It has the layout, says where the shared log is, and holds that log's last few bytes, so a small
+// commit writes nothing else. There are two copies, in the device's first two blocks.
+
+import crc
+import ../device { Device }
+import ../disk/blocks { Link }
+import ../disk/layout {
+  BlockSize, DeviceBlocks, Layout, RegionBlocks, SharedLogBlocks, header_size,
+}
+import ../problem { Problem }
+
+pub const copies = 2
+
+const magic = "spacelg1"
+
+// The shared log runs from position `start` to `end`. `last` is its newest full block, and `tail`
+// is what comes after that.
+pub data Root { layout: Layout, start: Size, end: Size, last: Link, tail: List<u8> }
+
+// Which copy to overwrite first. The other has the last commit, in case that write is torn.
+pub type Spare = Int where 0 <= it < copies
+
+// Makes everything that has been written durable, and then commits it.
+pub fn Root.save(self, spare: Spare) {
+  bytes = @encode()
+  blocks.sync()
+  blocks.write(spare, bytes)
+  blocks.sync()
+
+  // With just one copy, damage to it would look like a torn write, and silently undo a commit.
+  blocks.write(1 - spare, bytes)
+}
+
+// Returns the newest root that's intact.
+pub fn Root.load() -> (Root, Spare) {
+  geometry = Device.geometry()
+  if geometry.blocks < copies or BlockSize.of(geometry.block_size) is none {
+    fail Problem.not_formatted
+  }
+
+  // After a failure that wasn't a power cut, the newest root may be readable but not yet durable.
+  blocks.sync()
+  var both = List.filled(copies * geometry.block_size, u8(0))
+  blocks.read(0, edit both)
+  (first, second) = (both[..geometry.block_size], both[geometry.block_size..])
+  if not first.starts_with(magic) and not second.starts_with(magic) { fail Problem.not_formatted }
+
+  (root, spare) = match (decode(first), decode(second)) {
+    (some(a), some(b)) => if a.end >= b.end { (a, 1) } else { (b, 0) }
+    (some(a), none) => (a, 1)
+    (none, some(b)) => (b, 0)
+    (none, none) => fail Problem.damaged
+  }
+
+  if root.layout.blocks > geometry.blocks { fail Problem.damaged }
+  (root, spare)
+}
+
+// Erases both copies, so that an old file system can't be mounted while a new one overwrites it.
+pub fn erase(layout: Layout) {
+  blocks.write(0, List.filled(copies * layout.block_size, u8(0)))
+  blocks.sync()
+}
+
+fn Root.encode(self) -> List<u8> {
+  require @tail.size == @end % @layout.payload()
+
+  var bytes = copy magic.bytes
+  bytes.put_le64(u64(@layout.blocks))
+  bytes.put_le32(u32(@layout.region_blocks))
+  bytes.put_le32(u32(@layout.shared_log_blocks))
+  bytes.put_le64(u64(@start))
+  bytes.put_le64(u64(@end))
+  @last.put(edit bytes)
+
+  // The checksum goes at the end of the header, and covers the whole block with zeros in its place.
+  bytes.grow_to(header_size, 0)
+  bytes.extend(@tail)
+  bytes.grow_to(@layout.block_size, 0)
+  bytes.store_le32(header_size - 4, crc.crc32c(0, bytes))
+  bytes
+}
+
+fn decode(block: [u8]) -> Root? {
+  block_size = try BlockSize.of(block.size)
+  var bytes = copy block
+  bytes.store_le32(header_size - 4, 0)
+  if not block.starts_with(magic) or crc.crc32c(0, bytes) != block.load_le32(header_size - 4) {
+    return none
+  }
+
+  layout = Layout {
+    block_size,
+    blocks: try DeviceBlocks.of(block.load_le64(8)),
+    region_blocks: try RegionBlocks.of(block.load_le32(16)),
+    shared_log_blocks: try SharedLogBlocks.of(block.load_le32(20)),
+  }
+
+  start = try Size.of(block.load_le64(24))
+  end = try Size.of(block.load_le64(32))
+  if start > end { return none }
+  tail = block[header_size..header_size + end % layout.payload()]
+  Root { layout, start, end, last: Link.load(block[40..]), tail }
+}
