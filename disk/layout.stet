@@ -21,3 +21,12 @@ pub fn Layout.payload(self) -> Size { @block_size - header_size }
 
 // How many blocks a log of this many bytes takes.
 pub fn Layout.log_blocks(self, bytes: Size) -> Size { bytes.ceil_div(@payload()) }
+
+pub fn Layout.regions(self) -> Size { @blocks.ceil_div(@region_blocks) }
+
+// The last region may be smaller than the others.
+pub fn Layout.blocks_in_region(self, index: Size) -> Size {
+  require index < @regions()
+
+  min(@region_blocks, @blocks - index * @region_blocks)
+}

@@ -1,0 +1,153 @@
+// The allocator. It decides which regions are loaded, and records each change in the shared log.
+
+import ../disk/extent { Extent }
+import ../disk/layout { Layout }
+import ../disk/log { Log }
+import ../problem { Problem }
+import ../shared/shared_log { SharedLog }
+import ./region { Region }
+import ./summary { Summary }
+
+pub type MaxLoaded = Int where it >= 1
+
+pub type Space {
+  layout: Layout,
+  max_loaded: MaxLoaded,
+  pub readonly regions: List<Region>,
+  // The blocks that can be allocated now, which leaves out the held ones.
+  pub readonly free_blocks: Size,
+  // The loaded regions, oldest first, so that each is used up before the next is started.
+  pub readonly loaded: List<Size> = [],
+  pub readonly loads: Size = 0,
+  // The most that any unloaded region's summary promises.
+  longest_unloaded: Size = 0,
+  // The regions that have held blocks.
+  holding: List<Size> = [],
+}
+
+pub fn Space.all_free(layout: Layout, max_loaded: MaxLoaded) -> Space {
+  regions = List.filled_by(layout.regions(), index => {
+    Region.new(Summary.all_free(layout.blocks_in_region(index)), Log.new())
+  })
+
+  Space.new(layout, max_loaded, regions)
+}
+
+// None of the regions may be loaded or have held blocks.
+pub fn Space.new(layout: Layout, max_loaded: MaxLoaded, take regions: List<Region>) -> Space {
+  free_blocks = regions.sum(region => Int(region.summary.free))
+  var space = Space { layout, max_loaded, regions, free_blocks }
+  space.find_longest_unloaded()
+  space
+}
+
+// Allocates `count` blocks, in one extent if a summary promises that many, and otherwise in pieces.
+pub fn Space.allocate(edit self, edit shared: SharedLog, count: Size) -> List<Extent> {
+  require count <= @free_blocks
+
+  var extents = List<Extent>(), wanted = count
+  while wanted > 0 {
+    // A piece that's only a little longer isn't worth a load.
+    at_hand = @longest_loaded()
+    if at_hand < wanted and (@longest_unloaded >= wanted or @longest_unloaded > 2 * at_hand) {
+      @load_for(min(wanted, @longest_unloaded))
+    }
+
+    extent = @allocate_from_loaded(edit shared, min(wanted, @longest_loaded()))
+    extents.push(extent)
+    wanted -= extent.length
+  }
+
+  extents
+}
+
+// Allocates blocks for a log. They needn't be next to each other, so they fill small holes.
+pub fn Space.allocate_for_log(edit self, edit shared: SharedLog, count: Size) -> List<Size> {
+  List.filled_by(count, _ => @allocate(edit shared, 1)[0].start)
+}
+
+fn Space.longest_loaded(self) -> Size {
+  var longest: Size = 0
+  for index in @loaded { longest = max(longest, @regions[index].summary.longest) }
+  longest
+}
+
+fn Space.allocate_from_loaded(edit self, edit shared: SharedLog, length: Size) -> Extent {
+  fit = @loaded.first_where(index => not @regions[index].summary.rules_out(length))
+  index: Size = fit else panic("a loaded region has room")
+  edit region = @regions[index]
+  extent = region.allocate(length)
+  shared.append(index, :allocated(extent, region.summary.longest))
+  @free_blocks -= length
+  Extent { start: index * @layout.region_blocks + extent.start, length }
+}
+
+// Loads a region that has `request` free blocks in a row. This is the only place that loads one.
+fn Space.load_for(edit self, request: Size) {
+  require request >= 1
+
+  if @loaded.size >= @max_loaded { @unload_least_useful() }
+  index = most_promising(@regions, request) else panic("a summary promised this many blocks")
+  @regions[index].load(@layout, request)
+  @loaded.push(index)
+  @loads += 1
+  @find_longest_unloaded()
+}
+
+// Of the unloaded regions that can meet a request, returns the emptiest, which will last longest.
+fn most_promising(regions: [Region], request: Size) -> Size? {
+  claim if result is some(index) {
+    index < regions.size and regions[index].summary.longest >= request
+  }
+
+  var best: Size? = none, most_free = -1
+  for index, region in regions {
+    if region.is_loaded() or region.summary.rules_out(request) { continue }
+    if region.summary.free > most_free {
+      best = index
+      most_free = region.summary.free
+    }
+  }
+
+  best
+}
+
+fn Space.unload_least_useful(edit self) {
+  at = @loaded.find_min_by(index => @regions[index].summary.longest) else panic("one is loaded")
+  @regions[@loaded.remove(at)].unload()
+}
+
+fn Space.find_longest_unloaded(edit self) {
+  @longest_unloaded = 0
+  for index in 0..@regions.size { @note_summary(index) }
+}
+
+// This has to follow anything that may have improved a region's summary.
+fn Space.note_summary(edit self, index: Size) {
+  region = @regions[index]
+  if not region.is_loaded() {
+    @longest_unloaded = max(@longest_unloaded, region.summary.longest)
+  }
+}
+
+// Frees an extent that `allocate` returned. This neither reads nor writes the device.
+pub fn Space.free(edit self, edit shared: SharedLog, extent: Extent) {
+  index = extent.start / @layout.region_blocks
+  within = Extent { start: extent.start % @layout.region_blocks, length: extent.length }
+  edit region = @regions.get(index) else fail Problem.damaged
+  if within.length == 0 or within.end() > region.summary.blocks { fail Problem.damaged }
+
+  if not region.has_held_blocks() { @holding.push(index) }
+  region.free(within)
+  shared.append(index, :freed(within))
+}
+
+// Lets the freed blocks be allocated again, now that their freeing has been committed.
+pub fn Space.release_held(edit self) {
+  for index in @holding.take() {
+    free_before = @regions[index].summary.free
+    @regions[index].release_held()
+    @free_blocks += @regions[index].summary.free - free_before
+    @note_summary(index)
+  }
+}
