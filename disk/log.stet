@@ -28,6 +28,26 @@ pub fn Log.read(self, layout: Layout) -> Chain {
   chain
 }
 
+// Returns some of the log's bytes, and reads only the blocks that they're in.
+pub fn Log.read_part(self, layout: Layout, links: [Link], offset: Size, count: Size) -> List<u8> {
+  require links.size == @blocks(layout), offset + count <= @size()
+
+  end = offset + count
+  var bytes = List<u8>(), at: Int = offset
+  while at < min(end, @stored.size) {
+    block = blocks.read_linked(layout, links[at / layout.payload()])
+    piece = block[header_size + at % layout.payload()..].first_items(min(end, @stored.size) - at)
+    bytes.extend(piece)
+    at += piece.size
+  }
+
+  if at < end {
+    bytes.extend(@waiting[at - @stored.size..end - @stored.size])
+  }
+
+  bytes
+}
+
 pub type Flush {
   // The part of the log that stays as it is, and the bytes to write after it.
   pub readonly kept: Stored,
