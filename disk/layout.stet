@@ -30,3 +30,6 @@ pub fn Layout.blocks_in_region(self, index: Size) -> Size {
 
   min(@region_blocks, @blocks - index * @region_blocks)
 }
+
+// Each region and each shelf has a log. Region n's is number 2n, and shelf n's is number 2n + 1.
+pub fn Layout.logs(self) -> Size { 2 * @regions() }

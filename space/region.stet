@@ -8,6 +8,7 @@ import ../disk/layout { Layout }
 import ../disk/log { Log }
 import ../disk/wire { Reader }
 import ../problem { Problem }
+import ../shared/record { RegionTotals }
 import ./bitmap { Bitmap, Use }
 import ./free_ranges { FreeRanges }
 import ./summary { Summary }
@@ -83,13 +84,24 @@ pub fn Region.release_held(edit self) {
 }
 
 // The summary that the region will have once what's been done so far is committed.
-pub fn Region.summary_with_held(self) -> Summary {
+fn Region.summary_with_held(self) -> Summary {
   var summary = @summary
   for extent in @held {
     summary = summary.after_free(extent.length) else fail Problem.damaged
   }
 
   summary
+}
+
+// What a checkpoint has to say for `restore`.
+pub fn Region.totals(self) -> RegionTotals {
+  summary = @summary_with_held()
+  RegionTotals { free: summary.free, longest: summary.longest }
+}
+
+pub fn Region.restore(blocks: Size, take log: Log, totals: RegionTotals) -> Region {
+  summary = Summary.of(blocks, totals.free, totals.longest) else fail Problem.damaged
+  Region { log, summary }
 }
 
 // At startup, these repeat a change that's in the shared log but not yet in the region's own.

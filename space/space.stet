@@ -1,9 +1,11 @@
 // The allocator. It decides which regions are loaded, and records each change in the shared log.
 
+import ../disk/blocks { Link }
 import ../disk/extent { Extent }
 import ../disk/layout { Layout }
 import ../disk/log { Log }
 import ../problem { Problem }
+import ../shared/record { Checkpoint }
 import ../shared/shared_log { SharedLog }
 import ./region { Region }
 import ./summary { Summary }
@@ -150,4 +152,23 @@ pub fn Space.release_held(edit self) {
     @free_blocks += @regions[index].summary.free - free_before
     @note_summary(index)
   }
+}
+
+// Frees the blocks that a flush took out of a log.
+pub fn Space.free_from_log(edit self, edit shared: SharedLog, dropped: [Link]) {
+  for link in dropped { @free(edit shared, Extent { start: link.block, length: 1 }) }
+}
+
+// Moves a region's waiting changes to its own log, which doesn't load it.
+pub fn Space.flush_region(edit self, edit shared: SharedLog, index: Size) {
+  // The flush's own blocks may be in this region, so the checkpoint is as of now, before those.
+  since = shared.end()
+  plan = @regions[index].log.plan_append(@layout)
+  totals = @regions[index].totals()
+
+  targets = @allocate_for_log(edit shared, plan.blocks_needed(@layout))
+  _ = @regions[index].log.flush(@layout, plan, targets)
+  @free_from_log(edit shared, plan.dropped)
+  checkpoint = Checkpoint { stored: @regions[index].log.stored, since }
+  shared.append(index, :region_flushed(checkpoint, totals))
 }

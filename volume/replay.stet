@@ -1,0 +1,77 @@
+// Startup. The shared log alone gives every summary, and the changes that each log is still
+// missing.
+
+import ../catalog/shelf { Shelf }
+import ../disk/layout { Layout }
+import ../disk/log { Log }
+import ../disk/wire { Reader }
+import ../problem { Problem }
+import ../shared/record { Record }
+import ../space/region { Region }
+
+// `since` has each log's newest checkpoint's position, by the log's number.
+pub data Replayed { regions: List<Region>, shelves: List<Shelf>, since: List<Size> }
+
+// `records` is the shared log from position `start` on.
+pub fn replay(layout: Layout, start: Size, records: [u8]) -> Replayed {
+  var state = restore_checkpoints(layout, start, records), reader = Reader.new(records)
+  while not reader.is_done() {
+    position = start + reader.at
+    record = Record.read(edit reader)
+    if position < state.since[log_of(record)] { continue }
+    match record.event {
+      :allocated(extent, longest) => state.regions[record.index].redo_allocate(extent, longest)
+      :freed(extent) => state.regions[record.index].redo_free(extent)
+      :added(entry) => state.shelves[record.index].add(entry)
+      :removed(span) => state.shelves[record.index].record_removal(span)
+      :region_flushed(_, _) | :shelf_flushed(_, _) => {}
+    }
+  }
+
+  state
+}
+
+fn log_of(record: Record) -> Int {
+  match record.event {
+    :allocated(_, _) | :freed(_) | :region_flushed(_, _) => 2 * record.index
+    :added(_) | :removed(_) | :shelf_flushed(_, _) => 2 * record.index + 1
+  }
+}
+
+fn restore_checkpoints(layout: Layout, start: Size, records: [u8]) -> Replayed {
+  var state = Replayed { regions: [], shelves: [], since: [] }
+  for newest in newest_checkpoints(layout, records) {
+    since = match newest?.event {
+      some(:region_flushed(checkpoint, totals)) => {
+        blocks = layout.blocks_in_region(state.regions.size)
+        state.regions.push(Region.restore(blocks, Log.new(checkpoint.stored), totals))
+        checkpoint.since
+      }
+      some(:shelf_flushed(checkpoint, totals)) => {
+        state.shelves.push(Shelf.new(Log.new(checkpoint.stored), totals))
+        checkpoint.since
+      }
+      else => fail Problem.damaged
+    }
+
+    if not (start <= since <= start + records.size) { fail Problem.damaged }
+    state.since.push(since)
+  }
+
+  state
+}
+
+fn newest_checkpoints(layout: Layout, records: [u8]) -> List<Record?> {
+  // Every log has a checkpoint, so this is checked before making room for them.
+  if layout.logs() > records.size { fail Problem.damaged }
+  var newest = List<Record?>.filled(layout.logs(), none), reader = Reader.new(records)
+  while not reader.is_done() {
+    record = Record.read(edit reader)
+    if record.index >= layout.regions() { fail Problem.damaged }
+    if record.event is :region_flushed(_, _) | :shelf_flushed(_, _) {
+      newest[log_of(record)] = record
+    }
+  }
+
+  newest
+}

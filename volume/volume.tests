@@ -1,0 +1,53 @@
+import random
+import ../catalog/entry { Entry }
+import ../device { Device }
+import ../disk/extent { Extent }
+import ../disk/fixtures { small, small_disk }
+
+with Device = small_disk()
+
+fn add_file(edit volume: Volume, name: Str, blocks: Size) {
+  extents = volume.space.allocate(edit volume.shared, blocks)
+  volume.catalog.add(edit volume.shared, Entry { name, size: 0, checksum: 0, extents })
+}
+
+fn free_runs(volume: Volume) -> List<List<Extent>> {
+  volume.space.regions.map(region => region.replay(small).runs(:free))
+}
+
+fn entries(volume: Volume) -> List<Entry> {
+  volume.catalog.shelves.flat_map(shelf => shelf.entries(small))
+}
+
+test "mounting gives back what was committed, whichever logs had been flushed" (seed: u32) {
+  var rng = random.new(seed), volume = Volume.format(small, 1)
+  for _ in 0..60 {
+    name = "file {rng.below(20)}"
+    if volume.catalog.find(name) is some(found) {
+      volume.catalog.remove(edit volume.shared, found)
+      for extent in found.entry.extents { volume.space.free(edit volume.shared, extent) }
+    } else {
+      add_file(edit volume, name, 1 + rng.below(30))
+    }
+
+    if rng.chance(0.5) { volume.flush(rng.below(small.logs())) }
+    if rng.chance(0.5) { continue }
+
+    volume.commit()
+    mounted = Volume.mount(1)
+    expect free_runs(mounted) == free_runs(volume) and entries(mounted) == entries(volume)
+    expect mounted.space.free_blocks == volume.space.free_blocks
+    expect mounted.catalog.files == volume.catalog.files
+    expect mounted.space.loaded.is_empty()
+    if rng.chance(0.3) { volume = mounted }
+  }
+}
+
+test "what wasn't committed is gone after mounting" {
+  var volume = Volume.format(small, 1)
+  before = free_runs(volume)
+  add_file(edit volume, "draft", 3)
+  for log in 0..small.logs() { volume.flush(log) }
+  mounted = Volume.mount(1)
+  expect free_runs(mounted) == before and entries(mounted).is_empty()
+}
