@@ -33,3 +33,11 @@ pub fn Layout.blocks_in_region(self, index: Size) -> Size {
 
 // Each region and each shelf has a log. Region n's is number 2n, and shelf n's is number 2n + 1.
 pub fn Layout.logs(self) -> Size { 2 * @regions() }
+
+// Flushing a log adds a checkpoint and a few other records to the shared log. That has to hold
+// several times as much for every log, or it would fill up with nothing but flushes.
+const least_shared_bytes_per_log = 256
+
+pub fn Layout.least_shared_log_blocks(self) -> Size {
+  @log_blocks(@logs() * least_shared_bytes_per_log)
+}

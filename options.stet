@@ -1,0 +1,36 @@
+// What can be chosen when a device is formatted.
+
+import ./device { Geometry }
+import ./disk/layout { BlockSize, DeviceBlocks, Layout, RegionBlocks, SharedLogBlocks }
+import ./problem { Problem }
+
+pub data Options {
+  // Larger regions mean fewer logs to write to, but take longer to load, and a loaded one takes
+  // about half a byte of memory for each block.
+  region_blocks: Int = 1 << 17,
+  // The most blocks of the shared log that startup may have to replay. With more, each flush moves
+  // more changes, so a deletion costs fewer writes. The default is about one for each region.
+  shared_log_blocks: Int? = none,
+}
+
+pub fn layout_for(options: Options, geometry: Geometry) -> Layout fails Problem {
+  var chosen = Layout {
+    block_size: BlockSize.of(geometry.block_size)
+      else fail :bad_layout("a block has to have from 256 to 2^20 bytes"),
+    blocks: DeviceBlocks.of(geometry.blocks)
+      else fail :bad_layout("the device has to have from 1 to 2^40 blocks"),
+    region_blocks: RegionBlocks.of(options.region_blocks)
+      else fail :bad_layout("region_blocks has to be from 64 to 2^30"),
+    shared_log_blocks: 1,
+  }
+
+  least = chosen.least_shared_log_blocks()
+  wanted = options.shared_log_blocks else max(max(16, chosen.regions()), least)
+  chosen.shared_log_blocks = SharedLogBlocks.of(wanted)
+    else fail :bad_layout("shared_log_blocks has to be from {least} to 2^30")
+  if wanted < least {
+    fail :bad_layout("shared_log_blocks has to be from {least} to 2^30")
+  }
+
+  chosen
+}

@@ -1,0 +1,71 @@
+import random
+import ./simulated { SimulatedDevice }
+
+with Device = SimulatedDevice.new(2000, block_size: 256)
+
+const small_regions = Options { region_blocks: 256 }
+
+test "a file of any size reads back, before and after mounting" {
+  var files = FileSystem.format(small_regions), rng = random.new(1)
+  bytes = rng.bytes(each(0, 1, 255, 256, 257, 512, 65_536, 150_001))
+  files.write("photo", bytes)
+  expect files.read("photo") == bytes
+  files.commit()
+
+  files = FileSystem.mount()
+  expect files.read("photo") == bytes and files.size_of("photo") == bytes.size
+}
+
+test "files can be replaced, deleted and listed" {
+  var files = FileSystem.format()
+  for name in ["a", "b", ""] { files.write(name, "first") }
+  files.write("a", "second")
+  files.delete("b")
+  expect files.names().sorted() == ["", "a"]
+  expect files.read("a") == "second".bytes
+  expect files.size_of("b") is none
+  expect files.read("b") fails :not_found
+  expect files.delete("b") fails :not_found
+}
+
+test "a file that doesn't fit is refused, and the one that it would replace stays" {
+  var files = FileSystem.format()
+  files.write("a", "kept")
+  expect files.write("a", List.filled(2000 * 256, u8(1))) fails :full
+  expect files.read("a") == "kept".bytes
+}
+
+test "after a change fails partway, nothing works until the next mount" {
+  var files = FileSystem.format()
+  files.write("a", "committed")
+  files.commit()
+  Device.fail_after(0)
+  expect files.write("a", "lost") fails :device_failed
+
+  Device.cut_power(0)
+  expect files.read("a") fails :stopped
+  expect files.write("b", "") fails :stopped
+  expect files.delete("a") fails :stopped
+  expect files.names() fails :stopped
+  expect files.commit() fails :stopped
+  files = FileSystem.mount()
+  expect files.read("a") == "committed".bytes
+}
+
+test "formatting replaces an older file system" {
+  expect FileSystem.mount() fails :not_formatted
+  var files = FileSystem.format(small_regions)
+  files.write("a", "old")
+  files.commit()
+  _ = FileSystem.format()
+  expect FileSystem.mount().names().is_empty()
+}
+
+test "a layout that can't work is refused" {
+  expect FileSystem.format(Options { region_blocks: each(-1, 63, 1 << 31) }) fails :bad_layout(_)
+  expect FileSystem.format(Options { shared_log_blocks: each(0, 2) }) fails :bad_layout(_)
+  with Device = SimulatedDevice.new(2000, block_size: 255) {
+    expect FileSystem.format() fails :bad_layout(_)
+    expect FileSystem.mount() fails :not_formatted
+  }
+}
