@@ -14,13 +14,17 @@ pub module
 
 import ./catalog/shelf { Found }
 import ./device { Device }
+import ./disk/extent
 import ./options { layout_for }
 import ./problem
+import ./volume/audit
 import ./volume/contents
 import ./volume/volume { Volume }
 
+pub type Extent = extent.Extent
 pub type Options = options.Options
 pub type Problem = problem.Problem
+pub type Usage = audit.Usage
 
 // How many regions may have their free ranges in memory at once.
 pub type MaxLoaded = Int where it >= 1
@@ -93,6 +97,43 @@ pub fn FileSystem.names(self) -> List<Text> fails Problem uses Device {
   @volume.catalog.shelves.flat_map(shelf => shelf.entries(@volume.layout).map(entry => entry.name))
 }
 
+pub data RegionStatus {
+  // The summary: exactly how many blocks can be allocated, and the longest run that's known of.
+  free_blocks: Size,
+  longest_run: Size,
+  is_loaded: Bool,
+  log_blocks: Size,
+}
+
+// Describes every region, without reading the device.
+pub fn FileSystem.regions(self) -> List<RegionStatus> {
+  @volume.space.regions.map(region => RegionStatus {
+    free_blocks: region.summary.free,
+    longest_run: region.summary.longest,
+    is_loaded: region.is_loaded(),
+    log_blocks: region.log.blocks(@volume.layout),
+  })
+}
+
+// Replays one region's log, and returns its free blocks in order. This doesn't load the region.
+pub fn FileSystem.free_extents(self, region: Size) -> List<Extent> fails Problem uses Device {
+  require region < @region_count()
+
+  @check_running()
+  first = region * @volume.layout.region_blocks
+  runs = @volume.space.regions[region].replay(@volume.layout).runs(:free)
+  runs.map(run => Extent { start: first + run.start, length: run.length })
+}
+
+pub fn FileSystem.region_count(self) -> Size { @volume.space.regions.size }
+
+// Replays every log, and fails with :damaged unless that gives exactly the blocks which no file or
+// bookkeeping uses. This takes a bit of memory for each block, and doesn't read the files' bytes.
+pub fn FileSystem.audit(self) -> Usage fails Problem uses Device {
+  @check_running()
+  audit.audit(@volume)
+}
+
 fn FileSystem.check_running(self) {
   if @is_stopped { fail Problem.stopped }
 }
@@ -104,5 +145,5 @@ fn FileSystem.find(edit self, name: Str) -> Found? {
 
 fn FileSystem.remove(edit self, found: Found) {
   @volume.catalog.remove(edit @volume.shared, found)
-  for extent in found.entry.extents { @volume.space.free(edit @volume.shared, extent) }
+  for piece in found.entry.extents { @volume.space.free(edit @volume.shared, piece) }
 }
