@@ -60,7 +60,7 @@ pub fn FileSystem.write(edit self, name: Str, bytes: [u8]) fails Problem uses De
   entry = contents.write(@volume.layout, name, bytes, extents)
   if replaced is some(found) { @remove(found) }
   @volume.catalog.add(edit @volume.shared, entry)
-  @is_stopped = false
+  @finish_change()
 }
 
 pub fn FileSystem.read(edit self, name: Str) -> List<u8> fails Problem uses Device {
@@ -79,10 +79,10 @@ pub fn FileSystem.delete(edit self, name: Str) fails Problem uses Device {
 
   @is_stopped = true
   @remove(found)
-  @is_stopped = false
+  @finish_change()
 }
 
-// Makes every change so far durable.
+// Makes every change so far durable. This also happens by itself, whenever enough have built up.
 pub fn FileSystem.commit(edit self) fails Problem uses Device {
   @check_running()
 
@@ -136,6 +136,11 @@ pub fn FileSystem.audit(self) -> Usage fails Problem uses Device {
 
 fn FileSystem.check_running(self) {
   if @is_stopped { fail Problem.stopped }
+}
+
+fn FileSystem.finish_change(edit self) {
+  if @volume.is_due_to_commit() { @volume.commit() }
+  @is_stopped = false
 }
 
 fn FileSystem.find(edit self, name: Str) -> Found? {

@@ -41,3 +41,6 @@ const least_shared_bytes_per_log = 256
 pub fn Layout.least_shared_log_blocks(self) -> Size {
   @log_blocks(@logs() * least_shared_bytes_per_log)
 }
+
+// The most bytes of the shared log that a commit may leave for startup to replay.
+pub fn Layout.shared_log_bytes(self) -> Size { @shared_log_blocks * @payload() }

@@ -2,17 +2,21 @@
 
 import ../catalog/catalog { Catalog }
 import ../catalog/shelf { Shelf }
+import ../disk/extent { Extent }
 import ../disk/layout { Layout }
+import ../problem { Problem }
 import ../shared/root { Root, Spare }
 import ../shared/shared_log { SharedLog }
 import ../space/space { MaxLoaded, Space }
 import ./replay { replay }
+import ./schedule { Schedule }
 
 pub type Volume {
   pub readonly layout: Layout,
   pub shared: SharedLog,
   pub space: Space,
   pub catalog: Catalog,
+  schedule: Schedule,
   spare: Spare = 0,
   // Where the shared log ended at the last commit.
   committed: Size = 0,
@@ -25,6 +29,7 @@ pub fn Volume.format(layout: Layout, max_loaded: MaxLoaded) -> Volume {
     shared: SharedLog.new(layout),
     space: Space.all_free(layout, max_loaded),
     catalog: Catalog.new(layout, List.filled(layout.regions(), Shelf.empty())),
+    schedule: Schedule.new(layout, List.filled(layout.logs(), Size(0)), 0),
   }
 
   roots = volume.space.allocate(edit volume.shared, root.copies)
@@ -38,6 +43,7 @@ pub fn Volume.format(layout: Layout, max_loaded: MaxLoaded) -> Volume {
 pub fn Volume.mount(max_loaded: MaxLoaded) -> Volume {
   (saved, spare) = Root.load()
   layout = saved.layout
+  if layout.shared_log_blocks < layout.least_shared_log_blocks() { fail Problem.damaged }
   (shared, records) = SharedLog.open(saved)
   state = replay(layout, saved.start, records)
   Volume {
@@ -45,6 +51,7 @@ pub fn Volume.mount(max_loaded: MaxLoaded) -> Volume {
     shared,
     space: Space.new(layout, max_loaded, take state.regions),
     catalog: Catalog.new(layout, take state.shelves),
+    schedule: Schedule.new(layout, take state.since, saved.end),
     spare,
     committed: saved.end,
   }
@@ -53,20 +60,38 @@ pub fn Volume.mount(max_loaded: MaxLoaded) -> Volume {
 pub fn Volume.commit(edit self) {
   if @shared.end() == @committed { return }
 
-  // The shared log records the allocation of its own blocks. This ends, because a block holds far
-  // more than the record that it costs.
-  while @shared.full_blocks_in_tail() > 0 { @write_full_blocks() }
+  // Each of these steps allocates or frees blocks, which adds records and may call for another
+  // pass. That dies down quickly, since a block holds far more than the record that it costs.
+  loop {
+    end = @shared.end()
+    while @schedule.next_due(@shared.end()) is some(log) { @flush(log) }
+    @forget_flushed_records()
+    @write_full_blocks()
+    if @shared.end() == end { break }
+  }
 
   @shared.root().save(@spare)
   @committed = @shared.end()
   @space.release_held()
 }
 
+// Waiting for much more than this would turn the gradual flushes into one burst.
+pub fn Volume.is_due_to_commit(self) -> Bool {
+  @shared.end() - @committed >= @layout.shared_log_bytes() / 8
+}
+
 fn Volume.flush(edit self, log: Size) {
+  @schedule.note_flush(log, @shared.end())
   if log % 2 == 0 {
     @space.flush_region(edit @shared, log / 2)
   } else {
     @catalog.flush_shelf(edit @shared, edit @space, log / 2)
+  }
+}
+
+fn Volume.forget_flushed_records(edit self) {
+  for block in @shared.forget_before(@schedule.oldest_needed()) {
+    @space.free(edit @shared, Extent { start: block, length: 1 })
   }
 }
 

@@ -1,0 +1,39 @@
+// Decides when each log is flushed.
+//
+// The logs take turns, and a turn comes up whenever the shared log has grown by a fixed step. So
+// flushes are spread evenly over the changes, each one moves a whole round's worth of them, and
+// nothing in the shared log is needed for longer than one round.
+
+import ../disk/layout { Layout }
+
+pub type Schedule {
+  step: Size,
+  // How many turns have passed.
+  turn: Size,
+  // Where in the shared log each log was last flushed.
+  since: List<Size>,
+}
+
+// Picks up after a commit that ended at `end`, which left no turn due.
+pub fn Schedule.new(layout: Layout, take since: List<Size>, end: Size) -> Schedule {
+  require since.size == layout.logs()
+
+  step = layout.shared_log_bytes() / since.size
+  Schedule { step, turn: end / step, since }
+}
+
+// Takes the next turn, if it's due now that the shared log ends at `end`, and returns its log.
+pub fn Schedule.next_due(edit self, end: Size) -> Size? {
+  due = end / @step
+  if @turn >= due { return none }
+
+  // However much was appended, one round moves all of it.
+  turn = max(@turn, due - @since.size)
+  @turn = turn + 1
+  turn % @since.size
+}
+
+pub fn Schedule.note_flush(edit self, log: Size, since: Size) { @since[log] = since }
+
+// The first position of the shared log that some log still needs.
+pub fn Schedule.oldest_needed(self) -> Size { @since.min() else panic("a device has a region") }
