@@ -19,6 +19,7 @@ import ./options { layout_for }
 import ./problem
 import ./volume/audit
 import ./volume/contents
+import ./volume/reserve
 import ./volume/volume { Volume }
 
 pub type Extent = extent.Extent
@@ -48,11 +49,11 @@ pub fn FileSystem.mount(max_loaded: MaxLoaded = 8) -> FileSystem fails Problem u
   FileSystem { volume: Volume.mount(max_loaded) }
 }
 
-// Creates a file, or replaces the one that has this name.
+// Creates a file, or replaces the one that has this name, which takes room for both until then.
 pub fn FileSystem.write(edit self, name: Str, bytes: [u8]) fails Problem uses Device {
   @check_running()
   count = contents.blocks_for(@volume.layout, bytes.size)
-  if count > @volume.space.free_blocks { fail Problem.full }
+  @make_room(count + reserve.for_name(@volume.layout, name))
   replaced = @volume.catalog.find(name)
 
   @is_stopped = true
@@ -97,6 +98,9 @@ pub fn FileSystem.names(self) -> List<Text> fails Problem uses Device {
   @volume.catalog.shelves.flat_map(shelf => shelf.entries(@volume.layout).map(entry => entry.name))
 }
 
+// How many blocks are left for files. Writing one also needs a few to spare for its name.
+pub fn FileSystem.room(self) -> Size { @volume.room() }
+
 pub data RegionStatus {
   // The summary: exactly how many blocks can be allocated, and the longest run that's known of.
   free_blocks: Size,
@@ -136,6 +140,12 @@ pub fn FileSystem.audit(self) -> Usage fails Problem uses Device {
 
 fn FileSystem.check_running(self) {
   if @is_stopped { fail Problem.stopped }
+}
+
+fn FileSystem.make_room(edit self, blocks: Int) {
+  // Committing releases the blocks of the files that were deleted.
+  if blocks > @room() { @commit() }
+  if blocks > @room() { fail Problem.full }
 }
 
 fn FileSystem.finish_change(edit self) {

@@ -64,6 +64,10 @@ test "formatting replaces an older file system" {
 test "a layout that can't work is refused" {
   expect FileSystem.format(Options { region_blocks: each(-1, 63, 1 << 31) }) fails :bad_layout(_)
   expect FileSystem.format(Options { shared_log_blocks: each(0, 2) }) fails :bad_layout(_)
+  with Device = SimulatedDevice.new(each(1, 2, 60)) {
+    expect FileSystem.format() fails :bad_layout(_)
+  }
+
   with Device = SimulatedDevice.new(2000, block_size: 255) {
     expect FileSystem.format() fails :bad_layout(_)
     expect FileSystem.mount() fails :not_formatted

@@ -9,6 +9,7 @@ import ../shared/root { Root, Spare }
 import ../shared/shared_log { SharedLog }
 import ../space/space { MaxLoaded, Space }
 import ./replay { replay }
+import ./reserve
 import ./schedule { Schedule }
 
 pub type Volume {
@@ -23,6 +24,10 @@ pub type Volume {
 }
 
 pub fn Volume.format(layout: Layout, max_loaded: MaxLoaded) -> Volume {
+  if layout.blocks <= 2 * root.copies + reserve.for_commits(layout) {
+    fail Problem.bad_layout("the device is too small for its logs")
+  }
+
   root.erase(layout)
   var volume = Volume {
     layout,
@@ -74,6 +79,9 @@ pub fn Volume.commit(edit self) {
   @committed = @shared.end()
   @space.release_held()
 }
+
+// How many blocks files and their names can take now.
+pub fn Volume.room(self) -> Size { max(0, @space.free_blocks - reserve.for_commits(@layout)) }
 
 // Waiting for much more than this would turn the gradual flushes into one burst.
 pub fn Volume.is_due_to_commit(self) -> Bool {

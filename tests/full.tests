@@ -1,0 +1,79 @@
+import random
+import ../device { Device }
+import ../simulated { SimulatedDevice }
+import ../spacelog { FileSystem, Options }
+import ./checks { mount_and_check }
+
+with Device = SimulatedDevice.new(2000, block_size: 256)
+
+// Returns false if the device is full.
+fn fits(edit files: FileSystem, name: Str, blocks: Int) -> Bool {
+  {
+    files.write(name, List.filled(blocks * 256, u8(1)))
+    true
+  } catch :full {
+    false
+  }
+}
+
+// Writes files until the device is full, and returns their names.
+fn fill(edit files: FileSystem, prefix: Str, blocks: Int) -> List<Text> {
+  var names = List<Text>()
+  while fits(edit files, "{prefix}{names.size}", blocks) { names.push("{prefix}{names.size}") }
+  names
+}
+
+fn format(region_blocks: Int) -> FileSystem { FileSystem.format(Options { region_blocks }, 2) }
+
+test "a file with a very long name is either refused, or can be committed and deleted" {
+  var files = format(1 << 17)
+  name = "n".repeat(each(50_000, 95_000, 140_000, 190_000, 377_262))
+  if fits(edit files, name, 1) {
+    files.commit()
+    files.delete(name)
+  } else {
+    expect name.size > 50_000
+  }
+
+  files.commit()
+  expect mount_and_check().is_empty()
+}
+
+test "every file on a full device can be deleted, however often that's committed" {
+  var files = format(each(64, 512, 1 << 17)), rng = random.new(1)
+  var names = fill(edit files, "", each(0, 7))
+  expect files.audit().file_blocks > 700
+  rng.shuffle(edit names)
+  for batch in names.chunks(each(1, 5000)) {
+    for name in batch { files.delete(name) }
+    files.commit()
+  }
+
+  expect mount_and_check().is_empty()
+}
+
+test "a write takes the blocks of a file that was just deleted" {
+  var files = format(512)
+  expect fits(edit files, "old", files.room() - 10)
+  expect not fits(edit files, "new", 1000)
+  files.delete("old")
+  expect fits(edit files, "new", 1000)
+}
+
+test "a file can fill every hole in a device, and then be deleted" {
+  var files = format(each(64, 1 << 17))
+  for at, name in fill(edit files, "", 1) {
+    if at % 2 == 0 { files.delete(name) }
+  }
+
+  files.commit()
+  expect files.room() > 200
+  expect fits(edit files, "pieces", files.room() - 5)
+  _ = fill(edit files, "more", 1)
+  files.commit()
+  expect mount_and_check().has("pieces")
+
+  files.delete("pieces")
+  files.commit()
+  expect not mount_and_check().has("pieces")
+}

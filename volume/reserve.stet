@@ -1,0 +1,24 @@
+// The free blocks that files may not take. A deletion has to be committed before its blocks can be
+// used, and committing takes blocks, so without these a full device would stay full.
+
+import ../disk/layout { Layout }
+
+// A file in the most pieces possible has one for every other block of the device. Writing it and
+// then deleting it takes about 50 bytes of records for each piece.
+const record_bytes_per_block = 32
+
+// Enough for any commit, however many deletions come after the last write.
+pub fn for_commits(layout: Layout) -> Size {
+  // The shared log may grow to its limit, and be written anew while its old blocks are held. What's
+  // in it, and a commit's worth more, may then move to the other logs.
+  shared_log = 4 * (layout.shared_log_blocks + 1)
+
+  // A flush may add a partly filled block, and write another again. A commit flushes a log at most
+  // twice.
+  flushes = 4 * layout.logs()
+
+  shared_log + flushes + layout.log_blocks(layout.blocks * record_bytes_per_block)
+}
+
+// A new file's name is written to the shared log, and then to its shelf.
+pub fn for_name(layout: Layout, name: Str) -> Size { 2 * layout.log_blocks(name.size) }
