@@ -101,6 +101,23 @@ pub fn FileSystem.names(self) -> List<Text> fails Problem uses Device {
 // How many blocks are left for files. Writing one also needs a few to spare for its name.
 pub fn FileSystem.room(self) -> Size { @volume.room() }
 
+// `files` is how many there are. The others count from when the file system was mounted.
+pub data Stats {
+  files: Size,
+  region_loads: Size,
+  region_logs_condensed: Size,
+  catalog_logs_condensed: Size,
+}
+
+pub fn FileSystem.stats(self) -> Stats {
+  Stats {
+    files: @volume.catalog.files,
+    region_loads: @volume.space.loads,
+    region_logs_condensed: @volume.space.logs_condensed,
+    catalog_logs_condensed: @volume.catalog.logs_condensed,
+  }
+}
+
 pub data RegionStatus {
   // The summary: exactly how many blocks can be allocated, and the longest run that's known of.
   free_blocks: Size,

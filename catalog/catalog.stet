@@ -8,7 +8,12 @@ import ./entry { Entry }
 import ./shelf { Found, Shelf, hash_of }
 
 // There are as many shelves as regions.
-pub type Catalog { layout: Layout, pub readonly shelves: List<Shelf>, pub readonly files: Size }
+pub type Catalog {
+  layout: Layout,
+  pub readonly shelves: List<Shelf>,
+  pub readonly files: Size,
+  pub readonly logs_condensed: Size = 0,
+}
 
 pub fn Catalog.new(layout: Layout, take shelves: List<Shelf>) -> Catalog {
   files = shelves.sum(shelf => Int(shelf.totals.files))
@@ -40,10 +45,17 @@ pub fn Catalog.remove(edit self, edit shared: SharedLog, found: Found) {
 }
 
 // Moves a shelf's waiting changes to its own log.
-pub fn Catalog.flush_shelf(edit self, edit shared: SharedLog, edit space: Space, index: Size) {
+pub fn Catalog.flush_shelf(
+  edit self,
+  edit shared: SharedLog,
+  edit space: Space,
+  index: Size,
+  spare_blocks: Size,
+) {
   since = shared.end()
   edit shelf = @shelves[index]
-  plan = shelf.log.plan_append(@layout)
+  plan = shelf.plan_flush(@layout, spare_blocks)
+  @logs_condensed += Int(plan.is_condensing)
   shelf.flush(@layout, plan, space.allocate_for_log(edit shared, plan.blocks_needed(@layout)))
   space.free_from_log(edit shared, plan.dropped)
   shared.append(index, :shelf_flushed(Checkpoint { stored: shelf.log.stored, since }, shelf.totals))

@@ -99,8 +99,27 @@ pub fn Shelf.record_removal(edit self, span: Span) {
   @totals.live_bytes -= span.size
 }
 
+pub fn Shelf.is_wasteful(self, layout: Layout, spare_blocks: Size) -> Bool {
+  @log.is_wasteful(layout, @totals.live_bytes, spare_blocks)
+}
+
+// Plans to condense the log, if it's wasteful and that takes at most `spare_blocks`, and otherwise
+// to append to it.
+pub fn Shelf.plan_flush(self, layout: Layout, spare_blocks: Size) -> Flush {
+  if not @is_wasteful(layout, spare_blocks) { return @log.plan_append(layout) }
+
+  chain = @log.read(layout)
+  var records = List<u8>()
+  for record in live_records(chain.bytes) { put_entry(edit records, record.entry) }
+  if records.size != @totals.live_bytes { fail Problem.damaged }
+  @log.plan_condense(layout, chain.links, records) else @log.plan_append(layout)
+}
+
 pub fn Shelf.flush(edit self, layout: Layout, plan: Flush, targets: [Size]) {
   written = @log.flush(layout, plan, targets)
+
+  // Condensing moves every record.
+  if plan.is_condensing { @lookup = none }
   edit lookup = @lookup else return
   lookup.links.truncate(lookup.links.size - plan.dropped.size)
   lookup.links.extend(written)

@@ -5,10 +5,13 @@ import ../disk/fixtures { small, small_disk }
 
 with Device = small_disk()
 
-fn flush_at(edit shelf: Shelf, plan: Flush, edit next: Size) {
+fn flush(edit shelf: Shelf, edit next: Size) {
+  before = shelf.log.blocks(small)
+  plan = shelf.plan_flush(small, 100)
   targets = List.filled_by(plan.blocks_needed(small), i => Size(next + i))
   shelf.flush(small, plan, targets)
   next += targets.size
+  if plan.is_condensing { expect shelf.log.blocks(small) < before }
 }
 
 fn entry_for(name: Str, size: Size = 1) -> Entry {
@@ -30,9 +33,7 @@ test "a shelf agrees with a Map" (seed: u32) {
       plain[name] = entry_for(name, step)
     }
 
-    if rng.chance(0.2) {
-      flush_at(edit shelf, shelf.log.plan_append(small), edit next)
-    }
+    if rng.chance(0.2) { flush(edit shelf, edit next) }
 
     if rng.chance(0.05) { shelf = Shelf.new(shelf.log, shelf.totals) }
     expect shelf.totals.files == plain.size

@@ -56,6 +56,7 @@ pub type Flush {
   pub readonly dropped: List<Link>,
   // How many of the waiting bytes this flush accounts for.
   covers: Size,
+  pub readonly is_condensing: Bool = false,
 }
 
 pub fn Flush.blocks_needed(self, layout: Layout) -> Size { layout.log_blocks(@bytes.size) }
@@ -74,6 +75,33 @@ pub fn Log.plan_append(self, layout: Layout) -> Flush {
     bytes: concat([block[header_size..header_size + partial], @waiting]),
     dropped: [@stored.last],
     covers: @waiting.size,
+  }
+}
+
+// Whether to try condensing a log that would then have about `estimate` bytes. Waiting until half
+// of it is waste keeps the cost of rewriting in proportion to what was appended.
+pub fn Log.is_wasteful(self, layout: Layout, estimate: Size, spare_blocks: Size) -> Bool {
+  needed = layout.log_blocks(estimate)
+  @stored.size > 0 and @blocks(layout) >= 2 * needed and needed <= spare_blocks
+}
+
+// Plans to replace the whole log, which is in the blocks `links`, by records that mean the same.
+// Returns none unless that saves a block.
+pub fn Log.plan_condense(
+  self,
+  layout: Layout,
+  take links: List<Link>,
+  take records: List<u8>,
+) -> Flush? {
+  require links.size == @blocks(layout)
+
+  if layout.log_blocks(records.size) >= @blocks(layout) { return none }
+  Flush {
+    kept: Stored {},
+    bytes: records,
+    dropped: links,
+    covers: @waiting.size,
+    is_condensing: true,
   }
 }
 

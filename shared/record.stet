@@ -12,7 +12,7 @@ import ../problem { Problem }
 pub data Checkpoint { stored: Stored, since: Size }
 
 // These are the totals as of a checkpoint's `since`.
-pub data RegionTotals { free: Size, longest: Size }
+pub data RegionTotals { free: Size, longest: Size, condensed_size: Size }
 pub data ShelfTotals { files: Size, live_bytes: Size }
 
 pub type Event =
@@ -42,7 +42,7 @@ pub fn Record.put(self, edit out: List<u8>) {
     :region_flushed(checkpoint, totals) => {
       wire.put(edit out, head + 2)
       checkpoint.put(edit out)
-      put_all(edit out, [totals.free, totals.longest])
+      put_all(edit out, [totals.free, totals.longest, totals.condensed_size])
     }
     :added(entry) => {
       wire.put(edit out, head + 3)
@@ -64,7 +64,8 @@ pub fn Record.read(edit from: Reader) -> Record {
     1 => :freed(read_extent(edit from))
     2 => {
       checkpoint = Checkpoint.read(edit from)
-      :region_flushed(checkpoint, RegionTotals { free: from.number(), longest: from.number() })
+      (free, longest) = (from.number(), from.number())
+      :region_flushed(checkpoint, RegionTotals { free, longest, condensed_size: from.number() })
     }
     3 => :added(from.sized_bytes())
     4 => :removed(Span { offset: from.number(), size: from.number() })

@@ -5,7 +5,7 @@
 
 import ../disk/extent { Extent }
 import ../disk/layout { Layout }
-import ../disk/log { Log }
+import ../disk/log { Flush, Log }
 import ../disk/wire { Reader }
 import ../problem { Problem }
 import ../shared/record { RegionTotals }
@@ -21,6 +21,8 @@ pub type Region {
   // What was freed since the last commit. After a power cut these blocks would be in use again, so
   // nothing may be written to them yet.
   held: List<Extent> = [],
+  // How many bytes the log would have been condensed to, when that was last worked out.
+  condensed_size: Size = 0,
 }
 
 pub fn Region.new(summary: Summary, take log: Log) -> Region { Region { log, summary } }
@@ -93,15 +95,38 @@ fn Region.summary_with_held(self) -> Summary {
   summary
 }
 
+// The exact answer would take a replay. So this goes by whether the log has doubled since the last
+// one, and by how few runs there can be in a region that's nearly empty or nearly full.
+pub fn Region.is_wasteful(self, layout: Layout, spare_blocks: Size) -> Bool {
+  most_runs = min(@summary.blocks - @summary.free, @summary.free + @held.size + 1)
+  @log.is_wasteful(layout, min(@condensed_size, most_runs * max_record_size), spare_blocks)
+}
+
+// Plans to condense the log, if it's wasteful and that takes at most `spare_blocks`, and otherwise
+// to append to it. The replay for condensing is thrown away, and leaves the region unloaded.
+pub fn Region.plan_flush(edit self, layout: Layout, spare_blocks: Size) -> Flush {
+  if not @is_wasteful(layout, spare_blocks) { return @log.plan_append(layout) }
+
+  chain = @log.read(layout)
+  free = replay_records(chain.bytes, @summary.blocks)
+  var records = List<u8>()
+  for run in free.runs(:used) { put_record(edit records, run, :used) }
+  @condensed_size = records.size
+  @learn_longest(@usable_ranges(free).longest())
+
+  if layout.log_blocks(records.size) > spare_blocks { return @log.plan_append(layout) }
+  @log.plan_condense(layout, chain.links, records) else @log.plan_append(layout)
+}
+
 // What a checkpoint has to say for `restore`.
 pub fn Region.totals(self) -> RegionTotals {
   summary = @summary_with_held()
-  RegionTotals { free: summary.free, longest: summary.longest }
+  RegionTotals { free: summary.free, longest: summary.longest, condensed_size: @condensed_size }
 }
 
 pub fn Region.restore(blocks: Size, take log: Log, totals: RegionTotals) -> Region {
   summary = Summary.of(blocks, totals.free, totals.longest) else fail Problem.damaged
-  Region { log, summary }
+  Region { log, summary, condensed_size: totals.condensed_size }
 }
 
 // At startup, these repeat a change that's in the shared log but not yet in the region's own.
@@ -114,6 +139,9 @@ pub fn Region.redo_free(edit self, extent: Extent) {
   @summary = @summary.after_free(extent.length) else fail Problem.damaged
   put_record(edit @log.waiting, extent, :free)
 }
+
+// Two varints of up to 31 bits.
+const max_record_size = 10
 
 fn put_record(edit out: List<u8>, extent: Extent, use: Use) {
   wire.put(edit out, 2 * extent.start + Int(use == :free))

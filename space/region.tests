@@ -6,6 +6,13 @@ with Device = small_disk()
 
 fn empty_region() -> Region { Region.new(Summary.all_free(256), Log.new()) }
 
+fn flush(edit region: Region, edit next: Size, spare_blocks: Size = 100) {
+  before = region.log.blocks(small)
+  plan = region.plan_flush(small, spare_blocks)
+  flush_at(edit region.log, plan, edit next)
+  if plan.is_condensing { expect region.log.blocks(small) < before }
+}
+
 type State = usable | held | taken
 
 fn longest_usable(states: [State]) -> Int {
@@ -18,7 +25,7 @@ test "a region agrees with a state for each block" (seed: u32) {
   for _ in 0..100 {
     match rng.below(10) {
       0 => region.unload()
-      1 => flush_at(edit region.log, region.log.plan_append(small), edit next)
+      1 => flush(edit region, edit next)
       2 => {
         region.release_held()
         for edit state in states {
@@ -49,6 +56,44 @@ test "a region agrees with a state for each block" (seed: u32) {
     for run in region.replay(small).runs(:free) { replayed[run.start..run.end()].fill(true) }
     expect replayed == states.map(state => state != :taken)
   }
+}
+
+// Returns an unloaded region whose log has a record for each of its blocks, which are all in use.
+fn full_region(edit next: Size) -> Region {
+  var region = empty_region()
+  region.load(small, 1)
+  for _ in 0..256 { _ = region.allocate(1) }
+  region.unload()
+  flush(edit region, edit next)
+  expect region.log.blocks(small) == 4
+  region
+}
+
+test "a wasteful log is condensed if there's room, without loading its region" {
+  var next: Size = 0, region = full_region(edit next)
+  for start in 100..120 { region.free(Extent { start, length: 1 }) }
+  region.release_held()
+  expect region.summary.longest == 1
+  flush(edit region, edit next, spare_blocks: 0)
+  expect region.log.blocks(small) == 4
+
+  flush(edit region, edit next)
+  expect region.log.blocks(small) == 1 and not region.is_loaded()
+  expect region.replay(small).runs(:free) == [Extent { start: 100, length: 20 }]
+  expect region.summary.longest == 20
+}
+
+test "a log isn't condensed to fewer bytes in as many blocks, but an empty region's goes" {
+  var next: Size = 0, region = empty_region()
+  region.load(small, 1)
+  for _ in 0..10 { _ = region.allocate(1) }
+  for _ in 0..2 { flush(edit region, edit next) }
+  expect region.log.stored.size == 20 and next == 1
+
+  region.free(Extent { start: 0, length: 10 })
+  region.release_held()
+  flush(edit region, edit next)
+  expect region.log.size() == 0 and next == 1
 }
 
 test "a log that frees a free block, or that its summary contradicts, is damaged" {

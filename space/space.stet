@@ -21,6 +21,7 @@ pub type Space {
   // The loaded regions, oldest first, so that each is used up before the next is started.
   pub readonly loaded: List<Size> = [],
   pub readonly loads: Size = 0,
+  pub readonly logs_condensed: Size = 0,
   // The most that any unloaded region's summary promises.
   longest_unloaded: Size = 0,
   // The regions that have held blocks.
@@ -160,10 +161,12 @@ pub fn Space.free_from_log(edit self, edit shared: SharedLog, dropped: [Link]) {
 }
 
 // Moves a region's waiting changes to its own log, which doesn't load it.
-pub fn Space.flush_region(edit self, edit shared: SharedLog, index: Size) {
+pub fn Space.flush_region(edit self, edit shared: SharedLog, index: Size, spare_blocks: Size) {
   // The flush's own blocks may be in this region, so the checkpoint is as of now, before those.
   since = shared.end()
-  plan = @regions[index].log.plan_append(@layout)
+  plan = @regions[index].plan_flush(@layout, spare_blocks)
+  @note_summary(index)
+  @logs_condensed += Int(plan.is_condensing)
   totals = @regions[index].totals()
 
   targets = @allocate_for_log(edit shared, plan.blocks_needed(@layout))

@@ -74,3 +74,16 @@ test "startup keeps to its limit, even after a change that's larger than the sha
     }
   }
 }
+
+test "the logs don't grow with the number of changes" {
+  with Device = SimulatedDevice.new(4000, block_size: 256) {
+    var files = FileSystem.format(Options { region_blocks: 1000 }), rng = random.new(1)
+    for _ in 0..20_000 { files.write("{rng.below(300)}", rng.bytes(rng.below(1500))) }
+    files.commit()
+
+    // The 300 entries alone take about 25 blocks, and the shared log up to 16.
+    expect files.audit().bookkeeping_blocks < 100
+    expect files.stats().region_logs_condensed > 0 and files.stats().catalog_logs_condensed > 0
+    expect mount_and_check().size == files.stats().files == 300
+  }
+}

@@ -91,9 +91,9 @@ pub fn Volume.is_due_to_commit(self) -> Bool {
 fn Volume.flush(edit self, log: Size) {
   @schedule.note_flush(log, @shared.end())
   if log % 2 == 0 {
-    @space.flush_region(edit @shared, log / 2)
+    @space.flush_region(edit @shared, log / 2, @room())
   } else {
-    @catalog.flush_shelf(edit @shared, edit @space, log / 2)
+    @catalog.flush_shelf(edit @shared, edit @space, log / 2, @room())
   }
 }
 
