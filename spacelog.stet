@@ -160,9 +160,10 @@ fn FileSystem.check_running(self) {
 }
 
 fn FileSystem.make_room(edit self, blocks: Int) {
-  // Committing releases the blocks of the files that were deleted.
-  if blocks > @room() { @commit() }
-  if blocks > @room() { fail Problem.full }
+  @is_stopped = true
+  has_room = @volume.make_room(blocks)
+  @is_stopped = false
+  if not has_room { fail Problem.full }
 }
 
 fn FileSystem.finish_change(edit self) {

@@ -12,12 +12,15 @@ pub type Catalog {
   layout: Layout,
   pub readonly shelves: List<Shelf>,
   pub readonly files: Size,
+  // The total of the shelves' `live_bytes`.
+  pub readonly live_bytes: Size,
   pub readonly logs_condensed: Size = 0,
 }
 
 pub fn Catalog.new(layout: Layout, take shelves: List<Shelf>) -> Catalog {
   files = shelves.sum(shelf => Int(shelf.totals.files))
-  Catalog { layout, shelves, files }
+  live_bytes = shelves.sum(shelf => Int(shelf.totals.live_bytes))
+  Catalog { layout, shelves, files, live_bytes }
 }
 
 fn Catalog.shelf_for(self, name: Str) -> Size { Size(hash_of(name) % u64(@shelves.size)) }
@@ -31,7 +34,7 @@ pub fn Catalog.find(edit self, name: Str) -> Found? {
 pub fn Catalog.add(edit self, edit shared: SharedLog, entry: Entry) {
   index = @shelf_for(entry.name)
   encoded = entry.encode()
-  @shelves[index].add(encoded)
+  @live_bytes += @shelves[index].add(encoded)
   shared.append(index, :added(encoded))
   @files += 1
 }
@@ -42,6 +45,7 @@ pub fn Catalog.remove(edit self, edit shared: SharedLog, found: Found) {
   @shelves[index].remove(found)
   shared.append(index, :removed(found.span))
   @files -= 1
+  @live_bytes -= found.span.size
 }
 
 // Moves a shelf's waiting changes to its own log.

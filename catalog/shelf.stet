@@ -71,13 +71,15 @@ pub fn Shelf.entries(self, layout: Layout) -> List<Entry> {
   live_records(@log.read(layout).bytes).map(record => Entry.decode(record.entry))
 }
 
-// Adds an encoded entry, whose name mustn't be on the shelf already.
-pub fn Shelf.add(edit self, entry: [u8]) {
+// Adds an encoded entry, whose name mustn't be on the shelf already. Returns its record's size.
+pub fn Shelf.add(edit self, entry: [u8]) -> ignorable Size {
   offset = @log.size()
   if edit @lookup is some(lookup) { lookup.names.add(hash_of(name_in(entry)), offset) }
   put_entry(edit @log.waiting, entry)
+  size = @log.size() - offset
   @totals.files += 1
-  @totals.live_bytes += @log.size() - offset
+  @totals.live_bytes += size
+  size
 }
 
 pub fn Shelf.remove(edit self, found: Found) {

@@ -77,3 +77,36 @@ test "a file can fill every hole in a device, and then be deleted" {
   files.commit()
   expect not mount_and_check().has("pieces")
 }
+
+test "a device that's kept full doesn't lose its room to its logs" {
+  var files = format(each(256, 1 << 17)), rng = random.new(1)
+  var names = fill(edit files, "", 1)
+  at_first = names.size
+  for round in 0..6000 {
+    files.delete(names.swap_remove(rng.below(names.size)))
+    names.extend(fill(edit files, "{round}-", 1))
+  }
+
+  // A log may be up to twice the size that it needs to be.
+  expect names.size > at_first * 8 / 10
+  files.commit()
+  expect mount_and_check().size == names.size
+}
+
+test "deleting every file gives back the room that their names took" {
+  var files = format(each(256, 1 << 17))
+  at_first = files.room()
+  for name in fill(edit files, "long".repeat(200), 1) { files.delete(name) }
+  expect fits(edit files, "everything", at_first - 40)
+  files.commit()
+  expect mount_and_check().size == 1
+}
+
+test "refusing a write again and again doesn't wear the device" {
+  var files = format(256)
+  for name in fill(edit files, "", 1)[..500] { files.delete(name) }
+  for _ in 0..5 { expect not fits(edit files, "large", 2000) }
+  before = Device.traffic
+  expect not fits(edit files, "large", 2000)
+  expect Device.traffic == before
+}

@@ -20,5 +20,14 @@ pub fn for_commits(layout: Layout) -> Size {
   shared_log + flushes + layout.log_blocks(layout.blocks * record_bytes_per_block)
 }
 
-// A new file's name is written to the shared log, and then to its shelf.
-pub fn for_name(layout: Layout, name: Str) -> Size { 2 * layout.log_blocks(name.size) }
+// In a condensed log, a record of at most six bytes stands for every other block at worst.
+const condensed_bytes_per_block = 3
+
+// Enough to condense any one log, given the size of the catalog's live records. Without this, new
+// files would take each block as it was freed, and the logs of a full device would only ever grow.
+pub fn for_condensing(layout: Layout, catalog_bytes: Size) -> Size {
+  layout.log_blocks(max(catalog_bytes, layout.blocks_in_region(0) * condensed_bytes_per_block))
+}
+
+// A new file's name is written to the shared log and to its shelf, which may later be condensed.
+pub fn for_name(layout: Layout, name: Str) -> Size { 3 * layout.log_blocks(name.size) }

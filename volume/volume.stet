@@ -24,7 +24,8 @@ pub type Volume {
 }
 
 pub fn Volume.format(layout: Layout, max_loaded: MaxLoaded) -> Volume {
-  if layout.blocks <= 2 * root.copies + reserve.for_commits(layout) {
+  reserved = reserve.for_commits(layout) + reserve.for_condensing(layout, 0)
+  if layout.blocks <= 2 * root.copies + reserved {
     fail Problem.bad_layout("the device is too small for its logs")
   }
 
@@ -81,7 +82,35 @@ pub fn Volume.commit(edit self) {
 }
 
 // How many blocks files and their names can take now.
-pub fn Volume.room(self) -> Size { max(0, @space.free_blocks - reserve.for_commits(@layout)) }
+pub fn Volume.room(self) -> Size {
+  max(0, @spare_blocks() - reserve.for_condensing(@layout, @catalog.live_bytes))
+}
+
+// How many blocks condensing can take now.
+fn Volume.spare_blocks(self) -> Size { max(0, @space.free_blocks - reserve.for_commits(@layout)) }
+
+// Tries to make room for `blocks`, by releasing those of deleted files, and then by condensing
+// wasteful logs before their turns. Returns false if that isn't enough.
+pub fn Volume.make_room(edit self, blocks: Int) -> Bool {
+  if blocks > @room() { @commit() }
+  for log in 0..@layout.logs() {
+    if blocks <= @room() { break }
+    if @is_wasteful(log) {
+      @flush(log)
+      @commit()
+    }
+  }
+
+  blocks <= @room()
+}
+
+fn Volume.is_wasteful(self, log: Size) -> Bool {
+  if log % 2 == 0 {
+    @space.regions[log / 2].is_wasteful(@layout, @spare_blocks())
+  } else {
+    @catalog.shelves[log / 2].is_wasteful(@layout, @spare_blocks())
+  }
+}
 
 // Waiting for much more than this would turn the gradual flushes into one burst.
 pub fn Volume.is_due_to_commit(self) -> Bool {
@@ -91,9 +120,9 @@ pub fn Volume.is_due_to_commit(self) -> Bool {
 fn Volume.flush(edit self, log: Size) {
   @schedule.note_flush(log, @shared.end())
   if log % 2 == 0 {
-    @space.flush_region(edit @shared, log / 2, @room())
+    @space.flush_region(edit @shared, log / 2, @spare_blocks())
   } else {
-    @catalog.flush_shelf(edit @shared, edit @space, log / 2, @room())
+    @catalog.flush_shelf(edit @shared, edit @space, log / 2, @spare_blocks())
   }
 }
 
