@@ -1,0 +1,113 @@
+import random { Rng }
+import ../device { Device }
+import ../simulated { SimulatedDevice }
+import ../spacelog { FileSystem, Options }
+import ./checks { Files, mount_and_check, read_all }
+
+with Device = SimulatedDevice.new(700, block_size: 256)
+
+const options = Options { region_blocks: 256, shared_log_blocks: 8 }
+
+// Makes random changes. `possible` is kept as what mounting may find: the files at the last commit
+// that returned, and after each change that has been started since.
+fn make_changes(edit files: FileSystem, edit rng: Rng, count: Int, edit possible: List<Files>) {
+  for _ in 0..count {
+    var next = copy possible[possible.size - 1]
+    name = "photo {rng.below(25)}"
+    if rng.chance(0.15) {
+      files.commit()
+      possible = [next]
+    } else if rng.chance(0.4) and next.swap_remove(name) is not none {
+      possible.push(next)
+      files.delete(name)
+    } else {
+      bytes = rng.bytes(rng.below(1 << rng.below(16)))
+      next[name] = bytes
+      possible.push(next)
+      files.write(name, bytes) catch :full { possible.pop() }
+    }
+  }
+}
+
+test "a power cut at any call keeps the changes up to some point after the last commit" {
+  set_time_limit(120s)
+  for calls in 0..100_000 {
+    var files = FileSystem.format(options, 1), rng = random.new(7), possible = [Files()].list()
+    Device.fail_after(calls)
+    finished = {
+      make_changes(edit files, edit rng, 450, edit possible)
+      true
+    } catch :device_failed {
+      false
+    }
+
+    Device.cut_power(calls)
+    expect possible.has(mount_and_check())
+    if finished {
+      expect files.stats().region_logs_condensed > 0 and files.stats().catalog_logs_condensed > 0
+      return
+    }
+  }
+
+  panic("the changes never finished")
+}
+
+test "a file system lives through one failure after another" (seed: u32) {
+  var rng = random.new(seed), possible = [Files()].list()
+  _ = FileSystem.format(options)
+  for _ in 0..12 {
+    Device.fail_after(rng.below(200))
+    {
+      var files = FileSystem.mount(1)
+      mounted = read_all(edit files)
+      expect possible.has(mounted)
+      possible = [mounted]
+      make_changes(edit files, edit rng, 1000, edit possible)
+    } catch :device_failed {}
+
+    // The device may come back without a power cut, and so with writes that still aren't durable.
+    if rng.chance(0.3) { continue }
+    Device.cut_power(rng.below(1000))
+    found = mount_and_check()
+    expect possible.has(found)
+    possible = [found]
+  }
+}
+
+test "a power cut while formatting leaves the old files, an empty file system or none that mounts" {
+  var files = FileSystem.format(options)
+  files.write("old", List.filled(2000, u8(1)))
+  files.commit()
+  Device.fail_after(each(0..8))
+  _ = FileSystem.format() catch :device_failed { files }
+  Device.cut_power(each(0..8))
+
+  // A first root that's torn has no older copy to fall back on, and so reads as damaged.
+  _ = FileSystem.mount() catch :not_formatted | :damaged { return }
+  found = mount_and_check()
+  expect found.is_empty() or found == Map.of_pairs([("old", List.filled(2000, u8(1)))])
+}
+
+test "damage to any block is reported, or else changes nothing" {
+  var files = FileSystem.format(options), rng = random.new(7), possible = [Files()].list()
+  make_changes(edit files, edit rng, 300, edit possible)
+  files.commit()
+  expected = read_all(edit files)
+
+  var reported = 0
+  for block in 0..700 {
+    Device.corrupt(block, 0)
+    {
+      found = mount_and_check()
+      expect found == expected
+    } catch :damaged {
+      reported += 1
+    }
+
+    Device.corrupt(block, 0)
+  }
+
+  // A root has a second copy, and an empty file's block holds nothing.
+  harmless = 2 + expected.count((_, bytes) => bytes.is_empty())
+  expect reported == 700 - files.audit().free_blocks - harmless
+}
