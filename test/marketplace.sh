@@ -1,0 +1,7 @@
+#!/bin/sh
+# Runs the benchmark at its full size, which takes an optimized build.
+set -e
+out=$(mktemp -d)
+trap 'rm -rf "$out"' EXIT
+stet build bench/marketplace.stet -o "$out/marketplace"
+"$out/marketplace"
