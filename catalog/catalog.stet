@@ -1,6 +1,7 @@
 // Every file's entry, spread over shelves by the hash of its name.
 
 import ../disk/layout { Layout }
+import ../disk/log { appends_or_shrinks }
 import ../shared/record { Checkpoint }
 import ../shared/shared_log { SharedLog }
 import ../space/space { Space }
@@ -56,6 +57,11 @@ pub fn Catalog.flush_shelf(
   index: Size,
   spare_blocks: Size,
 ) {
+  require index < @shelves.size
+  claim if succeeds {
+    appends_or_shrinks(@layout, old @shelves[index].log, @shelves[index].log.stored.size)
+  }
+
   since = shared.end()
   edit shelf = @shelves[index]
   plan = shelf.plan_flush(@layout, spare_blocks)

@@ -7,7 +7,7 @@
 import xxh
 import ../disk/blocks { Link }
 import ../disk/layout { Layout }
-import ../disk/log { Flush, Log }
+import ../disk/log { Flush, Log, appends_or_shrinks }
 import ../disk/wire { Reader }
 import ../problem { Problem }
 import ../shared/record { ShelfTotals, Span }
@@ -108,6 +108,10 @@ pub fn Shelf.is_wasteful(self, layout: Layout, spare_blocks: Size) -> Bool {
 // Plans to condense the log, if it's wasteful and that takes at most `spare_blocks`, and otherwise
 // to append to it.
 pub fn Shelf.plan_flush(self, layout: Layout, spare_blocks: Size) -> Flush {
+  claim if succeeds {
+    appends_or_shrinks(layout, @log, result.kept.size + result.bytes.size)
+  }
+
   if not @is_wasteful(layout, spare_blocks) { return @log.plan_append(layout) }
 
   chain = @log.read(layout)

@@ -20,7 +20,11 @@ pub data Layout {
 pub fn Layout.payload(self) -> Size { @block_size - header_size }
 
 // How many blocks a log of this many bytes takes.
-pub fn Layout.log_blocks(self, bytes: Size) -> Size { bytes.ceil_div(@payload()) }
+pub fn Layout.log_blocks(self, bytes: Size) -> Size {
+  claim (result - 1) * (@block_size - header_size) < bytes <= result * (@block_size - header_size)
+
+  bytes.ceil_div(@payload())
+}
 
 pub fn Layout.regions(self) -> Size { @blocks.ceil_div(@region_blocks) }
 

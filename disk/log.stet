@@ -61,9 +61,17 @@ pub type Flush {
 
 pub fn Flush.blocks_needed(self, layout: Layout) -> Size { layout.log_blocks(@bytes.size) }
 
+// A flush either appends all that's waiting, or leaves the log in fewer blocks than it had.
+pub spec fn appends_or_shrinks(layout: Layout, before: Log, size_after: Int) -> Bool {
+  size_after == before.size()
+    or size_after.ceil_div(layout.payload()) < before.stored.size.ceil_div(layout.payload())
+}
+
 // Plans to append the waiting records. A partly filled last block is written again elsewhere, so
 // that the log stays dense and what's committed is never overwritten.
 pub fn Log.plan_append(self, layout: Layout) -> Flush {
+  claim if succeeds { result.kept.size + result.bytes.size == @size() }
+
   partial = @stored.size % layout.payload()
   if partial == 0 or @waiting.is_empty() {
     return Flush { kept: @stored, bytes: @waiting, dropped: [], covers: @waiting.size }
@@ -94,6 +102,7 @@ pub fn Log.plan_condense(
   take records: List<u8>,
 ) -> Flush? {
   require links.size == @blocks(layout)
+  claim (result is not none) == (layout.log_blocks((old records).size) < @blocks(layout))
 
   if layout.log_blocks(records.size) >= @blocks(layout) { return none }
   Flush {
@@ -108,6 +117,7 @@ pub fn Log.plan_condense(
 // Writes a flush to blocks that were allocated for it, and returns the links to them.
 pub fn Log.flush(edit self, layout: Layout, plan: Flush, targets: [Size]) -> List<Link> {
   require targets.size == plan.blocks_needed(layout)
+  claim if succeeds { @stored.size == plan.kept.size + plan.bytes.size }
 
   var last = plan.kept.last, links = List<Link>()
   for at, target in targets {

@@ -24,6 +24,13 @@ pub type Spare = Int where 0 <= it < copies
 
 // Makes everything that has been written durable, and then commits it.
 pub fn Root.save(self, spare: Spare) {
+  // Each write comes after a sync of its own, and the first is durable before this returns.
+  claim before Device.write(_, _) {
+    last Device.sync returned :done and Device.sync.calls.size == Device.write.calls.size + 1
+  }
+
+  claim if succeeds { Device.write.calls.size == 2 }
+
   bytes = @encode()
   blocks.sync()
   blocks.write(spare, bytes)

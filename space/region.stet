@@ -5,7 +5,7 @@
 
 import ../disk/extent { Extent }
 import ../disk/layout { Layout }
-import ../disk/log { Flush, Log }
+import ../disk/log { Flush, Log, appends_or_shrinks }
 import ../disk/wire { Reader }
 import ../problem { Problem }
 import ../shared/record { RegionTotals }
@@ -33,7 +33,7 @@ pub fn Region.has_held_blocks(self) -> Bool { not @held.is_empty() }
 
 // Reads the region's free ranges into memory, in order to allocate `request` blocks in a row.
 pub fn Region.load(edit self, layout: Layout, request: Size) {
-  proved require request >= 1 and not @summary.rules_out(request)
+  proved require 1 <= request <= @summary.longest
   claim if succeeds { @is_loaded() and @summary.longest >= request }
 
   ranges = @usable_ranges(@replay(layout))
@@ -105,6 +105,10 @@ pub fn Region.is_wasteful(self, layout: Layout, spare_blocks: Size) -> Bool {
 // Plans to condense the log, if it's wasteful and that takes at most `spare_blocks`, and otherwise
 // to append to it. The replay for condensing is thrown away, and leaves the region unloaded.
 pub fn Region.plan_flush(edit self, layout: Layout, spare_blocks: Size) -> Flush {
+  claim if succeeds {
+    appends_or_shrinks(layout, old @log, result.kept.size + result.bytes.size)
+  }
+
   if not @is_wasteful(layout, spare_blocks) { return @log.plan_append(layout) }
 
   chain = @log.read(layout)

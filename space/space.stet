@@ -3,7 +3,7 @@
 import ../disk/blocks { Link }
 import ../disk/extent { Extent }
 import ../disk/layout { Layout }
-import ../disk/log { Log }
+import ../disk/log { Log, appends_or_shrinks }
 import ../problem { Problem }
 import ../shared/record { Checkpoint }
 import ../shared/shared_log { SharedLog }
@@ -47,6 +47,11 @@ pub fn Space.new(layout: Layout, max_loaded: MaxLoaded, take regions: List<Regio
 // Allocates `count` blocks, in one extent if a summary promises that many, and otherwise in pieces.
 pub fn Space.allocate(edit self, edit shared: SharedLog, count: Size) -> List<Extent> {
   require count <= @free_blocks
+  claim before Region.load(region, _, request) {
+    request <= count and request <= region.summary.longest
+  }
+
+  claim if succeeds { result.sum(extent => Int(extent.length)) == count }
 
   var extents = List<Extent>(), wanted = count
   while wanted > 0 {
@@ -134,7 +139,7 @@ fn Space.note_summary(edit self, index: Size) {
 }
 
 // Frees an extent that `allocate` returned. This neither reads nor writes the device.
-pub fn Space.free(edit self, edit shared: SharedLog, extent: Extent) {
+pub fn Space.free(edit self, edit shared: SharedLog, extent: Extent) uses nothing {
   index = extent.start / @layout.region_blocks
   within = Extent { start: extent.start % @layout.region_blocks, length: extent.length }
   edit region = @regions.get(index) else fail Problem.damaged
@@ -162,6 +167,11 @@ pub fn Space.free_from_log(edit self, edit shared: SharedLog, dropped: [Link]) {
 
 // Moves a region's waiting changes to its own log, which doesn't load it.
 pub fn Space.flush_region(edit self, edit shared: SharedLog, index: Size, spare_blocks: Size) {
+  require index < @regions.size
+  claim if succeeds {
+    appends_or_shrinks(old @layout, old @regions[index].log, @regions[index].log.stored.size)
+  }
+
   // The flush's own blocks may be in this region, so the checkpoint is as of now, before those.
   since = shared.end()
   plan = @regions[index].plan_flush(@layout, spare_blocks)

@@ -64,6 +64,8 @@ pub fn Volume.mount(max_loaded: MaxLoaded) -> Volume {
 }
 
 pub fn Volume.commit(edit self) {
+  claim before Space.release_held(_) { Root.save returned _ }
+
   if @shared.end() == @committed { return }
 
   // Each of these steps allocates or frees blocks, which adds records and may call for another
