@@ -110,3 +110,29 @@ test "refusing a write again and again doesn't wear the device" {
   expect not fits(edit files, "large", 2000)
   expect Device.traffic == before
 }
+
+test "a device of any shape that's nearly full can always commit" (seed: u32) {
+  var rng = random.new(seed), names = List<Text>()
+  blocks = rng.between(120, 1500)
+  options = Options { region_blocks: 64 << rng.below(6), shared_log_blocks: rng.between(3, 70) }
+  longest_name = 1 << rng.below(14)
+  with Device = SimulatedDevice.new(blocks, block_size: 256) {
+    var files = FileSystem.format(options, 1) catch :bad_layout(_) { FileSystem.format() }
+    for step in 0..600 {
+      name = "{step}".pad_end(rng.below(longest_name))
+      size = if rng.chance(0.05) { max(0, files.room() - rng.below(9)) } else { rng.below(3) }
+      if fits(edit files, name, size) {
+        names.push(name)
+      } else {
+        for _ in 0..min(names.size, 1 << rng.below(8)) {
+          files.delete(names.swap_remove(rng.below(names.size)))
+        }
+      }
+
+      if rng.chance(0.1) { files.commit() }
+    }
+
+    files.commit()
+    expect mount_and_check().keys().sorted() == names.sorted()
+  }
+}
