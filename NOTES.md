@@ -13,3 +13,14 @@
 5. Scattered deletions cost a few appends, and startup replays no more than the shared log's limit.
 6. Only the regions that I'm allocating from have their free ranges in memory. Deleting a file doesn't load its regions.
 7. However full the device is, I can delete files and use their space again.
+
+## Other rules that a user would notice
+- Changes are also committed by themselves, once they fill an eighth of the shared log's limit, and when a write is short of room. So several changes aren't atomic together, but they become durable in order.
+- Dropping a file system doesn't commit it.
+- An empty file takes one block. A name is any text, of any length that fits on the device.
+- Replacing a file needs room for both versions.
+- Files can't take the reserve. With the default options and blocks of 4 KiB it's about 0.8% of a large device, plus as much as the catalog takes. It's a larger share with smaller blocks or regions, and a device that can't hold it isn't formatted.
+- If a change or a commit fails partway, every call that needs the device fails with `:stopped` until the next mount. That change may or may not be there afterward.
+- Nothing repairs damage, apart from a root, which has a second copy. A damaged file can still be deleted. A damaged region or shelf log can fail any commit or write that needs it, and a damaged shared log fails the mount.
+- A commit may load a region, to find blocks for the logs themselves.
+- A file system is for one caller at a time, and a device may be mounted only once at a time. Nothing checks the second.
