@@ -1,18 +1,25 @@
-// Stores millions of photographs, deletes most of them in a random order, and fills the holes. It
-// prints what that cost, and fails if the writes or the replay at startup weren't small.
+// Stores millions of photographs, deletes most of them in a random order, restarts, reads some of
+// the rest, and fills the holes while more expire. It prints what that cost, and fails if the
+// writes or the replay at startup weren't small.
 
-import random
+import random { Rng }
 import spacelog { FileSystem }
 import spacelog/device { Device }
 import spacelog/simulated { SimulatedDevice, Traffic }
 
-const photos = 3_000_000
-const expired = 2_000_000
-const deletions_per_commit = 1000
+const first_photos = 3_000_000
+const first_expired = 2_000_000
+const viewed = 200_000
+const later_photos = 2_000_000
+const later_expired = 500_000
+const changes_per_commit = 1000
 
-// This is 128 GiB. The photographs are blank, so the device needs no memory for them.
+// This is 128 GiB. Most photographs are blank, so the device needs no memory for them.
 const device_blocks = 1 << 25
 const largest_photo = 64 << 10
+const one_not_blank_in = 1000
+
+const blank = List.filled(largest_photo, u8(0))
 
 data TooCostly { what: Text }
 
@@ -20,16 +27,77 @@ fn name_of(listing: Int) -> Text { "listing-{listing}/front.jpg" }
 
 fn size_of(listing: Int) -> Int { 1 + listing * 40_503 % largest_photo }
 
-fn store(edit files: FileSystem, from: Int, to: Int) {
-  blank = List.filled(largest_photo, u8(0))
-  for listing in from..to { files.write(name_of(listing), blank[..size_of(listing)]) }
-  files.commit()
+fn is_blank(listing: Int) -> Bool { listing % one_not_blank_in != 0 }
+
+fn random_photo(listing: Int) -> List<u8> {
+  var rng = random.new(listing)
+  rng.bytes(size_of(listing))
 }
 
-fn delete(edit files: FileSystem, listings: [Int]) {
-  for batch in listings.chunks(deletions_per_commit) {
-    for listing in batch { files.delete(name_of(listing)) }
-    files.commit()
+type Marketplace {
+  files: FileSystem,
+  rng: Rng = random.new(1),
+  // The listings that haven't expired, in no particular order.
+  live: List<u32> = [],
+  listed: Int = 0,
+  changes: Int = 0,
+}
+
+fn Marketplace.store_one(edit self) {
+  listing = @listed
+  if is_blank(listing) {
+    @files.write(name_of(listing), blank[..size_of(listing)])
+  } else {
+    @files.write(name_of(listing), random_photo(listing))
+  }
+
+  @live.push(u32(listing))
+  @listed += 1
+  @count_change()
+}
+
+fn Marketplace.expire_one(edit self) {
+  @files.delete(name_of(@live.swap_remove(@rng.below(@live.size))))
+  @count_change()
+}
+
+fn Marketplace.count_change(edit self) {
+  @changes += 1
+  if @changes % changes_per_commit == 0 { @files.commit() }
+}
+
+fn Marketplace.view_one(edit self) {
+  listing = @live[@rng.below(@live.size)]
+  photo = @files.read(name_of(listing))
+  if photo.size != size_of(listing) or (not is_blank(listing) and photo != random_photo(listing)) {
+    panic("a photo has changed")
+  }
+}
+
+fn Marketplace.refill(edit self) {
+  var to_expire = later_expired
+  for changes_left in reverse 1..=later_photos + later_expired {
+    if @rng.below(changes_left) < to_expire {
+      @expire_one()
+      to_expire -= 1
+    } else {
+      @store_one()
+    }
+  }
+}
+
+// Checks the free space, and that a sample of the listings are there unless they expired.
+fn Marketplace.check(edit self) {
+  Console.print("{@files.audit()}")
+  sampled = 1009
+  live = Set.of(@live.filter(listing => listing % sampled == 0))
+  for listing in 0..@listed by sampled {
+    size = @files.size_of(name_of(listing))
+    if not live.has(u32(listing)) {
+      if size is not none { panic("a deleted photo is back") }
+    } else if @files.read(name_of(listing)).size != size_of(listing) {
+      panic("a photo has changed")
+    }
   }
 }
 
@@ -52,42 +120,34 @@ fn measure<E>(
 }
 
 fn main() {
-  var disk = SimulatedDevice.new(device_blocks), rng = random.new(1)
-  var files = with Device = edit disk { FileSystem.format() }
-  var listings = List.filled_by(photos, listing => listing)
-  rng.shuffle(edit listings)
+  start = Clock.monotonic()
+  var disk = SimulatedDevice.new(device_blocks)
+  var market = Marketplace { files: with Device = edit disk { FileSystem.format() } }
 
   _ = measure(edit disk, "store", (edit on) => with Device = edit on {
-    store(edit files, 0, photos)
+    for _ in 0..first_photos { market.store_one() }
   })
 
-  deleting = measure(edit disk, "delete", (edit on) => {
-    with Device = edit on { delete(edit files, listings[..expired]) }
+  deleting = measure(edit disk, "delete", (edit on) => with Device = edit on {
+    for _ in 0..first_expired { market.expire_one() }
   })
 
-  Console.print("{files.stats()}")
-  if deleting.blocks_written > expired / 25 { fail TooCostly { what: "deleting" } }
+  Console.print("{market.files.stats()}")
+  if deleting.blocks_written > first_expired / 25 { fail TooCostly { what: "deleting" } }
 
   disk.cut_power(1)
   mounting = measure(edit disk, "mount", (edit on) => {
-    files = with Device = edit on { FileSystem.mount() }
+    market.files = with Device = edit on { FileSystem.mount() }
   })
 
-  if mounting.blocks_read > files.region_count() + 2 { fail TooCostly { what: "startup" } }
+  if mounting.blocks_read > market.files.region_count() + 2 { fail TooCostly { what: "startup" } }
 
-  _ = measure(edit disk, "refill", (edit on) => {
-    with Device = edit on { store(edit files, photos, photos + expired) }
+  _ = measure(edit disk, "read", (edit on) => with Device = edit on {
+    for _ in 0..viewed { market.view_one() }
   })
 
-  Console.print("{files.stats()}")
-  with Device = edit disk {
-    Console.print("{files.audit()}")
-    for listing in listings[expired - 1000..expired] {
-      if files.size_of(name_of(listing)) is not none { panic("a deleted photo is back") }
-    }
-
-    for listing in listings[expired..expired + 1000] {
-      if files.read(name_of(listing)).size != size_of(listing) { panic("a photo has changed") }
-    }
-  }
+  _ = measure(edit disk, "refill", (edit on) => with Device = edit on { market.refill() })
+  Console.print("{market.files.stats()}")
+  Console.print("total: {Clock.monotonic() - start}")
+  with Device = edit disk { market.check() }
 }
