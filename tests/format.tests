@@ -1,0 +1,104 @@
+// Pins what's written to the device. The fingerprints were taken from the first, untuned version of
+// the package, so while they match, either version can mount what the other wrote.
+
+import random
+import xxh { Xxh64 }
+import ../device { Device }
+import ../simulated { SimulatedDevice }
+import ../spacelog { FileSystem, Options }
+
+// Passes every call on, and hashes the writes and syncs in order.
+type Recorder { hash: Xxh64 }
+
+Recorder is Device {
+  fn write(edit self, block: Size, bytes: [u8]) -> Device.write {
+    @hash.add("write {block}")
+    @hash.add(bytes)
+    Device.write(block, bytes)
+  }
+
+  fn sync(edit self) -> Device.sync {
+    @hash.add("sync")
+    Device.sync()
+  }
+
+  forward geometry, read
+}
+
+// Names of several shapes, from empty to longer than a block.
+fn name_of(number: Int) -> Text {
+  match number % 8 {
+    0 => "é".repeat(number / 8 % 200)
+    1 => "{number}"
+    2 => "{xxh.xxh64("{number}").hex(16)}.png"
+    3 => "listing-{number}/back.jpg"
+    else => "listing-{number}/front.jpg"
+  }
+}
+
+// Makes random changes, and returns a hash of every answer.
+fn answers(options: Options, max_loaded: Int, names: Int, size_bits: Int) -> u64 {
+  require max_loaded >= 1
+
+  var files = FileSystem.format(options, max_loaded), rng = random.new(names), hash = Xxh64.new()
+  for step in 0..12_000 {
+    name = name_of(rng.below(names))
+    is_emptying = step / 3000 == 2
+    {
+      match rng.below(1000) {
+        0 => files = FileSystem.mount(max_loaded)
+        1..=20 => {
+          files.commit()
+          hash.add("{files.stats()} {files.regions()}")
+        }
+        21..=120 => hash.add(files.read(name))
+        121..=350 => files.delete(name)
+        else => if is_emptying {
+          files.delete(name)
+        } else {
+          zeros = List.filled(rng.below(1 << rng.below(size_bits)), u8(0))
+          files.write(name, zeros + rng.bytes(rng.below(1 << rng.below(size_bits))))
+        }
+      }
+    } catch problem {
+      hash.add("{problem}")
+    }
+
+    hash.add("{files.room()}")
+  }
+
+  hash.add("{files.names()} {files.audit()}")
+  hash.digest()
+}
+
+fn fingerprint(
+  take disk: SimulatedDevice,
+  options: Options,
+  max_loaded: Int,
+  names: Int,
+  size_bits: Int,
+) -> Text {
+  var recorder = Recorder { hash: Xxh64.new() }
+  answered = with Device = take disk, Device = edit recorder {
+    answers(options, max_loaded, names, size_bits)
+  }
+
+  "{recorder.hash.digest().hex(16)} {answered.hex(16)}"
+}
+
+test "the writes and the answers are the first version's, with the default options" {
+  expect fingerprint(SimulatedDevice.new(300_000), Options {}, 8, 5000, 16)
+    == "77fb3472df86eef9 7e0d3208ab42d45e"
+}
+
+test "the writes and the answers are the first version's, with many small regions" {
+  disk = SimulatedDevice.new(20_000, block_size: 512)
+  expect fingerprint(disk, Options { region_blocks: 700 }, 2, 3000, 15)
+    == "21b19ce7684a02d3 3d845da3a2f3e8a0"
+}
+
+test "the writes and the answers are the first version's, on a device that keeps filling up" {
+  disk = SimulatedDevice.new(5000, block_size: 300)
+  expect fingerprint(disk, Options { region_blocks: 2000 }, 1, 1500, 13)
+    == "548d7feb20ba3208 1f80a97ab8185cc8"
+}
