@@ -1,10 +1,11 @@
 // A file's bytes on the device.
 
-import crc
 import ../catalog/entry { Entry }
 import ../disk/blocks
+import ../disk/checksum
 import ../disk/extent { Extent }
 import ../disk/layout { Layout }
+import ../disk/zeros
 import ../problem { Problem }
 
 // Even an empty file has a block, so that deleting any file frees more than recording that takes.
@@ -27,7 +28,12 @@ pub fn write(layout: Layout, name: Str, bytes: [u8], take extents: List<Extent>)
     }
   }
 
-  Entry { name, size: bytes.size, checksum: crc.crc32c(0, bytes), extents }
+  Entry {
+    name,
+    size: bytes.size,
+    checksum: checksum.after_zeros(bytes, zeros.leading(bytes)),
+    extents,
+  }
 }
 
 pub fn read(layout: Layout, entry: Entry) -> List<u8> {
@@ -45,6 +51,6 @@ pub fn read(layout: Layout, entry: Entry) -> List<u8> {
   }
 
   bytes.truncate(entry.size)
-  if crc.crc32c(0, bytes) != entry.checksum { fail Problem.damaged }
+  if checksum.after_zeros(bytes, zeros.leading(bytes)) != entry.checksum { fail Problem.damaged }
   bytes
 }
