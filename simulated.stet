@@ -6,23 +6,27 @@ pub module
 
 import random
 import ./device { Device, Geometry }
+import ./disk/block_set { BlockSet }
+import ./disk/zeros
 
 pub data Traffic { blocks_read: Int = 0, blocks_written: Int = 0, syncs: Int = 0 }
 
 pub type SimulatedDevice {
   pub readonly shape: Geometry,
   pub readonly traffic: Traffic = Traffic {},
-  zeros: List<u8>,
+  // Blocks are kept without the zeros that they end with.
   durable: Map<Int, List<u8>> = Map(),
-  // What was written since the last sync. An empty list stands for a block of zeros.
+  // What was written since the last sync.
   unsynced: Map<Int, List<u8>> = Map(),
+  // The blocks that are in either of those. All others are blank.
+  present: BlockSet = BlockSet.new(),
   calls_left: Size? = none,
 }
 
 pub fn SimulatedDevice.new(blocks: Size, block_size: Size = 4096) -> SimulatedDevice {
   require block_size > 0
 
-  SimulatedDevice { shape: Geometry { block_size, blocks }, zeros: List.filled(block_size, u8(0)) }
+  SimulatedDevice { shape: Geometry { block_size, blocks } }
 }
 
 // Lets this many more reads, writes and syncs succeed. The rest fail, until `cut_power`.
@@ -35,12 +39,13 @@ pub fn SimulatedDevice.cut_power(edit self, seed: Int) {
   for block in @unsynced.keys() {
     kept = match rng.below(3) {
       0 => 0
-      1 => @zeros.size
-      else => rng.below(@zeros.size)
+      1 => @shape.block_size
+      else => rng.below(@shape.block_size)
     }
 
-    before = if @durable.get(block) is some(bytes) { bytes[..] } else { @zeros[..] }
-    torn = concat([@contents(block)[..kept], before[kept..]])
+    var torn = List.filled(@shape.block_size, u8(0))
+    if @durable.get(block) is some(before) { pad(before, edit torn) }
+    pad(@contents(block).first_items(kept), edit torn[..kept])
     @unsynced[block] = torn
   }
 
@@ -53,22 +58,44 @@ pub fn SimulatedDevice.corrupt(edit self, block: Size, at: Size) {
   require block < @shape.blocks, at < @shape.block_size
 
   var bytes = copy @contents(block)
+  bytes.grow_to(at + 1, 0)
   bytes[at] = ~bytes[at]
   _ = @unsynced.swap_remove(block)
   @durable[block] = bytes
+  @present.add(block)
 }
 
+// Returns the start of a block. The rest of it is zeros.
 fn SimulatedDevice.contents(self, block: Int) -> [u8] {
-  if @unsynced.get(block) is some(bytes) {
-    return if bytes.is_empty() { @zeros } else { bytes }
-  }
+  if @unsynced.get(block) is some(bytes) { return bytes }
+  if @durable.get(block) is some(bytes) { bytes } else { [] }
+}
 
-  if @durable.get(block) is some(bytes) { bytes } else { @zeros }
+// Copies some bytes, and fills the rest of `into` with zeros.
+fn pad(bytes: [u8], edit into: [u8]) {
+  into[..bytes.size].copy_from(bytes)
+  into[bytes.size..].fill(0)
 }
 
 fn SimulatedDevice.make_durable(edit self) {
   for block, bytes in take replace(edit @unsynced, Map()) {
-    if bytes.is_empty() { _ = @durable.swap_remove(block) } else { @durable[block] = bytes }
+    if bytes.is_empty() {
+      _ = @durable.swap_remove(block)
+      @present.remove(block)
+    } else {
+      @durable[block] = bytes
+    }
+  }
+}
+
+// Stores whole blocks, whose first `blank` bytes are known to be zeros.
+fn SimulatedDevice.store(edit self, first: Size, bytes: [u8], blank: Size) {
+  for i, piece in bytes.chunks(@shape.block_size) {
+    size = if (i + 1) * piece.size <= blank { 0 } else { piece.size - zeros.trailing(piece) }
+    if size > 0 or @present.has_any(first + i, 1) {
+      @unsynced[first + i] = copy piece[..size]
+      @present.add(first + i)
+    }
   }
 }
 
@@ -82,8 +109,8 @@ fn SimulatedDevice.accepts_call(edit self) -> Bool {
 
 // Returns how many blocks a transfer covers. One that breaks the device's rules is a driver's bug.
 fn SimulatedDevice.span(self, block: Size, bytes: Size) -> Size {
-  count = bytes / @zeros.size
-  if bytes % @zeros.size != 0 { panic("a transfer has to cover whole blocks") }
+  count = bytes / @shape.block_size
+  if bytes % @shape.block_size != 0 { panic("a transfer has to cover whole blocks") }
   if block + count > @shape.blocks { panic("a transfer goes past the end of the device") }
   count
 }
@@ -94,7 +121,14 @@ pub SimulatedDevice is Device {
   fn read(edit self, block: Size, edit into: [u8]) -> Device.read {
     count = @span(block, into.size)
     if not @accepts_call() { return :failed }
-    for i in 0..count { into.chunk(i, @zeros.size).copy_from(@contents(block + i)) }
+    if @present.has_any(block, count) {
+      for i in 0..count {
+        pad(@contents(block + i), edit into.chunk(i, @shape.block_size))
+      }
+    } else {
+      into.fill(0)
+    }
+
     @traffic.blocks_read += count
     :done
   }
@@ -102,15 +136,9 @@ pub SimulatedDevice is Device {
   fn write(edit self, block: Size, bytes: [u8]) -> Device.write {
     count = @span(block, bytes.size)
     if not @accepts_call() { return :failed }
-    for i in 0..count {
-      piece = bytes.chunk(i, @zeros.size)
-      if piece != @zeros {
-        @unsynced[block + i] = copy piece
-      } else if @durable.has(block + i) or @unsynced.has(block + i) {
-        @unsynced[block + i] = []
-      }
-    }
-
+    overwrites = @present.has_any(block, count)
+    blank = zeros.leading(bytes)
+    if overwrites or blank < bytes.size { @store(block, bytes, blank) }
     @traffic.blocks_written += count
     :done
   }

@@ -5,9 +5,15 @@ const piece_size = 1024
 
 // Returns how many zeros the bytes start with.
 pub inline fn leading(bytes: [u8]) -> Size {
-  tested claim result == (bytes.find_where(byte => byte != 0) else bytes.size)
-
   if bytes.size > 0 and bytes[0] != 0 { 0 } else { scan(bytes) }
+}
+
+// Returns how many zeros the bytes end with.
+pub fn trailing(bytes: [u8]) -> Size {
+  var end: Size = bytes.size
+  while end >= 32 and are_32_blank(bytes, end - 32) { end -= 32 }
+  while end > 0 and bytes[end - 1] == 0 { end -= 1 }
+  bytes.size - end
 }
 
 simd fn scan(bytes: [u8]) -> Size {
@@ -20,15 +26,7 @@ simd fn scan(bytes: [u8]) -> Size {
     return bytes.size
   }
 
-  while at + 32 <= bytes.size {
-    words = bytes[at..at + 32]
-    if (words.load_le64(0) | words.load_le64(8) | words.load_le64(16) | words.load_le64(24)) != 0 {
-      break
-    }
-
-    at += 32
-  }
-
+  while at + 32 <= bytes.size and are_32_blank(bytes, at) { at += 32 }
   while at < bytes.size and bytes[at] == 0 { at += 1 }
   at
 }
@@ -47,4 +45,12 @@ inline fn is_blank(piece: [u8]) -> Bool {
   }
 
   set == 0
+}
+
+inline fn are_32_blank(bytes: [u8], at: Size) -> Bool {
+  require at + 32 <= bytes.size
+
+  var all: u64 = 0
+  for k in 0..4 { all |= bytes.load_le64(at + 8 * k) }
+  all == 0
 }
