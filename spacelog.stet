@@ -12,13 +12,15 @@
 
 pub module
 
+import ./catalog/catalog { Search }
+import ./catalog/entry { Details }
 import ./catalog/shelf { Found }
 import ./device { Device }
 import ./disk/extent
 import ./options { layout_for }
 import ./problem
 import ./volume/audit
-import ./volume/contents
+import ./volume/contents { Writer }
 import ./volume/reserve
 import ./volume/volume { Volume }
 
@@ -33,6 +35,7 @@ pub type MaxLoaded = Int where it >= 1
 // This is unique because two copies would give out the same blocks.
 pub unique type FileSystem {
   volume: Volume,
+  writer: Writer,
   // This is set during each change, so it stays set if one fails partway. What's in memory is then
   // unsound, though the device still has the last commit.
   is_stopped: Bool = false,
@@ -41,12 +44,12 @@ pub unique type FileSystem {
 // Replaces whatever is on the device with an empty file system.
 pub fn FileSystem.format(options: Options = Options {}, max_loaded: MaxLoaded = 8) -> FileSystem
     fails Problem uses Device {
-  FileSystem { volume: Volume.format(layout_for(options, Device.geometry()), max_loaded) }
+  FileSystem.of(Volume.format(layout_for(options, Device.geometry()), max_loaded))
 }
 
 // Opens the file system as it was at its last commit.
 pub fn FileSystem.mount(max_loaded: MaxLoaded = 8) -> FileSystem fails Problem uses Device {
-  FileSystem { volume: Volume.mount(max_loaded) }
+  FileSystem.of(Volume.mount(max_loaded))
 }
 
 // Creates a file, or replaces the one that has this name, which takes room for both until then.
@@ -54,32 +57,39 @@ pub fn FileSystem.write(edit self, name: Str, bytes: [u8]) fails Problem uses De
   @check_running()
   count = contents.blocks_for(@volume.layout, bytes.size)
   @make_room(count + reserve.for_name(@volume.layout, name))
-  replaced = @volume.catalog.find(name)
+
+  // The catalog's part of memory is on its way to the cache while the bytes are scanned.
+  search = @volume.catalog.search(name)
+  file = contents.scan(bytes)
+  replaced = @volume.catalog.find(search)
 
   @is_stopped = true
   extents = @volume.space.allocate(edit @volume.shared, count)
-  entry = contents.write(@volume.layout, name, bytes, extents)
-  if replaced is some(found) { @remove(found) }
-  @volume.catalog.add(edit @volume.shared, entry)
+  @writer.write(file, extents)
+  if replaced is some(found) { @remove(search, found) }
+  details = Details { size: bytes.size, checksum: file.checksum, extents }
+  @volume.catalog.add(edit @volume.shared, search, details)
   @finish_change()
 }
 
 pub fn FileSystem.read(edit self, name: Str) -> List<u8> fails Problem uses Device {
   found = @find(name) else fail Problem.not_found
-  contents.read(@volume.layout, found.entry)
+  contents.read(@volume.layout, found.details)
 }
 
 // Returns a file's size in bytes, or none if there's no such file.
 pub fn FileSystem.size_of(edit self, name: Str) -> Size? fails Problem uses Device {
-  @find(name)?.entry.size
+  @find(name)?.details.size
 }
 
 // Deletes a file. Its blocks can be used again after the next commit.
 pub fn FileSystem.delete(edit self, name: Str) fails Problem uses Device {
-  found = @find(name) else fail Problem.not_found
+  @check_running()
+  search = @volume.catalog.search(name)
+  found = @volume.catalog.find(search) else fail Problem.not_found
 
   @is_stopped = true
-  @remove(found)
+  @remove(search, found)
   @finish_change()
 }
 
@@ -155,6 +165,10 @@ pub fn FileSystem.audit(self) -> Usage fails Problem uses Device {
   audit.audit(@volume)
 }
 
+fn FileSystem.of(take volume: Volume) -> FileSystem {
+  FileSystem { writer: Writer.new(volume.layout), volume }
+}
+
 fn FileSystem.check_running(self) {
   if @is_stopped { fail Problem.stopped }
 }
@@ -173,10 +187,11 @@ fn FileSystem.finish_change(edit self) {
 
 fn FileSystem.find(edit self, name: Str) -> Found? {
   @check_running()
-  @volume.catalog.find(name)
+  search = @volume.catalog.search(name)
+  @volume.catalog.find(search)
 }
 
-fn FileSystem.remove(edit self, found: Found) {
-  @volume.catalog.remove(edit @volume.shared, found)
-  for piece in found.entry.extents { @volume.space.free(edit @volume.shared, piece) }
+fn FileSystem.remove(edit self, search: Search, found: Found) {
+  @volume.catalog.remove(edit @volume.shared, search, found)
+  for piece in found.details.extents { @volume.space.free(edit @volume.shared, piece) }
 }

@@ -1,12 +1,14 @@
 // Every file's entry, spread over shelves by the hash of its name.
 
+import xxh
 import ../disk/layout { Layout }
 import ../disk/log { appends_or_shrinks }
+import ../disk/wire
 import ../shared/record { Checkpoint }
 import ../shared/shared_log { SharedLog }
 import ../space/space { Space }
-import ./entry { Entry }
-import ./shelf { Found, Shelf, hash_of }
+import ./entry { Details }
+import ./shelf { Found, Query, Shelf }
 
 // There are as many shelves as regions.
 pub type Catalog {
@@ -16,6 +18,8 @@ pub type Catalog {
   // The total of the shelves' `live_bytes`.
   pub readonly live_bytes: Size,
   pub readonly logs_condensed: Size = 0,
+  // Each new entry is encoded here.
+  entry: List<u8> = [],
 }
 
 pub fn Catalog.new(layout: Layout, take shelves: List<Shelf>) -> Catalog {
@@ -24,27 +28,35 @@ pub fn Catalog.new(layout: Layout, take shelves: List<Shelf>) -> Catalog {
   Catalog { layout, shelves, files, live_bytes }
 }
 
-fn Catalog.shelf_for(self, name: Str) -> Size { Size(hash_of(name) % u64(@shelves.size)) }
+// A name that's being looked up, and the number of its shelf. It's only good until the next commit.
+pub data Search { index: Size, query: Query }
 
-pub fn Catalog.find(edit self, name: Str) -> Found? {
-  index = @shelf_for(name)
-  @shelves[index].find(@layout, name)
+// Starts to look up a name. Work that's done between this and `find` overlaps the wait for memory.
+pub fn Catalog.search(edit self, name: Str) -> Search {
+  from name
+
+  index = Size(xxh.xxh64(name) % u64(@shelves.size))
+  Search { index, query: @shelves[index].query(@layout, name) }
+}
+
+pub fn Catalog.find(self, search: Search) -> Found? {
+  @shelves[search.index].find(@layout, search.query)
 }
 
 // No file may have this name already.
-pub fn Catalog.add(edit self, edit shared: SharedLog, entry: Entry) {
-  index = @shelf_for(entry.name)
-  encoded = entry.encode()
-  @live_bytes += @shelves[index].add(encoded)
-  shared.append(index, :added(encoded))
+pub fn Catalog.add(edit self, edit shared: SharedLog, search: Search, details: Details) {
+  @entry.clear()
+  wire.put_bytes(edit @entry, search.query.name)
+  details.put(edit @entry)
+  @live_bytes += @shelves[search.index].add(search.query, @entry)
+  shared.append(search.index, :added(@entry))
   @files += 1
 }
 
-// There mustn't have been a commit since the file was found, as that may move its record.
-pub fn Catalog.remove(edit self, edit shared: SharedLog, found: Found) {
-  index = @shelf_for(found.entry.name)
-  @shelves[index].remove(found)
-  shared.append(index, :removed(found.span))
+// The catalog mustn't have changed since the file was found.
+pub fn Catalog.remove(edit self, edit shared: SharedLog, search: Search, found: Found) {
+  @shelves[search.index].remove(search.query, found)
+  shared.append(search.index, :removed(found.span))
   @files -= 1
   @live_bytes -= found.span.size
 }

@@ -1,38 +1,40 @@
-// What the catalog knows about a file.
+// What the catalog knows about a file. An entry is the file's name, and then its details.
 
 import ../disk/extent { Extent }
 import ../disk/wire { Reader }
 import ../problem { Problem }
 
-pub data Entry { name: Text, size: Size, checksum: u32, extents: List<Extent> }
+pub data Details { size: Size, checksum: u32, extents: List<Extent> }
 
-pub fn Entry.encode(self) -> List<u8> {
-  var out = List<u8>()
-  out.reserve(@name.size + 24)
-  wire.put_bytes(edit out, @name)
+pub data Entry { name: Text, details: Details }
+
+pub fn Details.put(self, edit out: List<u8>) {
   wire.put(edit out, @size)
   out.put_le32(@checksum)
   for extent in @extents {
     wire.put(edit out, extent.start)
     wire.put(edit out, extent.length)
   }
+}
 
-  out
+pub fn Details.decode(bytes: [u8]) -> Details {
+  var reader = Reader.new(bytes)
+  var details = Details { size: reader.number(), checksum: reader.checksum(), extents: [] }
+  while not reader.is_done() {
+    details.extents.push(Extent { start: reader.number(), length: reader.number() })
+  }
+
+  details
 }
 
 pub fn Entry.decode(bytes: [u8]) -> Entry {
-  var reader = Reader.new(bytes)
-  name = reader.sized_bytes().utf8() else fail Problem.damaged
-  var entry = Entry { name, size: reader.number(), checksum: reader.checksum(), extents: [] }
-  while not reader.is_done() {
-    entry.extents.push(Extent { start: reader.number(), length: reader.number() })
-  }
-
-  entry
+  (name, details) = split(bytes)
+  Entry { name: name.utf8() else fail Problem.damaged, details: Details.decode(details) }
 }
 
-// Returns an encoded entry's name, without decoding the rest.
-pub fn name_in(bytes: [u8]) -> [u8] {
+// Returns an encoded entry's name and its encoded details.
+pub fn split(bytes: [u8]) -> ([u8], [u8]) {
   var reader = Reader.new(bytes)
-  reader.sized_bytes()
+  name = reader.sized_bytes()
+  (name, bytes[reader.at..])
 }

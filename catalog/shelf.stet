@@ -4,58 +4,122 @@
 // A record that adds a file is its entry's size times two, and then the entry. One that removes a
 // file is the offset of the record that added it times two, plus one.
 
-import xxh
+import leb128
 import ../disk/blocks { Link }
 import ../disk/layout { Layout }
 import ../disk/log { Flush, Log, appends_or_shrinks }
 import ../disk/wire { Reader }
 import ../problem { Problem }
 import ../shared/record { ShelfTotals, Span }
-import ./entry { Entry, name_in }
-import ./name_index { NameIndex }
+import ./entry { Details, Entry, split }
+import ./key { Key, Sample }
+import ./table { Position, Table, can_hold, item_size }
 
 pub type Shelf {
   pub readonly log: Log = Log.new(),
   // `live_bytes` is the size of the records that add the files which are still there.
   pub readonly totals: ShelfTotals = ShelfTotals { files: 0, live_bytes: 0 },
-  // This is made at the first lookup, and lets later ones read just the block that they need.
+  // This is made at the first lookup, and lets most later ones do without the device.
   lookup: Lookup? = none,
 }
 
-data Lookup { links: List<Link>, names: NameIndex }
+// The table has an item for each file. Its value is the offset of the file's record, and then the
+// file's details. An item that would be too long has only the offset, and the record has to be
+// read.
+data Lookup { links: List<Link>, sample: Sample, table: Table }
 
-// A file's entry, and the record that it's in.
-pub data Found { entry: Entry, span: Span }
+// A name that's being looked up. This is only good until its shelf is next flushed.
+pub data Query { name: [u8], key: Key, hash: u64 }
 
-pub fn hash_of(name: [u8]) -> u64 { xxh.xxh64(name) }
+// A file's details, its record, and its item in the table.
+pub data Found { details: Details, span: Span, item: Position }
 
 pub fn Shelf.empty() -> Shelf { Shelf {} }
 
 pub fn Shelf.new(take log: Log, totals: ShelfTotals) -> Shelf { Shelf { log, totals } }
 
-pub fn Shelf.find(edit self, layout: Layout, name: Str) -> Found? {
-  if @lookup is none { @lookup = @make_lookup(layout) }
+// Starts to look up a name. Work that's done between this and `find` overlaps the wait for memory.
+pub inline fn Shelf.query(edit self, layout: Layout, name: [u8]) -> Query {
+  from name
+
+  if @lookup is none { @lookup = @make_lookup(layout, name) }
   lookup = @lookup else panic("it was just made")
-  for offset in lookup.names.candidates(hash_of(name)) {
-    found = @read_entry(layout, lookup.links, offset)
-    if found.entry.name == name { return found }
+  key = lookup.sample.key_for(name)
+  hash = key.hash()
+  lookup.table.prefetch(hash)
+  Query { name, key, hash }
+}
+
+pub fn Shelf.find(self, layout: Layout, query: Query) -> Found? {
+  lookup = @lookup else panic("a query makes the lookup")
+  var from: Size = 0
+  while lookup.table.find(query.key, query.hash, from) is some(item) {
+    value = lookup.table.value(item, query.key)
+    var reader = Reader.new(value)
+    offset = reader.number()
+    if not reader.is_done() {
+      details = value[reader.at..]
+      span = Span { offset, size: record_size(query.name.size, details.size) }
+      return Found { details: Details.decode(details), span, item }
+    }
+
+    (entry, span) = @read_entry(layout, lookup.links, offset)
+    if entry.name.bytes == query.name { return Found { details: entry.details, span, item } }
+    from = item + 1
   }
 
   none
 }
 
-fn Shelf.make_lookup(self, layout: Layout) -> Lookup {
+// `sought` is the sample name if the shelf has no other.
+fn Shelf.make_lookup(self, layout: Layout, sought: [u8]) -> Lookup {
   chain = @log.read(layout)
   live = live_records(chain.bytes)
-  var names = NameIndex.with_room_for(live.size)
-  for record in live { names.add(hash_of(name_in(record.entry)), record.offset) }
-  Lookup { links: chain.links, names }
+  sample = Sample.of(if live.last() is some(record) { split(record.entry).0 } else { sought })
+
+  // Some of the records show how large a table they'll all need.
+  var size = 0
+  some_records = live.last_items(32)
+  for record in some_records {
+    (name, details) = split(record.entry)
+    key = sample.key_for(name)
+    size += item_size(
+      key,
+      wire.size_of(record.offset) + part_kept(key, record.offset, details).size,
+    )
+  }
+
+  table = Table.with_room_for(size * live.size / max(1, some_records.size))
+  var lookup = Lookup { links: chain.links, sample, table }
+  for record in live {
+    (name, details) = split(record.entry)
+    key = sample.key_for(name)
+    lookup.add(key, key.hash(), record.offset, details)
+  }
+
+  lookup
 }
 
-fn Shelf.read_entry(self, layout: Layout, links: [Link], offset: Size) -> Found {
-  // An entry is rarely longer than this, so one read usually gets both its size and all of it.
-  usual_size = 96
-  var bytes = @log.read_part(layout, links, offset, min(usual_size, @log.size() - offset))
+// Returns the encoded details if they can be kept in the table, and otherwise no bytes.
+inline fn part_kept(key: Key, offset: Size, details: [u8]) -> [u8] {
+  from details
+
+  if key.is_exact() and can_hold(key, wire.size_of(offset) + details.size) { details } else { [] }
+}
+
+fn Lookup.add(edit self, key: Key, hash: u64, offset: Size, details: [u8]) {
+  var value = List<u8>()
+  value.reserve(64)
+  wire.put(edit value, offset)
+  value.extend(part_kept(key, offset, details))
+  @table.add(key, hash, value)
+}
+
+fn Shelf.read_entry(self, layout: Layout, links: [Link], offset: Size) -> (Entry, Span) {
+  // The first read goes to the end of a block, which usually gets the record's size and all of it.
+  to_block_end = layout.payload() - offset % layout.payload()
+  first_size = min(max(to_block_end, leb128.max_size), @log.size() - offset)
+  var bytes = @log.read_part(layout, links, offset, first_size)
   var header = Reader.new(bytes)
   entry_size = header.number() / 2
   entry_start = header.at
@@ -64,7 +128,7 @@ fn Shelf.read_entry(self, layout: Layout, links: [Link], offset: Size) -> Found 
     bytes.extend(@log.read_part(layout, links, offset + bytes.size, size - bytes.size))
   }
 
-  Found { entry: Entry.decode(bytes[entry_start..size]), span: Span { offset, size } }
+  (Entry.decode(bytes[entry_start..size]), Span { offset, size })
 }
 
 pub fn Shelf.entries(self, layout: Layout) -> List<Entry> {
@@ -72,9 +136,22 @@ pub fn Shelf.entries(self, layout: Layout) -> List<Entry> {
 }
 
 // Adds an encoded entry, whose name mustn't be on the shelf already. Returns its record's size.
-pub fn Shelf.add(edit self, entry: [u8]) -> ignorable Size {
+pub fn Shelf.add(edit self, query: Query, entry: [u8]) -> ignorable Size {
+  edit lookup = @lookup else panic("a query makes the lookup")
+  details = entry[wire.size_of(query.name.size) + query.name.size..]
+  lookup.add(query.key, query.hash, @log.size(), details)
+  @record_addition(entry)
+}
+
+pub fn Shelf.remove(edit self, query: Query, found: Found) {
+  edit lookup = @lookup else panic("a query makes the lookup")
+  lookup.table.remove(found.item, query.hash)
+  @record_removal(found.span)
+}
+
+// Startup calls these two directly, since it has no lookup to keep up to date.
+pub fn Shelf.record_addition(edit self, entry: [u8]) -> ignorable Size {
   offset = @log.size()
-  if edit @lookup is some(lookup) { lookup.names.add(hash_of(name_in(entry)), offset) }
   put_entry(edit @log.waiting, entry)
   size = @log.size() - offset
   @totals.files += 1
@@ -82,15 +159,6 @@ pub fn Shelf.add(edit self, entry: [u8]) -> ignorable Size {
   size
 }
 
-pub fn Shelf.remove(edit self, found: Found) {
-  if edit @lookup is some(lookup) {
-    lookup.names.remove(hash_of(found.entry.name), found.span.offset)
-  }
-
-  @record_removal(found.span)
-}
-
-// Startup calls this directly, since it has no lookup to keep up to date.
 pub fn Shelf.record_removal(edit self, span: Span) {
   if @totals.files == 0 or span.size > @totals.live_bytes or span.offset >= @log.size() {
     fail Problem.damaged
@@ -134,6 +202,11 @@ pub fn Shelf.flush(edit self, layout: Layout, plan: Flush, targets: [Size]) {
 fn put_entry(edit out: List<u8>, entry: [u8]) {
   wire.put(edit out, 2 * entry.size)
   out.extend(entry)
+}
+
+fn record_size(name_size: Size, details_size: Size) -> Size {
+  entry_size = wire.size_of(name_size) + name_size + details_size
+  wire.size_of(2 * entry_size) + entry_size
 }
 
 data Added { offset: Size, entry: [u8], is_live: Bool = true }

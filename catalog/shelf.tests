@@ -14,23 +14,34 @@ fn flush(edit shelf: Shelf, edit next: Size) {
   if plan.is_condensing { expect shelf.log.blocks(small) < before }
 }
 
-fn entry_for(name: Str, size: Size = 1) -> Entry {
-  Entry { name, size, checksum: 5, extents: [Extent { start: size, length: 2 }] }
+fn details_for(size: Size, pieces: Size = 1) -> Details {
+  Details { size, checksum: 5, extents: List.filled(pieces, Extent { start: size, length: 2 }) }
+}
+
+fn encode(name: Str, details: Details) -> List<u8> {
+  var entry = List<u8>()
+  wire.put_bytes(edit entry, name)
+  details.put(edit entry)
+  entry
 }
 
 test "a shelf agrees with a Map" (seed: u32) {
-  var rng = random.new(seed), shelf = Shelf.empty(), plain = Map<Text, Entry>(), next: Size = 0
+  var rng = random.new(seed), shelf = Shelf.empty(), plain = Map<Text, Details>(), next: Size = 0
   for step in 0..120 {
     // Some names are empty, and some span several blocks.
     name = "é".repeat(rng.below(15).pow(2))
-    found = shelf.find(small, name)
-    expect found?.entry == plain.get(name)
+    query = shelf.query(small, name)
+    found = shelf.find(small, query)
+    expect found?.details == plain.get(name)
     if found is some(file) {
-      shelf.remove(file)
+      record = shelf.log.read(small).bytes[file.span.offset..][..file.span.size].list()
+      expect live_records(record).map(added => added.entry.list()) == [encode(name, file.details)]
+      shelf.remove(query, file)
       _ = plain.swap_remove(name)
     } else {
-      shelf.add(entry_for(name, step).encode())
-      plain[name] = entry_for(name, step)
+      // Some files have too many pieces for the table.
+      plain[name] = details_for(step, 1 << rng.below(6))
+      shelf.add(query, encode(name, plain[name]))
     }
 
     if rng.chance(0.2) { flush(edit shelf, edit next) }
@@ -39,23 +50,19 @@ test "a shelf agrees with a Map" (seed: u32) {
     expect shelf.totals.files == plain.size
   }
 
-  expect Map.of(shelf.entries(small), entry => (entry.name, entry)) == plain
+  expect Map.of(shelf.entries(small), entry => (entry.name, entry.details)) == plain
 }
 
-test "names whose hashes have the same tag are told apart" {
-  var seen = Map<u64, Text>()
-  for number in 0..100_000 {
-    name = "photo-{number}"
-    twin = seen.get_or_insert((hash_of(name) <<% 1) >> 41, name)
-    if twin == name { continue }
+test "long names that have the same key are told apart" {
+  var shelf = Shelf.empty()
+  _ = shelf.query(small, "sample")
+  (name, twin) = ("a".repeat(100), "b".repeat(100))
+  query = shelf.query(small, name)
+  twin_query = Query { ..query, name: twin }
+  shelf.add(twin_query, encode(twin, details_for(1)))
+  expect shelf.find(small, query) is none
 
-    var shelf = Shelf.empty()
-    shelf.add(entry_for(twin).encode())
-    expect shelf.find(small, name) is none
-    shelf.add(entry_for(name).encode())
-    expect shelf.find(small, name)?.entry == entry_for(name)
-    return
-  }
-
-  panic("no two names had the same tag")
+  shelf.add(query, encode(name, details_for(2)))
+  expect shelf.find(small, query)?.details == details_for(2)
+  expect shelf.find(small, twin_query)?.details == details_for(1)
 }

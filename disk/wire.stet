@@ -5,6 +5,9 @@ import ../problem { Problem }
 
 pub fn put(edit out: List<u8>, number: Size) { leb128.put(edit out, u64(number)) }
 
+// How many bytes `put` writes for a number.
+pub fn size_of(number: Size) -> Size { (u64(number) | 1).bit_width().ceil_div(7) }
+
 pub fn put_bytes(edit out: List<u8>, bytes: [u8]) {
   put(edit out, bytes.size)
   out.extend(bytes)

@@ -30,7 +30,7 @@ pub fn audit(volume: Volume) -> Usage {
 
   for shelf in volume.catalog.shelves {
     for entry in shelf.entries(layout) {
-      for extent in entry.extents {
+      for extent in entry.details.extents {
         unclaimed.claim_extent(extent)
         usage.file_blocks += extent.length
       }

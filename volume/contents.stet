@@ -1,6 +1,6 @@
 // A file's bytes on the device.
 
-import ../catalog/entry { Entry }
+import ../catalog/entry { Details }
 import ../disk/blocks
 import ../disk/checksum
 import ../disk/extent { Extent }
@@ -11,46 +11,61 @@ import ../problem { Problem }
 // Even an empty file has a block, so that deleting any file frees more than recording that takes.
 pub fn blocks_for(layout: Layout, size: Size) -> Size { max(1, size.ceil_div(layout.block_size)) }
 
-// Writes a file to the extents that were allocated for it, and returns its entry.
-pub fn write(layout: Layout, name: Str, bytes: [u8], take extents: List<Extent>) -> Entry {
-  var rest = bytes
+// A file's bytes, and what one pass over them found. `blank` is how many zeros they start with.
+pub data Scanned { bytes: [u8], blank: Size, checksum: u32 }
+
+pub fn scan(bytes: [u8]) -> Scanned {
+  blank = zeros.leading(bytes)
+  Scanned { bytes, blank, checksum: checksum.after_zeros(bytes, blank) }
+}
+
+// Pads each file's last block with zeros.
+pub type Writer {
+  block: List<u8>,
+  // The block is all zeros from here on.
+  filled: Size = 0,
+}
+
+pub fn Writer.new(layout: Layout) -> Writer {
+  Writer { block: List.filled(layout.block_size, u8(0)) }
+}
+
+// Writes a file to the extents that were allocated for it.
+pub fn Writer.write(edit self, file: Scanned, extents: [Extent]) {
+  var rest = file.bytes
   for extent in extents {
-    whole = min(extent.length, rest.size / layout.block_size)
-    if whole > 0 {
-      blocks.write(extent.start, rest[..whole * layout.block_size])
-    }
+    whole = min(extent.length, rest.size / @block.size)
+    if whole > 0 { blocks.write(extent.start, rest[..whole * @block.size]) }
 
-    rest = rest[whole * layout.block_size..]
+    rest = rest[whole * @block.size..]
     if whole < extent.length {
-      var last = List.filled(layout.block_size, u8(0))
-      last[..rest.size].copy_from(rest)
-      blocks.write(extent.start + whole, last)
+      @pad(if file.blank == file.bytes.size { [] } else { rest })
+      blocks.write(extent.start + whole, @block)
     }
-  }
-
-  Entry {
-    name,
-    size: bytes.size,
-    checksum: checksum.after_zeros(bytes, zeros.leading(bytes)),
-    extents,
   }
 }
 
-pub fn read(layout: Layout, entry: Entry) -> List<u8> {
-  count = blocks_for(layout, entry.size)
+fn Writer.pad(edit self, bytes: [u8]) {
+  if not bytes.is_empty() { @block[..bytes.size].copy_from(bytes) }
+  if bytes.size < @filled { @block[bytes.size..@filled].fill(0) }
+  @filled = bytes.size
+}
+
+pub fn read(layout: Layout, details: Details) -> List<u8> {
+  count = blocks_for(layout, details.size)
   is_sound = count <= layout.blocks
-    and entry.extents.all(extent => extent.end() <= layout.blocks)
-    and entry.extents.sum(extent => i128(extent.length)) == count
+    and details.extents.all(extent => extent.end() <= layout.blocks)
+    and details.extents.sum(extent => i128(extent.length)) == count
   if not is_sound { fail Problem.damaged }
 
   var bytes = List.filled(count * layout.block_size, u8(0)), at = 0
-  for extent in entry.extents {
+  for extent in details.extents {
     size = extent.length * layout.block_size
     blocks.read(extent.start, edit bytes[at..at + size])
     at += size
   }
 
-  bytes.truncate(entry.size)
-  if checksum.after_zeros(bytes, zeros.leading(bytes)) != entry.checksum { fail Problem.damaged }
+  bytes.truncate(details.size)
+  if scan(bytes).checksum != details.checksum { fail Problem.damaged }
   bytes
 }

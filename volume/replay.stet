@@ -22,7 +22,7 @@ pub fn replay(layout: Layout, start: Size, records: [u8]) -> Replayed {
     match record.event {
       :allocated(extent, longest) => state.regions[record.index].redo_allocate(extent, longest)
       :freed(extent) => state.regions[record.index].redo_free(extent)
-      :added(entry) => state.shelves[record.index].add(entry)
+      :added(entry) => state.shelves[record.index].record_addition(entry)
       :removed(span) => state.shelves[record.index].record_removal(span)
       :region_flushed(_, _) | :shelf_flushed(_, _) => {}
     }

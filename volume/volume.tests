@@ -1,5 +1,5 @@
 import random
-import ../catalog/entry { Entry }
+import ../catalog/entry { Details, Entry }
 import ../device { Device }
 import ../disk/extent { Extent }
 import ../disk/fixtures { small, small_disk }
@@ -8,7 +8,8 @@ with Device = small_disk()
 
 fn add_file(edit volume: Volume, name: Str, blocks: Size) {
   extents = volume.space.allocate(edit volume.shared, blocks)
-  volume.catalog.add(edit volume.shared, Entry { name, size: 0, checksum: 0, extents })
+  search = volume.catalog.search(name)
+  volume.catalog.add(edit volume.shared, search, Details { size: 0, checksum: 0, extents })
 }
 
 fn free_runs(volume: Volume) -> List<List<Extent>> {
@@ -23,9 +24,10 @@ test "mounting gives back what was committed, whichever logs had been flushed" (
   var rng = random.new(seed), volume = Volume.format(small, 1)
   for _ in 0..60 {
     name = "file {rng.below(20)}"
-    if volume.catalog.find(name) is some(found) {
-      volume.catalog.remove(edit volume.shared, found)
-      for extent in found.entry.extents { volume.space.free(edit volume.shared, extent) }
+    search = volume.catalog.search(name)
+    if volume.catalog.find(search) is some(found) {
+      volume.catalog.remove(edit volume.shared, search, found)
+      for extent in found.details.extents { volume.space.free(edit volume.shared, extent) }
     } else {
       add_file(edit volume, name, 1 + rng.below(30))
     }
