@@ -37,6 +37,23 @@ pub fn Bitmap.mark(edit self, extent: Extent, use: Use) -> Bool {
   true
 }
 
+// Marks the free run that ends at `end` as used, and returns its start. The run may be empty.
+pub fn Bitmap.take_run_before(edit self, end: Size) -> Size {
+  require end <= @size
+
+  var start = end
+  while start > 0 {
+    below = (start - 1) % 64 + 1
+    edit word = @words[(start - 1) / 64]
+    count = (~(word <<% (64 - below))).leading_zeros()
+    if count == 0 { break }
+    word ^= low_bits(count) << (below - count)
+    start -= count
+  }
+
+  start
+}
+
 pub fn Bitmap.count_free(self) -> Int { @words.sum(word => word.count_ones()) }
 
 // Returns every run of blocks that have this use, in order, and each as long as it can be.

@@ -9,34 +9,48 @@ data Node { first: u32 = 0, last: u32 = 0, longest: u32 = 0 }
 
 // Node 1 is the root, and node n has the children 2n and 2n + 1. The second half of the nodes are
 // the leaves, one for each word of the bitmap.
-pub type FreeRanges { bitmap: Bitmap, nodes: List<Node> }
+//
+// The run at the region's end, from `tail` on, is left out of the bitmap and the tree, so that
+// filling a new region only moves that number. The block before it is never free.
+pub type FreeRanges { bitmap: Bitmap, nodes: List<Node>, tail: Size }
 
 pub fn FreeRanges.new(take bitmap: Bitmap) -> FreeRanges {
   require 1 <= bitmap.size <= 1 << 30
 
-  words = bitmap.words.size
-  leaves = 1 << u64(words - 1).bit_width()
-  var ranges = FreeRanges { bitmap, nodes: List.filled(2 * leaves, Node {}) }
-  ranges.refresh(0, words - 1)
+  tail = bitmap.take_run_before(bitmap.size)
+  leaves = 1 << u64(bitmap.words.size - 1).bit_width()
+  var ranges = FreeRanges { bitmap, nodes: List.filled(2 * leaves, Node {}), tail }
+  if tail > 0 { ranges.refresh(0, tail) }
   ranges
 }
 
-pub fn FreeRanges.longest(self) -> Size { @nodes[1].longest }
+pub fn FreeRanges.longest(self) -> Size { max(Size(@nodes[1].longest), @bitmap.size - @tail) }
 
 // Takes `length` blocks from the front of the first run that's long enough.
-pub fn FreeRanges.allocate(edit self, length: Size) -> Extent {
+pub inline fn FreeRanges.allocate(edit self, length: Size) -> Extent {
   require 1 <= length <= @longest()
+
+  if length > @nodes[1].longest {
+    @tail += length
+    return Extent { start: @tail - length, length }
+  }
 
   extent = Extent { start: @first_fit(length), length }
   @mark(extent, :used)
+  @refresh(extent.start, extent.end())
   extent
 }
 
-pub fn FreeRanges.release(edit self, extent: Extent) { @mark(extent, :free) }
+pub fn FreeRanges.release(edit self, extent: Extent) {
+  @mark(extent, :free)
+  if extent.end() == @tail { @tail = @bitmap.take_run_before(@tail) }
+  @refresh(min(extent.start, @tail), extent.end())
+}
 
 fn FreeRanges.mark(edit self, extent: Extent, use: Use) {
-  if not @bitmap.mark(extent, use) { panic("a block was allocated or freed twice") }
-  @refresh(extent.start / 64, (extent.end() - 1) / 64)
+  if extent.end() > @tail or not @bitmap.mark(extent, use) {
+    panic("a block was allocated or freed twice")
+  }
 }
 
 fn FreeRanges.first_fit(self, length: Size) -> Int {
@@ -44,15 +58,13 @@ fn FreeRanges.first_fit(self, length: Size) -> Int {
   var node = 1, start = 0, half = leaves * 32
   while node < leaves {
     left = @nodes[2 * node]
-    if left.longest >= length {
-      node = 2 * node
-    } else if left.last + @nodes[2 * node + 1].first >= length {
+    goes_right = left.longest < length
+    if goes_right & (left.last + @nodes[2 * node + 1].first >= length) {
       return start + half - left.last
-    } else {
-      node = 2 * node + 1
-      start += half
     }
 
+    node = 2 * node + Int(goes_right)
+    start += half * Int(goes_right)
     half /= 2
   }
 
@@ -71,19 +83,28 @@ fn run_starts(word: u64, length: Int) -> u64 {
   starts
 }
 
-// Brings the tree up to date with these words of the bitmap.
-fn FreeRanges.refresh(edit self, first_word: Int, last_word: Int) {
+// Brings the tree up to date with the bitmap's blocks from `start` to `end`.
+fn FreeRanges.refresh(edit self, start: Int, end: Int) {
   leaves = @nodes.size / 2
-  for at in first_word..=last_word { @nodes[leaves + at] = leaf(@bitmap.words[at]) }
+  var low = leaves + start / 64, high = leaves + (end - 1) / 64, half: u32 = 64
+  for node in low..=high { @nodes[node] = leaf(@bitmap.words[node - leaves]) }
 
-  var low = leaves + first_word, high = leaves + last_word, half: u32 = 64
-  while low > 1 {
+  while low < high {
     low /= 2
     high /= 2
     for node in low..=high {
       @nodes[node] = parent(@nodes[2 * node], @nodes[2 * node + 1], half)
     }
 
+    half *= 2
+  }
+
+  // From here there's one node on each level. If it hasn't changed, neither have those above it.
+  while low > 1 {
+    low /= 2
+    fresh = parent(@nodes[2 * low], @nodes[2 * low + 1], half)
+    if fresh == @nodes[low] { break }
+    @nodes[low] = fresh
     half *= 2
   }
 }

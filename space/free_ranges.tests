@@ -22,10 +22,12 @@ test "free ranges agree with a Bool for each block" (seed: u32) {
   var plain = List.filled(size, true), taken = List<Extent>()
   for _ in 0..80 {
     runs = plain_runs(plain, true)
-    expect ranges.bitmap.runs(:free) == runs
-    expect ranges.bitmap.runs(:used) == plain_runs(plain, false)
+    var whole = copy ranges.bitmap
+    expect whole.mark(Extent { start: ranges.tail, length: size - ranges.tail }, :free)
+    expect whole.runs(:free) == runs
+    expect whole.runs(:used) == plain_runs(plain, false)
     expect ranges.longest() == (runs.map(run => run.length).max() else 0)
-    expect FreeRanges.new(ranges.bitmap).nodes == ranges.nodes
+    expect FreeRanges.new(whole) == ranges
 
     length = 1 + rng.below(1 << rng.below(9))
     if rng.chance(0.7) and runs.first_where(run => run.length >= length) is some(fit) {

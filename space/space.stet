@@ -53,6 +53,10 @@ pub fn Space.allocate(edit self, edit shared: SharedLog, count: Size) -> List<Ex
 
   claim if succeeds { result.sum(extent => Int(extent.length)) == count }
 
+  if count > 0 and @first_loaded_with(count) is some(index) {
+    return [@allocate_from(edit shared, index, count)]
+  }
+
   var extents = List<Extent>(), wanted = count
   while wanted > 0 {
     // A piece that's only a little longer isn't worth a load.
@@ -61,7 +65,9 @@ pub fn Space.allocate(edit self, edit shared: SharedLog, count: Size) -> List<Ex
       @load_for(min(wanted, @longest_unloaded))
     }
 
-    extent = @allocate_from_loaded(edit shared, min(wanted, @longest_loaded()))
+    length = min(wanted, @longest_loaded())
+    index = @first_loaded_with(length) else panic("a loaded region has room")
+    extent = @allocate_from(edit shared, index, length)
     extents.push(extent)
     wanted -= extent.length
   }
@@ -80,9 +86,11 @@ fn Space.longest_loaded(self) -> Size {
   longest
 }
 
-fn Space.allocate_from_loaded(edit self, edit shared: SharedLog, length: Size) -> Extent {
-  fit = @loaded.first_where(index => not @regions[index].summary.rules_out(length))
-  index: Size = fit else panic("a loaded region has room")
+fn Space.first_loaded_with(self, length: Size) -> Size? {
+  @loaded.first_where(index => not @regions[index].summary.rules_out(length))
+}
+
+fn Space.allocate_from(edit self, edit shared: SharedLog, index: Size, length: Size) -> Extent {
   edit region = @regions[index]
   extent = region.allocate(length)
   shared.append(index, :allocated(extent, region.summary.longest))
