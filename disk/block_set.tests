@@ -1,8 +1,8 @@
 import random
 
-test "a set of blocks agrees with a Set, across words and pages" (seed: u32) {
+test "a set of blocks agrees with a Set, near and far" (seed: u32) {
   var rng = random.new(seed), set = BlockSet.new(), plain = Set<Int>()
-  base = [0, page_blocks - 150, (1 << 40) - 150][rng.below(3)]
+  base = [0, 64 * near_words - 150, (1 << 40) - 150][rng.below(3)]
   for _ in 0..100 {
     block = base + rng.below(300)
     if rng.chance(0.2) {
