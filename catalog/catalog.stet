@@ -55,7 +55,7 @@ pub fn Catalog.add(edit self, edit shared: SharedLog, search: Search, details: D
 
 // The catalog mustn't have changed since the file was found.
 pub fn Catalog.remove(edit self, edit shared: SharedLog, search: Search, found: Found) {
-  @shelves[search.index].remove(search.query, found)
+  @shelves[search.index].remove(found)
   shared.append(search.index, :removed(found.span))
   @files -= 1
   @live_bytes -= found.span.size

@@ -2,12 +2,13 @@
 // extension, so a key leaves out what its name shares with a sample name.
 
 import xxh
+import ../disk/wire
 
 // This many bytes can be left out at each end, so that both counts fit in one byte.
 const most_shared = 15
 
 // A key keeps this many bytes of a name at most. Any longer name gets a key that's only a hash.
-const longest_middle = 44
+const longest_middle = 100
 
 // A key's first byte is the size of its middle, or else this.
 const hashed = 255
@@ -44,8 +45,7 @@ pub inline fn Sample.key_for(self, name: [u8]) -> Key {
     return Key { head: (xxh.xxh64(name) <<% 8) | hashed, rest: [] }
   }
 
-  first = if front + 8 <= name.size { name.load_le64(front) } else { middle.load_le64_padded() }
-  head = (first <<% 16) | u64((front << 12) | (back << 8) | middle.size)
+  head = (first_word(name[front..]) <<% 16) | u64((front << 12) | (back << 8) | middle.size)
   Key { head: head & head_mask(head), rest: middle[min(middle.size, 6)..] }
 }
 
@@ -76,17 +76,22 @@ fn mix(word: u64) -> u64 {
   word.mul_high(odd) ^ (word *% odd)
 }
 
-// These three work on the key at the start of some bytes, of which there must be at least eight.
-pub inline fn Key.store(self, edit out: [u8]) {
-  out.store_le64(0, @head)
-  for at, byte in @rest { out[8 + at] = byte }
+pub inline fn Key.put(self, edit out: List<u8>) {
+  wire.put_low_bytes(edit out, @head, min(@size(), 8))
+  for byte in @rest { out.push(byte) }
 }
 
+// Returns the key that some bytes start with.
 pub inline fn Key.load(bytes: [u8]) -> Key {
-  head = bytes.load_le64(0)
-  Key { head: head & head_mask(head), rest: bytes[8..max(8, size_of(head))] }
+  head = first_word(bytes)
+  size = size_of(head)
+  Key { head: head & head_mask(head), rest: bytes[min(size, 8)..size] }
 }
 
+// Whether some bytes start with this key, given that they start with a key.
 pub inline fn Key.is_at(self, bytes: [u8]) -> Bool {
-  (bytes.load_le64(0) & head_mask(@head)) == @head and bytes[8..8 + @rest.size] == @rest
+  (first_word(bytes) & head_mask(@head)) == @head
+    and (@rest.is_empty() or bytes[8..8 + @rest.size] == @rest)
 }
+
+inline fn first_word(bytes: [u8]) -> u64 { bytes.le64(0) else bytes.load_le64_padded() }

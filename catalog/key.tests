@@ -2,15 +2,15 @@ import random { Rng }
 
 // Makes names that share any number of bytes at either end, and that overlap themselves.
 fn any_name(edit rng: Rng) -> List<u8> {
-  var name = List.filled(rng.below(1 << rng.below(8)), u8(rng.below(2)))
+  var name = List.filled(rng.below(1 << rng.below(9)), u8(rng.below(2)))
   for _ in 0..min(name.size, rng.below(3)) { name[rng.below(name.size)] = u8(rng.below(3)) }
   name
 }
 
 fn stored(key: Key) -> List<u8> {
-  var bytes = List.filled(max(8, key.size()), u8(0))
-  key.store(edit bytes)
-  bytes.truncate(key.size())
+  var bytes = List<u8>()
+  key.put(edit bytes)
+  expect bytes.size == key.size()
   bytes
 }
 
@@ -33,7 +33,7 @@ test "a key is what the plain version gives, and matches no other name's" (seed:
     expect key.is_exact() == (plain.size <= 2 + longest_middle)
     if key.is_exact() { expect stored(key) == plain }
 
-    item = stored(key) + rng.bytes(8)
+    item = stored(key) + rng.bytes(rng.below(9))
     expect Key.load(item) == key and key.is_at(item)
     expect sample.key_for(other).is_at(item) == (other == name)
   }

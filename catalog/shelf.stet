@@ -13,7 +13,7 @@ import ../problem { Problem }
 import ../shared/record { ShelfTotals, Span }
 import ./entry { Details, Entry, split }
 import ./key { Key, Sample }
-import ./table { Position, Table, can_hold, item_size }
+import ./table { Position, Table, can_hold }
 
 pub type Shelf {
   pub readonly log: Log = Log.new(),
@@ -52,8 +52,8 @@ pub inline fn Shelf.query(edit self, layout: Layout, name: [u8]) -> Query {
 
 pub fn Shelf.find(self, layout: Layout, query: Query) -> Found? {
   lookup = @lookup else panic("a query makes the lookup")
-  var from: Size = 0
-  while lookup.table.find(query.key, query.hash, from) is some(item) {
+  var tried: Position? = none
+  while lookup.table.find(query.key, query.hash, tried) is some(item) {
     value = lookup.table.value(item, query.key)
     var reader = Reader.new(value)
     offset = reader.number()
@@ -65,7 +65,7 @@ pub fn Shelf.find(self, layout: Layout, query: Query) -> Found? {
 
     (entry, span) = @read_entry(layout, lookup.links, offset)
     if entry.name.bytes == query.name { return Found { details: entry.details, span, item } }
-    from = item + 1
+    tried = item
   }
 
   none
@@ -77,20 +77,7 @@ fn Shelf.make_lookup(self, layout: Layout, sought: [u8]) -> Lookup {
   live = live_records(chain.bytes)
   sample = Sample.of(if live.last() is some(record) { split(record.entry).0 } else { sought })
 
-  // Some of the records show how large a table they'll all need.
-  var size = 0
-  some_records = live.last_items(32)
-  for record in some_records {
-    (name, details) = split(record.entry)
-    key = sample.key_for(name)
-    size += item_size(
-      key,
-      wire.size_of(record.offset) + part_kept(key, record.offset, details).size,
-    )
-  }
-
-  table = Table.with_room_for(size * live.size / max(1, some_records.size))
-  var lookup = Lookup { links: chain.links, sample, table }
+  var lookup = Lookup { links: chain.links, sample, table: Table.with_room_for(live.size) }
   for record in live {
     (name, details) = split(record.entry)
     key = sample.key_for(name)
@@ -100,19 +87,13 @@ fn Shelf.make_lookup(self, layout: Layout, sought: [u8]) -> Lookup {
   lookup
 }
 
-// Returns the encoded details if they can be kept in the table, and otherwise no bytes.
-inline fn part_kept(key: Key, offset: Size, details: [u8]) -> [u8] {
-  from details
-
-  if key.is_exact() and can_hold(key, wire.size_of(offset) + details.size) { details } else { [] }
-}
-
 fn Lookup.add(edit self, key: Key, hash: u64, offset: Size, details: [u8]) {
-  var value = List<u8>()
-  value.reserve(64)
-  wire.put(edit value, offset)
-  value.extend(part_kept(key, offset, details))
-  @table.add(key, hash, value)
+  size = wire.size_of(offset) + details.size
+  kept = if key.is_exact() and can_hold(key, size) { details } else { [] }
+  @table.add(key, hash, wire.size_of(offset) + kept.size, (edit out) => {
+    wire.put(edit out, offset)
+    out.extend(kept)
+  })
 }
 
 fn Shelf.read_entry(self, layout: Layout, links: [Link], offset: Size) -> (Entry, Span) {
@@ -143,9 +124,9 @@ pub fn Shelf.add(edit self, query: Query, entry: [u8]) -> ignorable Size {
   @record_addition(entry)
 }
 
-pub fn Shelf.remove(edit self, query: Query, found: Found) {
+pub fn Shelf.remove(edit self, found: Found) {
   edit lookup = @lookup else panic("a query makes the lookup")
-  lookup.table.remove(found.item, query.hash)
+  lookup.table.remove(found.item)
   @record_removal(found.span)
 }
 

@@ -36,11 +36,11 @@ test "a shelf agrees with a Map" (seed: u32) {
     if found is some(file) {
       record = shelf.log.read(small).bytes[file.span.offset..][..file.span.size].list()
       expect live_records(record).map(added => added.entry.list()) == [encode(name, file.details)]
-      shelf.remove(query, file)
+      shelf.remove(file)
       _ = plain.swap_remove(name)
     } else {
       // Some files have too many pieces for the table.
-      plain[name] = details_for(step, 1 << rng.below(6))
+      plain[name] = details_for(step, 1 << rng.below(7))
       shelf.add(query, encode(name, plain[name]))
     }
 
@@ -56,7 +56,7 @@ test "a shelf agrees with a Map" (seed: u32) {
 test "long names that have the same key are told apart" {
   var shelf = Shelf.empty()
   _ = shelf.query(small, "sample")
-  (name, twin) = ("a".repeat(100), "b".repeat(100))
+  (name, twin) = ("a".repeat(200), "b".repeat(200))
   query = shelf.query(small, name)
   twin_query = Query { ..query, name: twin }
   shelf.add(twin_query, encode(twin, details_for(1)))

@@ -8,6 +8,15 @@ pub fn put(edit out: List<u8>, number: Size) { leb128.put(edit out, u64(number))
 // How many bytes `put` writes for a number.
 pub fn size_of(number: Size) -> Size { (u64(number) | 1).bit_width().ceil_div(7) }
 
+// Appends the first `count` bytes of a word, without a branch on how many that is.
+pub inline fn put_low_bytes(edit out: List<u8>, word: u64, count: Size) {
+  require count <= 8
+
+  end = out.size + count
+  out.put_le64(word)
+  out.truncate(end)
+}
+
 pub fn put_bytes(edit out: List<u8>, bytes: [u8]) {
   put(edit out, bytes.size)
   out.extend(bytes)
