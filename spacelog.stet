@@ -59,7 +59,7 @@ pub fn FileSystem.write(edit self, name: Str, bytes: [u8]) fails Problem uses De
   @make_room(count + reserve.for_name(@volume.layout, name))
 
   // The catalog's part of memory is on its way to the cache while the bytes are scanned.
-  search = @volume.catalog.search(name)
+  search = @volume.catalog.search(name, :absent)
   file = contents.scan(bytes)
   replaced = @volume.catalog.find(search)
 

@@ -8,7 +8,7 @@ import ../shared/record { Checkpoint }
 import ../shared/shared_log { SharedLog }
 import ../space/space { Space }
 import ./entry { Details }
-import ./shelf { Found, Query, Shelf }
+import ./shelf { Expected, Found, Query, Shelf }
 
 // There are as many shelves as regions.
 pub type Catalog {
@@ -32,11 +32,11 @@ pub fn Catalog.new(layout: Layout, take shelves: List<Shelf>) -> Catalog {
 pub data Search { index: Size, query: Query }
 
 // Starts to look up a name. Work that's done between this and `find` overlaps the wait for memory.
-pub fn Catalog.search(edit self, name: Str) -> Search {
+pub fn Catalog.search(edit self, name: Str, expected: Expected = :present) -> Search {
   from name
 
   index = Size(xxh.xxh64(name) % u64(@shelves.size))
-  Search { index, query: @shelves[index].query(@layout, name) }
+  Search { index, query: @shelves[index].query(@layout, name, expected) }
 }
 
 pub fn Catalog.find(self, search: Search) -> Found? {

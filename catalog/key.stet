@@ -2,7 +2,6 @@
 // extension, so a key leaves out what its name shares with a sample name.
 
 import xxh
-import ../disk/wire
 
 // This many bytes can be left out at each end, so that both counts fit in one byte.
 const most_shared = 15
@@ -76,9 +75,10 @@ fn mix(word: u64) -> u64 {
   word.mul_high(odd) ^ (word *% odd)
 }
 
-pub inline fn Key.put(self, edit out: List<u8>) {
-  wire.put_low_bytes(edit out, @head, min(@size(), 8))
-  for byte in @rest { out.push(byte) }
+// Writes the key at the start of `out`, and may write over the rest of its first eight bytes.
+pub inline fn Key.store(self, edit out: [u8]) {
+  out.store_le64(0, @head)
+  for at, byte in @rest { out[8 + at] = byte }
 }
 
 // Returns the key that some bytes start with.

@@ -8,9 +8,9 @@ fn any_name(edit rng: Rng) -> List<u8> {
 }
 
 fn stored(key: Key) -> List<u8> {
-  var bytes = List<u8>()
-  key.put(edit bytes)
-  expect bytes.size == key.size()
+  var bytes = List.filled(max(8, key.size()), u8(0))
+  key.store(edit bytes)
+  bytes.truncate(key.size())
   bytes
 }
 

@@ -31,6 +31,9 @@ data Lookup { links: List<Link>, sample: Sample, table: Table }
 // A name that's being looked up. This is only good until its shelf is next flushed.
 pub data Query { name: [u8], key: Key, hash: u64 }
 
+// Whether a name is likely to be on the shelf. This only decides what's prefetched.
+pub type Expected = present | absent
+
 // A file's details, its record, and its item in the table.
 pub data Found { details: Details, span: Span, item: Position }
 
@@ -39,14 +42,15 @@ pub fn Shelf.empty() -> Shelf { Shelf {} }
 pub fn Shelf.new(take log: Log, totals: ShelfTotals) -> Shelf { Shelf { log, totals } }
 
 // Starts to look up a name. Work that's done between this and `find` overlaps the wait for memory.
-pub inline fn Shelf.query(edit self, layout: Layout, name: [u8]) -> Query {
+pub inline fn Shelf.query(edit self, layout: Layout, name: [u8], expected: Expected) -> Query {
   from name
 
   if @lookup is none { @lookup = @make_lookup(layout, name) }
   lookup = @lookup else panic("it was just made")
   key = lookup.sample.key_for(name)
   hash = key.hash()
-  lookup.table.prefetch(hash)
+  lookup.table.prefetch_tags(hash)
+  if expected == :present { lookup.table.prefetch_cells(hash) }
   Query { name, key, hash }
 }
 
@@ -68,6 +72,8 @@ pub fn Shelf.find(self, layout: Layout, query: Query) -> Found? {
     tried = item
   }
 
+  // The file is usually about to be added.
+  lookup.table.prefetch_free_cell(query.hash)
   none
 }
 
@@ -88,11 +94,11 @@ fn Shelf.make_lookup(self, layout: Layout, sought: [u8]) -> Lookup {
 }
 
 fn Lookup.add(edit self, key: Key, hash: u64, offset: Size, details: [u8]) {
-  size = wire.size_of(offset) + details.size
-  kept = if key.is_exact() and can_hold(key, size) { details } else { [] }
-  @table.add(key, hash, wire.size_of(offset) + kept.size, (edit out) => {
-    wire.put(edit out, offset)
-    out.extend(kept)
+  offset_size = wire.size_of(offset)
+  kept = if key.is_exact() and can_hold(key, offset_size + details.size) { details } else { [] }
+  @table.add(key, hash, offset_size + kept.size, (edit value) => {
+    wire.store(edit value, offset)
+    value[offset_size..].copy_from(kept)
   })
 }
 

@@ -30,7 +30,7 @@ test "a shelf agrees with a Map" (seed: u32) {
   for step in 0..120 {
     // Some names are empty, and some span several blocks.
     name = "é".repeat(rng.below(15).pow(2))
-    query = shelf.query(small, name)
+    query = shelf.query(small, name, :present)
     found = shelf.find(small, query)
     expect found?.details == plain.get(name)
     if found is some(file) {
@@ -55,9 +55,9 @@ test "a shelf agrees with a Map" (seed: u32) {
 
 test "long names that have the same key are told apart" {
   var shelf = Shelf.empty()
-  _ = shelf.query(small, "sample")
+  _ = shelf.query(small, "sample", :absent)
   (name, twin) = ("a".repeat(200), "b".repeat(200))
-  query = shelf.query(small, name)
+  query = shelf.query(small, name, :present)
   twin_query = Query { ..query, name: twin }
   shelf.add(twin_query, encode(twin, details_for(1)))
   expect shelf.find(small, query) is none

@@ -1,176 +1,199 @@
 // A hash table from keys to short values. A key may have several values.
 //
-// Items are packed into pages, in the order that they were added, and a slot says where one is. The
-// slots take only a few bytes each, so adding a new key touches little that isn't in the cache.
+// Each slot has a tag of one byte and a cell that holds its item. The tags are few enough to stay
+// near the processor, and say whether a key is new. A key's hash says about where its cell is too,
+// so a lookup loads both at once, and waits for memory only once.
 
+import masks
 import ./key { Key }
 
-// An item is its size, a key and a value. The size is one byte, with this bit set once it's
-// removed.
-const removed: u8 = 128
+// A tag is one of these, or else comes from the hash of the slot's key.
+const never_used: u8 = 0
+const vacated: u8 = 1
+
+// This many tags are tested at once. There are that many more after the last slot's, never used.
+const window = 16
+
+// An item is its size, in one byte, and then a key and a value.
 const largest_item = 127
 
-const page_size = 1 << 14
+// Cells are as wide as most items. A longer item is spilled, and its cell is a word that has zero
+// in its first byte, and where the item is in the others.
+type Width = Int where 9 <= it <= largest_item
+const first_width = 32
 
-// A slot that's in use has some bits of its key's hash, which are its tag, above its item's place.
-const never_used: u64 = 0
-const vacated: u64 = 1
-const least_tag_bits = 10
+// A table is rebuilt when this percentage of its slots have been used, and then starts at the
+// second.
+const fullest = 80
+const emptiest = 53
 
 pub type Table {
-  pages: List<List<u8>> = [],
+  tags: List<u8>,
+  cells: List<u8>,
+  width: Width,
+  // How many slots keys hash to. There are a few more after those, and more are added if needed.
+  homes: Size,
+  spilled: List<u8> = [],
   items: Size = 0,
-  removed_items: Size = 0,
-  slots: Slots,
+  // How many more slots can be used for the first time, and how far `spilled` can grow, before the
+  // table is rebuilt.
+  slots_left: Int,
+  spill_limit: Size,
 }
 
-// Each slot is `width` bytes. There's a power of two of them, and a quarter have never been used.
-type Slots { bytes: List<u8>, count: Size, width: Size, place_bits: Size, touched: Size = 0 }
-
-// Says which slot an item has. This is only good until the next `add`.
+// Which slot an item is in. This is only good until the next `add`.
 pub type Position = Size
 
-pub fn Table.with_room_for(items: Size) -> Table {
-  Table { slots: Slots.new(items, items * largest_item / 4) }
+pub fn Table.with_room_for(items: Size, width: Width = first_width) -> Table {
+  homes = max(8, (100 * items).ceil_div(emptiest))
+  slots = homes + min(homes / 4, 2 * window)
+  Table {
+    tags: List.filled(slots + window, never_used),
+    cells: List.filled(slots * width, u8(0)),
+    width,
+    homes,
+    slots_left: homes * fullest / 100,
+    spill_limit: homes * width / 8,
+  }
 }
 
 pub fn can_hold(key: Key, value_size: Size) -> Bool { 1 + key.size() + value_size <= largest_item }
 
-// Starts loading the slots for a key that has this hash.
-pub inline fn Table.prefetch(self, hash: u64) {
-  at = @slots.home(hash) * @slots.width
-  @slots.bytes.prefetch(at)
-  @slots.bytes.prefetch(at + 32)
+fn tag_of(hash: u64) -> u8 { max(u8.wrap(hash), vacated + 1) }
+
+fn Table.home(self, hash: u64) -> Position { Size(hash.mul_high(u64(@homes))) }
+
+// Returns a bit for each of the slots from `at` on whose tag passes a test.
+inline fn Table.tags_where(self, at: Position, passes: fn(u8) -> Bool) -> u64 {
+  tags = @tags[at..at + window]
+  masks.bitmask_x16(k => passes(tags[k]))
+}
+
+// These start loading what `find` needs if the key isn't there, what else it needs if the key is,
+// and what `add` needs.
+pub inline fn Table.prefetch_tags(self, hash: u64) { @tags.prefetch(@home(hash)) }
+
+pub inline fn Table.prefetch_cells(self, hash: u64) {
+  for line in 0..3 { @cells.prefetch(@home(hash) * @width + 64 * line) }
+}
+
+pub inline fn Table.prefetch_free_cell(self, hash: u64) {
+  start = @free_slot(hash) * @width
+  @cells.prefetch(start)
+  @cells.prefetch(start + @width - 1)
 }
 
 // Returns the first item that has this key, or else the next one after an item that was found.
 pub inline fn Table.find(self, key: Key, hash: u64, after: Position? = none) -> Position? {
-  tag = @slots.tag(hash)
-  var at = if after is some(found) { @slots.next(found) } else { @slots.home(hash) }
+  var at: Position = if after is some(found) { found + 1 } else { @home(hash) }
   loop {
-    slot = @slots.get(at)
-    if slot == never_used { return none }
-    if slot >> @slots.place_bits == tag and key.is_at(@item(at)[1..]) { return at }
-    at = @slots.next(at)
+    ends = @tags_where(at, tag => tag == never_used)
+    var matches = @tags_where(at, tag => tag == tag_of(hash)) & (ends ^ (ends -% 1))
+    while matches != 0 {
+      slot = at + matches.trailing_zeros()
+      if key.is_at(@item(slot)[1..]) { return slot }
+      matches &= matches - 1
+    }
+
+    if ends != 0 { return none }
+    at += window
   }
 }
 
 // `key` has to be the item's.
-pub inline fn Table.value(self, at: Position, key: Key) -> [u8] {
-  item = @item(at)
-  item[1 + key.size()..item[0]]
-}
+pub inline fn Table.value(self, at: Position, key: Key) -> [u8] { @item(at)[1 + key.size()..] }
 
-// Returns an item, and whatever follows it in its page.
 inline fn Table.item(self, at: Position) -> [u8] {
-  place = @slots.place(at)
-  @pages[place / page_size][place % page_size..]
+  cell = @cells[at * @width..]
+  start = if cell[0] > 0 { cell } else { @spilled[Size(cell.load_le64(0) >> 8)..] }
+  start[..start[0]]
 }
 
 pub inline fn Table.remove(edit self, at: Position) {
-  require @slots.get(at) > vacated
+  require @tags[at] > vacated
 
-  place = @slots.place(at)
-  @pages[place / page_size][place % page_size] |= removed
-  @slots.set(at, vacated)
+  @tags[at] = vacated
   @items -= 1
-  @removed_items += 1
 }
 
-// `put_value` has to append `value_size` bytes.
+// `store_value` is given the place for the value.
 pub inline fn Table.add(
   edit self,
   key: Key,
   hash: u64,
   value_size: Size,
-  put_value: fn(edit List<u8>),
+  store_value: fn(edit [u8]),
 ) {
   require can_hold(key, value_size)
 
-  if not @slots.has_room(@pages.size) { @rebuild() }
+  if @slots_left == 0 or @spilled.size > @spill_limit { @rebuild() }
   size = 1 + key.size() + value_size
-  place = @next_place()
-  edit page = @pages[place / page_size]
-  page.push(u8(size))
-  key.put(edit page)
-  put_value(edit page)
-  @slots.add(hash, place)
+  @place(hash, size, (edit item) => {
+    item[0] = u8(size)
+    key.store(edit item[1..])
+    store_value(edit item[size - value_size..size])
+  })
+}
+
+// `fill` is given room for the item, and at least nine bytes.
+inline fn Table.place(edit self, hash: u64, size: Size, fill: fn(edit [u8])) {
+  at = @free_slot(hash)
+  if at + window == @tags.size { @add_slots() }
+  @slots_left -= Int(@tags[at] == never_used)
+  @tags[at] = tag_of(hash)
   @items += 1
-}
-
-// Returns where the next item goes. Numbers are written eight bytes at a time, so it has some
-// spare.
-inline fn Table.next_place(edit self) -> Size {
-  if @pages.last() is not some(page) or page.size + largest_item + 8 > page_size { @add_page() }
-  (@pages.size - 1) * page_size + @pages[@pages.size - 1].size
-}
-
-fn Table.add_page(edit self) {
-  // The first page grows as it's filled, since many shelves need much less.
-  var page = List<u8>()
-  if not @pages.is_empty() { page.reserve_exact(page_size) }
-  @pages.push(page)
-}
-
-// Makes slots with room for as many items again, and first drops the removed ones if they're many.
-fn Table.rebuild(edit self) {
-  if @removed_items > @items / 4 {
-    for page in @pages.take() {
-      each_item(page, (_, item) => @pages[@next_place() / page_size].extend(item))
-    }
-
-    @removed_items = 0
-  }
-
-  @slots = Slots.new(@items + @items / 4, @pages.size * page_size)
-  for number, page in @pages {
-    each_item(page, (at, item) => @slots.add(Key.load(item[1..]).hash(), number * page_size + at))
+  if size <= @width {
+    fill(edit @cells.chunk(at, @width))
+  } else {
+    start = @spilled.size
+    @cells.store_le64(at * @width, u64(start) << 8)
+    @spilled.grow_by(size, 0)
+    fill(edit @spilled[start..])
   }
 }
 
-// Calls `visit` with each item that hasn't been removed, and where it is in its page.
-inline fn each_item(page: [u8], visit: fn(Size, [u8])) {
-  var at: Size = 0
-  while at < page.size {
-    size = page[at] & ~removed
-    if page[at] < removed { visit(at, page[at..at + size]) }
-    at += size
-  }
-}
-
-// Returns slots for more than this many items, and for more than twice this many bytes of them.
-fn Slots.new(items: Size, bytes: Size) -> Slots {
-  count = 8 << u64(items / 6).bit_width()
-  place_bits = u64(2 * (bytes + page_size)).bit_width()
-  width = (place_bits + least_tag_bits).ceil_div(8)
-  Slots { bytes: List.filled(count * width + 8, u8(0)), count, width, place_bits }
-}
-
-// Whether there's a slot for another item, which may start another page.
-fn Slots.has_room(self, pages: Size) -> Bool {
-  4 * @touched < 3 * @count and (pages * page_size) >> @place_bits == 0
-}
-
-fn Slots.home(self, hash: u64) -> Size { Size(hash & u64(@count - 1)) }
-
-fn Slots.next(self, at: Size) -> Size { (at + 1) & (@count - 1) }
-
-// A tag's top bit is set, so that it isn't zero.
-fn Slots.tag(self, hash: u64) -> u64 { (hash | (1 << 63)) >> (64 - 8 * @width + @place_bits) }
-
-fn Slots.mask(self) -> u64 { u64.max_value() >> (64 - 8 * @width) }
-
-fn Slots.get(self, at: Size) -> u64 { @bytes.load_le64(at * @width) & @mask() }
-
-fn Slots.place(self, at: Size) -> Size { Size(@get(at) & ((u64(1) << @place_bits) - 1)) }
-
-fn Slots.set(edit self, at: Size, slot: u64) {
-  @bytes.store_le64(at * @width, (@bytes.load_le64(at * @width) & ~@mask()) | slot)
-}
-
-inline fn Slots.add(edit self, hash: u64, place: Size) {
+inline fn Table.free_slot(self, hash: u64) -> Position {
   var at = @home(hash)
-  while @get(at) > vacated { at = @next(at) }
-  @touched += Int(@get(at) == never_used)
-  @set(at, (@tag(hash) << @place_bits) | u64(place))
+  loop {
+    free = @tags_where(at, tag => tag <= vacated)
+    if free != 0 { return at + free.trailing_zeros() }
+    at += window
+  }
+}
+
+fn Table.add_slots(edit self) {
+  more = max(window, @tags.size - window - @homes)
+  @tags.reserve_exact(more)
+  @tags.grow_by(more, never_used)
+  @cells.reserve_exact(more * @width)
+  @cells.grow_by(more * @width, 0)
+}
+
+// Moves the items to a table that has room for more, and whose cells suit them.
+fn Table.rebuild(edit self) {
+  items = max(@items, @homes * emptiest / 100)
+  before = replace(edit self, Table.with_room_for(items, @best_width()))
+  for first in 0..before.tags.size - window by window {
+    var in_use = before.tags_where(first, tag => tag > vacated)
+    while in_use != 0 {
+      item = before.item(first + in_use.trailing_zeros())
+      @place(Key.load(item[1..]).hash(), item.size, (edit to) => to[..item.size].copy_from(item))
+      in_use &= in_use - 1
+    }
+  }
+
+  @spill_limit += 2 * @spilled.size
+}
+
+// Goes by the first items, which are as good as random. Later ones tend to be a little longer.
+fn Table.best_width(self) -> Width {
+  var sizes = List<Int>()
+  for at, tag in @tags {
+    if tag > vacated { sizes.push(@item(at).size) }
+    if sizes.size == 64 { break }
+  }
+
+  sizes.sort()
+  usual = sizes.get(sizes.size * 7 / 8) else return @width
+  (usual + 1).clamp(9, largest_item)
 }

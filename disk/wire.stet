@@ -5,17 +5,20 @@ import ../problem { Problem }
 
 pub fn put(edit out: List<u8>, number: Size) { leb128.put(edit out, u64(number)) }
 
+// Writes what `put` would append over the start of `out`.
+pub inline fn store(edit out: [u8], number: Size) {
+  var rest = number, at = 0
+  while rest >= 128 {
+    out[at] = u8.wrap(rest) | 128
+    rest >>= 7
+    at += 1
+  }
+
+  out[at] = u8(rest)
+}
+
 // How many bytes `put` writes for a number.
 pub fn size_of(number: Size) -> Size { (u64(number) | 1).bit_width().ceil_div(7) }
-
-// Appends the first `count` bytes of a word, without a branch on how many that is.
-pub inline fn put_low_bytes(edit out: List<u8>, word: u64, count: Size) {
-  require count <= 8
-
-  end = out.size + count
-  out.put_le64(word)
-  out.truncate(end)
-}
 
 pub fn put_bytes(edit out: List<u8>, bytes: [u8]) {
   put(edit out, bytes.size)
