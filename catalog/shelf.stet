@@ -81,14 +81,15 @@ pub fn Shelf.find(self, layout: Layout, query: Query) -> Found? {
 fn Shelf.make_lookup(self, layout: Layout, sought: [u8]) -> Lookup {
   chain = @log.read(layout)
   live = live_records(chain.bytes)
-  sample = Sample.of(if live.last() is some(record) { split(record.entry).0 } else { sought })
-
-  var lookup = Lookup { links: chain.links, sample, table: Table.with_room_for(live.size) }
-  for record in live {
-    (name, details) = split(record.entry)
-    key = sample.key_for(name)
-    lookup.add(key, key.hash(), record.offset, details)
-  }
+  table = Table.with_room_for(live.count)
+  var lookup = Lookup { links: chain.links, sample: Sample.of(sought), table }, is_first = true
+  live.each((offset, entry) => {
+    (name, details) = split(entry)
+    if is_first { lookup.sample = Sample.of(name) }
+    is_first = false
+    key = lookup.sample.key_for(name)
+    lookup.add(key, key.hash(), offset, details)
+  })
 
   lookup
 }
@@ -119,7 +120,9 @@ fn Shelf.read_entry(self, layout: Layout, links: [Link], offset: Size) -> (Entry
 }
 
 pub fn Shelf.entries(self, layout: Layout) -> List<Entry> {
-  live_records(@log.read(layout).bytes).map(record => Entry.decode(record.entry))
+  var entries = List<Entry>()
+  live_records(@log.read(layout).bytes).each((_, entry) => entries.push(Entry.decode(entry)))
+  entries
 }
 
 // Adds an encoded entry, whose name mustn't be on the shelf already. Returns its record's size.
@@ -171,7 +174,8 @@ pub fn Shelf.plan_flush(self, layout: Layout, spare_blocks: Size) -> Flush {
 
   chain = @log.read(layout)
   var records = List<u8>()
-  for record in live_records(chain.bytes) { put_entry(edit records, record.entry) }
+  records.reserve(min(@totals.live_bytes, chain.bytes.size))
+  live_records(chain.bytes).each((_, entry) => put_entry(edit records, entry))
   if records.size != @totals.live_bytes { fail Problem.damaged }
   @log.plan_condense(layout, chain.links, records) else @log.plan_append(layout)
 }
@@ -196,24 +200,40 @@ fn record_size(name_size: Size, details_size: Size) -> Size {
   wire.size_of(2 * entry_size) + entry_size
 }
 
-data Added { offset: Size, entry: [u8], is_live: Bool = true }
+// A shelf's log, with a bit set for the first byte of each record whose file hasn't been removed.
+type LiveRecords { log: [u8], starts: List<u64>, count: Size }
 
-// Replays a shelf's log, and returns the records that haven't been removed.
-fn live_records(log: [u8]) -> List<Added> {
-  var added = List<Added>(), reader = Reader.new(log)
+fn live_records(log: [u8]) -> LiveRecords {
+  var starts = List.filled(log.size.ceil_div(64), u64(0)), count: Size = 0, reader = Reader.new(log)
   while not reader.is_done() {
     offset = reader.at
     head = reader.number()
     if head % 2 == 0 {
-      added.push(Added { offset, entry: reader.bytes(head / 2) })
+      _ = reader.bytes(head / 2)
+      starts[offset / 64] |= u64(1) << (offset % 64)
+      count += 1
     } else {
-      at = added.partition_point(record => record.offset < head / 2)
-      edit removed = added.get(at) else fail Problem.damaged
-      if removed.offset != head / 2 or not removed.is_live { fail Problem.damaged }
-      removed.is_live = false
+      edit word = starts.get(head / 2 / 64) else fail Problem.damaged
+      bit = u64(1) << (head / 2 % 64)
+      if (word & bit) == 0 { fail Problem.damaged }
+      word ^= bit
+      count -= 1
     }
   }
 
-  added.retain(record => record.is_live)
-  added
+  LiveRecords { log, starts, count }
+}
+
+// Calls `visit` with each record's offset and entry, in order.
+fn LiveRecords.each(self, visit: fn(Size, [u8]) fails Problem) {
+  for at, word in @starts {
+    var rest = word
+    while rest != 0 {
+      offset = 64 * at + rest.trailing_zeros()
+      var reader = Reader.new(@log[offset..])
+      size = reader.number() / 2
+      visit(offset, reader.bytes(size))
+      rest &= rest - 1
+    }
+  }
 }

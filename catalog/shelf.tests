@@ -35,7 +35,9 @@ test "a shelf agrees with a Map" (seed: u32) {
     expect found?.details == plain.get(name)
     if found is some(file) {
       record = shelf.log.read(small).bytes[file.span.offset..][..file.span.size].list()
-      expect live_records(record).map(added => added.entry.list()) == [encode(name, file.details)]
+      var expected = List<u8>()
+      put_entry(edit expected, encode(name, file.details))
+      expect record == expected
       shelf.remove(file)
       _ = plain.swap_remove(name)
     } else {
@@ -65,4 +67,10 @@ test "long names that have the same key are told apart" {
   shelf.add(query, encode(name, details_for(2)))
   expect shelf.find(small, query)?.details == details_for(2)
   expect shelf.find(small, twin_query)?.details == details_for(1)
+}
+
+test "a log that removes what it didn't add, or removes it twice, is damaged" {
+  expect live_records([4, 7, 7, 2, 9, 1]).count == 1
+  log: List<u8> = each([1], [4, 7, 7, 3], [4, 7, 7, 1, 1], [3, 2, 9], [2, 9, 255, 7], [4, 7])
+  expect live_records(log) fails :damaged
 }

@@ -50,24 +50,30 @@ pub fn write_linked(layout: Layout, block: Size, previous: Link, payload: [u8]) 
 
 // Returns a whole block of a chain, with its header.
 pub fn read_linked(layout: Layout, link: Link) -> List<u8> {
-  if link.block >= layout.blocks { fail Problem.damaged }
   var bytes = List.filled(layout.block_size, u8(0))
-  read(link.block, edit bytes)
-  if crc.crc32c(0, bytes) != link.checksum { fail Problem.damaged }
+  read_linked_into(layout, link, edit bytes)
   bytes
+}
+
+fn read_linked_into(layout: Layout, link: Link, edit into: [u8]) {
+  if link.block >= layout.blocks { fail Problem.damaged }
+  read(link.block, edit into)
+  if crc.crc32c(0, into) != link.checksum { fail Problem.damaged }
 }
 
 // A chain's blocks and what they hold, both oldest first.
 pub data Chain { links: List<Link>, bytes: List<u8> }
 
-// Reads the last `count` blocks of a chain.
-pub fn read_chain(layout: Layout, last: Link, count: Size) -> Chain {
+// Reads the last `count` blocks of a chain, and leaves room for `extra` bytes to be added.
+pub fn read_chain(layout: Layout, last: Link, count: Size, extra: Size) -> Chain {
   claim if succeeds { result.links.size == count }
 
   if count > layout.blocks { fail Problem.damaged }
-  var links = List.filled(count, last), bytes = List.filled(count * layout.payload(), u8(0))
+  var links = List.filled(count, last), bytes = List.filled(count * layout.payload() + extra, u8(0))
+  bytes.truncate(count * layout.payload())
+  var block = List.filled(layout.block_size, u8(0))
   for at in reverse 0..count {
-    block = read_linked(layout, links[at])
+    read_linked_into(layout, links[at], edit block)
     bytes.chunk(at, layout.payload()).copy_from(block[header_size..])
     if at > 0 { links[at - 1] = Link.load(block) }
   }

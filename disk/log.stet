@@ -22,7 +22,7 @@ pub fn Log.blocks(self, layout: Layout) -> Size { layout.log_blocks(@stored.size
 pub fn Log.read(self, layout: Layout) -> Chain {
   claim if succeeds { result.links.size == @blocks(layout) }
 
-  var chain = blocks.read_chain(layout, @stored.last, @blocks(layout))
+  var chain = blocks.read_chain(layout, @stored.last, @blocks(layout), @waiting.size)
   chain.bytes.truncate(@stored.size)
   chain.bytes.extend(@waiting)
   chain

@@ -25,7 +25,7 @@ pub fn SharedLog.new(layout: Layout) -> SharedLog { SharedLog { layout } }
 pub fn SharedLog.open(root: Root) -> (SharedLog, List<u8>) {
   payload = root.layout.payload()
   count = root.end / payload - root.start / payload
-  var chain = blocks.read_chain(root.layout, root.last, count)
+  var chain = blocks.read_chain(root.layout, root.last, count, root.tail.size)
   chain.bytes.extend(root.tail)
   log = SharedLog {
     layout: root.layout,
