@@ -19,12 +19,15 @@ pub fn Details.put(self, edit out: List<u8>) {
 
 pub fn Details.decode(bytes: [u8]) -> Details {
   var reader = Reader.new(bytes)
-  var details = Details { size: reader.number(), checksum: reader.checksum(), extents: [] }
+  (size, checksum) = (reader.number(), reader.checksum())
+
+  // Every file has an extent, and most have only one.
+  var extents: List<Extent> = [Extent { start: reader.number(), length: reader.number() }]
   while not reader.is_done() {
-    details.extents.push(Extent { start: reader.number(), length: reader.number() })
+    extents.push(Extent { start: reader.number(), length: reader.number() })
   }
 
-  details
+  Details { size, checksum, extents }
 }
 
 pub fn Entry.decode(bytes: [u8]) -> Entry {

@@ -51,6 +51,7 @@ pub inline fn Shelf.query(edit self, layout: Layout, name: [u8], expected: Expec
   hash = key.hash()
   lookup.table.prefetch_tags(hash)
   if expected == :present { lookup.table.prefetch_cells(hash) }
+  @log.waiting.prefetch(@log.waiting.size + 32)
   Query { name, key, hash }
 }
 

@@ -3,7 +3,7 @@
 import leb128
 import ../problem { Problem }
 
-pub fn put(edit out: List<u8>, number: Size) { leb128.put(edit out, u64(number)) }
+pub inline fn put(edit out: List<u8>, number: Size) { leb128.put(edit out, u64(number)) }
 
 // Writes what `put` would append over the start of `out`.
 pub inline fn store(edit out: [u8], number: Size) {
@@ -20,7 +20,7 @@ pub inline fn store(edit out: [u8], number: Size) {
 // How many bytes `put` writes for a number.
 pub fn size_of(number: Size) -> Size { (u64(number) | 1).bit_width().ceil_div(7) }
 
-pub fn put_bytes(edit out: List<u8>, bytes: [u8]) {
+pub inline fn put_bytes(edit out: List<u8>, bytes: [u8]) {
   put(edit out, bytes.size)
   out.extend(bytes)
 }
@@ -32,7 +32,7 @@ pub fn Reader.new(source: [u8]) -> Reader { Reader { source } }
 
 pub fn Reader.is_done(self) -> Bool { @at >= @source.size }
 
-pub fn Reader.number(edit self) -> Size {
+pub inline fn Reader.number(edit self) -> Size {
   number = leb128.read(@source, edit @at) else fail Problem.damaged
   Size.of(number) else fail Problem.damaged
 }

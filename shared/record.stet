@@ -34,7 +34,7 @@ pub data Record { index: Size, event: Event }
 // A record starts with its index times this, plus its kind.
 const kinds = 8
 
-pub fn Record.put(self, edit out: List<u8>) {
+pub inline fn Record.put(self, edit out: List<u8>) {
   head = @index * kinds
   match @event {
     :allocated(extent, longest) => put_all(edit out, [head, extent.start, extent.length, longest])
@@ -79,7 +79,7 @@ pub fn Record.read(edit from: Reader) -> Record {
   Record { index: head / kinds, event }
 }
 
-fn put_all(edit out: List<u8>, numbers: [Size]) {
+inline fn put_all<n>(edit out: List<u8>, numbers: [Size; n]) {
   for number in numbers { wire.put(edit out, number) }
 }
 

@@ -43,7 +43,7 @@ pub fn SharedLog.end(self) -> Size { @tail_start + @tail.size }
 
 pub fn SharedLog.blocks(self) -> List<Size> { @chain.map(block => block) }
 
-pub fn SharedLog.append(edit self, index: Size, event: Event) {
+pub inline fn SharedLog.append(edit self, index: Size, event: Event) {
   Record { index, event }.put(edit @tail)
 }
 

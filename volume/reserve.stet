@@ -3,12 +3,20 @@
 
 import ../disk/layout { Layout }
 
+// This has what depends only on the layout, since every write needs it.
+pub type Reserve { layout: Layout, pub readonly for_commits: Size, condensed_region_bytes: Size }
+
+pub fn Reserve.new(layout: Layout) -> Reserve {
+  condensed_region_bytes = layout.blocks_in_region(0) * condensed_bytes_per_block
+  Reserve { layout, for_commits: for_commits(layout), condensed_region_bytes }
+}
+
 // A file in the most pieces possible has one for every other block of the device. Writing it and
 // then deleting it takes about 50 bytes of records for each piece.
 const record_bytes_per_block = 32
 
 // Enough for any commit, however many deletions come after the last write.
-pub fn for_commits(layout: Layout) -> Size {
+fn for_commits(layout: Layout) -> Size {
   // The shared log may grow to its limit, and be written anew while its old blocks are held. What's
   // in it, and a commit's worth more, may then move to the other logs.
   shared_log = 4 * (layout.shared_log_blocks + 1)
@@ -25,8 +33,8 @@ const condensed_bytes_per_block = 3
 
 // Enough to condense any one log, given the size of the catalog's live records. Without this, new
 // files would take each block as it was freed, and the logs of a full device would only ever grow.
-pub fn for_condensing(layout: Layout, catalog_bytes: Size) -> Size {
-  layout.log_blocks(max(catalog_bytes, layout.blocks_in_region(0) * condensed_bytes_per_block))
+pub fn Reserve.for_condensing(self, catalog_bytes: Size) -> Size {
+  @layout.log_blocks(max(catalog_bytes, @condensed_region_bytes))
 }
 
 // A new file's name is written to the shared log and to its shelf, which may later be condensed.

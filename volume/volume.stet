@@ -9,7 +9,7 @@ import ../shared/root { Root, Spare }
 import ../shared/shared_log { SharedLog }
 import ../space/space { MaxLoaded, Space }
 import ./replay { replay }
-import ./reserve
+import ./reserve { Reserve }
 import ./schedule { Schedule }
 
 pub type Volume {
@@ -18,14 +18,15 @@ pub type Volume {
   pub space: Space,
   pub catalog: Catalog,
   schedule: Schedule,
+  reserve: Reserve,
   spare: Spare = 0,
   // Where the shared log ended at the last commit.
   committed: Size = 0,
 }
 
 pub fn Volume.format(layout: Layout, max_loaded: MaxLoaded) -> Volume {
-  reserved = reserve.for_commits(layout) + reserve.for_condensing(layout, 0)
-  if layout.blocks <= 2 * root.copies + reserved {
+  reserved = Reserve.new(layout)
+  if layout.blocks <= 2 * root.copies + reserved.for_commits + reserved.for_condensing(0) {
     fail Problem.bad_layout("the device is too small for its logs")
   }
 
@@ -36,6 +37,7 @@ pub fn Volume.format(layout: Layout, max_loaded: MaxLoaded) -> Volume {
     space: Space.all_free(layout, max_loaded),
     catalog: Catalog.new(layout, List.filled(layout.regions(), Shelf.empty())),
     schedule: Schedule.new(layout, List.filled(layout.logs(), Size(0)), 0),
+    reserve: reserved,
   }
 
   roots = volume.space.allocate(edit volume.shared, root.copies)
@@ -58,6 +60,7 @@ pub fn Volume.mount(max_loaded: MaxLoaded) -> Volume {
     space: Space.new(layout, max_loaded, take state.regions),
     catalog: Catalog.new(layout, take state.shelves),
     schedule: Schedule.new(layout, take state.since, saved.end),
+    reserve: Reserve.new(layout),
     spare,
     committed: saved.end,
   }
@@ -85,16 +88,18 @@ pub fn Volume.commit(edit self) {
 
 // How many blocks files and their names can take now.
 pub fn Volume.room(self) -> Size {
-  max(0, @spare_blocks() - reserve.for_condensing(@layout, @catalog.live_bytes))
+  max(0, @spare_blocks() - @reserve.for_condensing(@catalog.live_bytes))
 }
 
 // How many blocks condensing can take now.
-fn Volume.spare_blocks(self) -> Size { max(0, @space.free_blocks - reserve.for_commits(@layout)) }
+fn Volume.spare_blocks(self) -> Size { max(0, @space.free_blocks - @reserve.for_commits) }
 
 // Tries to make room for `blocks`, by releasing those of deleted files, and then by condensing
 // wasteful logs before their turns. Returns false if that isn't enough.
 pub fn Volume.make_room(edit self, blocks: Int) -> Bool {
-  if blocks > @room() { @commit() }
+  if blocks <= @room() { return true }
+
+  @commit()
   for log in 0..@layout.logs() {
     if blocks <= @room() { break }
     if @is_wasteful(log) {
