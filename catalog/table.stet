@@ -24,8 +24,8 @@ const first_width = 32
 
 // A table is rebuilt when this percentage of its slots have been used, and then starts at the
 // second.
-const fullest = 80
-const emptiest = 53
+const fullest = 87
+const emptiest = 60
 
 pub type Table {
   tags: List<u8>,
