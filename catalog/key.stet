@@ -44,7 +44,7 @@ pub inline fn Sample.key_for(self, name: [u8]) -> Key {
     return Key { head: (xxh.xxh64(name) <<% 8) | hashed, rest: [] }
   }
 
-  head = (first_word(name[front..]) <<% 16) | u64((front << 12) | (back << 8) | middle.size)
+  head = (name[front..].load_le64_padded() <<% 16) | u64((front << 12) | (back << 8) | middle.size)
   Key { head: head & head_mask(head), rest: middle[min(middle.size, 6)..] }
 }
 
@@ -83,15 +83,13 @@ pub inline fn Key.store(self, edit out: [u8]) {
 
 // Returns the key that some bytes start with.
 pub inline fn Key.load(bytes: [u8]) -> Key {
-  head = first_word(bytes)
+  head = bytes.load_le64_padded()
   size = size_of(head)
   Key { head: head & head_mask(head), rest: bytes[min(size, 8)..size] }
 }
 
 // Whether some bytes start with this key, given that they start with a key.
 pub inline fn Key.is_at(self, bytes: [u8]) -> Bool {
-  (first_word(bytes) & head_mask(@head)) == @head
+  (bytes.load_le64_padded() & head_mask(@head)) == @head
     and (@rest.is_empty() or bytes[8..8 + @rest.size] == @rest)
 }
-
-inline fn first_word(bytes: [u8]) -> u64 { bytes.le64(0) else bytes.load_le64_padded() }

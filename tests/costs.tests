@@ -47,6 +47,24 @@ test "scattered deletions take few writes, spread evenly, and don't load their r
   expect files.names().sorted() == names[10_000..].sorted()
 }
 
+test "once a shelf has been searched, only a long entry is read from the device again" {
+  var files = FileSystem.format()
+  long_name = "n".repeat(200)
+  for name in ["a", "b", long_name] { files.write(name, "photo") }
+
+  // Enough other changes give the shelf its turn to be flushed.
+  for number in 0..2000 { files.write("listing-{number}.jpg", "") }
+  files.commit()
+  files = FileSystem.mount()
+  expect files.size_of("c") is none
+
+  before = Device.traffic.blocks_read
+  expect files.size_of("a") == 5
+  files.delete("b")
+  expect Device.traffic.blocks_read == before
+  expect files.size_of(long_name) == 5 and Device.traffic.blocks_read == before + 1
+}
+
 test "a commit of one deletion usually writes only the roots" {
   var files = FileSystem.format(sixteen_regions)
   names = write_photos(edit files)

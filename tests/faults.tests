@@ -111,3 +111,28 @@ test "damage to any block is reported, or else changes nothing" {
   harmless = 2 + expected.count((_, bytes) => bytes.is_empty())
   expect reported == 700 - files.audit().free_blocks - harmless
 }
+
+test "damage after the shelves have been searched gives no wrong answer, and an audit finds it" {
+  var files = FileSystem.format(options), rng = random.new(7), possible = [Files()].list()
+  make_changes(edit files, edit rng, 300, edit possible)
+  files.commit()
+  expected = read_all(edit files)
+
+  var found_by_audit = 0
+  for block in 0..700 {
+    Device.corrupt(block, 0)
+    for name, bytes in expected {
+      found = files.read(name) catch :damaged { continue }
+      expect found == bytes
+    }
+
+    _ = files.audit() catch :damaged { found_by_audit += 1 }
+    Device.corrupt(block, 0)
+  }
+
+  // An audit reads the regions' and the shelves' logs, and mounting reads the other bookkeeping.
+  before = Device.traffic.blocks_read
+  _ = FileSystem.mount()
+  read_by_mount = Device.traffic.blocks_read - before
+  expect found_by_audit == files.audit().bookkeeping_blocks - read_by_mount
+}
