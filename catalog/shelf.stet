@@ -51,6 +51,8 @@ pub inline fn Shelf.query(edit self, layout: Layout, name: [u8], expected: Expec
   hash = key.hash()
   lookup.table.prefetch_tags(hash)
   if expected == :present { lookup.table.prefetch_cells(hash) }
+
+  // A change would append its record here.
   @log.waiting.prefetch(@log.waiting.size + 32)
   Query { name, key, hash }
 }
@@ -126,10 +128,11 @@ pub fn Shelf.entries(self, layout: Layout) -> List<Entry> {
   entries
 }
 
-// Adds an encoded entry, whose name mustn't be on the shelf already. Returns its record's size.
+// Adds the encoded entry for a query's name, which mustn't be on the shelf already. Returns its
+// record's size.
 pub fn Shelf.add(edit self, query: Query, entry: [u8]) -> ignorable Size {
   edit lookup = @lookup else panic("a query makes the lookup")
-  details = entry[wire.size_of(query.name.size) + query.name.size..]
+  (_, details) = split(entry)
   lookup.add(query.key, query.hash, @log.size(), details)
   @record_addition(entry)
 }

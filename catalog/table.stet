@@ -1,8 +1,8 @@
 // A hash table from keys to short values. A key may have several values.
 //
-// Each slot has a tag of one byte and a cell that holds its item. The tags are few enough to stay
-// near the processor, and say whether a key is new. A key's hash says about where its cell is too,
-// so a lookup loads both at once, and waits for memory only once.
+// Each slot has a tag of one byte and a cell that holds its item. The tags alone usually show that
+// a key is new. A key's hash says about where its cell is too, so a lookup loads both together, and
+// waits for memory only once.
 
 import masks
 import ./key { Key }
@@ -87,6 +87,7 @@ pub inline fn Table.prefetch_free_cell(self, hash: u64) {
 pub inline fn Table.find(self, key: Key, hash: u64, after: Position? = none) -> Position? {
   var at: Position = if after is some(found) { found + 1 } else { @home(hash) }
   loop {
+    // The search ends at the first slot that was never used.
     ends = @tags_where(at, tag => tag == never_used)
     var matches = @tags_where(at, tag => tag == tag_of(hash)) & (ends ^ (ends -% 1))
     while matches != 0 {
