@@ -59,6 +59,8 @@ pub fn Space.allocate(edit self, edit shared: SharedLog, count: Size) -> List<Ex
 
   var extents = List<Extent>(), wanted = count
   while wanted > 0 {
+    invariant extents.sum(extent => Int(extent.length)) == count - wanted
+
     // A piece that's only a little longer isn't worth a load.
     at_hand = @longest_loaded()
     if at_hand < wanted and (@longest_unloaded >= wanted or @longest_unloaded > 2 * at_hand) {
@@ -91,6 +93,8 @@ fn Space.first_loaded_with(self, length: Size) -> Size? {
 }
 
 fn Space.allocate_from(edit self, edit shared: SharedLog, index: Size, length: Size) -> Extent {
+  claim result.length == length
+
   edit region = @regions[index]
   extent = region.allocate(length)
   shared.append(index, :allocated(extent, region.summary.longest))
