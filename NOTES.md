@@ -10,7 +10,7 @@
 1. Replaying the logs gives exactly the blocks that no file or bookkeeping uses.
 2. A region is never loaded for a request that its current summary rules out.
 3. A log is condensed only when the result takes fewer blocks.
-4. I read back what I wrote, or I'm told that it's damaged. A power cut loses nothing that I committed, and never leaves half a file.
+4. I read back what I wrote, or I'm told that it's damaged. A power cut loses nothing that I committed, and never leaves half a file. Damage after a power cut doesn't bring back an older state unnoticed.
 5. Scattered deletions cost a few appends, and startup replays no more than the shared log's limit.
 6. Only the regions that I'm allocating from have their free ranges in memory. Deleting a file doesn't load its regions.
 7. However full the device is, I can delete files and use their space again.
@@ -22,6 +22,7 @@
 - Replacing a file needs room for both versions.
 - Files can't take the reserve. With the default options and blocks of 4 KiB it's about 0.8% of a large device, plus as much as the catalog takes. It's a larger share with smaller blocks or regions, and a device that can't hold it isn't formatted.
 - If a change or a commit fails partway, every call that needs the device fails with `:stopped` until the next mount. That change may or may not be there afterward.
+- A commit syncs the device three times. A mount writes only if a commit was cut off between the root's two copies, and then brings the older up to date.
 - Nothing repairs damage, apart from a root, which has a second copy. A damaged file can still be deleted. A damaged region or shelf log can fail any commit or write that needs it, and a damaged shared log fails the mount.
 - A shelf's log is checked when it's first searched, and its entries are then kept in memory. Later damage to that log may go unnoticed, with the answers still right, until it's condensed, listed, audited or searched after another mount.
 - A commit may load a region, to find blocks for the logs themselves.

@@ -24,12 +24,18 @@ pub type Spare = Int where 0 <= it < copies
 
 // Makes everything that has been written durable, and then commits it.
 pub fn Root.save(self, spare: Spare) {
-  // Each write comes after a sync of its own, and the first is durable before this returns.
+  // Each write comes after a sync of its own.
   claim before Device.write(_, _) {
     last Device.sync returned :done and Device.sync.calls.size == Device.write.calls.size + 1
   }
 
-  claim if succeeds { Device.write.calls.size == 2 }
+  // Both copies are written, and both are durable before this returns.
+  claim if succeeds {
+    Device.write.calls.size == 2
+      and Device.write(block: 0) returned :done
+      and Device.write(block: 1) returned :done
+      and after Device.write(_, _) returned _ { Device.sync returned :done }
+  }
 
   bytes = @encode()
   blocks.sync()
@@ -38,9 +44,11 @@ pub fn Root.save(self, spare: Spare) {
 
   // With just one copy, damage to it would look like a torn write, and silently undo a commit.
   blocks.write(1 - spare, bytes)
+  blocks.sync()
 }
 
-// Returns the newest root that's intact.
+// Returns the newest root that's intact. If a save was cut off between its copies, this finishes
+// it.
 pub fn Root.load() -> (Root, Spare) {
   geometry = Device.geometry()
   if geometry.blocks < copies or BlockSize.of(geometry.block_size) is none {
@@ -54,14 +62,21 @@ pub fn Root.load() -> (Root, Spare) {
   (first, second) = (both[..geometry.block_size], both[geometry.block_size..])
   if not first.starts_with(magic) and not second.starts_with(magic) { fail Problem.not_formatted }
 
-  (root, spare) = match (decode(first), decode(second)) {
-    (some(a), some(b)) => if a.end >= b.end { (a, 1) } else { (b, 0) }
-    (some(a), none) => (a, 1)
-    (none, some(b)) => (b, 0)
+  (root, spare, is_spare_older) = match (decode(first), decode(second)) {
+    (some(a), some(b)) => if a.end >= b.end { (a, 1, a.end > b.end) } else { (b, 0, true) }
+    (some(a), none) => (a, 1, false)
+    (none, some(b)) => (b, 0, false)
     (none, none) => fail Problem.damaged
   }
 
   if root.layout.blocks > geometry.blocks { fail Problem.damaged }
+
+  // Damage to the newer copy would bring the older back, and take away files that were seen here.
+  if is_spare_older {
+    blocks.write(spare, if spare == 0 { second } else { first })
+    blocks.sync()
+  }
+
   (root, spare)
 }
 

@@ -22,13 +22,13 @@ test "a root survives damage to either copy, but not to both" {
 }
 
 test "power cuts during one save after another never bring back an older root" {
-  for seed in 0..200 {
+  for seed in 0..625 {
     erase(small)
     root_at(10).save(0)
     var end: Size = 10
     for round in 0..4 {
       (_, spare) = Root.load()
-      Device.fail_after((seed >> (2 * round)) % 4 + 1)
+      Device.fail_after((seed / 5.pow(round)) % 5 + 1)
       is_saved = {
         root_at(end + 150).save(spare)
         true
@@ -43,4 +43,26 @@ test "power cuts during one save after another never bring back an older root" {
       end = root.end
     }
   }
+}
+
+test "once a save returns, a power cut and then damage to either copy don't undo it" {
+  root_at(10).save(0)
+  root_at(500).save(each(0, 1))
+  Device.cut_power(each(0..8))
+  Device.corrupt(each(0, 1), 30)
+  expect Root.load().0 == root_at(500)
+}
+
+test "loading finishes a save that was cut off between its copies, and otherwise writes nothing" {
+  root_at(10).save(0)
+  Device.fail_after(3)
+  expect root_at(500).save(each(0, 1)) fails :device_failed
+  Device.cut_power(0)
+
+  before = Device.traffic.blocks_written
+  for _ in 0..2 { expect Root.load().0 == root_at(500) }
+  expect Device.traffic.blocks_written == before + 1
+  Device.cut_power(each(0..8))
+  Device.corrupt(each(0, 1), 30)
+  expect Root.load().0 == root_at(500)
 }

@@ -7,13 +7,14 @@ import ./checks { Files, mount_and_check, read_all }
 with Device = SimulatedDevice.new(700, block_size: 256)
 
 const options = Options { region_blocks: 256, shared_log_blocks: 8 }
+const names_in_use = 25
 
 // Makes random changes. `possible` is kept as what mounting may find: the files at the last commit
 // that returned, and after each change that has been started since.
 fn make_changes(edit files: FileSystem, edit rng: Rng, count: Int, edit possible: List<Files>) {
   for _ in 0..count {
     var next = copy possible[possible.size - 1]
-    name = "photo {rng.below(25)}"
+    name = "photo {rng.below(names_in_use)}"
     if rng.chance(0.15) {
       files.commit()
       possible = [next]
@@ -135,4 +136,83 @@ test "damage after the shelves have been searched gives no wrong answer, and an 
   _ = FileSystem.mount()
   read_by_mount = Device.traffic.blocks_read - before
   expect found_by_audit == files.audit().bookkeeping_blocks - read_by_mount
+}
+
+test "damage to a root after a power cut at any call never undoes a commit unnoticed" {
+  set_time_limit(120s)
+  for calls in 0..400 {
+    var disk = SimulatedDevice.new(700, block_size: 256), possible = [Files()].list()
+    var files = with Device = edit disk { FileSystem.format(options, 1) }, rng = random.new(7)
+    disk.fail_after(calls)
+    with Device = edit disk {
+      make_changes(edit files, edit rng, 450, edit possible) catch :device_failed {}
+    }
+
+    disk.cut_power(calls)
+    for root in 0..2 {
+      // This is :damaged if the power cut tore the other copy.
+      with Device = copy disk {
+        Device.corrupt(root, 30)
+        expect possible.has(mount_and_check() catch :damaged { continue })
+      }
+
+      // Nor does it take back what a mount has shown.
+      with Device = copy disk {
+        shown = mount_and_check()
+        Device.cut_power(calls + 1)
+        Device.corrupt(root, 30)
+        expect shown == (mount_and_check() catch :damaged { continue })
+      }
+    }
+  }
+}
+
+// Expects the files that can be read to be as they were in one of the possible states. Deletes the
+// others, and returns what's left.
+fn salvage(possible: [Files]) -> Files {
+  var files = FileSystem.mount(), fitting = copy possible, left = Files()
+  for number in 0..names_in_use {
+    name = "photo {number}"
+    if files.size_of(name) is not none {
+      left[name] = files.read(name) catch :damaged {
+        fitting.retain(state => state.has(name))
+        files.delete(name)
+        continue
+      }
+    }
+
+    fitting.retain(state => state.get(name) == left.get(name))
+    expect not fitting.is_empty()
+  }
+
+  expect not fitting.is_empty()
+  files.commit()
+  left
+}
+
+// Favors the roots and the first region, which has most of the logs.
+fn any_block(edit rng: Rng) -> Size { rng.below([2, 100, 700][rng.below(3)]) }
+
+test "a device that's damaged and cut off again and again gives no wrong answer" (seed: u32) {
+  var rng = random.new(seed), possible = [Files()].list()
+  _ = FileSystem.format(options)
+  for _ in 0..25 {
+    Device.fail_after(rng.below(300))
+    {
+      var files = FileSystem.mount(1)
+      loop {
+        make_changes(edit files, edit rng, 10, edit possible)
+        if rng.chance(0.1) { Device.corrupt(any_block(edit rng), rng.below(256)) }
+      }
+    } catch :device_failed | :damaged {}
+
+    Device.cut_power(rng.below(1000))
+    if rng.chance(0.5) { Device.corrupt(any_block(edit rng), rng.below(256)) }
+    left = salvage(possible) catch :damaged {
+      _ = FileSystem.format(options)
+      Files()
+    }
+
+    possible = [left]
+  }
 }
