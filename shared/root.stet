@@ -60,7 +60,7 @@ pub fn Root.load() -> (Root, Spare) {
   var both = List.filled(copies * geometry.block_size, u8(0))
   blocks.read(0, edit both)
   (first, second) = (both[..geometry.block_size], both[geometry.block_size..])
-  if not first.starts_with(magic) and not second.starts_with(magic) { fail Problem.not_formatted }
+  if not resembles_root(first) and not resembles_root(second) { fail Problem.not_formatted }
 
   (root, spare, is_spare_older) = match (decode(first), decode(second)) {
     (some(a), some(b)) => if a.end >= b.end { (a, 1, a.end > b.end) } else { (b, 0, true) }
@@ -78,6 +78,13 @@ pub fn Root.load() -> (Root, Spare) {
   }
 
   (root, spare)
+}
+
+// A caller may format a device that has no root, so a damaged byte or two mustn't hide one.
+fn resembles_root(block: [u8]) -> Bool {
+  var wrong = 0
+  for at, byte in magic.bytes { wrong += Int(block[at] != byte) }
+  wrong <= 2
 }
 
 // Erases both copies, so that an old file system can't be mounted while a new one overwrites it.

@@ -66,3 +66,17 @@ test "loading finishes a save that was cut off between its copies, and otherwise
   Device.corrupt(each(0, 1), 30)
   expect Root.load().0 == root_at(500)
 }
+
+test "damage to the start of both copies doesn't pass for a device that was never formatted" {
+  root_at(100).save(0)
+  Device.corrupt(0, each(0..8))
+  Device.corrupt(1, each(0..8))
+  expect Root.load() fails :damaged
+}
+
+test "a device that holds something else isn't formatted" {
+  var bytes = copy each("space for rent", "something else").bytes
+  bytes.grow_to(512, 0)
+  blocks.write(0, bytes)
+  expect Root.load() fails :not_formatted
+}
