@@ -21,6 +21,7 @@
 - An empty file takes one block. A name is any text, of any length that fits on the device.
 - Replacing a file needs room for both versions.
 - Files can't take the reserve. With the default options and blocks of 4 KiB it's about 0.8% of a large device, plus as much as the catalog takes. It's a larger share with smaller blocks or regions, and a device that can't hold it isn't formatted.
+- No run is known to use up the reserve. If one did, the call would fail with `:full` as one that failed partway, and the device would keep its last commit.
 - If a change or a commit fails partway, every call that needs the device fails with `:stopped` until the next mount. That change may or may not be there afterward.
 - A commit syncs the device three times. A mount writes only if a commit was cut off between the root's two copies, and then brings the older up to date.
 - Nothing repairs damage, apart from a root, which has a second copy. A damaged file can still be deleted. A damaged region or shelf log can fail any commit or write that needs it, and a damaged shared log fails the mount.

@@ -46,12 +46,14 @@ pub fn Space.new(layout: Layout, max_loaded: MaxLoaded, take regions: List<Regio
 
 // Allocates `count` blocks, in one extent if a summary promises that many, and otherwise in pieces.
 pub fn Space.allocate(edit self, edit shared: SharedLog, count: Size) -> List<Extent> {
-  require count <= @free_blocks
   claim before Region.load(region, _, request) {
     request <= count and request <= region.summary.longest
   }
 
   claim if succeeds { result.sum(extent => Int(extent.length)) == count }
+
+  // A file is refused long before this, so only a commit that outgrew the reserve can get here.
+  if count > @free_blocks { fail Problem.full }
 
   if count > 0 and @first_loaded_with(count) is some(index) {
     return [@allocate_from(edit shared, index, count)]

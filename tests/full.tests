@@ -12,6 +12,8 @@ fn fits(edit files: FileSystem, name: Str, blocks: Int) -> Bool {
     files.write(name, List.filled(blocks * 256, u8(1)))
     true
   } catch :full {
+    // A commit that ran out of blocks would have stopped the file system.
+    expect files.size_of(name) succeeds
     false
   }
 }

@@ -53,3 +53,15 @@ test "what wasn't committed is gone after mounting" {
   mounted = Volume.mount(1)
   expect free_runs(mounted) == before and entries(mounted).is_empty()
 }
+
+test "a commit that runs out of blocks fails, and leaves the last commit on the device" {
+  var volume = Volume.format(small, 1)
+  add_file(edit volume, "kept", 3)
+  volume.commit()
+  (free_before, entries_before) = (free_runs(volume), entries(volume))
+
+  add_file(edit volume, "a long name".repeat(100), volume.space.free_blocks - each(0..3))
+  expect volume.commit() fails :full
+  mounted = Volume.mount(1)
+  expect free_runs(mounted) == free_before and entries(mounted) == entries_before
+}
