@@ -1,5 +1,6 @@
 // A file's bytes on the device.
 
+import crc
 import ../catalog/entry { Details }
 import ../disk/blocks
 import ../disk/checksum
@@ -15,6 +16,9 @@ pub fn blocks_for(layout: Layout, size: Size) -> Size { max(1, size.ceil_div(lay
 pub data Scanned { bytes: [u8], blank: Size, checksum: u32 }
 
 pub fn scan(bytes: [u8]) -> Scanned {
+  claim result.bytes == bytes and result.checksum == crc.crc32c_of(0, bytes)
+  claim zeros.are_zeros(bytes, 0, result.blank)
+
   blank = zeros.leading(bytes)
   Scanned { bytes, blank, checksum: checksum.after_zeros(bytes, blank) }
 }
