@@ -2,7 +2,8 @@
 // logarithmic time. Ranges join and split without allocating, however fragmented the region is.
 
 import ../disk/extent { Extent }
-import ./bitmap { Bitmap, Use }
+import ./bitmap { Bitmap }
+import ./model { Use }
 
 // The free runs in the blocks below a node: the one at each end, and the longest.
 data Node { first: u32 = 0, last: u32 = 0, longest: u32 = 0 }

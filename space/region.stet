@@ -9,7 +9,8 @@ import ../disk/log { Flush, Log, appends_or_shrinks }
 import ../disk/wire { Reader }
 import ../problem { Problem }
 import ../shared/record { RegionTotals }
-import ./bitmap { Bitmap, Use }
+import ./bitmap { Bitmap }
+import ./model { Use }
 import ./free_ranges { FreeRanges }
 import ./summary { Summary }
 
