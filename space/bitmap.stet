@@ -14,6 +14,13 @@ pub spec fn bit_at(words: [u64], at: Int) -> Bool {
   0 <= at < 64 * words.size and has_bit(words[at / 64], at % 64)
 }
 
+// The words that have none of the blocks from `from` to `to` are the same.
+pub spec fn differ_only_at(words: [u64], before: [u64], from: Int, to: Int) -> Bool {
+  words.size == before.size and every index in 0..words.size {
+    from / 64 <= index < (to + 63) / 64 or words[index] == before[index]
+  }
+}
+
 pub spec fn Bitmap.blocks(self) -> [Bool] {
   opaque
 
@@ -48,6 +55,8 @@ pub fn Bitmap.mark(edit self, extent: Extent, use: Use) -> Bool {
     @blocks() == marked((old self).blocks(), extent.start, extent.end(), use)
   }
 
+  claim differ_only_at(@words, old @words, extent.start, extent.end())
+
   if extent.end() > @size { return false }
 
   spec before = @words
@@ -55,6 +64,7 @@ pub fn Bitmap.mark(edit self, extent: Extent, use: Use) -> Bool {
   while at < extent.end() {
     invariant extent.start <= at <= extent.end() and is_flipped(@words, before, extent.start, at)
     invariant every block in extent.start..at { bit_at(before, block) == (use == :used) }
+    invariant differ_only_at(@words, before, extent.start, extent.end())
 
     count = min(64 - at % 64, extent.end() - at)
     mask = low_bits(count) << (at % 64)
@@ -75,12 +85,14 @@ pub fn Bitmap.take_run_before(edit self, end: Size) -> Size {
   spec before = (old self).blocks()
   claim result <= end and are_free(before, result, end) and not is_free(before, result - 1)
   claim @size == old @size and @blocks() == marked(before, result, end, :used)
+  claim differ_only_at(@words, old @words, result, end)
 
   spec words = @words
   var start = end
   while start > 0 {
     invariant start <= end and is_flipped(@words, words, start, end)
     invariant every block in start..end { bit_at(words, block) }
+    invariant differ_only_at(@words, words, start, end)
 
     below = (start - 1) % 64 + 1
     proof finds_run_before(@words, start)

@@ -1,135 +1,112 @@
-// A loaded region's free ranges: its bitmap, under a tree that finds the first run of any length in
-// logarithmic time. Ranges join and split without allocating, however fragmented the region is.
+// A loaded region's free ranges: its bitmap, under a tree that finds the first run of any length.
+// Ranges join and split without allocating, however fragmented the region is.
 
 import ../disk/extent { Extent }
 import ./bitmap { Bitmap }
-import ./model { Use }
+import ./model { Use, can_mark, has_run, is_free, marked, no_run_starts }
+import ./run_tree { RunTree }
 
-// The free runs in the blocks below a node: the one at each end, and the longest.
-data Node { first: u32 = 0, last: u32 = 0, longest: u32 = 0 }
-
-// Node 1 is the root, and node n has the children 2n and 2n + 1. The second half of the nodes are
-// the leaves, one for each word of the bitmap.
-//
 // The run at the region's end, from `tail` on, is left out of the bitmap and the tree, so that
-// filling a new region only moves that number. The block before it is never free.
-pub type FreeRanges { bitmap: Bitmap, nodes: List<Node>, tail: Size }
+// filling a new region only moves that number.
+pub type FreeRanges { bitmap: Bitmap, tree: RunTree, tail: Size }
+  claim @tail <= @bitmap.size and @tree.follows(@bitmap.words)
+  // The block before the tail is never free, so the tail's run is as long as it can be.
+  claim every at in @tail - 1..@bitmap.size { not is_free(@bitmap.blocks(), at) }
+
+pub spec fn FreeRanges.blocks(self) -> [Bool] {
+  marked(@bitmap.blocks(), @tail, @bitmap.size, :free)
+}
 
 pub fn FreeRanges.new(take bitmap: Bitmap) -> FreeRanges {
   require 1 <= bitmap.size <= 1 << 30
+  claim result.blocks() == (old bitmap).blocks()
 
   tail = bitmap.take_run_before(bitmap.size)
-  leaves = 1 << u64(bitmap.words.size - 1).bit_width()
-  var ranges = FreeRanges { bitmap, nodes: List.filled(2 * leaves, Node {}), tail }
-  if tail > 0 { ranges.refresh(0, tail) }
-  ranges
+  FreeRanges { tree: RunTree.new(bitmap, tail), bitmap, tail }
 }
 
-pub fn FreeRanges.longest(self) -> Size { max(Size(@nodes[1].longest), @bitmap.size - @tail) }
+pub fn FreeRanges.longest(self) -> Size {
+  claim has_run(@blocks(), result) and not has_run(@blocks(), result + 1)
+
+  proof run_tree.longest_is_exact(@tree, @bitmap)
+  proof runs_with_tail(self, @tree.longest())
+  proof runs_with_tail(self, @bitmap.size - @tail)
+  proof runs_with_tail(self, max(@tree.longest(), @bitmap.size - @tail) + 1)
+  proof if has_run(@bitmap.blocks(), max(@tree.longest(), @bitmap.size - @tail) + 1) {
+    model.shorter_run(
+      @bitmap.blocks(),
+      max(@tree.longest(), @bitmap.size - @tail) + 1,
+      @tree.longest() + 1,
+    )
+  }
+
+  max(@tree.longest(), @bitmap.size - @tail)
+}
 
 // Takes `length` blocks from the front of the first run that's long enough.
 pub inline fn FreeRanges.allocate(edit self, length: Size) -> Extent {
   require 1 <= length <= @longest()
+  spec before = (old self).blocks()
+  claim result.length == length and can_mark(before, result.start, result.end(), :used)
+  claim no_run_starts(before, length, 0, result.start)
+  claim @blocks() == marked(before, result.start, result.end(), :used)
 
-  if length > @nodes[1].longest {
+  proof runs_before_tail(self, length)
+  if length > @tree.longest() {
+    proof run_tree.longest_is_exact(@tree, @bitmap)
+    proof if has_run(@bitmap.blocks(), length) {
+      model.shorter_run(@bitmap.blocks(), length, @tree.longest() + 1)
+    }
+
     @tail += length
     return Extent { start: @tail - length, length }
   }
 
-  extent = Extent { start: @first_fit(length), length }
-  @mark(extent, :used)
-  @refresh(extent.start, extent.end())
+  extent = Extent { start: @tree.first_fit(@bitmap, length), length }
+  prove is_free(@bitmap.blocks(), extent.end() - 1)
+  mark(edit @bitmap, @tail, extent, :used)
+  @tree.refresh(@bitmap, extent.start, extent.end())
   extent
 }
 
 pub fn FreeRanges.release(edit self, extent: Extent) {
-  @mark(extent, :free)
+  require extent.length >= 1
+  spec before = (old self).blocks()
+  claim can_mark(before, extent.start, extent.end(), :free)
+  claim @blocks() == marked(before, extent.start, extent.end(), :free)
+
+  mark(edit @bitmap, @tail, extent, :free)
   if extent.end() == @tail { @tail = @bitmap.take_run_before(@tail) }
-  @refresh(min(extent.start, @tail), extent.end())
+  @tree.refresh(@bitmap, min(extent.start, @tail), extent.end())
 }
 
-fn FreeRanges.mark(edit self, extent: Extent, use: Use) {
-  if extent.end() > @tail or not @bitmap.mark(extent, use) {
+fn mark(edit bitmap: Bitmap, tail: Size, extent: Extent, use: Use) {
+  if extent.end() > tail or not bitmap.mark(extent, use) {
     panic("a block was allocated or freed twice")
   }
 }
 
-fn FreeRanges.first_fit(self, length: Size) -> Int {
-  leaves = @nodes.size / 2
-  var node = 1, start = 0, half = leaves * 32
-  while node < leaves {
-    left = @nodes[2 * node]
-    goes_right = left.longest < length
-    if goes_right & (left.last + @nodes[2 * node + 1].first >= length) {
-      return start + half - left.last
-    }
-
-    node = 2 * node + Int(goes_right)
-    start += half * Int(goes_right)
-    half /= 2
+proof fn runs_before_tail(ranges: FreeRanges, length: Int) {
+  require length >= 1
+  claim every start in 0..ranges.tail {
+    model.are_free(ranges.blocks(), start, start + length)
+      == model.are_free(ranges.bitmap.blocks(), start, start + length)
   }
 
-  start + run_starts(@bitmap.words[node - leaves], length).trailing_zeros()
-}
-
-// Returns the bits of a word at which `length` set bits begin.
-fn run_starts(word: u64, length: Int) -> u64 {
-  var starts = word, covered = 1
-  while covered < length {
-    step = min(covered, length - covered)
-    starts &= starts >> step
-    covered += step
-  }
-
-  starts
-}
-
-// Brings the tree up to date with the bitmap's blocks from `start` to `end`.
-fn FreeRanges.refresh(edit self, start: Int, end: Int) {
-  leaves = @nodes.size / 2
-  var low = leaves + start / 64, high = leaves + (end - 1) / 64, half: u32 = 64
-  for node in low..=high { @nodes[node] = leaf(@bitmap.words[node - leaves]) }
-
-  while low < high {
-    low /= 2
-    high /= 2
-    for node in low..=high {
-      @nodes[node] = parent(@nodes[2 * node], @nodes[2 * node + 1], half)
-    }
-
-    half *= 2
-  }
-
-  // From here there's one node on each level. If it hasn't changed, neither have those above it.
-  while low > 1 {
-    low /= 2
-    fresh = parent(@nodes[2 * low], @nodes[2 * low + 1], half)
-    if fresh == @nodes[low] { break }
-    @nodes[low] = fresh
-    half *= 2
+  prove not is_free(ranges.blocks(), ranges.tail - 1)
+    and not is_free(ranges.bitmap.blocks(), ranges.tail - 1)
+  prove every at in 0..ranges.tail {
+    is_free(ranges.blocks(), at) == is_free(ranges.bitmap.blocks(), at)
   }
 }
 
-fn leaf(word: u64) -> Node {
-  if word == u64.max_value() { return Node { first: 64, last: 64, longest: 64 } }
+proof fn runs_with_tail(ranges: FreeRanges, length: Int) {
+  require length >= 0
+  claim has_run(ranges.blocks(), length)
+    == (has_run(ranges.bitmap.blocks(), length) or length <= ranges.bitmap.size - ranges.tail)
 
-  var rest = word, longest = 0
-  while rest != 0 {
-    rest >>= rest.trailing_zeros()
-    run = (~rest).trailing_zeros()
-    longest = max(longest, run)
-    rest >>= run
-  }
+  prove length > ranges.bitmap.size - ranges.tail
+    or model.are_free(ranges.blocks(), ranges.tail, ranges.tail + length)
 
-  used = ~word
-  Node { first: u32(used.trailing_zeros()), last: u32(used.leading_zeros()), longest: u32(longest) }
-}
-
-// Each child covers `half` blocks.
-fn parent(left: Node, right: Node, half: u32) -> Node {
-  Node {
-    first: if left.first == half { half + right.first } else { left.first },
-    last: if right.last == half { half + left.last } else { right.last },
-    longest: max(max(left.longest, right.longest), left.last + right.first),
-  }
+  if length > 0 { runs_before_tail(ranges, length) }
 }

@@ -27,6 +27,11 @@ pub spec fn has_run(blocks: [Bool], length: Int) -> Bool {
   has_run_in(blocks, length, 0, blocks.size)
 }
 
+// No run of `length` free blocks starts between `from` and `to`.
+pub spec fn no_run_starts(blocks: [Bool], length: Int, from: Int, to: Int) -> Bool {
+  every start in from..to { not are_free(blocks, start, start + length) }
+}
+
 // Only free blocks can be marked as used, and only used ones as free.
 pub spec fn can_mark(blocks: [Bool], from: Int, to: Int, use: Use) -> Bool {
   0 <= from <= to <= blocks.size and every at in from..to { blocks[at] == (use == :used) }
@@ -44,3 +49,12 @@ pub spec fn marked(blocks: [Bool], from: Int, to: Int, use: Use) -> [Bool] {
 }
 
 pub spec fn count_free(blocks: [Bool]) -> Int { blocks.count(is_set => is_set) }
+
+pub proof fn shorter_run(blocks: [Bool], length: Int, shorter: Int) {
+  require has_run(blocks, length), shorter <= length
+  claim has_run(blocks, shorter)
+
+  prove every start in 0..blocks.size - length + 1 {
+    if are_free(blocks, start, start + length) { are_free(blocks, start, start + shorter) }
+  }
+}
