@@ -1,16 +1,12 @@
 // One region of the device: its log, its summary and, while it's loaded, its free ranges.
-//
-// The log starts from a region that's all free. Each record is an extent that was allocated or
-// freed, written as its start times two, plus one if it was freed, and then its length.
 
 import ../disk/extent { Extent }
 import ../disk/layout { Layout }
 import ../disk/log { Flush, Log, appends_or_shrinks }
-import ../disk/wire { Reader }
 import ../problem { Problem }
 import ../shared/record { RegionTotals }
 import ./bitmap { Bitmap }
-import ./model { Use }
+import ./records { condensed, max_record_size, put_record, replay_records }
 import ./free_ranges { FreeRanges }
 import ./summary { Summary }
 
@@ -114,8 +110,7 @@ pub fn Region.plan_flush(edit self, layout: Layout, spare_blocks: Size) -> Flush
 
   chain = @log.read(layout)
   free = replay_records(chain.bytes, @summary.blocks)
-  var records = List<u8>()
-  for run in free.runs(:used) { put_record(edit records, run, :used) }
+  records = condensed(free)
   @condensed_size = records.size
   @learn_longest(@usable_ranges(free).longest())
 
@@ -143,23 +138,4 @@ pub fn Region.redo_allocate(edit self, extent: Extent, longest_left: Size) {
 pub fn Region.redo_free(edit self, extent: Extent) {
   @summary = @summary.after_free(extent.length) else fail Problem.damaged
   put_record(edit @log.waiting, extent, :free)
-}
-
-// Two varints of up to 31 bits.
-const max_record_size = 10
-
-fn put_record(edit out: List<u8>, extent: Extent, use: Use) {
-  wire.put(edit out, 2 * extent.start + Int(use == :free))
-  wire.put(edit out, extent.length)
-}
-
-fn replay_records(records: [u8], blocks: Size) -> Bitmap {
-  var free = Bitmap.all_free(blocks), reader = Reader.new(records)
-  while not reader.is_done() {
-    head = reader.number()
-    extent = Extent { start: head / 2, length: reader.number() }
-    if not free.mark(extent, if head % 2 == 1 { :free } else { :used }) { fail Problem.damaged }
-  }
-
-  free
 }

@@ -2,6 +2,7 @@
 // used, and committing takes blocks, so without these a full device would stay full.
 
 import ../disk/layout { Layout }
+import ../space/records { condensed_bytes_per_block }
 
 // This has what depends only on the layout, since every write needs it.
 pub type Reserve { layout: Layout, pub readonly for_commits: Size, condensed_region_bytes: Size }
@@ -27,9 +28,6 @@ fn for_commits(layout: Layout) -> Size {
 
   shared_log + flushes + layout.log_blocks(layout.blocks * record_bytes_per_block)
 }
-
-// In a condensed log, a record of at most six bytes stands for every other block at worst.
-const condensed_bytes_per_block = 3
 
 // Enough to condense any one log, given the size of the catalog's live records. Without this, new
 // files would take each block as it was freed, and the logs of a full device would only ever grow.
