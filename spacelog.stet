@@ -23,6 +23,8 @@ import ./volume/audit
 import ./volume/contents { Writer }
 import ./volume/reserve
 import ./volume/volume { Volume }
+import ./space/free_ranges { FreeRanges }
+import ./space/space { Space }
 
 pub type Extent = extent.Extent
 pub type Options = options.Options
@@ -49,11 +51,16 @@ pub fn FileSystem.format(options: Options = Options {}, max_loaded: MaxLoaded = 
 
 // Opens the file system as it was at its last commit.
 pub fn FileSystem.mount(max_loaded: MaxLoaded = 8) -> FileSystem fails Problem uses Device {
+  claim never uses FreeRanges.new
+
   FileSystem.of(Volume.mount(max_loaded))
 }
 
 // Creates a file, or replaces the one that has this name, which takes room for both until then.
 pub fn FileSystem.write(edit self, name: Str, bytes: [u8]) fails Problem uses Device {
+  // Only one function builds a region's free ranges. It keeps to the cap, and counts the load.
+  claim never uses FreeRanges.new except [Space.load_for]
+
   @check_running()
   count = contents.blocks_for(@volume.layout, bytes.size)
   @make_room(count + reserve.for_name(@volume.layout, name))
@@ -84,6 +91,8 @@ pub fn FileSystem.size_of(edit self, name: Str) -> Size? fails Problem uses Devi
 
 // Deletes a file. Its blocks can be used again after the next commit.
 pub fn FileSystem.delete(edit self, name: Str) fails Problem uses Device {
+  claim never uses FreeRanges.new except [Space.load_for]
+
   @check_running()
   search = @volume.catalog.search(name)
   found = @volume.catalog.find(search) else fail Problem.not_found
@@ -95,6 +104,8 @@ pub fn FileSystem.delete(edit self, name: Str) fails Problem uses Device {
 
 // Makes every change so far durable. This also happens by itself, whenever enough have built up.
 pub fn FileSystem.commit(edit self) fails Problem uses Device {
+  claim never uses FreeRanges.new except [Space.load_for]
+
   @check_running()
 
   @is_stopped = true

@@ -3,7 +3,7 @@
 part proofs/bitmap
 
 import ../disk/extent { Extent }
-import ./model { Use, are_free, can_mark, is_free, marked }
+import ./model { Use, are_free, can_mark, has_run, is_free, marked, no_run_starts }
 
 // A set bit is a free block.
 pub type Bitmap { pub readonly size: Size, pub readonly words: List<u64> }
@@ -154,6 +154,26 @@ pub fn Bitmap.runs(self, use: Use) -> List<Extent> {
   }
 
   runs
+}
+
+pub fn Bitmap.longest_run(self) -> Size {
+  claim has_run(@blocks(), result) and not has_run(@blocks(), result + 1)
+
+  prove are_free(@blocks(), 0, 0)
+  var longest: Size = 0, at = 0
+  while at < @size {
+    invariant 0 <= at <= @size
+      and has_run(@blocks(), longest)
+      and no_run_starts(@blocks(), longest + 1, 0, at)
+
+    start = @find(at, :free)
+    prove every block in at..start { not is_free(@blocks(), block) }
+    at = @find(start, :used)
+    prove are_free(@blocks(), start, at) and not is_free(@blocks(), at)
+    longest = max(longest, at - start)
+  }
+
+  longest
 }
 
 // Returns the first block from `from` on that has this use, or the size if there's none.

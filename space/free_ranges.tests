@@ -27,6 +27,7 @@ test "free ranges agree with a Bool for each block" (seed: u32) {
     expect whole.runs(:free) == runs
     expect whole.runs(:used) == plain_runs(plain, false)
     expect ranges.longest() == (runs.map(run => run.length).max() else 0)
+    expect whole.longest_run() == ranges.longest()
     expect FreeRanges.new(whole) == ranges
 
     length = 1 + rng.below(1 << rng.below(9))

@@ -11,7 +11,7 @@ import ./free_ranges { FreeRanges }
 import ./summary { Summary }
 
 pub type Region {
-  pub log: Log,
+  pub readonly log: Log,
   // The summary and the ranges leave out the held blocks.
   pub readonly summary: Summary,
   ranges: Box<FreeRanges>? = none,
@@ -21,6 +21,7 @@ pub type Region {
   // How many bytes the log would have been condensed to, when that was last worked out.
   condensed_size: Size = 0,
 }
+  claim every pub method except [load, unload] { @is_loaded() == (old self).is_loaded() }
 
 pub fn Region.new(summary: Summary, take log: Log) -> Region { Region { log, summary } }
 
@@ -32,8 +33,9 @@ pub fn Region.has_held_blocks(self) -> Bool { not @held.is_empty() }
 pub fn Region.load(edit self, layout: Layout, request: Size) {
   proved require 1 <= request <= @summary.longest
   claim if succeeds { @is_loaded() and @summary.longest >= request }
+  claim if fails { @is_loaded() == (old self).is_loaded() }
 
-  ranges = @usable_ranges(@replay(layout))
+  ranges = FreeRanges.new(@without_held(@replay(layout)))
   @learn_longest(ranges.longest())
   @ranges = Box.of(ranges)
 }
@@ -45,13 +47,13 @@ pub fn Region.replay(self, layout: Layout) -> Bitmap {
   replay_records(@log.read(layout).bytes, @summary.blocks)
 }
 
-fn Region.usable_ranges(self, take free: Bitmap) -> FreeRanges {
+fn Region.without_held(self, take free: Bitmap) -> Bitmap {
   for extent in @held {
     if not free.mark(extent, :used) { fail Problem.damaged }
   }
 
   if free.count_free() != @summary.free { fail Problem.damaged }
-  FreeRanges.new(free)
+  free
 }
 
 // Takes in the true length of the longest run, which can't be less than the summary promised.
@@ -100,8 +102,10 @@ pub fn Region.is_wasteful(self, layout: Layout, spare_blocks: Size) -> Bool {
 }
 
 // Plans to condense the log, if it's wasteful and that takes at most `spare_blocks`, and otherwise
-// to append to it. The replay for condensing is thrown away, and leaves the region unloaded.
+// to append to it. Condensing replays the log into a bitmap that it throws away, and doesn't load
+// the region.
 pub fn Region.plan_flush(edit self, layout: Layout, spare_blocks: Size) -> Flush {
+  claim never uses FreeRanges.new
   claim if succeeds {
     appends_or_shrinks(layout, old @log, result.kept.size + result.bytes.size)
   }
@@ -112,10 +116,15 @@ pub fn Region.plan_flush(edit self, layout: Layout, spare_blocks: Size) -> Flush
   free = replay_records(chain.bytes, @summary.blocks)
   records = condensed(free)
   @condensed_size = records.size
-  @learn_longest(@usable_ranges(free).longest())
+  @learn_longest(@without_held(free).longest_run())
 
   if layout.log_blocks(records.size) > spare_blocks { return @log.plan_append(layout) }
   @log.plan_condense(layout, chain.links, records) else @log.plan_append(layout)
+}
+
+// Writes a flush to blocks that were allocated for it.
+pub fn Region.flush(edit self, layout: Layout, plan: Flush, targets: [Size]) {
+  _ = @log.flush(layout, plan, targets)
 }
 
 // What a checkpoint has to say for `restore`.

@@ -27,6 +27,11 @@ pub type Space {
   // The regions that have held blocks.
   holding: List<Size> = [],
 }
+  // No more regions than the cap have their free ranges in memory.
+  claim @regions.count(region => region.is_loaded()) == @loaded.size <= @max_loaded
+  claim every at, index in @loaded {
+    index < @regions.size and @regions[index].is_loaded() and not @loaded[..at].has(index)
+  }
 
 pub fn Space.all_free(layout: Layout, max_loaded: MaxLoaded) -> Space {
   regions = List.filled_by(layout.regions(), index => {
@@ -36,8 +41,11 @@ pub fn Space.all_free(layout: Layout, max_loaded: MaxLoaded) -> Space {
   Space.new(layout, max_loaded, regions)
 }
 
-// None of the regions may be loaded or have held blocks.
+// None of the regions may have held blocks.
 pub fn Space.new(layout: Layout, max_loaded: MaxLoaded, take regions: List<Region>) -> Space {
+  require regions.all(region => not region.is_loaded())
+  claim result.max_loaded == max_loaded and result.loaded.is_empty()
+
   free_blocks = regions.sum(region => Int(region.summary.free))
   var space = Space { layout, max_loaded, regions, free_blocks }
   space.find_longest_unloaded()
@@ -107,6 +115,7 @@ fn Space.allocate_from(edit self, edit shared: SharedLog, index: Size, length: S
 // Loads a region that has `request` free blocks in a row. This is the only place that loads one.
 fn Space.load_for(edit self, request: Size) {
   require request >= 1
+  claim if succeeds { @loads == old @loads + 1 }
 
   if @loaded.size >= @max_loaded { @unload_least_useful() }
   index = most_promising(@regions, request) else panic("a summary promised this many blocks")
@@ -119,7 +128,9 @@ fn Space.load_for(edit self, request: Size) {
 // Of the unloaded regions that can meet a request, returns the emptiest, which will last longest.
 fn most_promising(regions: [Region], request: Size) -> Size? {
   claim if result is some(index) {
-    index < regions.size and regions[index].summary.longest >= request
+    index < regions.size
+      and regions[index].summary.longest >= request
+      and not regions[index].is_loaded()
   }
 
   var best: Size? = none, most_free = -1
@@ -135,6 +146,8 @@ fn most_promising(regions: [Region], request: Size) -> Size? {
 }
 
 fn Space.unload_least_useful(edit self) {
+  claim @loaded.size == old @loaded.size - 1
+
   at = @loaded.find_min_by(index => @regions[index].summary.longest) else panic("one is loaded")
   @regions[@loaded.remove(at)].unload()
 }
@@ -194,7 +207,7 @@ pub fn Space.flush_region(edit self, edit shared: SharedLog, index: Size, spare_
   totals = @regions[index].totals()
 
   targets = @allocate_for_log(edit shared, plan.blocks_needed(@layout))
-  _ = @regions[index].log.flush(@layout, plan, targets)
+  @regions[index].flush(@layout, plan, targets)
   @free_from_log(edit shared, plan.dropped)
   checkpoint = Checkpoint { stored: @regions[index].log.stored, since }
   shared.append(index, :region_flushed(checkpoint, totals))

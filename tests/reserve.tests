@@ -1,7 +1,6 @@
 // Makes the changes that cost the most bookkeeping on a full device, and measures how near they
 // come to using up the reserve.
 
-import random
 import ../device { Device }
 import ../options { layout_for }
 import ../simulated { SimulatedDevice }
