@@ -1,5 +1,9 @@
 // What's known about a region's free space without loading it.
 
+part proofs/summary
+
+import ./model { are_free, can_mark, count_free, has_run, is_free, marked }
+
 // `free` is exact. The region has a free run of at least `longest` blocks, and may have a longer
 // one, since a range that's freed while the region isn't loaded may join its neighbors.
 pub type Summary { pub readonly blocks: Size, pub readonly free: Size, pub readonly longest: Size }
@@ -7,7 +11,15 @@ pub type Summary { pub readonly blocks: Size, pub readonly free: Size, pub reado
   // A free block is never hidden from the smallest request.
   claim @free == 0 or @longest >= 1
 
+// Whether a summary is true of a region.
+pub spec fn Summary.describes(self, region: [Bool]) -> Bool {
+  region.size == @blocks and count_free(region) == @free and has_run(region, @longest)
+}
+
 pub fn Summary.all_free(blocks: Size) -> Summary {
+  claim result.describes(model.all_free(blocks))
+
+  prove are_free(model.all_free(blocks), 0, blocks)
   Summary { blocks, free: blocks, longest: blocks }
 }
 
@@ -35,4 +47,59 @@ pub fn Summary.after_free(self, length: Size) -> Summary? {
 
 pub fn Summary.after_allocation(self, length: Size, longest_left: Size) -> Summary? {
   Summary.of(@blocks, @free - length, longest_left)
+}
+
+// None of these ever makes a summary promise more than its region has, or refuses a true one.
+pub proof fn of_is_true(region: [Bool], known_run: Size) {
+  require region.size <= 1 << 30, has_run(region, known_run)
+  claim Summary.of(region.size, count_free(region), known_run) is some(summary)
+    and summary.describes(region)
+
+  run_is_counted(region, known_run)
+  free = count_free(region)
+  sure_run = free.ceil_div(region.size - free + 1)
+  prove are_free(region, 0, 0)
+  if not has_run(region, sure_run) {
+    short_runs_hold_few(region, sure_run, region.size)
+    prove (sure_run - 1) * (region.size - free + 1) < free
+  }
+}
+
+pub proof fn freeing_keeps_it_true(summary: Summary, region: [Bool], start: Size, length: Size) {
+  spec after = marked(region, start, start + length, :free)
+
+  require region.size <= 1 << 30,
+    summary.describes(region),
+    can_mark(region, start, start + length, :free)
+
+  claim summary.after_free(length) is some(next) and next.describes(after)
+
+  marking_is_counted(region, start, start + length, :free)
+  prove are_free(after, start, start + length)
+  prove every at in 0..region.size {
+    if is_free(region, at) { is_free(after, at) }
+  }
+
+  prove has_run(after, summary.longest)
+  of_is_true(after, max(summary.longest, length))
+}
+
+pub proof fn allocating_keeps_it_true(
+  summary: Summary,
+  region: [Bool],
+  start: Size,
+  length: Size,
+  longest_left: Size,
+) {
+  spec after = marked(region, start, start + length, :used)
+
+  require region.size <= 1 << 30,
+    summary.describes(region),
+    can_mark(region, start, start + length, :used)
+  require has_run(after, longest_left)
+
+  claim summary.after_allocation(length, longest_left) is some(next) and next.describes(after)
+
+  marking_is_counted(region, start, start + length, :used)
+  of_is_true(after, longest_left)
 }
