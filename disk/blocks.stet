@@ -66,7 +66,9 @@ pub data Chain { links: List<Link>, bytes: List<u8> }
 
 // Reads the last `count` blocks of a chain, and leaves room for `extra` bytes to be added.
 pub fn read_chain(layout: Layout, last: Link, count: Size, extra: Size) -> Chain {
-  claim if succeeds { result.links.size == count }
+  claim if succeeds {
+    result.links.size == count and result.bytes.size == count * layout.payload()
+  }
 
   if count > layout.blocks { fail Problem.damaged }
   var links = List.filled(count, last), bytes = List.filled(count * layout.payload() + extra, u8(0))

@@ -21,6 +21,9 @@ pub fn Log.blocks(self, layout: Layout) -> Size { layout.log_blocks(@stored.size
 // Returns the log's blocks and all of its records, including those that are waiting.
 pub fn Log.read(self, layout: Layout) -> Chain {
   claim if succeeds { result.links.size == @blocks(layout) }
+  claim if succeeds {
+    result.bytes.size == @size() and result.bytes[@stored.size..] == @waiting
+  }
 
   var chain = blocks.read_chain(layout, @stored.last, @blocks(layout), @waiting.size)
   chain.bytes.truncate(@stored.size)
@@ -55,11 +58,16 @@ pub type Flush {
   // The blocks that the log won't need any more.
   pub readonly dropped: List<Link>,
   // How many of the waiting bytes this flush accounts for.
-  covers: Size,
+  pub readonly covers: Size,
   pub readonly is_condensing: Bool = false,
 }
 
 pub fn Flush.blocks_needed(self, layout: Layout) -> Size { layout.log_blocks(@bytes.size) }
+
+// Whether a flush's bytes take the place of all of a log, including what's waiting.
+pub spec fn Flush.replaces(self, log: Log) -> Bool {
+  @kept.size == 0 and @covers == log.waiting.size
+}
 
 // A flush either appends all that's waiting, or leaves the log in fewer blocks than it had.
 pub spec fn appends_or_shrinks(layout: Layout, before: Log, size_after: Int) -> Bool {
@@ -71,6 +79,17 @@ pub spec fn appends_or_shrinks(layout: Layout, before: Log, size_after: Int) -> 
 // that the log stays dense and what's committed is never overwritten.
 pub fn Log.plan_append(self, layout: Layout) -> Flush {
   claim if succeeds { result.kept.size + result.bytes.size == @size() }
+  claim if succeeds {
+    not result.is_condensing
+      and result.covers == @waiting.size
+      and result.bytes.size >= @waiting.size
+      and result.bytes[result.bytes.size - @waiting.size..] == @waiting
+  }
+
+  // The reserve counts on this.
+  claim if succeeds {
+    result.blocks_needed(layout) <= layout.log_blocks(@waiting.size) + 1
+  }
 
   partial = @stored.size % layout.payload()
   if partial == 0 or @waiting.is_empty() {
@@ -103,6 +122,9 @@ pub fn Log.plan_condense(
 ) -> Flush? {
   require links.size == @blocks(layout)
   claim (result is not none) == (layout.log_blocks((old records).size) < @blocks(layout))
+  claim if result is some(plan) {
+    plan.is_condensing and plan.replaces(self) and plan.bytes == old records
+  }
 
   if layout.log_blocks(records.size) >= @blocks(layout) { return none }
   Flush {
@@ -118,6 +140,9 @@ pub fn Log.plan_condense(
 pub fn Log.flush(edit self, layout: Layout, plan: Flush, targets: [Size]) -> List<Link> {
   require targets.size == plan.blocks_needed(layout)
   claim if succeeds { @stored.size == plan.kept.size + plan.bytes.size }
+  claim if succeeds {
+    plan.covers <= old @waiting.size and @waiting == (old @waiting)[plan.covers..]
+  }
 
   var last = plan.kept.last, links = List<Link>()
   for at, target in targets {

@@ -18,7 +18,7 @@ pub const max_record_size = 10
 // In a condensed log, a record of at most six bytes stands for every other block at worst.
 pub const condensed_bytes_per_block = 3
 
-pub spec fn record(extent: Extent, use: Use) -> [u8] {
+pub spec fn record_of(extent: Extent, use: Use) -> [u8] {
   leb128.encoding(2 * extent.start + Int(use == :free)) + leb128.encoding(extent.length)
 }
 
@@ -42,8 +42,13 @@ pub spec fn replayed(blocks: [Bool], records: [u8]) -> [Bool]? {
 
 pub spec fn meaning(size: Size, log: [u8]) -> [Bool]? { replayed(all_free(size), log) }
 
+// Whether a log can go on to record this change.
+pub spec fn can_record(size: Size, log: [u8], extent: Extent, use: Use) -> Bool {
+  meaning(size, log) is some(blocks) and can_mark(blocks, extent.start, extent.end(), use)
+}
+
 pub fn put_record(edit out: List<u8>, extent: Extent, use: Use) {
-  claim out == old out + record(extent, use)
+  claim out == old out + record_of(extent, use)
 
   wire.put(edit out, 2 * extent.start + Int(use == :free))
   wire.put(edit out, extent.length)
@@ -92,15 +97,15 @@ pub proof fn record_marks(size: Size, log: [u8], extent: Extent, use: Use) {
   require size <= 1 << 30
   claim if meaning(size, log) is some(before)
       and can_mark(before, extent.start, extent.end(), use) {
-    meaning(size, log + record(extent, use)) == marked(before, extent.start, extent.end(), use)
+    meaning(size, log + record_of(extent, use)) == marked(before, extent.start, extent.end(), use)
   }
 
   if meaning(size, log) is some(before) and can_mark(before, extent.start, extent.end(), use) {
-    replays_in_turn(all_free(size), log, record(extent, use))
+    replays_in_turn(all_free(size), log, record_of(extent, use))
     wire.number_reads_back(2 * extent.start + Int(use == :free), leb128.encoding(extent.length))
     wire.number_reads_back(extent.length, [])
     prove leb128.encoding(extent.length) + [] == leb128.encoding(extent.length)
-    unfold replayed(before, record(extent, use)) 2
+    unfold replayed(before, record_of(extent, use)) 2
   }
 }
 

@@ -4,7 +4,7 @@ import ../disk/fixtures { flush_at, small, small_disk }
 
 with Device = small_disk()
 
-fn empty_region() -> Region { Region.new(Summary.all_free(256), Log.new()) }
+fn empty_region() -> Region { Region.all_free(256) }
 
 fn flush(edit region: Region, edit next: Size, spare_blocks: Size = 100) {
   before = region.log.blocks(small)

@@ -34,9 +34,8 @@ pub type Space {
   }
 
 pub fn Space.all_free(layout: Layout, max_loaded: MaxLoaded) -> Space {
-  regions = List.filled_by(layout.regions(), index => {
-    Region.new(Summary.all_free(layout.blocks_in_region(index)), Log.new())
-  })
+  regions =
+    List.filled_by(layout.regions(), index => Region.all_free(layout.blocks_in_region(index)))
 
   Space.new(layout, max_loaded, regions)
 }

@@ -24,8 +24,8 @@ proof fn one_more_run(blocks: [Bool], records: [u8], done: Int, run: Extent) {
   require blocks.size <= 1 << 30, meaning(blocks.size, records) == free_after(blocks, done)
   require have_use(blocks, done, run.start, true), have_use(blocks, run.start, run.end(), false)
   require run.length > 0, run.start == 0 or run.start > done
-  claim meaning(blocks.size, records + record(run, :used)) == free_after(blocks, run.end())
-  claim record(run, :used).size <= condensed_bytes_per_block * (run.end() - done)
+  claim meaning(blocks.size, records + record_of(run, :used)) == free_after(blocks, run.end())
+  claim record_of(run, :used).size <= condensed_bytes_per_block * (run.end() - done)
 
   record_marks(blocks.size, records, run, :used)
   prove marked(free_after(blocks, done), run.start, run.end(), :used)
