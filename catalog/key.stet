@@ -150,7 +150,9 @@ pub inline fn Key.store(self, edit out: [u8]) {
 
 // Returns the key that some bytes start with.
 pub inline fn Key.load(bytes: [u8]) -> Key {
-  claim if starts_with_key(bytes) { result.is_well_formed() and result.begins(bytes) }
+  proved require starts_with_key(bytes)
+  claim result.is_well_formed() and result.begins(bytes)
+  claim never panics
 
   head = bytes.load_le64_padded()
   proof masked_head(head)

@@ -26,10 +26,12 @@ pub type Shelf {
 // The table has an item for each file. Its value is the offset of the file's record, and then the
 // file's details. An item that would be too long has only the offset, and the record has to be
 // read.
-data Lookup { links: List<Link>, sample: Sample, table: Table }
+type Lookup { links: List<Link>, sample: Sample, table: Table }
+  claim @table.is_valid()
 
 // A name that's being looked up. This is only good until its shelf is next flushed.
-pub data Query { name: [u8], key: Key, hash: u64 }
+pub type Query { pub readonly name: [u8], key: Key, hash: u64 }
+  claim @key.is_well_formed() and @hash == @key.hash()
 
 // Whether a name is likely to be on the shelf. This only decides what's prefetched.
 pub type Expected = present | absent
@@ -98,6 +100,8 @@ fn Shelf.make_lookup(self, layout: Layout, sought: [u8]) -> Lookup {
 }
 
 fn Lookup.add(edit self, key: Key, hash: u64, offset: Size, details: [u8]) {
+  proved require key.is_well_formed(), hash == key.hash()
+
   offset_size = wire.size_of(offset)
   kept = if key.is_exact() and can_hold(key, offset_size + details.size) { details } else { [] }
   @table.add(key, hash, offset_size + kept.size, (edit value) => {
