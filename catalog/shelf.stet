@@ -1,8 +1,5 @@
 // A share of the catalog: the files whose names hash to it. It's kept as a log, like a region, or
 // else deleting a file would still cost a write of its own.
-//
-// A record that adds a file is its entry's size times two, and then the entry. One that removes a
-// file is the offset of the record that added it times two, plus one.
 
 import leb128
 import ../disk/blocks { Link }
@@ -13,6 +10,7 @@ import ../problem { Problem }
 import ../shared/record { ShelfTotals, Span }
 import ./entry { Details, Entry, split }
 import ./key { Key, Sample }
+import ./records { live_records, meaning, put_entry, put_removal, record_size }
 import ./table { Position, Table, can_hold }
 
 pub type Shelf {
@@ -162,7 +160,7 @@ pub fn Shelf.record_removal(edit self, span: Span) {
     fail Problem.damaged
   }
 
-  wire.put(edit @log.waiting, 2 * span.offset + 1)
+  put_removal(edit @log.waiting, span.offset)
   @totals.files -= 1
   @totals.live_bytes -= span.size
 }
@@ -178,14 +176,20 @@ pub fn Shelf.plan_flush(self, layout: Layout, spare_blocks: Size) -> Flush {
     appends_or_shrinks(layout, @log, result.kept.size + result.bytes.size)
   }
 
+  // A condensed log has the same files as the one that was read, and fits in the blocks to spare.
+  claim if succeeds and result.is_condensing {
+    last Log.read returned chain
+      and meaning(result.bytes) == meaning(chain.bytes)
+      and result.replaces(@log)
+      and result.blocks_needed(layout) <= spare_blocks
+  }
+
   if not @is_wasteful(layout, spare_blocks) { return @log.plan_append(layout) }
 
   chain = @log.read(layout)
-  var records = List<u8>()
-  records.reserve(min(@totals.live_bytes, chain.bytes.size))
-  live_records(chain.bytes).each((_, entry) => put_entry(edit records, entry))
-  if records.size != @totals.live_bytes { fail Problem.damaged }
-  @log.plan_condense(layout, chain.links, records) else @log.plan_append(layout)
+  condensed = live_records(chain.bytes).condensed(@totals.live_bytes)
+  if condensed.size != @totals.live_bytes { fail Problem.damaged }
+  @log.plan_condense(layout, chain.links, condensed) else @log.plan_append(layout)
 }
 
 pub fn Shelf.flush(edit self, layout: Layout, plan: Flush, targets: [Size]) {
@@ -196,52 +200,4 @@ pub fn Shelf.flush(edit self, layout: Layout, plan: Flush, targets: [Size]) {
   edit lookup = @lookup else return
   lookup.links.truncate(lookup.links.size - plan.dropped.size)
   lookup.links.extend(written)
-}
-
-fn put_entry(edit out: List<u8>, entry: [u8]) {
-  wire.put(edit out, 2 * entry.size)
-  out.extend(entry)
-}
-
-fn record_size(name_size: Size, details_size: Size) -> Size {
-  entry_size = wire.size_of(name_size) + name_size + details_size
-  wire.size_of(2 * entry_size) + entry_size
-}
-
-// A shelf's log, with a bit set for the first byte of each record whose file hasn't been removed.
-type LiveRecords { log: [u8], starts: List<u64>, count: Size }
-
-fn live_records(log: [u8]) -> LiveRecords {
-  var starts = List.filled(log.size.ceil_div(64), u64(0)), count: Size = 0, reader = Reader.new(log)
-  while not reader.is_done() {
-    offset = reader.at
-    head = reader.number()
-    if head % 2 == 0 {
-      _ = reader.bytes(head / 2)
-      starts[offset / 64] |= u64(1) << (offset % 64)
-      count += 1
-    } else {
-      edit word = starts.get(head / 2 / 64) else fail Problem.damaged
-      bit = u64(1) << (head / 2 % 64)
-      if (word & bit) == 0 { fail Problem.damaged }
-      word ^= bit
-      count -= 1
-    }
-  }
-
-  LiveRecords { log, starts, count }
-}
-
-// Calls `visit` with each record's offset and entry, in order.
-fn LiveRecords.each(self, visit: fn(Size, [u8]) fails Problem) {
-  for at, word in @starts {
-    var rest = word
-    while rest != 0 {
-      offset = 64 * at + rest.trailing_zeros()
-      var reader = Reader.new(@log[offset..])
-      size = reader.number() / 2
-      visit(offset, reader.bytes(size))
-      rest &= rest - 1
-    }
-  }
 }

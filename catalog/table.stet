@@ -7,6 +7,7 @@
 part proofs/table
 
 import masks
+import ../disk/bit_rows { takes_lowest_bit }
 import ./key { Key, starts_with_key }
 
 // A tag is one of these, or else comes from the hash of the slot's key.

@@ -57,6 +57,12 @@ pub fn Reader.checksum(edit self) -> u32 {
 }
 
 pub fn Reader.bytes(edit self, count: Size) -> [u8] {
+  spec before = (old self).rest()
+  claim succeeds == (count <= before.size)
+  claim if succeeds {
+    result == before[..count] and @rest() == before[count..] and @at == old @at + count
+  }
+
   bytes = @source.slice(@at, @at + count) else fail Problem.damaged
   @at += count
   bytes

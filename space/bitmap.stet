@@ -2,6 +2,7 @@
 
 part proofs/bitmap
 
+import ../disk/bit_rows { bit_at, finds_first_match }
 import ../disk/extent { Extent }
 import ./model { Use, are_free, can_mark, has_run, is_free, marked, no_run_starts }
 
@@ -9,10 +10,6 @@ import ./model { Use, are_free, can_mark, has_run, is_free, marked, no_run_start
 pub type Bitmap { pub readonly size: Size, pub readonly words: List<u64> }
   claim @words.size == (@size + 63) / 64
   claim every at in @size..64 * @words.size { not bit_at(@words, at) }
-
-pub spec fn bit_at(words: [u64], at: Int) -> Bool {
-  0 <= at < 64 * words.size and has_bit(words[at / 64], at % 64)
-}
 
 // The words that have none of the blocks from `from` to `to` are the same.
 pub spec fn differ_only_at(words: [u64], before: [u64], from: Int, to: Int) -> Bool {

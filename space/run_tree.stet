@@ -2,7 +2,8 @@
 
 part proofs/run_tree
 
-import ./bitmap { Bitmap, bit_at }
+import ../disk/bit_rows { bit_at, takes_lowest_bit }
+import ./bitmap { Bitmap }
 import ./model { are_free, has_run, has_run_in, is_free, no_run_starts }
 
 // The free runs in the blocks below a node: the one at each end, and the longest.
@@ -106,7 +107,7 @@ fn first_run(word: u64, length: Int) -> Int {
     covered += step
   }
 
-  proof lowest_bit(starts)
+  proof takes_lowest_bit(starts)
   starts.trailing_zeros()
 }
 

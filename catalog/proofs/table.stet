@@ -67,19 +67,6 @@ spec fn Table.has_items_before(self, other: Table, end: Int) -> Bool {
   @is_valid() and every item: List<u8> { @copies_of(item) == other.copies_before(item, end) }
 }
 
-proof fn takes_lowest_bit(word: u64) {
-  claim every k in 0..64 { k >= word.trailing_zeros() or not has_bit(word, k) } by bits
-  claim if word == 0 {
-    word.trailing_zeros() == 64
-  } else {
-    has_bit(word, word.trailing_zeros())
-  } by bits
-
-  claim every k in 0..64 {
-    has_bit(word & (word -% 1), k) == (has_bit(word, k) and k != word.trailing_zeros())
-  } by bits
-}
-
 proof fn key_is_loaded(item: [u8], sought: Key) {
   require item.size > 0, item[0] == item.size, sought.is_well_formed(), sought.begins(item[1..])
   claim is_item(item) and hash_of(item) == sought.hash()

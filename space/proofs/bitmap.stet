@@ -71,28 +71,6 @@ proof fn run_before_in_word(word: u64, below: Int) {
   } by bits
 }
 
-proof fn finds_first_match(words: [u64], at: Int, is_set: Bool, matches: u64) {
-  require 0 <= at < 64 * words.size
-  require matches == (if is_set { words[at / 64] } else { ~words[at / 64] }) >> (at % 64)
-
-  spec end = at + if matches == 0 { 64 - at % 64 } else { matches.trailing_zeros() }
-  claim every block in at..end { bit_at(words, block) != is_set }
-  claim matches == 0 or (end < 64 * words.size and bit_at(words, end) == is_set)
-
-  first_match_in_word(words[at / 64], at % 64, is_set, matches)
-}
-
-proof fn first_match_in_word(word: u64, first: Int, is_set: Bool, matches: u64) {
-  require 0 <= first < 64, matches == (if is_set { word } else { ~word }) >> first
-
-  spec end = first + matches.trailing_zeros()
-  claim every k in 0..64 {
-    if first <= k < end { has_bit(word, k) != is_set }
-  } by bits
-
-  claim matches == 0 or (end < 64 and has_bit(word, end) == is_set) by bits
-}
-
 spec fn ones_below(word: u64, count: Int) -> Int {
   require 0 <= count <= 64
 

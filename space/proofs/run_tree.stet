@@ -159,17 +159,8 @@ proof fn blank_word(words: [u64], index: Int) {
   require 0 <= index < words.size, every at in 64 * index..64 * index + 64 { not bit_at(words, at) }
   claim words[index] == 0
 
-  lowest_bit(words[index])
+  takes_lowest_bit(words[index])
   prove words[index] == 0 or bit_at(words, 64 * index + words[index].trailing_zeros())
-}
-
-proof fn lowest_bit(word: u64) {
-  claim every k in 0..64 { k >= word.trailing_zeros() or not has_bit(word, k) } by bits
-  claim if word == 0 {
-    word.trailing_zeros() == 64
-  } else {
-    has_bit(word, word.trailing_zeros())
-  } by bits
 }
 
 proof fn runs_overlap(starts: u64, word: u64, covered: Int, step: Int) {
