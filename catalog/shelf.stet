@@ -57,14 +57,32 @@ pub inline fn Shelf.query(edit self, layout: Layout, name: [u8], expected: Expec
   Query { name, key, hash }
 }
 
+pub spec fn Query.is_exact(self) -> Bool { @key.is_exact() }
+
+pub spec fn Shelf.has_key_at(self, item: Position, query: Query) -> Bool {
+  @lookup is some(lookup) and lookup.table.has_key_at(item, query.key)
+}
+
 pub fn Shelf.find(self, layout: Layout, query: Query) -> Found? {
+  // A file is only found by its key, and unless that's exact, by reading its name too.
+  claim if succeeds and result is some(found) {
+    @has_key_at(found.item, query)
+      and (query.is_exact()
+        or last Shelf.read_entry returned (read, _) and read.name.bytes == query.name)
+  }
+
+  // None is missed, unless its name was read and was another.
+  claim if succeeds and result is none and Shelf.read_entry never called {
+    every item: Position { not @has_key_at(item, query) }
+  }
+
   lookup = @lookup else panic("a query makes the lookup")
   var tried: Position? = none
   while lookup.table.find(query.key, query.hash, tried) is some(item) {
     value = lookup.table.value(item, query.key)
     var reader = Reader.new(value)
     offset = reader.number()
-    if not reader.is_done() {
+    if query.key.is_exact() and not reader.is_done() {
       details = value[reader.at..]
       span = Span { offset, size: record_size(query.name.size, details.size) }
       return Found { details: Details.decode(details), span, item }
