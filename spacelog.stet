@@ -71,7 +71,7 @@ pub fn FileSystem.write(edit self, name: Str, bytes: [u8]) fails Problem uses De
   replaced = @volume.catalog.find(search)
 
   @is_stopped = true
-  extents = @volume.space.allocate(edit @volume.shared, count)
+  extents = @volume.allocate(count)
   @writer.write(file, extents)
   if replaced is some(found) { @remove(search, found) }
   details = Details { size: bytes.size, checksum: file.checksum, extents }
@@ -185,6 +185,8 @@ fn FileSystem.check_running(self) {
 }
 
 fn FileSystem.make_room(edit self, blocks: Int) {
+  claim if succeeds { blocks <= @volume.room() }
+
   @is_stopped = true
   has_room = @volume.make_room(blocks)
   @is_stopped = false

@@ -58,6 +58,8 @@ pub fn Space.allocate(edit self, edit shared: SharedLog, count: Size) -> List<Ex
   }
 
   claim if succeeds { result.sum(extent => Int(extent.length)) == count }
+  claim if succeeds { @free_blocks == old @free_blocks - count }
+  claim if count > old @free_blocks { fails Problem.full }
 
   // A file is refused long before this, so only a commit that outgrew the reserve can get here.
   if count > @free_blocks { fail Problem.full }
@@ -66,9 +68,11 @@ pub fn Space.allocate(edit self, edit shared: SharedLog, count: Size) -> List<Ex
     return [@allocate_from(edit shared, index, count)]
   }
 
+  spec free_before = @free_blocks
   var extents = List<Extent>(), wanted = count
   while wanted > 0 {
     invariant extents.sum(extent => Int(extent.length)) == count - wanted
+    invariant @free_blocks == free_before - count + wanted
 
     // A piece that's only a little longer isn't worth a load.
     at_hand = @longest_loaded()

@@ -88,6 +88,8 @@ pub fn Volume.commit(edit self) {
 
 // How many blocks files and their names can take now.
 pub fn Volume.room(self) -> Size {
+  claim result == 0 or result + @reserve.for_commits <= @space.free_blocks
+
   max(0, @spare_blocks() - @reserve.for_condensing(@catalog.live_bytes))
 }
 
@@ -97,6 +99,8 @@ fn Volume.spare_blocks(self) -> Size { max(0, @space.free_blocks - @reserve.for_
 // Tries to make room for `blocks`, by releasing those of deleted files, and then by condensing
 // wasteful logs before their turns. Returns false if that isn't enough.
 pub fn Volume.make_room(edit self, blocks: Int) -> Bool {
+  claim if succeeds { result == (blocks <= @room()) }
+
   if blocks <= @room() { return true }
 
   @commit()
@@ -109,6 +113,14 @@ pub fn Volume.make_room(edit self, blocks: Int) -> Bool {
   }
 
   blocks <= @room()
+}
+
+// Allocates a file's blocks, which leaves the whole reserve for commits.
+pub fn Volume.allocate(edit self, count: Size) -> List<Extent> {
+  proved require 1 <= count <= @room()
+  claim if succeeds { @space.free_blocks >= @reserve.for_commits }
+
+  @space.allocate(edit @shared, count)
 }
 
 fn Volume.is_wasteful(self, log: Size) -> Bool {
