@@ -12,7 +12,7 @@
 
 pub module
 
-import ./catalog/catalog { Search }
+import ./catalog/catalog { Catalog, Search }
 import ./catalog/entry { Details }
 import ./catalog/shelf { Found }
 import ./device { Device }
@@ -60,6 +60,7 @@ pub fn FileSystem.mount(max_loaded: MaxLoaded = 8) -> FileSystem fails Problem u
 pub fn FileSystem.write(edit self, name: Str, bytes: [u8]) fails Problem uses Device {
   // Only one function builds a region's free ranges. It keeps to the cap, and counts the load.
   claim never uses FreeRanges.new except [Space.load_for]
+  claim if fails and Volume.allocate called { @is_stopped }
 
   @check_running()
   count = contents.blocks_for(@volume.layout, bytes.size)
@@ -92,6 +93,7 @@ pub fn FileSystem.size_of(edit self, name: Str) -> Size? fails Problem uses Devi
 // Deletes a file. Its blocks can be used again after the next commit.
 pub fn FileSystem.delete(edit self, name: Str) fails Problem uses Device {
   claim never uses FreeRanges.new except [Space.load_for]
+  claim if fails and Catalog.remove called { @is_stopped }
 
   @check_running()
   search = @volume.catalog.search(name)
@@ -105,6 +107,7 @@ pub fn FileSystem.delete(edit self, name: Str) fails Problem uses Device {
 // Makes every change so far durable. This also happens by itself, whenever enough have built up.
 pub fn FileSystem.commit(edit self) fails Problem uses Device {
   claim never uses FreeRanges.new except [Space.load_for]
+  claim @is_stopped == fails
 
   @check_running()
 
@@ -186,6 +189,7 @@ fn FileSystem.check_running(self) {
 
 fn FileSystem.make_room(edit self, blocks: Int) {
   claim if succeeds { blocks <= @volume.room() }
+  claim if Volume.make_room failed { @is_stopped }
 
   @is_stopped = true
   has_room = @volume.make_room(blocks)

@@ -53,6 +53,25 @@ test "a power cut at any call keeps the changes up to some point after the last 
   panic("the changes never finished")
 }
 
+test "after the device fails for a moment, a file system is either stopped or unharmed" (
+  seed: u32,
+) {
+  var rng = random.new(seed), possible = [Files()].list()
+  _ = FileSystem.format(options)
+  for _ in 0..12 {
+    var files = FileSystem.mount(1)
+    Device.fail_after(rng.below(100))
+    make_changes(edit files, edit rng, 1000, edit possible) catch :device_failed {}
+
+    // The device works again, so a commit could save a change that was only half made.
+    Device.fail_after(1_000_000)
+    files.commit() catch :stopped {}
+    found = mount_and_check()
+    expect possible.has(found)
+    possible = [found]
+  }
+}
+
 test "a file system lives through one failure after another" (seed: u32) {
   var rng = random.new(seed), possible = [Files()].list()
   _ = FileSystem.format(options)
