@@ -89,6 +89,10 @@ fn resembles_root(block: [u8]) -> Bool {
 
 // Erases both copies, so that an old file system can't be mounted while a new one overwrites it.
 pub fn erase(layout: Layout) {
+  claim if succeeds {
+    after Device.write(_, _) returned _ { Device.sync returned :done }
+  }
+
   blocks.write(0, List.filled(copies * layout.block_size, u8(0)))
   blocks.sync()
 }

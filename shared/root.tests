@@ -1,4 +1,5 @@
 import ../disk/fixtures { small, small_disk }
+import ../simulated { SimulatedDevice }
 
 with Device = small_disk()
 
@@ -79,4 +80,23 @@ test "a device that holds something else isn't formatted" {
   bytes.grow_to(512, 0)
   blocks.write(0, bytes)
   expect Root.load() fails :not_formatted
+}
+
+test "a root that was loaded is durable, even if its save failed before the sync" {
+  root_at(10).save(0)
+  Device.fail_after(2)
+  expect root_at(500).save(0) fails :device_failed
+  Device.corrupt(1, 30)
+  Device.fail_after(100)
+  expect Root.load().0 == root_at(500)
+
+  Device.cut_power(each(0..8))
+  expect Root.load().0 == root_at(500)
+}
+
+test "a root for more blocks than the device has is damaged" {
+  with Device = SimulatedDevice.new(small.blocks - 1, small.block_size) {
+    root_at(100).save(0)
+    expect Root.load() fails :damaged
+  }
 }

@@ -32,6 +32,17 @@ test "a load finds that freed neighbors have joined" {
   expect space.allocate(edit shared, 20) == [Extent { start: 10, length: 20 }]
 }
 
+test "so does condensing, and the next request loads the region that it found" {
+  var shared = SharedLog.new(small), space = full_space(edit shared)
+  space.free(edit shared, Extent { start: 990, length: 10 })
+  for start in 10..210 { space.free(edit shared, Extent { start, length: 1 }) }
+  space.release_held()
+  for _ in 0..2 { space.flush_region(edit shared, 0, 100) }
+  expect space.logs_condensed == 1 and space.loaded == [3]
+
+  expect space.allocate(edit shared, 200) == [Extent { start: 10, length: 200 }]
+}
+
 test "no block is given out twice, every free one can be had, and no load is wasted" (seed: u32) {
   var rng = random.new(seed), shared = SharedLog.new(small)
   max_loaded = 1 + rng.below(3)

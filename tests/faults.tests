@@ -108,6 +108,35 @@ test "a power cut while formatting leaves the old files, an empty file system or
   expect found.is_empty() or found == Map.of_pairs([("old", List.filled(2000, u8(1)))])
 }
 
+test "a power cut while formatting never leaves the old roots over the new logs" {
+  var files = FileSystem.format(options), rng = random.new(7), possible = [Files()].list()
+  make_changes(edit files, edit rng, 300, edit possible)
+  files.commit()
+  old_files = read_all(edit files)
+  Device.fail_after(each(0..8))
+  _ = FileSystem.format(Options { region_blocks: 64 }) catch :device_failed { files }
+  Device.cut_power(each(0..8))
+
+  // Whatever mounts has to be whole.
+  _ = FileSystem.mount() catch :not_formatted | :damaged { return }
+  found = mount_and_check()
+  expect found.is_empty() or found == old_files
+}
+
+test "a power cut during a commit spares the only root that isn't damaged" {
+  var files = FileSystem.format(options)
+  files.write("kept", "photo")
+  files.commit()
+  Device.corrupt(each(0, 1), 30)
+
+  files = FileSystem.mount()
+  files.write("new", "photo")
+  Device.fail_after(each(0..6))
+  files.commit() catch :device_failed {}
+  Device.cut_power(each(0..30))
+  expect mount_and_check().has("kept")
+}
+
 test "damage to any block is reported, or else changes nothing" {
   var files = FileSystem.format(options), rng = random.new(7), possible = [Files()].list()
   make_changes(edit files, edit rng, 300, edit possible)

@@ -25,6 +25,8 @@ pub type Volume {
 }
 
 pub fn Volume.format(layout: Layout, max_loaded: MaxLoaded) -> Volume {
+  claim before Volume.flush(_, _) { root.erase returned _ }
+
   reserved = Reserve.new(layout)
   if layout.blocks <= 2 * root.copies + reserved.for_commits + reserved.for_condensing(0) {
     fail Problem.bad_layout("the device is too small for its logs")
