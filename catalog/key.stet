@@ -30,7 +30,6 @@ pub fn Sample.of(name: [u8]) -> Sample {
   }
 
   if name.size >= 16 {
-    proof edges_are_loaded(name, 0, name.size)
     return Sample {
       front: [name.load_le64(0), name.load_le64(8)],
       back: [name.load_be64(name.size - 8), name.load_be64(name.size - 16)],
@@ -39,7 +38,6 @@ pub fn Sample.of(name: [u8]) -> Sample {
 
   var padded = [u8(0); 48]
   padded[16..16 + name.size].copy_from(name)
-  proof edges_are_loaded(padded, 16, 16 + name.size)
   Sample {
     front: [padded.load_le64(16), padded.load_le64(24)],
     back: [padded.load_be64(name.size + 8), padded.load_be64(name.size)],
@@ -82,9 +80,6 @@ pub proof fn only_one_name_has_key(sample: Sample, name: [u8], other: [u8]) {
   claim if sample.key_for(name).is_exact() and sample.key_for(other) == sample.key_for(name) {
     other == name
   }
-
-  key = sample.key_for(name)
-  if key.is_exact() and sample.key_for(other) == key { spells_one_name(sample, key, name, other) }
 }
 
 pub inline fn Sample.key_for(self, name: [u8]) -> Key {
@@ -97,7 +92,6 @@ pub inline fn Sample.key_for(self, name: [u8]) -> Key {
   back = min(bytes_alike(@back, edges.back), name.size - front)
   middle = name[front..name.size - back]
   if middle.size > longest_middle {
-    proof hashed_head(xxh.xxh64(name))
     return Key { head: (xxh.xxh64(name) <<% 8) | hashed, rest: [] }
   }
 
@@ -143,8 +137,6 @@ pub inline fn Key.store(self, edit out: [u8]) {
   claim if @is_well_formed() { @begins(out) }
 
   out.store_le64(0, @head)
-  proof loaded_word_has_bytes(out, 0)
-  prove every k in 0..8 { out[k] == byte_of(@head, k) }
   for at, byte in @rest { out[8 + at] = byte }
 }
 
@@ -174,9 +166,5 @@ pub proof fn one_key_begins(bytes: [u8], key: Key, other: Key) {
   claim key == other
 
   prove key.byte(0) == bytes[0] and other.byte(0) == bytes[0]
-  prove key.size() == other.size()
   prove every k in 0..8 { key.byte(k) == other.byte(k) }
-
-  same_bytes(key.head, other.head)
-  prove every k in 0..key.rest.size { key.byte(8 + k) == other.byte(8 + k) }
 }

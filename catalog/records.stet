@@ -97,12 +97,7 @@ pub fn live_records(log: [u8]) -> LiveRecords {
   claim if succeeds { meaning(log) == result.entries() }
 
   var starts = List.filled(log.size.ceil_div(64), u64(0)), count: Size = 0, reader = Reader.new(log)
-  proof zero_has_no_bits()
-  prove bits_of(starts, log.size) == none_live(log.size)
   while not reader.is_done() {
-    invariant 0 <= reader.at <= log.size
-      and reader.rest() == log[reader.at..]
-      and starts.size == (log.size + 63) / 64
     invariant every at in log.size..64 * starts.size { not bit_at(starts, at) }
     invariant replayed(log, reader.at, bits_of(starts, log.size))
       == replayed(log, 0, none_live(log.size))

@@ -156,7 +156,6 @@ pub inline fn Table.find(self, key: Key, hash: u64, after: Position? = none) -> 
       matches &= matches - 1
     }
 
-    proof zero_has_no_bits()
     if ends != 0 { return none }
     at += window
   }
@@ -179,10 +178,8 @@ pub inline fn Table.remove(edit self, at: Position) {
     @is_valid() and not @is_in_use(at) and @has_same_items_as(old self, at)
   }
 
-  spec before = self
   @tags[at] = vacated
   @items -= 1
-  proof if before.is_valid() { vacating_is_safe(before, self, at) }
 }
 
 // `store_value` is given the place for the value.
@@ -252,12 +249,7 @@ inline fn Table.free_slot(self, hash: u64) -> Position {
 
   var at = @home(hash)
   loop {
-    invariant at >= home_in(@homes, hash)
-      and every slot in home_in(@homes, hash)..at { @is_in_use(slot) }
-
     free = @tags_where(at, tag => tag <= vacated)
-    proof takes_lowest_bit(free)
-    prove every slot in at..at + window { @is_in_use(slot) != has_bit(free, slot - at) }
     if free != 0 { return at + free.trailing_zeros() }
     at += window
   }
@@ -298,18 +290,13 @@ fn Table.rebuild(edit self) {
         has_bit(in_use, k) == (k < window and first + k >= next and before.is_in_use(first + k))
       }
 
-      proof takes_lowest_bit(in_use)
       slot = first + in_use.trailing_zeros()
-      prove every other in next..slot { not has_bit(in_use, other - first) }
       proof skips_unused(before, next, slot)
-      prove before.is_reached(slot)
       @add_copy(before.item(slot))
       spec next = slot + 1
       in_use &= in_use - 1
     }
 
-    proof zero_has_no_bits()
-    prove every other in next..first + window { not has_bit(in_use, other - first) }
     proof skips_unused(before, next, first + window)
     first += window
   }

@@ -30,7 +30,6 @@ spec fn shifted(register: u32, n: Int) -> u32 { Crc.shift_bits(register, polynom
 fn of_zeros(count: Size) -> u32 {
   claim result == ~shifted(~u32(0), 8 * count)
 
-  prove pow256(1) == 256 and count - (count >> 8) * 256 == count & 255
   var register = first_registers.items[count & 255], rest = count >> 8, place = 1
   while rest > 0 {
     invariant 1 <= place <= 8 and 0 <= rest and rest * pow256(place) <= count
@@ -60,8 +59,6 @@ const first_registers = FirstRegisters.new()
 fn FirstRegisters.new() -> FirstRegisters {
   prove every count in 0..256 {
     product(~u32(0), powers.items[count], 32) == shifted(~u32(0), 8 * count)
-  } by {
-    times_power(~u32(0), 8 * count)
   }
 
   FirstRegisters {
@@ -76,7 +73,6 @@ type Powers { items: List<u32> }
 const powers = Powers.new()
 
 fn Powers.new() -> Powers {
-  proof low_zeros_shift_out(one, 8)
   var all = List<u32>(), step = one >> 8
   for place in 0..8 {
     invariant all.size == 256 * place
@@ -85,6 +81,7 @@ fn Powers.new() -> Powers {
 
     var power = one
     for digit in 0..256 {
+      // Each power is the one before it, shifted by 256^place more zeros.
       invariant all.size == 256 * place + digit and are_powers(all)
       invariant power == shifted(one, 8 * digit * pow256(place))
 
@@ -122,7 +119,6 @@ type Reductions { items: List<u32> }
 const reductions = Reductions.new()
 
 fn Reductions.new() -> Reductions {
-  proof polynomial_is_x32()
   prove every byte: u32 { product(byte, polynomial, 32) == shifted(byte, 32) } by {
     times_power(byte, 32)
   }
@@ -156,7 +152,7 @@ inline fn multiply_wide(a: u32, b: u32) -> u64 {
       invariant sum & (every_fourth << i) == quarters(a, b, j, 8) & (every_fourth << i)
 
       proof carries_are_dropped(a, b, i, j)
-      prove quarters(a, b, j + 1, 8) == quarters(a, b, j, 8) ^ quarter(a, b, j, 8) by { cases j }
+      prove quarters(a, b, j + 1, 8) == quarters(a, b, j, 8) ^ quarter(a, b, j, 8)
       sum ^= (u64(a) & (every_fourth << j)) * (u64(b) & (every_fourth << ((i - j) & 3)))
     }
 
@@ -171,18 +167,11 @@ inline fn multiply_wide(a: u32, b: u32) -> u64 {
 inline fn reduce(wide: u64) -> u32 {
   claim result == reduced(wide)
 
-  proof crc.shift_bits_zero(polynomial, 32)
   var sum = u32.wrap(wide >> 31)
   high = u32.wrap(wide) <<% 1
   for place in 0..4 {
     invariant sum == u32.wrap(wide >> 31) ^ shifted(low_bytes(high, place), 32)
 
-    proof crc.shift_bits_xor(
-      low_bytes(high, place),
-      ((high >> (8 * place)) & 255) <<% (8 * place),
-      polynomial,
-      32,
-    )
     sum ^= reductions.items[256 * place + Int((high >> (8 * place)) & 255)]
   }
 

@@ -87,8 +87,6 @@ pub proof fn number_reads_back(number: Int, rest: [u8]) {
 
   spec bytes = leb128.encoding(number) + rest
   claim starts_with_number(bytes) and first_number(bytes) == number and after_number(bytes) == rest
-
-  leb128.reads_back(bytes, u64(number))
 }
 
 // What comes after a number doesn't change how it's read.

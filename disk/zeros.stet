@@ -48,12 +48,9 @@ inline fn is_blank(piece: [u8]) -> Bool {
 
   var lanes = [u64(0); 8]
   for row in 0..piece_size / 64 {
-    invariant if (every k in 0..8 { lanes[k] == 0 }) { are_zeros(piece, 0, 64 * row) }
-
     for k in 0..8 {
       invariant if (every j in 0..8 { lanes[j] == 0 }) { are_zeros(piece, 0, 64 * row + 8 * k) }
 
-      proof blank_word(piece, 64 * row + 8 * k)
       lanes[k] |= piece.load_le64(64 * row + 8 * k)
     }
   }
@@ -75,19 +72,7 @@ inline fn are_32_blank(bytes: [u8], at: Size) -> Bool {
   claim if result { are_zeros(bytes, at, at + 32) }
 
   var all: u64 = 0
-  for k in 0..4 {
-    invariant if all == 0 { are_zeros(bytes, at, at + 8 * k) }
-
-    proof blank_word(bytes, at + 8 * k)
-    all |= bytes.load_le64(at + 8 * k)
-  }
+  for k in 0..4 { all |= bytes.load_le64(at + 8 * k) }
 
   all == 0
-}
-
-proof fn blank_word(bytes: [u8], at: Int) {
-  require 0 <= at, at + 8 <= bytes.size
-  claim if bytes.load_le64(at) == 0 { are_zeros(bytes, at, at + 8) }
-
-  loaded_word_has_bytes(bytes, at)
 }

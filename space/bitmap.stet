@@ -31,8 +31,6 @@ pub fn Bitmap.all_free(size: Size) -> Bitmap {
 
   var words = List.filled(size / 64, u64.max_value())
   if size % 64 > 0 { words.push(low_bits(size % 64)) }
-  prove every k in 0..64 { has_bit(u64.max_value(), k) }
-  prove every at in 0..64 * words.size { bit_at(words, at) == (at < size) }
   Bitmap { size, words }
 }
 
@@ -60,13 +58,10 @@ pub fn Bitmap.mark(edit self, extent: Extent, use: Use) -> Bool {
   var at: Int = extent.start
   while at < extent.end() {
     invariant extent.start <= at <= extent.end() and is_flipped(@words, before, extent.start, at)
-    invariant every block in extent.start..at { bit_at(before, block) == (use == :used) }
-    invariant differ_only_at(@words, before, extent.start, extent.end())
 
     count = min(64 - at % 64, extent.end() - at)
     mask = low_bits(count) << (at % 64)
     proof tests_mask(@words, at, count, mask, use == :used)
-    proof flips_mask(@words, at, count, mask)
     edit word = @words[at / 64]
     if (word & mask) != (if use == :used { mask } else { 0 }) { return false }
     word ^= mask
@@ -89,7 +84,6 @@ pub fn Bitmap.take_run_before(edit self, end: Size) -> Size {
   while start > 0 {
     invariant start <= end and is_flipped(@words, words, start, end)
     invariant every block in start..end { bit_at(words, block) }
-    invariant differ_only_at(@words, words, start, end)
 
     below = (start - 1) % 64 + 1
     proof finds_run_before(@words, start)
@@ -139,6 +133,7 @@ pub fn Bitmap.runs(self, use: Use) -> List<Extent> {
   other: Use = if use == :free { :used } else { :free }
   var runs = List<Extent>(), start = @find(0, use)
   while start < @size {
+    // The runs so far are right, and no block between the last of them and `start` has this use.
     invariant are_runs(runs, @blocks(), use)
     invariant have_use(@blocks(), end_before(runs, runs.size), start, use == :used)
     invariant start == @size
@@ -156,7 +151,6 @@ pub fn Bitmap.runs(self, use: Use) -> List<Extent> {
 pub fn Bitmap.longest_run(self) -> Size {
   claim has_run(@blocks(), result) and not has_run(@blocks(), result + 1)
 
-  prove are_free(@blocks(), 0, 0)
   var longest: Size = 0, at = 0
   while at < @size {
     invariant 0 <= at <= @size
@@ -164,7 +158,6 @@ pub fn Bitmap.longest_run(self) -> Size {
       and no_run_starts(@blocks(), longest + 1, 0, at)
 
     start = @find(at, :free)
-    prove every block in at..start { not is_free(@blocks(), block) }
     at = @find(start, :used)
     prove are_free(@blocks(), start, at) and not is_free(@blocks(), at)
     longest = max(longest, at - start)

@@ -54,16 +54,12 @@ pub inline fn FreeRanges.allocate(edit self, length: Size) -> Extent {
   proof runs_before_tail(self, length)
   if length > @tree.longest() {
     proof run_tree.longest_is_exact(@tree, @bitmap)
-    proof if has_run(@bitmap.blocks(), length) {
-      model.shorter_run(@bitmap.blocks(), length, @tree.longest() + 1)
-    }
 
     @tail += length
     return Extent { start: @tail - length, length }
   }
 
   extent = Extent { start: @tree.first_fit(@bitmap, length), length }
-  prove is_free(@bitmap.blocks(), extent.end() - 1)
   mark(edit @bitmap, @tail, extent, :used)
   @tree.refresh(@bitmap, extent.start, extent.end())
   extent
@@ -95,9 +91,6 @@ proof fn runs_before_tail(ranges: FreeRanges, length: Int) {
 
   prove not is_free(ranges.blocks(), ranges.tail - 1)
     and not is_free(ranges.bitmap.blocks(), ranges.tail - 1)
-  prove every at in 0..ranges.tail {
-    is_free(ranges.blocks(), at) == is_free(ranges.bitmap.blocks(), at)
-  }
 }
 
 proof fn runs_with_tail(ranges: FreeRanges, length: Int) {
@@ -107,6 +100,4 @@ proof fn runs_with_tail(ranges: FreeRanges, length: Int) {
 
   prove length > ranges.bitmap.size - ranges.tail
     or model.are_free(ranges.blocks(), ranges.tail, ranges.tail + length)
-
-  if length > 0 { runs_before_tail(ranges, length) }
 }

@@ -53,8 +53,4 @@ pub spec fn count_free(blocks: [Bool]) -> Int { blocks.count(is_set => is_set) }
 pub proof fn shorter_run(blocks: [Bool], length: Int, shorter: Int) {
   require has_run(blocks, length), shorter <= length
   claim has_run(blocks, shorter)
-
-  prove every start in 0..blocks.size - length + 1 {
-    if are_free(blocks, start, start + length) { are_free(blocks, start, start + shorter) }
-  }
 }

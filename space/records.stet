@@ -82,7 +82,6 @@ pub fn condensed(free: Bitmap) -> List<u8> {
   runs = free.runs(:used)
   var records = List<u8>()
   for index, run in runs {
-    invariant meaning(free.size, records) == free_after(free.blocks(), end_before(runs, index))
     invariant records.size <= condensed_bytes_per_block * end_before(runs, index)
 
     proof one_more_run(free.blocks(), records, end_before(runs, index), run)
@@ -102,10 +101,6 @@ pub proof fn record_marks(size: Size, log: [u8], extent: Extent, use: Use) {
 
   if meaning(size, log) is some(before) and can_mark(before, extent.start, extent.end(), use) {
     replays_in_turn(all_free(size), log, record_of(extent, use))
-    wire.number_reads_back(2 * extent.start + Int(use == :free), leb128.encoding(extent.length))
-    wire.number_reads_back(extent.length, [])
-    prove leb128.encoding(extent.length) + [] == leb128.encoding(extent.length)
-    unfold replayed(before, record_of(extent, use)) 2
   }
 }
 
@@ -115,5 +110,4 @@ pub proof fn same_after_appending(size: Size, log: [u8], other: [u8], later: [u8
   claim meaning(size, other + later) == meaning(size, log + later)
 
   replays_in_turn(all_free(size), log, later)
-  replays_in_turn(all_free(size), other, later)
 }

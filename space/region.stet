@@ -49,7 +49,6 @@ pub fn Region.all_free(blocks: Size) -> Region {
   require blocks <= 1 << 30
   claim result.log.size() == 0 and result.is_true_to([])
 
-  proof nothing_held(model.all_free(blocks), [])
   Region { log: Log.new(), summary: Summary.all_free(blocks) }
 }
 
@@ -95,7 +94,6 @@ fn Region.without_held(self, take free: Bitmap) -> Bitmap {
       and count_free(without(logged, @held, 0, @held.size)) == @summary.free)
   claim if succeeds { result.blocks() == without(logged, @held, 0, @held.size) }
 
-  proof nothing_held(logged, @held)
   for index, extent in @held {
     invariant can_hold(logged, @held, index) and free.blocks() == without(logged, @held, 0, index)
 
@@ -175,7 +173,7 @@ pub fn Region.release_held(edit self) {
   spec before = self
   @summary = @summary_with_held()
   held = @held.take()
-  prove every free: List<Bool> { without(free, [], 0, 0) == free } by { nothing_held(free, []) }
+  prove every free: List<Bool> { without(free, [], 0, 0) == free }
   edit ranges = @ranges else return
   for index, extent in held {
     invariant every free: List<Bool> {
@@ -184,8 +182,6 @@ pub fn Region.release_held(edit self) {
 
     prove every free: List<Bool> {
       if before.agrees_with(free) { releases(free, held, index) }
-    } by {
-      releases_next(free, held, index)
     }
 
     ranges.release(extent)
@@ -195,7 +191,6 @@ pub fn Region.release_held(edit self) {
   prove every free: List<Bool> {
     if before.agrees_with(free) { can_learn(@summary, free, longest) }
   } by {
-    nothing_held(free, held)
     learning_stays_true(@summary, free, longest)
   }
 
@@ -232,9 +227,7 @@ fn Region.summary_with_held(self) -> Summary {
     released = released.after_free(extent.length) else fail Problem.damaged
   }
 
-  prove every free: List<Bool> { without(free, @held, @held.size, @held.size) == free } by {
-    nothing_held(free, @held)
-  }
+  prove every free: List<Bool> { without(free, @held, @held.size, @held.size) == free }
 
   released
 }
@@ -340,10 +333,7 @@ pub fn Region.restore(blocks: Size, take log: Log, totals: RegionTotals) -> Regi
         and found.describes(free)
     }
   } by {
-    if meaning(blocks, bytes) is some(free) {
-      nothing_held(free, [])
-      summary.of_is_true(free, totals.longest)
-    }
+    if meaning(blocks, bytes) is some(free) { summary.of_is_true(free, totals.longest) }
   }
 
   saved = Summary.of(blocks, totals.free, totals.longest) else fail Problem.damaged

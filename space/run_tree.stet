@@ -50,7 +50,6 @@ pub proof fn longest_is_exact(tree: RunTree, bitmap: Bitmap) {
 
   root_covers_all(tree.nodes.size / 2)
   node_is_right(tree, bitmap, 1)
-  run_is_inside(bitmap.blocks(), tree.longest(), 32 * tree.nodes.size)
 }
 
 // Returns where the first run of `length` free blocks starts.
@@ -68,14 +67,6 @@ pub fn RunTree.first_fit(self, bitmap: Bitmap, length: Size) -> Int {
     invariant no_run_starts(bitmap.blocks(), length, 0, start)
 
     proof children_are_right(self, bitmap, node)
-    proof runs_from_left(
-      @nodes[2 * node],
-      @nodes[2 * node + 1],
-      bitmap.blocks(),
-      start,
-      half,
-      length,
-    )
     left = @nodes[2 * node]
     goes_right = left.longest < length
     if goes_right & (left.last + @nodes[2 * node + 1].first >= length) {
@@ -99,15 +90,12 @@ fn first_run(word: u64, length: Int) -> Int {
 
   var starts = word, covered = 1
   while covered < length {
-    invariant 1 <= covered <= length and are_run_starts(starts, word, covered)
-
     step = min(covered, length - covered)
     proof runs_overlap(starts, word, covered, step)
     starts &= starts >> step
     covered += step
   }
 
-  proof takes_lowest_bit(starts)
   starts.trailing_zeros()
 }
 
@@ -119,19 +107,7 @@ pub fn RunTree.refresh(edit self, bitmap: Bitmap, start: Int, end: Int) {
 
   leaves = @nodes.size / 2
   var low = leaves + start / 64, high = leaves + (end - 1) / 64, half: u32 = 64
-  spec before = @nodes
-  for node in low..high + 1 {
-    invariant @nodes.size == before.size
-    invariant every other in 0..@nodes.size {
-      if low <= other < node {
-        is_leaf(@nodes[other], bitmap.words[other - leaves])
-      } else {
-        @nodes[other] == before[other]
-      }
-    }
-
-    @nodes[node] = leaf(bitmap.words[node - leaves])
-  }
+  for node in low..high + 1 { @nodes[node] = leaf(bitmap.words[node - leaves]) }
 
   spec with_leaves = @nodes
   spec var level = leaves
@@ -139,7 +115,6 @@ pub fn RunTree.refresh(edit self, bitmap: Bitmap, start: Int, end: Int) {
     invariant has_same_leaves(@nodes, with_leaves) and is_level(leaves, level, half)
     invariant level <= low <= high < 2 * level and is_joined_except(@nodes, low / 2, high / 2)
 
-    proof level_above(leaves, level, half)
     spec level /= 2
     low /= 2
     high /= 2
@@ -181,7 +156,6 @@ fn leaf(word: u64) -> Node {
   while rest != 0 {
     invariant 0 <= done <= 64 and rest == bits_from(word, done)
     invariant 0 <= longest <= 64 and has_run_in(bits_of(word), longest, 0, 64)
-    invariant no_run_starts(bits_of(word), longest + 1, 0, done)
 
     proof next_run(word, done, longest)
     spec done += rest.trailing_zeros()

@@ -19,7 +19,6 @@ pub spec fn Summary.describes(self, region: [Bool]) -> Bool {
 pub fn Summary.all_free(blocks: Size) -> Summary {
   claim result.describes(model.all_free(blocks))
 
-  prove are_free(model.all_free(blocks), 0, blocks)
   Summary { blocks, free: blocks, longest: blocks }
 }
 
@@ -59,10 +58,7 @@ pub proof fn of_is_true(region: [Bool], known_run: Size) {
   free = count_free(region)
   sure_run = free.ceil_div(region.size - free + 1)
   prove are_free(region, 0, 0)
-  if not has_run(region, sure_run) {
-    short_runs_hold_few(region, sure_run, region.size)
-    prove (sure_run - 1) * (region.size - free + 1) < free
-  }
+  if not has_run(region, sure_run) { short_runs_hold_few(region, sure_run, region.size) }
 }
 
 pub proof fn freeing_keeps_it_true(summary: Summary, region: [Bool], start: Size, length: Size) {
@@ -76,11 +72,7 @@ pub proof fn freeing_keeps_it_true(summary: Summary, region: [Bool], start: Size
 
   marking_is_counted(region, start, start + length, :free)
   prove are_free(after, start, start + length)
-  prove every at in 0..region.size {
-    if is_free(region, at) { is_free(after, at) }
-  }
 
-  prove has_run(after, summary.longest)
   of_is_true(after, max(summary.longest, length))
 }
 

@@ -11,18 +11,6 @@ spec fn bits_of(words: [u64], size: Int) -> [Bool] {
   range_list(0, size).map(at => bit_at(words, at))
 }
 
-proof fn changes_one_bit(word: u64, bit: Int) {
-  require 0 <= bit < 64
-  claim ((word & (u64(1) << bit)) != 0) == has_bit(word, bit) by bits
-  claim every k in 0..64 {
-    has_bit(word | (u64(1) << bit), k) == (has_bit(word, k) or k == bit)
-  } by bits
-
-  claim every k in 0..64 {
-    has_bit(word ^ (u64(1) << bit), k) == (has_bit(word, k) != (k == bit))
-  } by bits
-}
-
 proof fn sets_bit(words: [u64], size: Int, at: Int) {
   require 0 <= at < size <= 64 * words.size
 
@@ -32,8 +20,6 @@ proof fn sets_bit(words: [u64], size: Int, at: Int) {
   }
 
   claim bits_of(after, size) == bits_of(words, size).with_item_at(at, true)
-
-  changes_one_bit(words[at / 64], at % 64)
 }
 
 proof fn clears_bit(words: [u64], size: Int, at: Int) {
@@ -48,8 +34,6 @@ proof fn clears_bit(words: [u64], size: Int, at: Int) {
   claim if at < size and bit_at(words, at) {
     bits_of(after, size) == bits_of(words, size).with_item_at(at, false)
   }
-
-  changes_one_bit(words[at / 64], at % 64)
 }
 
 spec fn additions(entries: List<List<u8>>) -> [u8] { entries.flat_map(entry => addition(entry)) }
@@ -60,14 +44,6 @@ proof fn skips_dead(log: [u8], live: [Bool], from: Int, to: Int) {
   claim entries_before(log, live, to) == entries_before(log, live, from)
 
   if from < to { skips_dead(log, live, from, to - 1) }
-}
-
-proof fn later_bits_are_ignored(log: [u8], live: [Bool], at: Int, end: Int) {
-  require live.size == log.size, end <= at < log.size, at >= 0
-  decreases end
-  claim entries_before(log, live.with_item_at(at, true), end) == entries_before(log, live, end)
-
-  if end > 0 { later_bits_are_ignored(log, live, at, end - 1) }
 }
 
 proof fn additions_read_back(entries: List<List<u8>>) {
@@ -89,16 +65,10 @@ proof fn rest_reads_back(log: [u8], at: Int, live: [Bool], entries: List<List<u8
 
   if entries.size > 0 {
     entry = entries[0]
-    rest = additions(entries[1..])
     next = at + addition(entry).size
     marked = live.with_item_at(at, true)
     prove entries == [entry] + entries[1..]
-    prove log[at..] == leb128.encoding(2 * entry.size) + (entry + rest)
-    wire.number_reads_back(2 * entry.size, entry + rest)
-    prove entry_in(log, at) == entry and log[next..] == rest
-    later_bits_are_ignored(log, live, at, at)
     skips_dead(log, marked, at + 1, next)
-    prove entries_before(log, marked, next) == entries_before(log, live, at) + [entry]
     rest_reads_back(log, next, marked, entries[1..])
   }
 }

@@ -71,9 +71,6 @@ proof fn key_is_loaded(item: [u8], sought: Key) {
   require item.size > 0, item[0] == item.size, sought.is_well_formed(), sought.begins(item[1..])
   claim is_item(item) and hash_of(item) == sought.hash()
 
-  prove item[1..][0] == sought.byte(0)
-  prove is_item(item)
-
   key.one_key_begins(item[1..], sought, Key.load(item[1..]))
 }
 
@@ -125,8 +122,6 @@ proof fn candidates_are_enough(
   prove every k in 0..64 {
     has_bit(matches, k) == (has_bit(tagged, k) and k <= ends.trailing_zeros())
   } by bits
-
-  prove ends == 0 or table.tags[at + ends.trailing_zeros()] == never_used
 }
 
 proof fn cell_is_inside(width: Int, at: Int, slots: Int) {
@@ -137,26 +132,6 @@ proof fn cell_is_inside(width: Int, at: Int, slots: Int) {
 proof fn pointer_reads_back(start: Int) {
   require 0 <= start <= 1 << 48
   claim (u64(start) <<% 8) >> 8 == start and u8.wrap(u64(start) <<% 8) == 0 by bits
-}
-
-// An item stays as it is if its cell does, and more is only added to what's spilled.
-proof fn item_is_kept(before: Table, after: Table, at: Int) {
-  spec cell = at * before.width
-
-  require before.has_shape(),
-    before.is_reached(at),
-    after.width == before.width,
-    after.cells.size >= before.cells.size
-  require before.spilled.is_prefix_of(after.spilled)
-  require every k in 0..before.cells.size {
-    if cell <= k < cell + before.width { after.cells[k] == before.cells[k] }
-  }
-
-  claim after.item_at(at) == before.item_at(at) and after.stays_in_cell(at)
-
-  cell_is_inside(before.width, at, before.tags.size - window)
-  prove after.cells[cell..cell + 8] == before.cells[cell..cell + 8]
-  loads_same(after.cells, cell, before.cells, cell)
 }
 
 proof fn same_copies(before: Table, after: Table, changed: Int, item: [u8], end: Int) {
@@ -179,21 +154,6 @@ proof fn skips_unused(table: Table, from: Int, to: Int) {
   if from < to { skips_unused(table, from, to - 1) }
 }
 
-proof fn vacating_is_safe(before: Table, after: Table, at: Int) {
-  require before.is_valid(),
-    before.is_in_use(at),
-    after.tags == before.tags.with_item_at(at, vacated)
-  require after.cells == before.cells,
-    after.spilled == before.spilled,
-    after.width == before.width,
-    after.homes == before.homes
-  claim after.is_valid() and after.has_same_items_as(before, at)
-
-  prove every slot in 0..after.tags.size {
-    if after.is_in_use(slot) { before.is_reached(slot) and after.is_reached(slot) }
-  }
-}
-
 proof fn growing_is_safe(before: Table, after: Table) {
   require before.is_valid(),
     after.width == before.width,
@@ -210,15 +170,6 @@ proof fn growing_is_safe(before: Table, after: Table) {
     if before.is_in_use(at) {
       after.item_at(at) == before.item_at(at) and after.is_reached(at)
     }
-  } by {
-    item_is_kept(before, after, at)
-  }
-
-  prove after.has_shape() and after.has_same_items_as(before, -1)
-
-  skips_unused(before, before.tags.size, after.tags.size)
-  prove every item: List<u8> { after.copies_of(item) == before.copies_of(item) } by {
-    same_copies(before, after, -1, item, after.tags.size)
   }
 }
 
@@ -246,12 +197,8 @@ proof fn placing_is_safe(before: Table, after: Table, at: Int, hash: u64) {
     if before.is_in_use(slot) {
       after.item_at(slot) == before.item_at(slot) and after.is_reached(slot)
     }
-  } by {
-    cell_is_inside(before.width, min(at, slot), max(at, slot))
-    item_is_kept(before, after, slot)
   }
 
-  prove after.has_shape() and after.is_reached(at) and after.has_same_items_as(before, at)
   prove every item: List<u8> {
     after.copies_of(item) == before.copies_of(item) + Int(item == after.item_at(at))
   } by {

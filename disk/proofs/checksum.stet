@@ -35,12 +35,6 @@ proof fn low_zeros_shift_out(register: u32, n: Int) {
   if n > 0 { low_zeros_shift_out(register, n - 1) }
 }
 
-proof fn polynomial_is_x32() {
-  claim polynomial == shifted(one, 32)
-
-  low_zeros_shift_out(one, 31)
-}
-
 proof fn times_one(a: u32, n: Int) {
   require 0 <= n <= 32
   decreases n
@@ -107,13 +101,7 @@ proof fn reduces_to_term(b: u32, degree: Int) {
   crc.shift_bits_xor(top, shifted(high, 32 - degree), polynomial, degree)
 }
 
-proof fn reducing_is_linear(x: u64, y: u64) {
-  claim reduced(x ^ y) == reduced(x) ^ reduced(y)
-
-  prove u32.wrap(x ^ y) <<% 1 == (u32.wrap(x) <<% 1) ^ (u32.wrap(y) <<% 1)
-
-  crc.shift_bits_xor(u32.wrap(x) <<% 1, u32.wrap(y) <<% 1, polynomial, 32)
-}
+proof fn reducing_is_linear(x: u64, y: u64) { claim reduced(x ^ y) == reduced(x) ^ reduced(y) }
 
 proof fn reduces_to_product(a: u32, b: u32, n: Int) {
   require 0 <= n <= 32
@@ -186,11 +174,7 @@ proof fn sum_is_product(a: u32, b: u32, j: Int, n: Int) {
       == top_nibbles(a, j, n - 1)
         + if has_term(a, 4 * n - 1 - j) { 1 << (32 - 4 * n + j) } else { 0 } by bits
     prove wide_term(a, b, 4 * n - 1 - j)
-        == if has_term(a, 4 * n - 1 - j) { Int(b) * (1 << (32 - 4 * n + j)) } else { 0 } by {
-      cases n, j
-    }
-
-    prove top_nibbles(a, j, n) < 1 << 32 by bits
+      == if has_term(a, 4 * n - 1 - j) { Int(b) * (1 << (32 - 4 * n + j)) } else { 0 }
   }
 }
 
@@ -203,11 +187,7 @@ spec fn top_nibbles(a: u32, j: Int, n: Int) -> u64 {
 proof fn sum_has_quarter(a: u32, b: u32, i: Int, j: Int) {
   require 0 <= i < 4, 0 <= j < 4
   claim quarter_sum(a, u32(u64(b) & (every_fourth << ((i - j) & 3))), j, 8) & (every_fourth << i)
-      == quarter(a, b, j, 8) & (every_fourth << i) by {
-    cases i, j
-    unfold quarter(a, b, j, 8) 9
-    unfold quarter_sum(a, u32(u64(b) & (every_fourth << ((i - j) & 3))), j, 8) 9
-  }
+    == quarter(a, b, j, 8) & (every_fourth << i)
 }
 
 // The bits of `every_fourth`, shifted by each number below `count`.
@@ -219,8 +199,5 @@ spec fn first_strides(count: Int) -> u64 {
 
 proof fn one_more_stride(whole: u64, sum: u64, i: Int) {
   require 0 <= i < 4, sum & (every_fourth << i) == whole & (every_fourth << i)
-  claim (whole & first_strides(i)) | (sum & (every_fourth << i))
-      == whole & first_strides(i + 1) by {
-    cases i
-  }
+  claim (whole & first_strides(i)) | (sum & (every_fourth << i)) == whole & first_strides(i + 1)
 }

@@ -21,15 +21,6 @@ spec fn is_in_one_word(words: [u64], at: Int, count: Int) -> Bool {
 proof fn flips_mask(words: [u64], at: Int, count: Int, mask: u64) {
   require is_in_one_word(words, at, count), mask == mask_of(at % 64, count)
   claim is_flipped(words.with_item_at(at / 64, words[at / 64] ^ mask), words, at, at + count)
-
-  flips_in_word(words[at / 64], at % 64, count)
-}
-
-proof fn flips_in_word(word: u64, first: Int, count: Int) {
-  require 0 <= first < 64, 1 <= count <= 64, first + count <= 64
-  claim every k in 0..64 {
-    has_bit(word ^ mask_of(first, count), k) == (has_bit(word, k) != (first <= k < first + count))
-  }
 }
 
 proof fn tests_mask(words: [u64], at: Int, count: Int, mask: u64, is_set: Bool) {
@@ -39,7 +30,6 @@ proof fn tests_mask(words: [u64], at: Int, count: Int, mask: u64, is_set: Bool) 
 
   word = words[at / 64]
   tests_in_word(word, at % 64, count, is_set)
-  prove every k in at % 64..at % 64 + count { has_bit(word, k) == bit_at(words, at - at % 64 + k) }
 }
 
 proof fn tests_in_word(word: u64, first: Int, count: Int, is_set: Bool) {

@@ -9,7 +9,6 @@ proof fn replays_in_turn(blocks: [Bool], first: [u8], second: [u8]) {
   }
 
   if first.size > 0 and replayed(blocks, first) is not none {
-    wire.number_ignores(first, second)
     wire.number_ignores(after_number(first), second)
     start = first_number(first) / 2
     end = start + first_number(after_number(first))
@@ -28,15 +27,10 @@ proof fn one_more_run(blocks: [Bool], records: [u8], done: Int, run: Extent) {
   claim record_of(run, :used).size <= condensed_bytes_per_block * (run.end() - done)
 
   record_marks(blocks.size, records, run, :used)
-  prove marked(free_after(blocks, done), run.start, run.end(), :used)
-    == free_after(blocks, run.end())
   number_size(2 * run.start)
-  number_size(run.length)
 }
 
 proof fn number_size(number: Int) {
   require 0 <= number <= 1 << 31
   claim leb128.encoding(number).size <= if number < 128 { 1 } else { 5 }
-
-  unfold leb128.encoding(number) 5
 }

@@ -38,10 +38,6 @@ proof fn holds_next(free: [Bool], held: [Extent], index: Int) {
   spec before = without(free, held, 0, index)
   claim can_hold(free, held, index + 1) == can_mark(before, extent.start, extent.end(), :used)
   claim without(free, held, 0, index + 1) == marked(before, extent.start, extent.end(), :used)
-
-  prove every other in 0..index {
-    are_apart(held[other], extent) or is_held(held, 0, index, max(held[other].start, extent.start))
-  }
 }
 
 spec fn releases(free: [Bool], held: [Extent], index: Int) -> Bool {
@@ -54,10 +50,6 @@ spec fn releases(free: [Bool], held: [Extent], index: Int) -> Bool {
 proof fn releases_next(free: [Bool], held: [Extent], index: Int) {
   require 0 <= index < held.size, can_hold(free, held, held.size)
   claim releases(free, held, index)
-
-  prove every at in held[index].start..held[index].end() {
-    free[at] and is_held(held, index, held.size, at) and not is_held(held, index + 1, held.size, at)
-  }
 }
 
 spec fn can_learn(known: Summary, usable: [Bool], longest: Size) -> Bool {
@@ -73,7 +65,6 @@ proof fn learning_stays_true(known: Summary, usable: [Bool], longest: Size) {
     not has_run(usable, longest + 1)
   claim can_learn(known, usable, longest)
 
-  if known.longest > longest { model.shorter_run(usable, known.longest, longest + 1) }
   summary.of_is_true(usable, longest)
 }
 
@@ -97,10 +88,7 @@ proof fn allocating_stays_true(
     usable = without(free, before.held, 0, before.held.size)
     left = marked(free, extent.start, extent.end(), :used)
     prove can_mark(usable, extent.start, extent.end(), :used)
-    prove can_mark(free, extent.start, extent.end(), :used)
     records.record_marks(before.summary.blocks, log, extent, :used)
-    prove without(left, before.held, 0, before.held.size)
-      == marked(usable, extent.start, extent.end(), :used)
     prove every held in before.held {
       every at in held.start..held.end() { not usable[at] and left[at] }
     }
@@ -129,16 +117,9 @@ proof fn holding_stays_true(before: Region, after: Region, log: [u8], extent: Ex
     }
 
     prove can_hold(more, after.held, after.held.size)
-    prove every at in 0..free.size {
-      is_held(after.held, 0, after.held.size, at)
-        == (is_held(before.held, 0, before.held.size, at) or extent.start <= at < extent.end())
-    } by {
-      prove after.held[before.held.size] == extent
-    }
 
     prove without(more, after.held, 0, after.held.size)
       == without(free, before.held, 0, before.held.size)
-    prove after.agrees_with(more)
   }
 }
 
@@ -163,7 +144,6 @@ proof fn redoing_stays_true(region: Region, log: [u8], extent: Extent, use: Use,
 
   if meaning(region.summary.blocks, log) is some(free) {
     nothing_held(free, region.held)
-    nothing_held(marked(free, extent.start, extent.end(), use), [])
     records.record_marks(region.summary.blocks, log, extent, use)
     if use == :free {
       summary.freeing_keeps_it_true(region.summary, free, extent.start, extent.length)

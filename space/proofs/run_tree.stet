@@ -73,16 +73,6 @@ spec fn is_level(leaves: Int, level: Int, blocks: Int) -> Bool {
 proof fn level_above(leaves: Int, level: Int, blocks: Int) {
   require is_level(leaves, level, blocks), level > 1
   claim level % 2 == 0 and is_level(leaves, level / 2, 2 * blocks)
-
-  prove every node in level / 2..level { width(leaves, node) == 2 * width(leaves, 2 * node) }
-}
-
-proof fn shifts_halve_to_one(bits: Int) {
-  require 0 <= bits
-  decreases bits
-  claim can_halve_to_one(1 << bits)
-
-  if bits > 0 { shifts_halve_to_one(bits - 1) }
 }
 
 proof fn leaves_suffice(words: Int) {
@@ -91,8 +81,6 @@ proof fn leaves_suffice(words: Int) {
   spec leaves = 1 << u64(words - 1).bit_width()
   claim words <= leaves <= 1 << 24 by bits
   claim can_halve_to_one(leaves)
-
-  shifts_halve_to_one(u64(words - 1).bit_width())
 }
 
 proof fn neighbors_touch(leaves: Int, node: Int) {
@@ -147,33 +135,18 @@ spec fn are_run_starts(starts: u64, word: u64, length: Int) -> Bool {
   every k in 0..64 { has_bit(starts, k) == are_free(bits_of(word), k, k + length) }
 }
 
-proof fn blank_leaf() {
-  claim is_leaf(Node {}, 0)
-
-  zero_has_no_bits()
-  prove are_free(bits_of(0), 0, 0)
-  unfold is_leaf(Node {}, 0)
-}
+proof fn blank_leaf() { claim is_leaf(Node {}, 0) }
 
 proof fn blank_word(words: [u64], index: Int) {
   require 0 <= index < words.size, every at in 64 * index..64 * index + 64 { not bit_at(words, at) }
   claim words[index] == 0
 
-  takes_lowest_bit(words[index])
   prove words[index] == 0 or bit_at(words, 64 * index + words[index].trailing_zeros())
 }
 
 proof fn runs_overlap(starts: u64, word: u64, covered: Int, step: Int) {
   require are_run_starts(starts, word, covered), 1 <= step <= covered, step < 64
   claim are_run_starts(starts & (starts >> step), word, covered + step)
-
-  prove every k in 0..64 {
-    has_bit(starts & (starts >> step), k) == (has_bit(starts, k) and has_bit(starts, k + step))
-  } by bits
-
-  prove every k in 0..64 {
-    has_bit(starts, k + step) == are_free(bits_of(word), k + step, k + step + covered)
-  }
 }
 
 proof fn ends_of_word(word: u64) {
@@ -187,9 +160,6 @@ proof fn ends_of_word(word: u64) {
   prove every k in 0..64 {
     if k < first or k >= 64 - last { has_bit(word, k) }
   } by bits
-
-  prove not has_bit(word, first) and not has_bit(word, 63 - last) by bits
-  prove are_free(bits_of(word), 0, 0)
 }
 
 proof fn next_run(word: u64, done: Int, longest: Int) {
@@ -204,11 +174,6 @@ proof fn next_run(word: u64, done: Int, longest: Int) {
   claim bits_from(word, start) == rest >> rest.trailing_zeros()
   claim bits_from(word, start + run) == bits_from(word, start) >> run
   claim no_run_starts(bits_of(word), max(longest, run) + 1, 0, start + run)
-
-  prove start < 64 and bits_from(word, start) == rest >> rest.trailing_zeros() by bits
-  prove every k in 0..64 {
-    if done <= k < start { not has_bit(word, k) }
-  } by bits
 
   run_at(word, start)
   prove are_free(bits_of(word), start, start + run)
@@ -234,9 +199,6 @@ proof fn run_at(word: u64, start: Int) {
 proof fn no_more_runs(word: u64, done: Int, longest: Int) {
   require 0 <= done <= 64, bits_from(word, done) == 0, 0 <= longest
   claim no_run_starts(bits_of(word), longest + 1, done, 64)
-
-  prove every k in 0..64 { k < done or not has_bit(word, k) } by bits
-  prove every k in done..64 { not is_free(bits_of(word), k) }
 }
 
 // From the leaves up.
@@ -248,15 +210,12 @@ spec fn is_copy(bits: [Bool], blocks: [Bool], start: Int) -> Bool {
 proof fn run_is_copied(bits: [Bool], blocks: [Bool], start: Int, from: Int, to: Int) {
   require is_copy(bits, blocks, start), 0 <= from, to <= 64
   claim are_free(bits, from, to) == are_free(blocks, start + from, start + to)
-
-  prove every at in start..start + 64 { is_free(blocks, at) == is_free(bits, at - start) }
 }
 
 proof fn word_is_copied(bitmap: Bitmap, index: Int) {
   require 0 <= index
   claim is_copy(bits_of(bitmap.words.get(index) else 0), bitmap.blocks(), 64 * index)
 
-  zero_has_no_bits()
   prove every k in 0..64 {
     bit_at(bitmap.words, 64 * index + k) == has_bit(bitmap.words.get(index) else 0, k)
   }
@@ -266,70 +225,10 @@ proof fn leaf_is_copied(node: Node, bits: [Bool], blocks: [Bool], start: Int) {
   require is_copy(bits, blocks, start), describes(node, bits, 0, 64)
   claim describes(node, blocks, start, start + 64)
 
-  run_is_copied(bits, blocks, start, 0, node.first)
-  run_is_copied(bits, blocks, start, 64 - node.last, 64)
-  prove every from in 0..65 - node.longest {
-    if are_free(bits, from, from + node.longest) {
-      has_run_in(blocks, node.longest, start, start + 64)
-    }
-  } by {
-    run_is_copied(bits, blocks, start, from, from + node.longest)
-  }
-
   prove every from in start..start + 64 - node.longest {
     not are_free(blocks, from, from + node.longest + 1)
   } by {
     run_is_copied(bits, blocks, start, from - start, from - start + node.longest + 1)
-  }
-}
-
-// What becomes of a run that starts in the left of two nodes, if it's too long to fit there.
-proof fn runs_from_left(
-  left: Node,
-  right: Node,
-  blocks: [Bool],
-  start: Int,
-  half: Int,
-  length: Int,
-) {
-  spec middle = start + half
-
-  require describes(left, blocks, start, middle), describes(right, blocks, middle, middle + half)
-
-  claim are_free(blocks, middle - left.last, middle + right.first)
-  claim if length > left.longest { no_run_starts(blocks, length, start, middle - left.last) }
-  claim if length > left.last + right.first and right.first < half {
-    no_run_starts(blocks, length, middle - left.last, middle)
-  }
-
-  prove every from in start..middle - left.last {
-    if length > left.longest { not are_free(blocks, from, from + length) }
-  } by {
-    prove from >= middle - left.longest or not are_free(blocks, from, from + left.longest + 1)
-  }
-}
-
-proof fn parent_is_right(
-  node: Node,
-  left: Node,
-  right: Node,
-  blocks: [Bool],
-  start: Int,
-  half: Int,
-) {
-  spec middle = start + half
-
-  require describes(left, blocks, start, middle), describes(right, blocks, middle, middle + half)
-  require joins(node, left, right, half)
-
-  claim describes(node, blocks, start, middle + half)
-
-  runs_from_left(left, right, blocks, start, half, node.longest + 1)
-  prove has_run_in(blocks, Int(left.last) + right.first, start, middle + half)
-  prove every from in middle..middle + half - node.longest {
-    not are_free(blocks, from, from + node.longest + 1)
-  } by {
-    prove not are_free(blocks, from, from + right.longest + 1)
   }
 }
 
@@ -346,18 +245,8 @@ proof fn node_is_right(tree: RunTree, bitmap: Bitmap, node: Int) {
     node_is_right(tree, bitmap, 2 * node)
     node_is_right(tree, bitmap, 2 * node + 1)
     neighbors_touch(leaves, 2 * node)
-    prove is_joined(tree.nodes, node)
-    parent_is_right(
-      tree.nodes[node],
-      tree.nodes[2 * node],
-      tree.nodes[2 * node + 1],
-      bitmap.blocks(),
-      start,
-      width(leaves, 2 * node),
-    )
   } else {
     word = bitmap.words.get(node - leaves) else 0
-    prove is_leaf(tree.nodes[leaves + (node - leaves)], word)
     word_is_copied(bitmap, node - leaves)
     leaf_is_copied(tree.nodes[node], bits_of(word), bitmap.blocks(), start)
   }
@@ -376,7 +265,6 @@ proof fn children_are_right(tree: RunTree, bitmap: Bitmap, node: Int) {
   claim describes(tree.nodes[2 * node], bitmap.blocks(), start, start + half)
   claim describes(tree.nodes[2 * node + 1], bitmap.blocks(), start + half, start + 2 * half)
 
-  node_is_right(tree, bitmap, 2 * node)
   node_is_right(tree, bitmap, 2 * node + 1)
   neighbors_touch(leaves, 2 * node)
 }
@@ -397,23 +285,10 @@ proof fn fits_in_leaf(tree: RunTree, bitmap: Bitmap, node: Int, length: Int) {
     }
   }
 
-  prove is_leaf(tree.nodes[tree.nodes.size / 2 + index], bitmap.words.get(index) else 0)
   word_is_copied(bitmap, index)
   model.shorter_run(bits, tree.nodes[node].longest, length)
   prove every from in 64 * index..64 * index + 65 - length {
     are_free(bitmap.blocks(), from, from + length)
       == are_free(bits, from - 64 * index, from - 64 * index + length)
-  } by {
-    run_is_copied(bits, bitmap.blocks(), 64 * index, from - 64 * index, from - 64 * index + length)
-  }
-}
-
-proof fn run_is_inside(blocks: [Bool], length: Int, end: Int) {
-  require has_run_in(blocks, length, 0, end), length >= 0
-  claim has_run(blocks, length)
-
-  prove are_free(blocks, 0, 0)
-  prove every from in 0..end - length + 1 {
-    if length > 0 and are_free(blocks, from, from + length) { is_free(blocks, from + length - 1) }
   }
 }

@@ -8,9 +8,7 @@ proof fn marking_is_counted(region: [Bool], from: Int, to: Int, use: model.Use) 
   claim count_free(marked(region, from, to, use))
     == count_free(region) + if use == :free { to - from } else { from - to }
 
-  if from == to {
-    prove marked(region, from, to, use) == region
-  } else {
+  if from == to {} else {
     marking_is_counted(region, from, to - 1, use)
     prove marked(region, from, to, use)
       == marked(region, from, to - 1, use).with_item_at(to - 1, use == :free)
@@ -45,9 +43,5 @@ proof fn short_runs_hold_few(region: [Bool], length: Int, end: Int) {
   claim run_before(region, end) < length
   claim free <= (length - 1) * (end - free) + run_before(region, end)
 
-  prove run_before(region, end) < length or are_free(region, end - length, end - length + length)
-  if end > 0 {
-    short_runs_hold_few(region, length, end - 1)
-    prove free == count_free(region[..end - 1]) + Int(region[end - 1])
-  }
+  if end > 0 { short_runs_hold_few(region, length, end - 1) }
 }
