@@ -8,11 +8,11 @@ import ../disk/log { Flush, Log, appends_or_shrinks }
 import ../problem { Problem }
 import ../shared/record { RegionTotals }
 import ./bitmap { Bitmap }
+import ./free_ranges { FreeRanges }
 import ./model { Use, can_mark, count_free, has_run, marked }
 import ./records {
   can_record, condensed, max_record_size, meaning, put_record, record_of, replay_records,
 }
-import ./free_ranges { FreeRanges }
 import ./summary { Summary }
 
 pub type Region {
@@ -28,6 +28,15 @@ pub type Region {
 }
   claim every extent in @held { extent.length >= 1 }
   claim every pub method except [load, unload] { @is_loaded() == (old self).is_loaded() }
+  // A method that has no claim of its own about these leaves the log alone and stays true to it.
+  claim every pub method except [allocate, free, redo_allocate, redo_free, flush] {
+    @log == old @log
+  }
+  claim every pub method except [allocate, free, redo_allocate, redo_free, load, plan_flush] {
+    every log: List<u8> {
+      if (old self).is_true_to(log) { @is_true_to(log) }
+    }
+  }
 
 // Whether all that's in memory is true to a log: the log replays, the held blocks are free in it,
 // and the summary and any ranges are right about its other free blocks. The claims below are about
@@ -71,9 +80,6 @@ pub fn Region.load(edit self, layout: Layout, request: Size) {
 
 pub fn Region.unload(edit self) {
   claim not @is_loaded()
-  claim every log: List<u8> {
-    if (old self).is_true_to(log) { @is_true_to(log) }
-  }
 
   @ranges = none
 }
@@ -165,9 +171,9 @@ pub fn Region.free(edit self, extent: Extent) {
 }
 
 pub fn Region.release_held(edit self) {
-  claim @log == old @log and if succeeds { not @has_held_blocks() }
+  claim if succeeds { not @has_held_blocks() }
   claim every log: List<u8> {
-    if (old self).is_true_to(log) { succeeds and @is_true_to(log) }
+    if (old self).is_true_to(log) { succeeds }
   }
 
   spec before = self
@@ -295,10 +301,6 @@ fn Region.condense(edit self, log: [u8]) -> List<u8> {
 
 // Writes a flush to blocks that were allocated for it.
 pub fn Region.flush(edit self, layout: Layout, plan: Flush, targets: [Size]) {
-  claim every log: List<u8> {
-    if (old self).is_true_to(log) { @is_true_to(log) }
-  }
-
   _ = @log.flush(layout, plan, targets)
 }
 
