@@ -3,6 +3,7 @@
 ## Open questions about the spec
 - **What does a summary rule out?** A region that isn't loaded can't know whether a freed range joins its neighbors. Here a summary rules out every request longer than the longest run that it can vouch for. So no load is wasted, but a file may be split although some unloaded region could have held it whole.
 - **Fewer blocks than what?** A condensed log is compared with the log as it stands on the device, before its waiting changes are appended. That's the stricter reading.
+- **Is condensing a load?** Condensing a region's log replays it into a bitmap, one region at a time, and drops that at once. It builds no free ranges and serves no request, so here it isn't a load, and isn't held to the summary or counted against `max_loaded`.
 - **May the catalog occupy memory?** "Only active regions occupy memory" is read as being about free space. The tuning ticket puts time before memory, so a shelf that has been searched keeps its entries in memory, with no cap.
 - **How much of a file system?** The spec is about free space, so files have flat names, and are written and read whole.
 
@@ -23,7 +24,7 @@
 - Files can't take the reserve. With the default options and blocks of 4 KiB it's about 0.8% of a large device, plus as much as the catalog takes. It's a larger share with smaller blocks or regions, and a device that can't hold it isn't formatted.
 - No run is known to use up the reserve. If one did, the call would fail with `:full` as one that failed partway, and the device would keep its last commit.
 - If a change or a commit fails partway, every call that needs the device fails with `:stopped` until the next mount. That change may or may not be there afterward.
-- A commit syncs the device three times. A mount writes only if a commit was cut off between the root's two copies, and then brings the older up to date.
+- A mount writes only if a commit was cut off between the root's two copies, and then brings the older up to date.
 - Nothing repairs damage, apart from a root, which has a second copy. A damaged file can still be deleted. A damaged region or shelf log can fail any commit or write that needs it, and a damaged shared log fails the mount.
 - A mount says `:not_formatted` only if neither of the first two blocks starts with at least six of the format's eight marker bytes. Damage that wipes out both markers can't be told from that.
 - A shelf's log is checked when it's first searched, and its entries are then kept in memory. Later damage to that log may go unnoticed, with the answers still right, until it's condensed, listed, audited or searched after another mount.
