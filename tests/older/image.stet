@@ -23,12 +23,20 @@ pub fn image_of_device() -> List<u8> {
   image
 }
 
+pub data BadImage {}
+
 pub fn device_from(image: [u8]) -> SimulatedDevice {
-  var disk = SimulatedDevice.new(image.load_le32(0), image.load_le32(4)), at = 8
+  (blocks, block_size) = (number_at(image, 0), number_at(image, 4))
+  if block_size == 0 { fail BadImage {} }
+
+  var disk = SimulatedDevice.new(blocks, block_size), at = 8
   while at < image.size {
-    (block, size) = (image.load_le32(at), image.load_le32(at + 4))
-    var bytes = copy image[at + 8..at + 8 + size]
-    bytes.grow_to(disk.shape.block_size, 0)
+    (block, size) = (number_at(image, at), number_at(image, at + 4))
+    stored = image.slice(at + 8, at + 8 + size) else fail BadImage {}
+    if block >= blocks or size > block_size { fail BadImage {} }
+
+    var bytes = copy stored
+    bytes.grow_to(block_size, 0)
     _ = with Device = edit disk { Device.write(block, bytes) }
     at += 8 + size
   }
@@ -36,6 +44,8 @@ pub fn device_from(image: [u8]) -> SimulatedDevice {
   _ = with Device = edit disk { Device.sync() }
   disk
 }
+
+fn number_at(image: [u8], at: Int) -> Size { image.le32(at) else fail BadImage {} }
 
 // Mounts the device, and lists each region's free blocks and each file's size, hash and name.
 pub fn listing() -> Text {
