@@ -186,6 +186,17 @@ test "damage after the shelves have been searched gives no wrong answer, and an 
   expect found_by_audit == files.audit().bookkeeping_blocks - read_by_mount
 }
 
+test "an audit finds damage to the shared log, which would fail the next mount" {
+  var files = FileSystem.format(options)
+  files.write("a long name".repeat(20), "photo")
+  files.commit()
+
+  // The shared log has one full block, and the rest of it is in the roots.
+  for block in each([5].list(), [0, 1]) { Device.corrupt(block, 100) }
+  expect FileSystem.mount() fails :damaged
+  expect files.audit() fails :damaged
+}
+
 test "damage to a root after a power cut at any call never undoes a commit unnoticed" {
   set_time_limit(120s)
   for calls in 0..400 {
