@@ -179,11 +179,8 @@ test "damage after the shelves have been searched gives no wrong answer, and an 
     Device.corrupt(block, 0)
   }
 
-  // An audit reads the regions' and the shelves' logs, and mounting reads the other bookkeeping.
-  before = Device.traffic.blocks_read
-  _ = FileSystem.mount()
-  read_by_mount = Device.traffic.blocks_read - before
-  expect found_by_audit == files.audit().bookkeeping_blocks - read_by_mount
+  // Each root has a second copy.
+  expect found_by_audit == files.audit().bookkeeping_blocks - 2
 }
 
 test "an audit finds damage to the shared log, which would fail the next mount" {
@@ -273,5 +270,39 @@ test "a device that's damaged and cut off again and again gives no wrong answer"
     }
 
     possible = [left]
+  }
+}
+
+// Whether the device would mount after a restart, and every log could then be replayed.
+fn has_intact_logs() -> Bool {
+  {
+    files = FileSystem.mount()
+    for region in 0..files.region_count() { _ = files.free_extents(region) }
+    _ = files.names()
+    true
+  } catch :damaged {
+    false
+  }
+}
+
+test "an audit passes just when a restart would find every log intact" (seed: u32) {
+  var files = FileSystem.format(options), rng = random.new(seed), possible = [Files()].list()
+  make_changes(edit files, edit rng, rng.below(300), edit possible)
+  for _ in 0..40 {
+    damage = List.filled_by(1 + rng.below(3), _ => (any_block(edit rng), rng.below(256)))
+    for (block, at) in damage { Device.corrupt(block, at) }
+    before = Device.traffic
+    passes = {
+      _ = files.audit()
+      true
+    } catch :damaged {
+      false
+    }
+
+    expect Device.traffic.blocks_written == before.blocks_written
+    expect passes == has_intact_logs()
+
+    // Corrupting a byte again restores it.
+    for (block, at) in damage { Device.corrupt(block, at) }
   }
 }
