@@ -57,18 +57,11 @@ pub fn Root.load() -> (Root, Spare) {
 
   // After a failure that wasn't a power cut, the newest root may be readable but not yet durable.
   blocks.sync()
-  var both = List.filled(copies * geometry.block_size, u8(0))
-  blocks.read(0, edit both)
+  both = read_copies(geometry.block_size)
   (first, second) = (both[..geometry.block_size], both[geometry.block_size..])
   if not resembles_root(first) and not resembles_root(second) { fail Problem.not_formatted }
 
-  (root, spare, is_spare_older) = match (decode(first), decode(second)) {
-    (some(a), some(b)) => if a.end >= b.end { (a, 1, a.end > b.end) } else { (b, 0, true) }
-    (some(a), none) => (a, 1, false)
-    (none, some(b)) => (b, 0, false)
-    (none, none) => fail Problem.damaged
-  }
-
+  (root, spare, is_spare_older) = newest_of(first, second)
   if root.layout.blocks > geometry.blocks { fail Problem.damaged }
 
   // Damage to the newer copy would bring the older back, and take away files that were seen here.
@@ -78,6 +71,28 @@ pub fn Root.load() -> (Root, Spare) {
   }
 
   (root, spare)
+}
+
+// Reads a mounted file system's root again, as the next mount would find it.
+pub fn Root.reread(layout: Layout) -> Root {
+  both = read_copies(layout.block_size)
+  newest_of(both[..layout.block_size], both[layout.block_size..]).0
+}
+
+fn read_copies(block_size: Size) -> List<u8> {
+  var both = List.filled(copies * block_size, u8(0))
+  blocks.read(0, edit both)
+  both
+}
+
+// Returns the newest copy that's intact, which the other one is, and whether that's an older root.
+fn newest_of(first: [u8], second: [u8]) -> (Root, Spare, Bool) {
+  match (decode(first), decode(second)) {
+    (some(a), some(b)) => if a.end >= b.end { (a, 1, a.end > b.end) } else { (b, 0, true) }
+    (some(a), none) => (a, 1, false)
+    (none, some(b)) => (b, 0, false)
+    (none, none) => fail Problem.damaged
+  }
 }
 
 // A caller may format a device that has no root, so a damaged byte or two mustn't hide one.

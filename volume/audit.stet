@@ -3,7 +3,8 @@
 import ../disk/extent { Extent }
 import ../disk/log { Log }
 import ../problem { Problem }
-import ../shared/root
+import ../shared/root { Root }
+import ../shared/shared_log { SharedLog }
 import ../space/bitmap { Bitmap }
 import ./volume { Volume }
 
@@ -47,8 +48,10 @@ pub fn audit(volume: Volume) -> Usage {
   usage
 }
 
+// Finds these by reading them, so that damage to any is noticed.
 fn bookkeeping_blocks(volume: Volume) -> List<Size> {
-  var blocks = List.filled_by(root.copies, block => Size(block)) + volume.shared.blocks()
+  (shared, _) = SharedLog.open(Root.reread(volume.layout))
+  var blocks = List.filled_by(root.copies, block => Size(block)) + shared.blocks()
   for region in volume.space.regions { blocks.append(blocks_of(volume, region.log)) }
   for shelf in volume.catalog.shelves { blocks.append(blocks_of(volume, shelf.log)) }
   blocks
