@@ -1,16 +1,20 @@
 // Devices whose checksums are right, but whose logs say what can't be true.
 
-import ../catalog/entry { Details }
+import random { Rng }
+import ../catalog/entry { Details, Entry }
 import ../device { Device }
 import ../disk/blocks { Link }
 import ../disk/extent { Extent }
 import ../disk/fixtures { small, small_disk }
 import ../disk/layout { Layout }
 import ../disk/log { Stored }
-import ../shared/record { Checkpoint, Record, RegionTotals, ShelfTotals }
+import ../disk/wire { Reader }
+import ../shared/record { Checkpoint, Event, Record, RegionTotals, ShelfTotals, Span }
 import ../shared/root { Root }
-import ../spacelog { FileSystem }
+import ../shared/shared_log { SharedLog }
+import ../spacelog { FileSystem, Options }
 import ../volume/volume { Volume }
+import ./checks { read_all }
 
 with Device = small_disk()
 
@@ -65,4 +69,137 @@ test "a shared log with no positions left is damage" {
 
   var files = FileSystem.mount() catch :damaged { return }
   expect files.write("a".repeat(100), "photo") fails :damaged
+}
+
+// Writes the shared log again, with lies among its numbers. They reach the other logs from there.
+type Forger {
+  rng: Rng,
+  chance_of_lie: F64,
+  // Where each record is in the forged log, by its position in the true one.
+  moved: Map<Int, Size> = Map(),
+}
+
+fn Forger.number(edit self, truth: Size) -> Size {
+  if not @rng.chance(@chance_of_lie) { return truth }
+  match @rng.below(4) {
+    0 => (truth + @rng.between(-3, 3)).clamp(0, largest)
+    1 => @rng.below(small.blocks)
+    2 => 1 << @rng.below(57)
+    else => largest - @rng.below(1 << @rng.below(14))
+  }
+}
+
+fn Forger.extent(edit self, truth: Extent) -> Extent {
+  Extent { start: @number(truth.start), length: @number(truth.length) }
+}
+
+fn Forger.checkpoint(edit self, truth: Checkpoint) -> Checkpoint {
+  last = Link { ..truth.stored.last, block: @number(truth.stored.last.block) }
+  stored = Stored { last, size: @number(truth.stored.size) }
+
+  // A checkpoint from before the log's start has a newer one after it.
+  Checkpoint { stored, since: @number(@moved.get(truth.since) else 0) }
+}
+
+fn Forger.entry(edit self, bytes: [u8]) -> List<u8> {
+  truth = Entry.decode(bytes)
+  var forged = List<u8>(), extents = List<Extent>()
+  for extent in truth.details.extents { extents.push(@extent(extent)) }
+  wire.put_bytes(edit forged, truth.name)
+  Details { ..truth.details, size: @number(truth.details.size), extents }.put(edit forged)
+  forged
+}
+
+fn Forger.put(edit self, truth: Record, edit out: List<u8>) {
+  entry = if truth.event is :added(bytes) { @entry(bytes) } else { List<u8>() }
+  event: Event = match truth.event {
+    :allocated(extent, longest) => :allocated(@extent(extent), @number(longest))
+    :freed(extent) => :freed(@extent(extent))
+    :region_flushed(checkpoint, totals) => {
+      (free, longest) = (@number(totals.free), @number(totals.longest))
+      forged = RegionTotals { free, longest, condensed_size: @number(totals.condensed_size) }
+      :region_flushed(@checkpoint(checkpoint), forged)
+    }
+    :added(_) => :added(entry)
+    :removed(span) => :removed(Span { offset: @number(span.offset), size: @number(span.size) })
+    :shelf_flushed(checkpoint, totals) => {
+      forged = ShelfTotals { files: @number(totals.files), live_bytes: @number(totals.live_bytes) }
+      :shelf_flushed(@checkpoint(checkpoint), forged)
+    }
+  }
+
+  // An index shares one number with the record's kind.
+  Record { index: min(@number(truth.index), largest / 8 - 1), event }.put(edit out)
+}
+
+fn Forger.forge(edit self) {
+  (truth, _) = Root.load()
+  (log, records) = SharedLog.open(truth)
+  payload = truth.layout.payload()
+  var reader = Reader.new(records), bytes = List<u8>()
+  start = min(@number(truth.start), largest - 2 * records.size - 100) / payload * payload
+  while not reader.is_done() {
+    @moved[truth.start + reader.at] = start + bytes.size
+    @put(Record.read(edit reader), edit bytes)
+  }
+
+  // The log keeps its blocks, and takes any more that it needs from the end of the device.
+  (targets, count) = (log.blocks(), bytes.size / payload)
+  var last = Link {}
+  for at in 0..count {
+    target = targets.get(at) else (truth.layout.blocks - 1 - at)
+    last = blocks.write_linked(truth.layout, target, last, bytes.chunk(at, payload))
+  }
+
+  Root { ..truth, start, end: start + bytes.size, last, tail: bytes[count * payload..] }.save(0)
+}
+
+fn make_calls(edit files: FileSystem, edit rng: Rng, count: Int) {
+  for _ in 0..count {
+    number = rng.below(30)
+    name = "photo {number}".pad_end(if number % 7 == 0 { 130 } else { 0 })
+    {
+      match rng.below(20) {
+        0 => _ = files.audit()
+        1 => _ = files.names()
+        2..=4 => files.commit()
+        5..=7 => _ = files.read(name)
+        8..=12 => files.delete(name)
+        else => files.write(name, List.filled(rng.below(2000), u8(0)))
+      }
+    } catch :not_found | :damaged | :full {}
+  }
+}
+
+fn used_file_system(edit rng: Rng) -> FileSystem {
+  var files = FileSystem.format(Options { region_blocks: 400, shared_log_blocks: 8 })
+  make_calls(edit files, edit rng, rng.below(200))
+  files.commit()
+  files
+}
+
+test "a forger that tells no lies leaves the files as they were" (seed: u32) {
+  var rng = random.new(seed), files = used_file_system(edit rng)
+  truth = read_all(edit files)
+  var forger = Forger { rng, chance_of_lie: 0.0 }
+  forger.forge()
+  files = FileSystem.mount()
+  expect read_all(edit files) == truth
+}
+
+test "whatever a forged device says, each call returns or fails with a Problem" (seed: u32) {
+  set_time_limit(120s)
+  var rng = random.new(seed)
+  _ = used_file_system(edit rng)
+  var original = List.filled(small.blocks * small.block_size, u8(0))
+  blocks.read(0, edit original)
+  for _ in 0..20 {
+    blocks.write(0, original)
+    var forger = Forger { rng: random.new(rng.below(1 << 32)), chance_of_lie: 0.005 }
+    forger.forge()
+    for _ in 0..2 {
+      var files = FileSystem.mount(1 + rng.below(3)) catch :damaged { break }
+      make_calls(edit files, edit rng, 60) catch :stopped {}
+    }
+  }
 }
