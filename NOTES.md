@@ -26,6 +26,7 @@
 - If a change or a commit fails partway, every call that needs the device fails with `:stopped` until the next mount. That change may or may not be there afterward.
 - A mount writes only if a commit was cut off between the root's two copies, and then brings the older up to date.
 - Nothing repairs damage, apart from a root, which has a second copy. A damaged file can still be deleted. A damaged region or shelf log can fail any commit or write that needs it, and a damaged shared log fails the mount.
+- Checksums catch accidents, not forgery. A forged device can give wrong answers, and can make a call ask for as much memory as the device has room.
 - A mount says `:not_formatted` only if neither of the first two blocks starts with at least six of the format's eight marker bytes. Damage that wipes out both markers can't be told from that.
 - A shelf's log is checked when it's first searched, and its entries are then kept in memory. Later damage to that log may go unnoticed, with the answers still right, until it's condensed, listed, audited or searched after another mount.
 - A commit may load a region, to find blocks for the logs themselves.

@@ -99,6 +99,14 @@ pub fn Bitmap.take_run_before(edit self, end: Size) -> Size {
   start
 }
 
+// Whether all of an extent is in use.
+pub fn Bitmap.is_used(self, extent: Extent) -> Bool {
+  require extent.end() <= @size
+  claim result == can_mark(@blocks(), extent.start, extent.end(), :free)
+
+  @find(extent.start, extent.end(), :free) == extent.end()
+}
+
 pub fn Bitmap.count_free(self) -> Int {
   claim result == model.count_free(@blocks())
 
@@ -131,7 +139,7 @@ pub fn Bitmap.runs(self, use: Use) -> List<Extent> {
   claim have_use(@blocks(), end_before(result, result.size), @size, use == :used)
 
   other: Use = if use == :free { :used } else { :free }
-  var runs = List<Extent>(), start = @find(0, use)
+  var runs = List<Extent>(), start = @find(0, @size, use)
   while start < @size {
     // The runs so far are right, and no block between the last of them and `start` has this use.
     invariant are_runs(runs, @blocks(), use)
@@ -140,9 +148,9 @@ pub fn Bitmap.runs(self, use: Use) -> List<Extent> {
       or (@blocks()[start] == (use == :free)
         and (runs.size == 0 or end_before(runs, runs.size) < start))
 
-    end = @find(start, other)
+    end = @find(start, @size, other)
     runs.push(Extent { start, length: end - start })
-    start = @find(end, use)
+    start = @find(end, @size, use)
   }
 
   runs
@@ -157,8 +165,8 @@ pub fn Bitmap.longest_run(self) -> Size {
       and has_run(@blocks(), longest)
       and no_run_starts(@blocks(), longest + 1, 0, at)
 
-    start = @find(at, :free)
-    at = @find(start, :used)
+    start = @find(at, @size, :free)
+    at = @find(start, @size, :used)
     prove are_free(@blocks(), start, at) and not is_free(@blocks(), at)
     longest = max(longest, at - start)
   }
@@ -166,22 +174,22 @@ pub fn Bitmap.longest_run(self) -> Size {
   longest
 }
 
-// Returns the first block from `from` on that has this use, or the size if there's none.
-fn Bitmap.find(self, from: Int, use: Use) -> Int {
-  proved require 0 <= from <= @size
-  claim have_use(@blocks(), from, result, use == :used)
-  claim result == @size or @blocks()[result] == (use == :free)
+// Returns the first block between `from` and `to` that has this use, or `to` if there's none.
+fn Bitmap.find(self, from: Int, to: Int, use: Use) -> Int {
+  proved require 0 <= from <= to <= @size
+  claim result <= to and have_use(@blocks(), from, result, use == :used)
+  claim result == to or @blocks()[result] == (use == :free)
 
   var at = from
-  while at < @size {
+  while at < to {
     invariant from <= at and every block in from..at { bit_at(@words, block) == (use == :used) }
 
     word = @words[at / 64]
     matches = (if use == :free { word } else { ~word }) >> (at % 64)
     proof finds_first_match(@words, at, use == :free, matches)
-    if matches != 0 { return at + matches.trailing_zeros() }
+    if matches != 0 { return min(at + matches.trailing_zeros(), to) }
     at += 64 - at % 64
   }
 
-  @size
+  to
 }

@@ -2,6 +2,7 @@
 // Ranges join and split without allocating, however fragmented the region is.
 
 import ../disk/extent { Extent }
+import ../problem { Problem }
 import ./bitmap { Bitmap }
 import ./model { Use, can_mark, has_run, is_free, marked, no_run_starts }
 import ./run_tree { RunTree }
@@ -65,12 +66,16 @@ pub inline fn FreeRanges.allocate(edit self, length: Size) -> Extent {
   extent
 }
 
+// The extent may have come from the device, so this fails unless all of it is in use.
 pub fn FreeRanges.release(edit self, extent: Extent) {
   require extent.length >= 1
   spec before = (old self).blocks()
-  claim can_mark(before, extent.start, extent.end(), :free)
-  claim @blocks() == marked(before, extent.start, extent.end(), :free)
+  claim succeeds == can_mark(before, extent.start, extent.end(), :free)
+  claim if succeeds {
+    @blocks() == marked(before, extent.start, extent.end(), :free)
+  }
 
+  if extent.end() > @tail or not @bitmap.is_used(extent) { fail Problem.damaged }
   mark(edit @bitmap, @tail, extent, :free)
   if extent.end() == @tail { @tail = @bitmap.take_run_before(@tail) }
   @tree.refresh(@bitmap, min(extent.start, @tail), extent.end())

@@ -371,6 +371,7 @@ pub fn Region.redo_allocate(edit self, extent: Extent, longest_left: Size) {
     redoing_stays_true(self, log, extent, :used, longest_left)
   }
 
+  if extent.end() > @summary.blocks { fail Problem.damaged }
   @summary = @summary.after_allocation(extent.length, longest_left) else fail Problem.damaged
   put_record(edit @log.waiting, extent, :used)
 }
@@ -392,6 +393,7 @@ pub fn Region.redo_free(edit self, extent: Extent) {
     redoing_stays_true(self, log, extent, :free, 0)
   }
 
+  if extent.end() > @summary.blocks { fail Problem.damaged }
   @summary = @summary.after_free(extent.length) else fail Problem.damaged
   put_record(edit @log.waiting, extent, :free)
 }

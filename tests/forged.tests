@@ -41,11 +41,12 @@ test "a change that's outside its region is damage" {
   expect FileSystem.mount() fails :damaged
 }
 
-test "a shelf with more files than its log could hold is damage" {
+test "a shelf with more files than its log or the device could hold is damage" {
   var volume = Volume.format(small, 1)
+  size = each(0, largest)
   for shelf in 0..2 {
-    checkpoint = Checkpoint { stored: Stored {}, since: volume.shared.end() }
-    totals = ShelfTotals { files: largest, live_bytes: 0 }
+    checkpoint = Checkpoint { stored: Stored { size }, since: volume.shared.end() }
+    totals = ShelfTotals { files: largest, live_bytes: size }
     volume.shared.append(shelf, :shelf_flushed(checkpoint, totals))
   }
 
@@ -67,8 +68,7 @@ test "a shared log with no positions left is damage" {
 
   Root { layout, start, end: start + tail.size, last: Link {}, tail }.save(0)
 
-  var files = FileSystem.mount() catch :damaged { return }
-  expect files.write("a".repeat(100), "photo") fails :damaged
+  expect FileSystem.mount() fails :damaged
 }
 
 // Writes the shared log again, with lies among its numbers. They reach the other logs from there.
@@ -79,8 +79,8 @@ type Forger {
   moved: Map<Int, Size> = Map(),
 }
 
-fn Forger.number(edit self, truth: Size) -> Size {
-  if not @rng.chance(@chance_of_lie) { return truth }
+fn Forger.number(edit self, truth: Size, weight: F64 = 1.0) -> Size {
+  if not @rng.chance(weight * @chance_of_lie) { return truth }
   match @rng.below(4) {
     0 => (truth + @rng.between(-3, 3)).clamp(0, largest)
     1 => @rng.below(small.blocks)
@@ -137,7 +137,8 @@ fn Forger.forge(edit self) {
   (log, records) = SharedLog.open(truth)
   payload = truth.layout.payload()
   var reader = Reader.new(records), bytes = List<u8>()
-  start = min(@number(truth.start), largest - 2 * records.size - 100) / payload * payload
+  start =
+    min(@number(truth.start, weight: 40.0), largest - 2 * records.size - 100) / payload * payload
   while not reader.is_done() {
     @moved[truth.start + reader.at] = start + bytes.size
     @put(Record.read(edit reader), edit bytes)

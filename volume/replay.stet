@@ -12,8 +12,13 @@ import ../space/region { Region }
 // `since` has each log's newest checkpoint's position, by the log's number.
 pub data Replayed { regions: List<Region>, shelves: List<Shelf>, since: List<Size> }
 
+// No real logs come near this many bytes. It's a quarter of what a Size holds, which leaves room to
+// go on appending, and to double an offset as a shelf's records do.
+const most_bytes = 1 << 54
+
 // `records` is the shared log from position `start` on.
 pub fn replay(layout: Layout, start: Size, records: [u8]) -> Replayed {
+  if start > most_bytes { fail Problem.damaged }
   var state = restore_checkpoints(layout, start, records), reader = Reader.new(records)
   while not reader.is_done() {
     position = start + reader.at
@@ -39,23 +44,29 @@ fn log_of(record: Record) -> Int {
 }
 
 fn restore_checkpoints(layout: Layout, start: Size, records: [u8]) -> Replayed {
-  var state = Replayed { regions: [], shelves: [], since: [] }
+  var state = Replayed { regions: [], shelves: [], since: [] }, stored_bytes = 0
   for newest in newest_checkpoints(layout, records) {
-    since = match newest?.event {
+    found = match newest?.event {
       some(:region_flushed(checkpoint, totals)) => {
         blocks = layout.blocks_in_region(state.regions.size)
         state.regions.push(Region.restore(blocks, Log.new(checkpoint.stored), totals))
-        checkpoint.since
+        checkpoint
       }
       some(:shelf_flushed(checkpoint, totals)) => {
+        if not (totals.files <= totals.live_bytes <= checkpoint.stored.size) {
+          fail Problem.damaged
+        }
+
         state.shelves.push(Shelf.new(Log.new(checkpoint.stored), totals))
-        checkpoint.since
+        checkpoint
       }
       else => fail Problem.damaged
     }
 
-    if not (start <= since <= start + records.size) { fail Problem.damaged }
-    state.since.push(since)
+    stored_bytes += found.stored.size
+    if stored_bytes > most_bytes { fail Problem.damaged }
+    if not (start <= found.since <= start + records.size) { fail Problem.damaged }
+    state.since.push(found.since)
   }
 
   state
