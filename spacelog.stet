@@ -42,6 +42,12 @@ pub unique type FileSystem {
   // unsound, though the device still has the last commit.
   is_stopped: Bool = false,
 }
+  // A stopped file system stays stopped, and nothing that it has in memory reaches the device.
+  claim every pub method {
+    if old @is_stopped {
+      fails Problem.stopped and @is_stopped and Device.write never called
+    }
+  }
 
 // Replaces whatever is on the device with an empty file system.
 pub fn FileSystem.format(options: Options = Options {}, max_loaded: MaxLoaded = 8) -> FileSystem
