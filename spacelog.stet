@@ -66,6 +66,9 @@ pub fn FileSystem.mount(max_loaded: MaxLoaded = 8) -> FileSystem fails Problem u
 pub fn FileSystem.write(edit self, name: Str, bytes: [u8]) fails Problem uses Device {
   // Only one function builds a region's free ranges. It keeps to the cap, and counts the load.
   claim never uses FreeRanges.new except [Space.load_for]
+
+  // Until a commit, a power cut would bring a deleted file back, so its blocks can't be reused.
+  claim never uses Space.release_held except [Volume.commit]
   claim if fails and Volume.allocate called { @is_stopped }
 
   @check_running()
@@ -99,6 +102,7 @@ pub fn FileSystem.size_of(edit self, name: Str) -> Size? fails Problem uses Devi
 // Deletes a file. Its blocks can be used again after the next commit.
 pub fn FileSystem.delete(edit self, name: Str) fails Problem uses Device {
   claim never uses FreeRanges.new except [Space.load_for]
+  claim never uses Space.release_held except [Volume.commit]
   claim if fails and Catalog.remove called { @is_stopped }
 
   @check_running()
@@ -113,7 +117,9 @@ pub fn FileSystem.delete(edit self, name: Str) fails Problem uses Device {
 // Makes every change so far durable. This also happens by itself, whenever enough have built up.
 pub fn FileSystem.commit(edit self) fails Problem uses Device {
   claim never uses FreeRanges.new except [Space.load_for]
+  claim never uses Space.release_held except [Volume.commit]
   claim @is_stopped == fails
+  claim if succeeds { Volume.commit returned _ }
 
   @check_running()
 

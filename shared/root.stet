@@ -29,6 +29,11 @@ pub fn Root.save(self, spare: Spare) {
     last Device.sync returned :done and Device.sync.calls.size == Device.write.calls.size + 1
   }
 
+  // The spare goes first, since the other copy may be the only one that's intact.
+  claim before Device.write(block, _) {
+    block == spare or Device.write(block: spare) returned :done
+  }
+
   // Both copies are written, and both are durable before this returns.
   claim if succeeds {
     Device.write.calls.size == 2
@@ -104,8 +109,10 @@ fn resembles_root(block: [u8]) -> Bool {
 
 // Erases both copies, so that an old file system can't be mounted while a new one overwrites it.
 pub fn erase(layout: Layout) {
+  claim before Device.write(_, bytes) { bytes.size == copies * layout.block_size }
   claim if succeeds {
-    after Device.write(_, _) returned _ { Device.sync returned :done }
+    Device.write(block: 0) returned :done
+      and after Device.write(_, _) returned _ { Device.sync returned :done }
   }
 
   blocks.write(0, List.filled(copies * layout.block_size, u8(0)))

@@ -87,6 +87,7 @@ pub fn SharedLog.write_blocks(edit self, targets: [Size]) {
 
 pub fn SharedLog.root(self) -> Root {
   require @full_blocks_in_tail() == 0
+  claim result.end == @end()
 
   Root { layout: @layout, start: @start, end: @end(), last: @last, tail: @tail }
 }

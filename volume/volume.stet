@@ -71,6 +71,12 @@ pub fn Volume.mount(max_loaded: MaxLoaded) -> Volume {
 pub fn Volume.commit(edit self) {
   claim before Space.release_held(_) { Root.save returned _ }
 
+  // Unless there was nothing new, it saved a root that reaches the shared log's end.
+  claim if succeeds { @committed == @shared.end() }
+  claim if succeeds and (old @shared).end() != old @committed {
+    last Root.save(saved, _) returned _ and saved.end == @shared.end()
+  }
+
   if @shared.end() == @committed { return }
 
   // Each of these steps allocates or frees blocks, which adds records and may call for another
