@@ -2,6 +2,7 @@
 
 ## Open questions about the spec
 - **What does a summary rule out?** A region that isn't loaded can't know whether a freed range joins its neighbors. Here a summary rules out every request longer than the longest run that it can vouch for. So no load is wasted, but a file may be split although some unloaded region could have held it whole.
+- **Is each piece of a file a request?** If no summary promises a whole file, it's stored in pieces, and a region may be loaded for a piece although its summary rules out the whole. The other reading would refuse such a file while there's room for it.
 - **Fewer blocks than what?** A condensed log is compared with the log as it stands on the device, before its waiting changes are appended. That's the stricter reading.
 - **Is condensing a load?** Condensing a region's log replays it into a bitmap, one region at a time, and drops that at once. It builds no free ranges and serves no request, so here it isn't a load, and isn't held to the summary or counted against `max_loaded`.
 - **May the catalog occupy memory?** "Only active regions occupy memory" is read as being about free space. The tuning ticket puts time before memory, so a shelf that has been searched keeps its entries in memory, with no cap.

@@ -32,8 +32,20 @@ pub type Space {
   claim every at, index in @loaded {
     index < @regions.size and @regions[index].is_loaded() and not @loaded[..at].has(index)
   }
+  claim every pub method {
+    if succeeds and (old self).knows_summaries() { @knows_summaries() }
+  }
+
+// Whether `longest_unloaded` takes in every unloaded region's summary.
+spec fn Space.knows_summaries(self) -> Bool {
+  every region in @regions {
+    region.is_loaded() or region.summary.longest <= @longest_unloaded
+  }
+}
 
 pub fn Space.all_free(layout: Layout, max_loaded: MaxLoaded) -> Space {
+  claim result.knows_summaries()
+
   regions =
     List.filled_by(layout.regions(), index => Region.all_free(layout.blocks_in_region(index)))
 
@@ -44,6 +56,7 @@ pub fn Space.all_free(layout: Layout, max_loaded: MaxLoaded) -> Space {
 pub fn Space.new(layout: Layout, max_loaded: MaxLoaded, take regions: List<Region>) -> Space {
   require regions.all(region => not region.is_loaded())
   claim result.max_loaded == max_loaded and result.loaded.is_empty()
+  claim result.knows_summaries()
 
   free_blocks = regions.sum(region => Int(region.summary.free))
   var space = Space { layout, max_loaded, regions, free_blocks }
@@ -57,6 +70,11 @@ pub fn Space.allocate(edit self, edit shared: SharedLog, count: Size) -> List<Ex
     request <= count and request <= region.summary.longest
   }
 
+  // While an unloaded region promises the whole allocation, none is loaded for a part of it.
+  spec is_promised = (old self).knows_summaries()
+    and any region in old @regions { not region.is_loaded() and region.summary.longest >= count }
+  claim before Region.load(region, _, _) { not is_promised or region.summary.longest >= count }
+
   claim if succeeds { result.sum(extent => Int(extent.length)) == count }
   claim if succeeds { @free_blocks == old @free_blocks - count }
   claim if count > old @free_blocks { fails Problem.full }
@@ -69,10 +87,15 @@ pub fn Space.allocate(edit self, edit shared: SharedLog, count: Size) -> List<Ex
   }
 
   spec free_before = @free_blocks
+  spec knew = @knows_summaries()
   var extents = List<Extent>(), wanted = count
   while wanted > 0 {
     invariant extents.sum(extent => Int(extent.length)) == count - wanted
     invariant @free_blocks == free_before - count + wanted
+    invariant if knew { @knows_summaries() }
+    invariant if is_promised {
+      wanted == 0 or (wanted == count and @longest_unloaded >= count)
+    }
 
     // A piece that's only a little longer isn't worth a load.
     at_hand = @longest_loaded()
@@ -96,6 +119,8 @@ pub fn Space.allocate_for_log(edit self, edit shared: SharedLog, count: Size) ->
 }
 
 fn Space.longest_loaded(self) -> Size {
+  claim every index in @loaded { @regions[index].summary.longest <= result }
+
   var longest: Size = 0
   for index in @loaded { longest = max(longest, @regions[index].summary.longest) }
   longest
@@ -107,6 +132,7 @@ fn Space.first_loaded_with(self, length: Size) -> Size? {
 
 fn Space.allocate_from(edit self, edit shared: SharedLog, index: Size, length: Size) -> Extent {
   claim result.length == length
+  claim if (old self).knows_summaries() { @knows_summaries() }
 
   edit region = @regions[index]
   extent = region.allocate(length)
@@ -118,7 +144,10 @@ fn Space.allocate_from(edit self, edit shared: SharedLog, index: Size, length: S
 // Loads a region that has `request` free blocks in a row. This is the only place that loads one.
 fn Space.load_for(edit self, request: Size) {
   require request >= 1
-  claim if succeeds { @loads == old @loads + 1 }
+  claim if succeeds { @loads == old @loads + 1 and @knows_summaries() }
+  claim if succeeds {
+    any index in @loaded { @regions[index].summary.longest >= request }
+  }
 
   if @loaded.size >= @max_loaded { @unload_least_useful() }
   index = most_promising(@regions, request) else panic("a summary promised this many blocks")
@@ -156,12 +185,17 @@ fn Space.unload_least_useful(edit self) {
 }
 
 fn Space.find_longest_unloaded(edit self) {
+  claim @knows_summaries()
+
   @longest_unloaded = 0
   for index in 0..@regions.size { @note_summary(index) }
 }
 
 // This has to follow anything that may have improved a region's summary.
 fn Space.note_summary(edit self, index: Size) {
+  claim @longest_unloaded >= old @longest_unloaded
+  claim @regions[index].is_loaded() or @regions[index].summary.longest <= @longest_unloaded
+
   region = @regions[index]
   if not region.is_loaded() {
     @longest_unloaded = max(@longest_unloaded, region.summary.longest)
