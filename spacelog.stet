@@ -52,12 +52,15 @@ pub unique type FileSystem {
 // Replaces whatever is on the device with an empty file system.
 pub fn FileSystem.format(options: Options = Options {}, max_loaded: MaxLoaded = 8) -> FileSystem
     fails Problem uses Device {
+  claim before Space.new(_, cap, _) { cap == max_loaded }
+
   FileSystem.of(Volume.format(layout_for(options, Device.geometry()), max_loaded))
 }
 
 // Opens the file system as it was at its last commit.
 pub fn FileSystem.mount(max_loaded: MaxLoaded = 8) -> FileSystem fails Problem uses Device {
   claim never uses FreeRanges.new
+  claim before Space.new(_, cap, _) { cap == max_loaded }
 
   FileSystem.of(Volume.mount(max_loaded))
 }
