@@ -72,6 +72,9 @@ pub fn FileSystem.write(edit self, name: Str, bytes: [u8]) fails Problem uses De
 
   // Until a commit, a power cut would bring a deleted file back, so its blocks can't be reused.
   claim never uses Space.release_held except [Volume.commit]
+
+  // A file's blocks come only from the function that leaves the reserve.
+  claim never uses Space.allocate except [Volume.allocate, Volume.make_room, Volume.commit]
   claim if fails and Volume.allocate called { @is_stopped }
 
   @check_running()
