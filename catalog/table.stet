@@ -280,6 +280,7 @@ fn Table.rebuild(edit self) {
   proof skips_unused(self, 0, @tags.size)
   var first = 0
   while first + window < before.tags.size {
+    // The items of the old slots before `first` have been moved.
     invariant 0 <= first <= before.tags.size and @has_items_before(before, first)
 
     var in_use = before.tags_where(first, tag => tag > vacated)
@@ -302,9 +303,7 @@ fn Table.rebuild(edit self) {
   }
 
   proof skips_unused(before, first, before.tags.size)
-  spec moved = self
   @spill_limit += 2 * @spilled.size
-  proof growing_is_safe(moved, self)
 }
 
 inline fn Table.add_copy(edit self, item: [u8]) {

@@ -32,6 +32,7 @@ fn of_zeros(count: Size) -> u32 {
 
   var register = first_registers.items[count & 255], rest = count >> 8, place = 1
   while rest > 0 {
+    // All the zeros have been taken in, apart from the `rest * 256^place` that are still to come.
     invariant 1 <= place <= 8 and 0 <= rest and rest * pow256(place) <= count
     invariant register == shifted(~u32(0), 8 * (count - rest * pow256(place)))
 

@@ -52,6 +52,7 @@ pub inline fn FreeRanges.allocate(edit self, length: Size) -> Extent {
   claim no_run_starts(before, length, 0, result.start)
   claim @blocks() == marked(before, result.start, result.end(), :used)
 
+  // No run joins the tail, so the tree's first fit is the region's.
   proof runs_before_tail(self, length)
   if length > @tree.longest() {
     proof run_tree.longest_is_exact(@tree, @bitmap)

@@ -140,8 +140,6 @@ proof fn blank_leaf() { claim is_leaf(Node {}, 0) }
 proof fn blank_word(words: [u64], index: Int) {
   require 0 <= index < words.size, every at in 64 * index..64 * index + 64 { not bit_at(words, at) }
   claim words[index] == 0
-
-  prove words[index] == 0 or bit_at(words, 64 * index + words[index].trailing_zeros())
 }
 
 proof fn runs_overlap(starts: u64, word: u64, covered: Int, step: Int) {
