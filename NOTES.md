@@ -6,6 +6,9 @@
 - **Fewer blocks than what?** A condensed log is compared with the log as it stands on the device, before its waiting changes are appended. That's the stricter reading.
 - **Is condensing a load?** Condensing a region's log replays it into a bitmap, one region at a time, and drops that at once. It builds no free ranges and serves no request, so here it isn't a load, and isn't held to the summary or counted against `max_loaded`.
 - **May the catalog occupy memory?** "Only active regions occupy memory" is read as being about free space. The tuning ticket puts time before memory, so a shelf that has been searched keeps its entries in memory, with no cap.
+- **Should one bad block of a log cost more than its own part?** Each log has one copy. A bad block in the shared log loses every file, one in a shelf's log fails `names()` for all shelves, and one that a flush needs fails every commit from that log's turn on, even of deletions. The alternatives are second copies, at more writes for each deletion, or a tool that rebuilds the logs.
+- **Can names come from an attacker?** The catalog's hashes have no secret, so names that are made to collide take quadratic time: 7 s to write 80,000 on one shelf, against 16 ms for others. A secret would have to come from the caller, or from a port for random numbers.
+- **Should a second mount be refused?** Two mounts of one device give out the same blocks, and one's commit silently undoes the other's. Refusing that takes a lock in the `Device` port.
 - **How much of a file system?** The spec is about free space, so files have flat names, and are written and read whole.
 
 ## Rules that must always hold
@@ -26,7 +29,9 @@
 - No run is known to use up the reserve. If one did, the call would fail with `:full` as one that failed partway, and the device would keep its last commit.
 - If a change or a commit fails partway, every call that needs the device fails with `:stopped` until the next mount. That change may or may not be there afterward.
 - A mount writes only if a commit was cut off between the root's two copies, and then brings the older up to date.
-- Nothing repairs damage, apart from a root, which has a second copy. A damaged file can still be deleted. A damaged region or shelf log can fail any commit or write that needs it, and a damaged shared log fails the mount.
+- Nothing repairs damage, apart from a root, which has a second copy. A damaged file can still be deleted. A damaged region or shelf log can fail any commit or write that needs it, until the device is formatted, and a damaged shared log fails the mount.
+- A root's second copy covers wrong bytes, but not a read that fails. If either copy can't be read, a mount fails with `:device_failed`.
+- A power cut while formatting can leave a device that mounts as `:damaged`, and has to be formatted again.
 - Checksums catch accidents, not forgery. A forged device can give wrong answers, and can make a call ask for as much memory as the device has room.
 - A mount says `:not_formatted` only if neither of the first two blocks starts with at least six of the format's eight marker bytes. Damage that wipes out both markers can't be told from that.
 - A shelf's log is checked when it's first searched, and its entries are then kept in memory. Later damage to that log may go unnoticed, with the answers still right, until it's condensed, listed, audited or searched after another mount.
