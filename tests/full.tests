@@ -104,6 +104,14 @@ test "deleting every file gives back the room that their names took" {
   expect mount_and_check().size == 1
 }
 
+test "a write can have the room of names that were still in the shared log when they were deleted" {
+  var files = format(512)
+  names = List.filled_by(100, number => "{number}".pad_end(800))
+  for name in names { files.write(name, "") }
+  for name in names { files.delete(name) }
+  expect fits(edit files, "everything", 1540)
+}
+
 test "refusing a write again and again doesn't wear the device" {
   var files = format(256)
   for name in fill(edit files, "", 1)[..500] { files.delete(name) }
