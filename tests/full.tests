@@ -115,10 +115,32 @@ test "a write can have the room of names that were still in the shared log when 
 test "refusing a write again and again doesn't wear the device" {
   var files = format(256)
   for name in fill(edit files, "", 1)[..500] { files.delete(name) }
-  for _ in 0..5 { expect not fits(edit files, "large", 2000) }
+  expect not fits(edit files, "large", 2000)
   before = Device.traffic
   expect not fits(edit files, "large", 2000)
   expect Device.traffic == before
+}
+
+test "a write is refused only when asking again would find no more room" (seed: u32) {
+  var rng = random.new(seed), names = List<Text>()
+  options = Options { region_blocks: 64 << rng.below(6), shared_log_blocks: rng.between(90, 200) }
+  var files = FileSystem.format(options, 1 + rng.below(3))
+  for round in 0..4 {
+    longest_name = 1 << rng.below(12)
+    for step in 0..rng.below(150) {
+      name = "{round}-{step}".pad_end(rng.below(longest_name))
+      if fits(edit files, name, rng.below(3)) { names.push(name) }
+    }
+
+    for _ in 0..rng.between(0, names.size) {
+      files.delete(names.swap_remove(rng.below(names.size)))
+    }
+
+    expect not fits(edit files, "large", 2000)
+    (room, written) = (files.room(), Device.traffic.blocks_written)
+    expect not fits(edit files, "large", 2000)
+    expect files.room() == room and Device.traffic.blocks_written == written
+  }
 }
 
 test "a device of any shape that's nearly full can always commit" (seed: u32) {

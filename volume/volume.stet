@@ -109,6 +109,11 @@ fn Volume.spare_blocks(self) -> Size { max(0, @space.free_blocks - @reserve.for_
 pub fn Volume.make_room(edit self, blocks: Int) -> Bool {
   claim if succeeds { result == (blocks <= @room()) }
 
+  // It gives up only when nothing is left to commit or to condense.
+  claim if succeeds and not result {
+    @committed == @shared.end() and every log in 0..@layout.logs() { not @is_wasteful(log) }
+  }
+
   if blocks <= @room() { return true }
 
   @commit()
