@@ -155,6 +155,9 @@ fn Forger.forge(edit self) {
   Root { ..truth, start, end: start + bytes.size, last, tail: bytes[count * payload..] }.save(0)
 }
 
+// Refusing this condenses every log that looks wasteful.
+const too_large = List.filled(small.blocks * small.block_size, u8(0))
+
 fn make_calls(edit files: FileSystem, edit rng: Rng, count: Int) {
   for _ in 0..count {
     number = rng.below(30)
@@ -163,7 +166,8 @@ fn make_calls(edit files: FileSystem, edit rng: Rng, count: Int) {
       match rng.below(20) {
         0 => _ = files.audit()
         1 => _ = files.names()
-        2..=4 => files.commit()
+        2 => files.write(name, too_large)
+        3..=4 => files.commit()
         5..=7 => _ = files.read(name)
         8..=12 => files.delete(name)
         else => files.write(name, List.filled(rng.below(2000), u8(0)))

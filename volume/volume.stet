@@ -117,15 +117,28 @@ pub fn Volume.make_room(edit self, blocks: Int) -> Bool {
   if blocks <= @room() { return true }
 
   @commit()
-  for log in 0..@layout.logs() {
-    if blocks <= @room() { break }
-    if @is_wasteful(log) {
-      @flush(log)
-      @commit()
+
+  // These commits may move waste to a log that has been passed, which calls for another pass. That
+  // dies down, since condensing a log adds far fewer records than it removes.
+  while blocks > @room() and @has_wasteful_log() {
+    for log in 0..@layout.logs() {
+      if blocks <= @room() { break }
+      if @is_wasteful(log) {
+        @flush(log)
+        @commit()
+      }
     }
   }
 
   blocks <= @room()
+}
+
+fn Volume.has_wasteful_log(self) -> Bool {
+  for log in 0..@layout.logs() {
+    if @is_wasteful(log) { return true }
+  }
+
+  false
 }
 
 // Allocates a file's blocks, which leaves the whole reserve for commits.
