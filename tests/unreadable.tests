@@ -1,0 +1,137 @@
+// Devices on which a copy of the root can't be read.
+
+import ../device { Device }
+import ../simulated { SimulatedDevice }
+import ../spacelog { FileSystem }
+import ./checks { Files, mount_and_check, read_all }
+import ./worn { Fault, WornDevice }
+
+with Device = device_with_a()
+
+// Each file holds its own name.
+fn files_named(names: [Text]) -> Files { Map.of(names, name => (name, copy name.bytes)) }
+
+fn device_with_a() -> WornDevice {
+  var disk = SimulatedDevice.new(1000)
+  with Device = edit disk {
+    var files = FileSystem.format()
+    files.write("a", "a")
+    files.commit()
+  }
+
+  WornDevice { disk }
+}
+
+// The power was cut between the two copies of the commit of "b", and only `newer` was written.
+fn device_with_half_of_b(newer: Size) -> WornDevice {
+  var device = device_with_a()
+
+  // A commit starts with the copy that the mount found damaged.
+  device.disk.corrupt(newer, 30)
+  var files = with Device = edit device { FileSystem.mount() }
+  with Device = edit device.disk { files.write("b", "b") }
+  device.disk.fail_after(3)
+  with Device = edit device { expect files.commit() fails :device_failed }
+  device.disk.cut_power(0)
+  expect device.written.take() == [newer]
+  device
+}
+
+fn contents_of(block: Size) -> List<u8> {
+  var bytes = List.filled(4096, u8(0))
+  expect Device.read(block, edit bytes) is :done
+  bytes
+}
+
+test "a mount opens the intact copy, and writes it durably over the one that can't be read" {
+  bad = each(0, 1)
+  Device.unreadable[bad] = :until_written
+  var files = FileSystem.mount()
+  expect files.read("a") == "a".bytes
+  expect files.audit() succeeds
+  expect Device.written == [bad]
+
+  Device.disk.cut_power(each(0..4))
+  Device.disk.corrupt(1 - bad, 30)
+  expect mount_and_check() == files_named(["a"])
+}
+
+test "a file system goes on working while one copy stays unreadable" {
+  Device.unreadable[each(0, 1)] = :even_if_written
+  var files = FileSystem.mount()
+  files.write("b", "b")
+  files.commit()
+  expect files.audit() succeeds
+
+  Device.disk.cut_power(0)
+  expect mount_and_check() == files_named(["a", "b"])
+}
+
+test "a cut-off commit that a mount couldn't read doesn't come back" {
+  newer = each(0, 1)
+  with Device = device_with_half_of_b(newer) {
+    Device.unreadable[newer] = each(Fault.until_written, :even_if_written)
+    var files = FileSystem.mount()
+    expect files.names() == ["a"]
+    files.write("c", "c")
+
+    Device.disk.cut_power(each(0..4))
+    Device.unreadable.clear()
+    expect mount_and_check() == files_named(["a"])
+    expect FileSystem.mount().audit() succeeds
+  }
+}
+
+test "a cut-off commit that a mount showed isn't undone by the older copy that it couldn't read" {
+  newer = each(0, 1)
+  with Device = device_with_half_of_b(newer) {
+    Device.unreadable[1 - newer] = each(Fault.until_written, :even_if_written)
+    var files = FileSystem.mount()
+    expect read_all(edit files) == files_named(["a", "b"])
+
+    Device.disk.cut_power(each(0..4))
+    Device.unreadable.clear()
+    Device.disk.corrupt(newer, 30)
+    expect mount_and_check() == files_named(["a", "b"])
+  }
+}
+
+type Loss = unreadable | wrong_byte | zeros
+
+test "with an unreadable copy and no intact one, the device has failed, and nothing is written" {
+  files = FileSystem.mount()
+  bad = each(0, 1)
+  Device.unreadable[bad] = :until_written
+  match each(Loss.all) {
+    :unreadable => Device.unreadable[1 - bad] = :until_written
+    :wrong_byte => Device.disk.corrupt(1 - bad, 30)
+    :zeros => expect Device.write(1 - bad, List.filled(4096, u8(0))) is :done
+  }
+
+  Device.written.clear()
+  expect FileSystem.mount() fails :device_failed
+  expect files.audit() fails :device_failed
+  expect Device.written.is_empty()
+}
+
+test "a mount fails while a copy can be neither read nor written, and leaves the other alone" {
+  bad = each(0, 1)
+  before = contents_of(1 - bad)
+  Device.unreadable[bad] = :and_unwritable
+  expect FileSystem.mount() fails :device_failed
+  expect contents_of(1 - bad) == before and Device.written.is_empty()
+
+  Device.unreadable.clear()
+  expect mount_and_check() == files_named(["a"])
+}
+
+test "an audit passes with one unreadable copy, but not with two, and writes nothing" {
+  files = FileSystem.mount()
+  usage = files.audit()
+  bad = each(0, 1)
+  Device.unreadable[bad] = :until_written
+  expect files.audit() == usage
+  Device.unreadable[1 - bad] = :until_written
+  expect files.audit() fails :device_failed
+  expect Device.written.is_empty()
+}

@@ -1,0 +1,40 @@
+// A simulated device with bad sectors.
+
+import ../device { Device, Geometry }
+import ../simulated { SimulatedDevice }
+
+// Each of these fails every read that covers the block.
+pub type Fault = until_written | even_if_written | and_unwritable
+
+pub data WornDevice {
+  disk: SimulatedDevice,
+  unreadable: Map<Int, Fault> = Map(),
+  // Each block that a write has reached, in order.
+  written: List<Int> = [],
+}
+
+fn WornDevice.span(self, block: Size, bytes: Size) -> List<Int> {
+  List.filled_by(bytes / @disk.shape.block_size, at => block + at)
+}
+
+pub WornDevice is Device {
+  fn geometry(self) -> Geometry { @disk.shape }
+
+  // A read that fails still fills the buffer, so that code which trusts it is caught.
+  fn read(edit self, block: Size, edit into: [u8]) -> Device.read {
+    answer = with Device = edit @disk { Device.read(block, edit into) }
+    if @span(block, into.size).any(covered => @unreadable.has(covered)) { :failed } else { answer }
+  }
+
+  fn write(edit self, block: Size, bytes: [u8]) -> Device.write {
+    span = @span(block, bytes.size)
+    if span.any(covered => @unreadable.get(covered) is some(:and_unwritable)) { return :failed }
+    answer = with Device = edit @disk { Device.write(block, bytes) }
+    if answer is not :done { return :failed }
+    @written.extend(span)
+    @unreadable.retain((bad, fault) => fault != :until_written or not span.has(bad))
+    :done
+  }
+
+  fn sync(edit self) -> Device.sync { with Device = edit @disk { Device.sync() } }
+}
