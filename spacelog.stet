@@ -19,6 +19,7 @@ import ./device { Device }
 import ./disk/extent
 import ./options { layout_for }
 import ./problem
+import ./shared/root { Root }
 import ./volume/audit
 import ./volume/contents { Writer }
 import ./volume/reserve
@@ -61,6 +62,10 @@ pub fn FileSystem.format(options: Options = Options {}, max_loaded: MaxLoaded = 
 pub fn FileSystem.mount(max_loaded: MaxLoaded = 8) -> FileSystem fails Problem uses Device {
   claim never uses FreeRanges.new
   claim before Space.new(_, cap, _) { cap == max_loaded }
+  claim never uses Device.write except [Root.load]
+
+  // A caller may format on hearing this, so only the roots themselves can show it.
+  claim if fails Problem.not_formatted { Root.load failed :not_formatted }
 
   FileSystem.of(Volume.mount(max_loaded))
 }
@@ -193,6 +198,8 @@ pub fn FileSystem.region_count(self) -> Size { @volume.space.regions.size }
 // Replays every log, and fails with :damaged unless that gives exactly the blocks which no file or
 // bookkeeping uses. This takes a bit of memory for each block, and doesn't read the files' bytes.
 pub fn FileSystem.audit(self) -> Usage fails Problem uses Device {
+  claim never uses Device.write
+
   @check_running()
   audit.audit(@volume)
 }

@@ -55,6 +55,37 @@ pub fn Root.save(self, spare: Spare) {
 // Returns the newest root that's intact. If a save was cut off between its copies, this finishes
 // it.
 pub fn Root.load() -> (Root, Spare) {
+  // One intact copy is enough, whatever became of the other.
+  claim if succeeds { has_read(result.0) }
+  claim if fails {
+    not has_read_any_root() or has_read_oversized_root() or has_failed_write_or_sync()
+  }
+
+  claim if fails and Device.read called { has_tried_each_copy() }
+
+  // A caller may format on hearing anything else.
+  claim if fails and has_failed_read() and not has_read_any_root() { fails Problem.device_failed }
+  claim if fails Problem.not_formatted { not has_failed_read() }
+
+  // A copy that couldn't be read may hold another commit, so it's replaced for good.
+  claim if succeeds {
+    after Device.read(bad, _) returned answer {
+      answer is :done or Device.write(block: bad) returned :done
+    }
+  }
+
+  claim if succeeds {
+    after Device.write(_, _) returned _ { Device.sync returned :done }
+  }
+
+  // All that it writes is one copy, with the bytes of an intact one from the other block.
+  claim Device.write.calls.size <= 1
+  claim before Device.write(target, bytes) {
+    any Device.read(block, found) returned :done {
+      target == 1 - block and found == bytes and decode(found) is not none
+    }
+  }
+
   geometry = Device.geometry()
   if geometry.blocks < copies or BlockSize.of(geometry.block_size) is none {
     fail Problem.not_formatted
@@ -80,8 +111,39 @@ pub fn Root.load() -> (Root, Spare) {
 
 // Reads a mounted file system's root again, as the next mount would find it.
 pub fn Root.reread(layout: Layout) -> Root {
+  claim if fails { has_tried_each_copy() and not has_read_any_root() }
+  claim if fails and has_failed_read() { fails Problem.device_failed }
+
   both = read_copies(layout.block_size)
   newest_of(both[..layout.block_size], both[layout.block_size..]).0
+}
+
+spec fn has_tried_each_copy() -> Bool {
+  Device.read(block: 0) called and Device.read(block: 1) called
+}
+
+spec fn has_read(root: Root) -> Bool {
+  any Device.read(_, bytes) returned :done { decode(bytes) == root }
+}
+
+spec fn has_read_any_root() -> Bool {
+  any Device.read(_, bytes) returned :done { decode(bytes) is not none }
+}
+
+spec fn has_read_oversized_root() -> Bool {
+  any Device.read(_, bytes) returned :done {
+    decode(bytes) is some(root)
+      and any Device.geometry() returned geometry { root.layout.blocks > geometry.blocks }
+  }
+}
+
+spec fn has_failed_read() -> Bool {
+  any Device.read(_, _) returned answer { answer is not :done }
+}
+
+spec fn has_failed_write_or_sync() -> Bool {
+  any Device.write(_, _) returned answer { answer is not :done }
+    or any Device.sync() returned answer { answer is not :done }
 }
 
 fn read_copies(block_size: Size) -> List<u8> {

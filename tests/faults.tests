@@ -3,6 +3,7 @@ import ../device { Device }
 import ../simulated { SimulatedDevice }
 import ../spacelog { FileSystem, Options }
 import ./checks { Files, mount_and_check, read_all }
+import ./worn { Fault, WornDevice }
 
 with Device = SimulatedDevice.new(700, block_size: 256)
 
@@ -304,5 +305,105 @@ test "an audit passes just when a restart would find every log intact" (seed: u3
 
     // Corrupting a byte again restores it.
     for (block, at) in damage { Device.corrupt(block, at) }
+  }
+}
+
+fn worn_disk() -> WornDevice {
+  WornDevice { disk: SimulatedDevice.new(700, block_size: 256) }
+}
+
+test "a block that can't be read is reported as that, unless it's free or a root"
+    with Device = worn_disk() {
+  var files = FileSystem.format(options), rng = random.new(7), possible = [Files()].list()
+  make_changes(edit files, edit rng, 300, edit possible)
+  files.commit()
+  (expected, usage) = (read_all(edit files), files.audit())
+
+  var reported = 0, found_by_audit = 0
+  for block in 0..700 {
+    Device.unreadable = Map.of_pairs([(block, Fault.even_if_written)])
+    _ = files.audit() catch :device_failed { found_by_audit += 1 }
+    {
+      found = mount_and_check()
+      expect found == expected
+    } catch :device_failed {
+      reported += 1
+    }
+  }
+
+  expect reported == 700 - usage.free_blocks - 2
+  expect found_by_audit == usage.bookkeeping_blocks - 2
+}
+
+// What a mount would find if each block that can't be read had a wrong byte instead.
+fn found_with_wrong_bytes(device: WornDevice) -> Files? {
+  with Device = copy device.disk {
+    for block, _ in device.unreadable { Device.corrupt(block, 0) }
+    mount_and_check() catch :damaged | :not_formatted { return none }
+  }
+}
+
+// Expects a mount to make as much of the roots that can be read as it would of damaged ones.
+fn check_mount(take device: WornDevice) {
+  expected = found_with_wrong_bytes(device)
+  bad = device.unreadable.keys()
+  can_be_mended = not device.unreadable.values().has(:and_unwritable)
+  device.written.clear()
+  if expected is none or not can_be_mended {
+    with Device = edit device { expect FileSystem.mount() fails :device_failed }
+    expect device.written.is_empty()
+    return
+  }
+
+  var files = with Device = edit device { FileSystem.mount() }
+  with Device = edit device {
+    expect read_all(edit files) == expected
+    expect files.audit() succeeds
+  }
+
+  if bad.is_empty() { return }
+
+  // The copy that couldn't be read is now enough by itself.
+  expect device.written == bad
+  device.disk.cut_power(0)
+  device.unreadable = Map.of_pairs([(1 - bad[0], Fault.until_written)])
+  expect found_with_wrong_bytes(device) == expected
+}
+
+test "roots that can't be read for a while cost no more than damaged ones, and undo nothing" (
+  seed: u32,
+) {
+  var device = worn_disk(), rng = random.new(seed), possible = [Files()].list()
+  _ = with Device = edit device { FileSystem.format(options) }
+  for _ in 0..40 {
+    device.unreadable.clear()
+    for root in 0..2 {
+      if rng.chance(0.35) {
+        device.unreadable[root] = Fault.all[rng.below(Fault.all.size)]
+      }
+    }
+
+    check_mount(device)
+
+    // Half of these fail during the mount.
+    device.disk.fail_after(rng.below([8, 150][rng.below(2)]))
+    with Device = edit device {
+      {
+        var files = FileSystem.mount(1)
+        shown = read_all(edit files)
+        expect possible.has(shown)
+        possible = [shown]
+        make_changes(edit files, edit rng, 1000, edit possible)
+      } catch :device_failed {}
+    }
+
+    // The device may come back without a power cut, and so with writes that still aren't durable.
+    if rng.chance(0.3) {
+      device.disk.fail_after(1_000_000)
+    } else {
+      device.disk.cut_power(rng.below(1000))
+    }
+
+    with Device = copy device.disk { expect possible.has(mount_and_check()) }
   }
 }

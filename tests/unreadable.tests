@@ -96,6 +96,25 @@ test "a cut-off commit that a mount showed isn't undone by the older copy that i
   }
 }
 
+test "a power cut at any call of that mount loses nothing that was committed or shown" {
+  (newer, bad, calls) = (each(0, 1), each(0, 1), each(0..=7))
+  with Device = device_with_half_of_b(newer) {
+    Device.unreadable[bad] = :until_written
+    Device.disk.fail_after(calls)
+    var possible = [files_named(["a"]), files_named(["a", "b"])].list()
+    {
+      _ = FileSystem.mount()
+      possible = [possible[Int(bad != newer)]]
+    } catch :device_failed {}
+
+    // The last cut comes after the mount has finished.
+    expect calls < 7 or possible.size == 1
+    Device.disk.cut_power(each(0..8))
+    Device.unreadable.clear()
+    expect possible.has(mount_and_check())
+  }
+}
+
 type Loss = unreadable | wrong_byte | zeros
 
 test "with an unreadable copy and no intact one, the device has failed, and nothing is written" {

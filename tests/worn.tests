@@ -36,5 +36,7 @@ pub WornDevice is Device {
     :done
   }
 
-  fn sync(edit self) -> Device.sync { with Device = edit @disk { Device.sync() } }
+  fn sync(edit self) -> Device.sync {
+    with Device = edit @disk { Device.sync() }
+  }
 }
