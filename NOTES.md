@@ -19,6 +19,9 @@
 5. Scattered deletions cost a few appends, and startup replays no more than the shared log's limit.
 6. Only the regions that I'm allocating from have their free ranges in memory. Deleting a file doesn't load its regions.
 7. However full the device is, I can delete files and use their space again.
+8. One bad copy of the root, whether it has wrong bytes or can't be read, never keeps me from my files while the other is intact and the device takes writes.
+9. What I committed, and what a mount showed me, isn't undone or damaged when an unreadable copy becomes readable again, or when the power is cut during that mount.
+10. A failed read never makes a mount say that the device has no file system.
 
 ## Other rules that a user would notice
 - Changes are also committed by themselves, once they fill an eighth of the shared log's limit, and when a write is short of room. So several changes aren't atomic together, but they become durable in order.
@@ -28,12 +31,12 @@
 - Files can't take the reserve. With the default options and blocks of 4 KiB it's about 0.8% of a large device, plus as much as the catalog takes. It's a larger share with smaller blocks or regions, and a device that can't hold it isn't formatted.
 - No run is known to use up the reserve. If one did, the call would fail with `:full` as one that failed partway, and the device would keep its last commit.
 - If a change or a commit fails partway, every call that needs the device fails with `:stopped` until the next mount. That change may or may not be there afterward.
-- A mount writes only if a commit was cut off between the root's two copies, and then brings the older up to date.
+- A mount writes only if a commit was cut off between the root's two copies, or if one copy can't be read. It then writes the copy that it opens over the other. That comes before it reads the shared log, so a mount that goes on to fail may have written.
 - Nothing repairs damage, apart from a root, which has a second copy. A damaged file can still be deleted. A damaged region or shelf log can fail any commit or write that needs it, until the device is formatted, and a damaged shared log fails the mount.
-- A root's second copy covers wrong bytes, but not a read that fails. If either copy can't be read, a mount fails with `:device_failed`.
+- If the copy that can't be read is the only one with a commit that was cut off, the mount drops that commit for good.
 - A power cut while formatting can leave a device that mounts as `:damaged`, and has to be formatted again.
 - Checksums catch accidents, not forgery. A forged device can give wrong answers, and can make a call ask for as much memory as the device has room.
-- A mount says `:not_formatted` only if neither of the first two blocks starts with at least six of the format's eight marker bytes. Damage that wipes out both markers can't be told from that.
+- A mount says `:not_formatted` only if it can read both of the first two blocks, and neither starts with at least six of the format's eight marker bytes. Damage that wipes out both markers can't be told from that.
 - A shelf's log is checked when it's first searched, and its entries are then kept in memory. Later damage to that log may go unnoticed, with the answers still right, until it's condensed, listed, audited or searched after another mount.
 - A commit may load a region, to find blocks for the logs themselves.
 - A file system is for one caller at a time, and a device may be mounted only once at a time. Nothing checks the second.

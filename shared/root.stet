@@ -52,7 +52,7 @@ pub fn Root.save(self, spare: Spare) {
   blocks.sync()
 }
 
-// Returns the newest root that's intact. If a save was cut off between its copies, this finishes
+// Returns the newest root that's intact. If the other copy is older or can't be read, this replaces
 // it.
 pub fn Root.load() -> (Root, Spare) {
   // One intact copy is enough, whatever became of the other.
@@ -93,16 +93,19 @@ pub fn Root.load() -> (Root, Spare) {
 
   // After a failure that wasn't a power cut, the newest root may be readable but not yet durable.
   blocks.sync()
-  both = read_copies(geometry.block_size)
-  (first, second) = (both[..geometry.block_size], both[geometry.block_size..])
-  if not resembles_root(first) and not resembles_root(second) { fail Problem.not_formatted }
+  (first, second) = read_copies(geometry.block_size)
+  if first is some(a) and second is some(b) and not resembles_root(a) and not resembles_root(b) {
+    fail Problem.not_formatted
+  }
 
-  (root, spare, is_spare_older) = newest_of(first, second)
+  (root, spare, may_differ) = newest_of(first, second)
   if root.layout.blocks > geometry.blocks { fail Problem.damaged }
 
-  // Damage to the newer copy would bring the older back, and take away files that were seen here.
-  if is_spare_older {
-    blocks.write(spare, if spare == 0 { second } else { first })
+  // An older root in the spare could come back after damage, and take away files that were seen
+  // here. A newer one could come back once it's readable, after its blocks had been used again.
+  if may_differ {
+    intact = (if spare == 0 { second } else { first }) else panic("the root came from this copy")
+    blocks.write(spare, intact)
     blocks.sync()
   }
 
@@ -114,8 +117,8 @@ pub fn Root.reread(layout: Layout) -> Root {
   claim if fails { has_tried_each_copy() and not has_read_any_root() }
   claim if fails and has_failed_read() { fails Problem.device_failed }
 
-  both = read_copies(layout.block_size)
-  newest_of(both[..layout.block_size], both[layout.block_size..]).0
+  (first, second) = read_copies(layout.block_size)
+  newest_of(first, second).0
 }
 
 spec fn has_tried_each_copy() -> Bool {
@@ -146,21 +149,31 @@ spec fn has_failed_write_or_sync() -> Bool {
     or any Device.sync() returned answer { answer is not :done }
 }
 
-fn read_copies(block_size: Size) -> List<u8> {
-  var both = List.filled(copies * block_size, u8(0))
-  blocks.read(0, edit both)
-  both
+// Each copy has a read of its own, since one bad sector fails a whole read.
+fn read_copies(block_size: Size) -> (List<u8>?, List<u8>?) {
+  (read_copy(0, block_size), read_copy(1, block_size))
 }
 
-// Returns the newest copy that's intact, which the other one is, and whether that's an older root.
-fn newest_of(first: [u8], second: [u8]) -> (Root, Spare, Bool) {
-  match (decode(first), decode(second)) {
+// Returns none if the block can't be read.
+fn read_copy(block: Size, block_size: Size) -> List<u8>? {
+  var bytes = List.filled(block_size, u8(0))
+  blocks.read(block, edit bytes) catch :device_failed { return none }
+  bytes
+}
+
+// Returns the newest copy that's intact, which the other one is, and whether that may hold a
+// different commit.
+fn newest_of(first: List<u8>?, second: List<u8>?) -> (Root, Spare, Bool) {
+  is_one_unread = first is none or second is none
+  match (root_in(first), root_in(second)) {
     (some(a), some(b)) => if a.end >= b.end { (a, 1, a.end > b.end) } else { (b, 0, true) }
-    (some(a), none) => (a, 1, false)
-    (none, some(b)) => (b, 0, false)
-    (none, none) => fail Problem.damaged
+    (some(a), none) => (a, 1, is_one_unread)
+    (none, some(b)) => (b, 0, is_one_unread)
+    (none, none) => fail if is_one_unread { Problem.device_failed } else { Problem.damaged }
   }
 }
+
+fn root_in(block: List<u8>?) -> Root? { decode(try block) }
 
 // A caller may format a device that has no root, so a damaged byte or two mustn't hide one.
 fn resembles_root(block: [u8]) -> Bool {
