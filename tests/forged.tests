@@ -1,12 +1,13 @@
 // Devices whose checksums are right, but whose logs say what can't be true.
 
+import crc
 import random { Rng }
 import ../catalog/entry { Details, Entry }
 import ../device { Device }
 import ../disk/blocks { Link }
 import ../disk/extent { Extent }
 import ../disk/fixtures { small, small_disk }
-import ../disk/layout { Layout }
+import ../disk/layout { Layout, header_size }
 import ../disk/log { Stored }
 import ../disk/wire { Reader }
 import ../shared/record { Checkpoint, Event, Record, RegionTotals, ShelfTotals, Span }
@@ -15,6 +16,7 @@ import ../shared/shared_log { SharedLog }
 import ../spacelog { FileSystem, Options }
 import ../volume/volume { Volume }
 import ./checks { read_all }
+import ./worn { WornDevice }
 
 with Device = small_disk()
 
@@ -69,6 +71,27 @@ test "a shared log with no positions left is damage" {
   Root { layout, start, end: start + tail.size, last: Link {}, tail }.save(0)
 
   expect FileSystem.mount() fails :damaged
+}
+
+test "a root that links to an impossible block is just one bad copy"
+    with Device = WornDevice { disk: small_disk() } {
+  var files = FileSystem.format()
+  files.write("kept", "photo")
+  files.commit()
+
+  bad = each(0, 1)
+  var bytes = List.filled(small.block_size, u8(0))
+  blocks.read(bad, edit bytes)
+  bytes.store_le64(40, u64.max_value())
+  bytes.store_le32(header_size - 4, 0)
+  bytes.store_le32(header_size - 4, crc.crc32c(0, bytes))
+  blocks.write(bad, bytes)
+  expect files.audit() succeeds
+  expect FileSystem.mount().names() == ["kept"]
+
+  Device.unreadable[1 - bad] = :until_written
+  expect files.audit() fails :device_failed
+  expect FileSystem.mount() fails :device_failed
 }
 
 // Writes the shared log again, with lies among its numbers. They reach the other logs from there.
