@@ -232,5 +232,6 @@ fn decode(block: [u8]) -> Root? {
   end = try Size.of(block.load_le64(32))
   if start > end { return none }
   tail = block[header_size..header_size + end % layout.payload()]
-  Root { layout, start, end, last: Link.load(block[40..]), tail }
+  last = Link.load(block[40..]) catch :damaged { return none }
+  Root { layout, start, end, last, tail }
 }
