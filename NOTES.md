@@ -1,16 +1,5 @@
 # Notes
 
-## Open questions about the spec
-- **What does a summary rule out?** A region that isn't loaded can't know whether a freed range joins its neighbors. Here a summary rules out every request longer than the longest run that it can vouch for. So no load is wasted, but a file may be split although some unloaded region could have held it whole.
-- **Is each piece of a file a request?** If no summary promises a whole file, it's stored in pieces, and a region may be loaded for a piece although its summary rules out the whole. The other reading would refuse such a file while there's room for it.
-- **Fewer blocks than what?** A condensed log is compared with the log as it stands on the device, before its waiting changes are appended. That's the stricter reading.
-- **Is condensing a load?** Condensing a region's log replays it into a bitmap, one region at a time, and drops that at once. It builds no free ranges and serves no request, so here it isn't a load, and isn't held to the summary or counted against `max_loaded`.
-- **May the catalog occupy memory?** "Only active regions occupy memory" is read as being about free space. The tuning ticket puts time before memory, so a shelf that has been searched keeps its entries in memory, with no cap.
-- **Should one bad block of a log cost more than its own part?** Each log has one copy. A bad block in the shared log loses every file, one in a shelf's log fails `names()` for all shelves, and one that a flush needs fails every commit from that log's turn on, even of deletions. The alternatives are second copies, at more writes for each deletion, or a tool that rebuilds the logs.
-- **Can names come from an attacker?** The catalog's hashes have no secret, so names that are made to collide take quadratic time: 7 s to write 80,000 on one shelf, against 16 ms for others. A secret would have to come from the caller, or from a port for random numbers.
-- **Should a second mount be refused?** Two mounts of one device give out the same blocks, and one's commit silently undoes the other's. Refusing that takes a lock in the `Device` port.
-- **How much of a file system?** The spec is about free space, so files have flat names, and are written and read whole.
-
 ## Rules that must always hold
 1. Replaying the logs gives exactly the blocks that no file or bookkeeping uses.
 2. A region is never loaded for a request that its current summary rules out.
@@ -24,6 +13,13 @@
 10. A failed read never makes a mount say that the device has no file system.
 
 ## Other rules that a user would notice
+- Files have flat names, and are written and read whole.
+- A summary rules out every request longer than the run that it can vouch for. So a file may be split although some unloaded region could have held it whole.
+- A file isn't refused for want of one long run. If no summary promises it whole, it's split, and each piece is a request of its own, for which a region may be loaded.
+- A condensed log is compared with the log as it stands on the device, before its waiting changes are appended.
+- Condensing a region's log isn't a load, so it isn't held to the summary or counted against `max_loaded`.
+- The catalog may stay in memory, with no cap. Rule 6 is only about free space.
+- The calling program is trusted with names, so the catalog's hashes have no secret.
 - Changes are also committed by themselves, once they fill an eighth of the shared log's limit, and when a write is short of room. So several changes aren't atomic together, but they become durable in order.
 - Dropping a file system doesn't commit it.
 - An empty file takes one block. A name is any text, of any length that fits on the device.
@@ -32,11 +28,11 @@
 - No run is known to use up the reserve. If one did, the call would fail with `:full` as one that failed partway, and the device would keep its last commit.
 - If a change or a commit fails partway, every call that needs the device fails with `:stopped` until the next mount. That change may or may not be there afterward.
 - A mount writes only if a commit was cut off between the root's two copies, or if one copy can't be read. It then writes the copy that it opens over the other. That comes before it reads the shared log, so a mount that goes on to fail may have written.
-- Nothing repairs damage, apart from a root, which has a second copy. A damaged file can still be deleted. A damaged region or shelf log can fail any commit or write that needs it, until the device is formatted, and a damaged shared log fails the mount.
+- Each log has one copy, and nothing repairs it. Only the root has a second. A damaged file can still be deleted. A damaged region or shelf log can fail any commit or write that needs it, until the device is formatted, and a damaged shared log fails the mount.
 - If the copy that can't be read is the only one with a commit that was cut off, the mount drops that commit for good.
 - A power cut while formatting can leave a device that mounts as `:damaged`, and has to be formatted again.
 - Checksums catch accidents, not forgery. A forged device can give wrong answers, and can make a call ask for as much memory as the device has room.
 - A mount says `:not_formatted` only if it can read both of the first two blocks, and neither starts with at least six of the format's eight marker bytes. Damage that wipes out both markers can't be told from that.
 - A shelf's log is checked when it's first searched, and its entries are then kept in memory. Later damage to that log may go unnoticed, with the answers still right, until it's condensed, listed, audited or searched after another mount.
 - A commit may load a region, to find blocks for the logs themselves.
-- A file system is for one caller at a time, and a device may be mounted only once at a time. Nothing checks the second.
+- A file system is for one caller at a time. It's the caller's duty to mount a device only once at a time, and nothing checks that.
