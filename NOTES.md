@@ -28,7 +28,7 @@
 - No run is known to use up the reserve. If one did, the call would fail with `:full` as one that failed partway, and the device would keep its last commit.
 - If a change or a commit fails partway, every call that needs the device fails with `:stopped` until the next mount. That change may or may not be there afterward.
 - A mount writes only if a commit was cut off between the root's two copies, or if one copy can't be read. It then writes the copy that it opens over the other. That comes before it reads the shared log, so a mount that goes on to fail may have written.
-- Each log has one copy, and nothing repairs it. Only the root has a second. A damaged file can still be deleted. A damaged region or shelf log can fail any commit or write that needs it, until the device is formatted, and a damaged shared log fails the mount.
+- Each log has one copy, and nothing repairs it. Only the root has a second. A damaged file can still be deleted.
 - If the copy that can't be read is the only one with a commit that was cut off, the mount drops that commit for good.
 - A power cut while formatting can leave a device that mounts as `:damaged`, and has to be formatted again.
 - Checksums catch accidents, not forgery. A forged device can give wrong answers, and can make a call ask for as much memory as the device has room.
