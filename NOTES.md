@@ -11,6 +11,10 @@
 8. One bad copy of the root, whether it has wrong bytes or can't be read, never keeps me from my files while the other is intact and the device takes writes.
 9. What I committed, and what a mount showed me, isn't undone or damaged when an unreadable copy becomes readable again, or when the power is cut during that mount.
 10. A failed read never makes a mount say that the device has no file system.
+11. With two copies, a bad block of a log never keeps me from my files or changes an answer, other than a scrub's, while its other copy is intact.
+12. The two copies of a log's block are at least 16 blocks apart, however full the device is.
+13. A scrub never harms what was intact, even if the power is cut during it. When it reports nothing, every copy and every file was intact.
+14. Every rule here holds with one copy or two, and both copies count as bookkeeping.
 
 ## Other rules that a user would notice
 - Files have flat names, and are written and read whole.
@@ -24,15 +28,24 @@
 - Dropping a file system doesn't commit it.
 - An empty file takes one block. A name is any text, of any length that fits on the device.
 - Replacing a file needs room for both versions.
-- Files can't take the reserve. With the default options and blocks of 4 KiB it's about 0.8% of a large device, plus as much as the catalog takes. It's a larger share with smaller blocks or regions, and a device that can't hold it isn't formatted.
+- Files can't take the reserve. With the default options and blocks of 4 KiB it's about 0.8% of a large device, plus as much as the catalog takes. With two copies it's twice that, and 31 blocks more. It's a larger share with smaller blocks or regions, and a device that can't hold it isn't formatted.
 - No run is known to use up the reserve. If one did, the call would fail with `:full` as one that failed partway, and the device would keep its last commit.
 - If a change or a commit fails partway, every call that needs the device fails with `:stopped` until the next mount. That change may or may not be there afterward.
 - A mount writes only if a commit was cut off between the root's two copies, or if one copy can't be read. It then writes the copy that it opens over the other. That comes before it reads the shared log, so a mount that goes on to fail may have written.
-- Each log has one copy, and nothing repairs it. Only the root has a second. A damaged file can still be deleted.
+- A damaged file can still be deleted.
+- A device with one copy of its logs is written just as it was before there could be two. Versions from before then refuse a device with two as `:damaged`.
+- Only a scrub reads a copy of a log's block that it doesn't need, or repairs one.
+- A commit has to write both copies of each new block of a log, and fails if either write does.
+- `shared_log_blocks` and a region's `log_blocks` count each block of a log once, however many copies it has.
+- To a scrub, a copy of the root is intact only if it holds the last commit. An older one is a bad copy.
+- A scrub that finds no intact root still ends with a sync, and stops the file system only if that fails.
+- Each block of a log says where the one before it is. So a scrub checks and repairs a lost log only from its newest block back to the one that's lost.
+- A scrub names just the files that `read` would fail on. It doesn't mind wrong bytes in the padding after a file's end, and doesn't check a file that was deleted or replaced since the last commit.
+- On the simulated device, a write cures an unreadable block for good, even if a power cut then loses that write.
 - If the copy that can't be read is the only one with a commit that was cut off, the mount drops that commit for good.
 - A power cut while formatting can leave a device that mounts as `:damaged`, and has to be formatted again.
 - Checksums catch accidents, not forgery. A forged device can give wrong answers, and can make a call ask for as much memory as the device has room.
 - A mount says `:not_formatted` only if it can read both of the first two blocks, and neither starts with at least six of the format's eight marker bytes. Damage that wipes out both markers can't be told from that.
-- A shelf's log is checked when it's first searched, and its entries are then kept in memory. Later damage to that log may go unnoticed, with the answers still right, until it's condensed, listed, audited or searched after another mount.
+- A shelf's log is checked when it's first searched, and its entries are then kept in memory. Later damage to that log may go unnoticed, with the answers still right, until it's condensed, listed, audited, scrubbed or searched after another mount.
 - A commit may load a region, to find blocks for the logs themselves.
 - A file system is for one caller at a time. It's the caller's duty to mount a device only once at a time, and nothing checks that.
