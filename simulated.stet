@@ -20,6 +20,7 @@ pub type SimulatedDevice {
   unsynced: Map<Int, List<u8>> = Map(),
   // The blocks that are in either of those. All others are blank.
   present: BlockSet = BlockSet.new(),
+  unreadable: Set<Int> = Set(),
   calls_left: Size? = none,
 }
 
@@ -63,6 +64,13 @@ pub fn SimulatedDevice.corrupt(edit self, block: Size, at: Size) {
   _ = @unsynced.swap_remove(block)
   @durable[block] = bytes
   @present.add(block)
+}
+
+// Makes every read that covers a block fail, even after a power cut, until it's next written.
+pub fn SimulatedDevice.make_unreadable(edit self, block: Size) {
+  require block < @shape.blocks
+
+  @unreadable.add(block)
 }
 
 // Returns the start of a block. The rest of it is zeros.
@@ -121,6 +129,12 @@ pub SimulatedDevice is Device {
   fn read(edit self, block: Size, edit into: [u8]) -> Device.read {
     count = @span(block, into.size)
     if not @accepts_call() { return :failed }
+    if not @unreadable.is_empty() {
+      for i in 0..count {
+        if @unreadable.has(block + i) { return :failed }
+      }
+    }
+
     if @present.has_any(block, count) {
       for i in 0..count {
         pad(@contents(block + i), edit into.chunk(i, @shape.block_size))
@@ -136,6 +150,10 @@ pub SimulatedDevice is Device {
   fn write(edit self, block: Size, bytes: [u8]) -> Device.write {
     count = @span(block, bytes.size)
     if not @accepts_call() { return :failed }
+    if not @unreadable.is_empty() {
+      for i in 0..count { _ = @unreadable.swap_remove(block + i) }
+    }
+
     overwrites = @present.has_any(block, count)
     blank = zeros.leading(bytes)
     if overwrites or blank < bytes.size { @store(block, bytes, blank) }

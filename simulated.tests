@@ -52,3 +52,21 @@ test "corrupting a block changes one byte" {
   disk.corrupt(0, 1)
   expect contents_of(edit disk, 0) == [0, 255, 0]
 }
+
+test "an unreadable block fails each read that covers it, until it's written" {
+  with Device = SimulatedDevice.new(4, block_size: 1) {
+    var pair = List.filled(2, u8(9))
+    Device.make_unreadable(2)
+    Device.fail_after(0)
+    expect Device.write(2, [1]) is :failed
+    Device.cut_power(0)
+    expect Device.write(3, [3]) is :done
+    expect Device.read(0, edit pair) is :done
+    for block in 1..=2 { expect Device.read(block, edit pair) is :failed }
+
+    // Zeros count as a write, although the block is blank already.
+    byte = each(u8(0), 1)
+    expect Device.write(1, [byte, byte]) is :done
+    expect Device.read(2, edit pair) is :done and pair == [byte, 3]
+  }
+}

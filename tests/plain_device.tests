@@ -29,6 +29,10 @@ test "the simulated device agrees with the plain one" (seed: u32) {
         fast.fail_after(number % 50)
         plain.fail_after(number % 50)
       }
+      3 => {
+        fast.make_unreadable(block)
+        plain.make_unreadable(block)
+      }
       else => {
         answer = with Device = edit fast { call(number, block, bytes) }
         expect answer == with Device = edit plain { call(number, block, bytes) }
@@ -57,6 +61,7 @@ type PlainDevice {
   durable: Map<Int, List<u8>> = Map(),
   // What was written since the last sync. An empty list stands for a block of zeros.
   unsynced: Map<Int, List<u8>> = Map(),
+  unreadable: List<Int> = [],
   calls_left: Size? = none,
 }
 
@@ -99,6 +104,8 @@ fn PlainDevice.corrupt(edit self, block: Size, at: Size) {
   @durable[block] = bytes
 }
 
+fn PlainDevice.make_unreadable(edit self, block: Size) { @unreadable.push(block) }
+
 fn PlainDevice.contents(self, block: Int) -> [u8] {
   if @unsynced.get(block) is some(bytes) {
     return if bytes.is_empty() { @zeros } else { bytes }
@@ -135,6 +142,7 @@ PlainDevice is Device {
   fn read(edit self, block: Size, edit into: [u8]) -> Device.read {
     count = @span(block, into.size)
     if not @accepts_call() { return :failed }
+    if @unreadable.any(bad => block <= bad < block + count) { return :failed }
     for i in 0..count { into.chunk(i, @zeros.size).copy_from(@contents(block + i)) }
     @traffic.blocks_read += count
     :done
@@ -143,6 +151,7 @@ PlainDevice is Device {
   fn write(edit self, block: Size, bytes: [u8]) -> Device.write {
     count = @span(block, bytes.size)
     if not @accepts_call() { return :failed }
+    @unreadable.retain(bad => not (block <= bad < block + count))
     for i in 0..count {
       piece = bytes.chunk(i, @zeros.size)
       if piece != @zeros {
