@@ -2,7 +2,7 @@
 // else deleting a file would still cost a write of its own.
 
 import leb128
-import ../disk/blocks { Link }
+import ../disk/blocks { Link, Place }
 import ../disk/layout { Layout }
 import ../disk/log { Flush, Log, appends_or_shrinks }
 import ../disk/wire { Reader }
@@ -210,7 +210,7 @@ pub fn Shelf.plan_flush(self, layout: Layout, spare_blocks: Size) -> Flush {
   @log.plan_condense(layout, chain.links, condensed) else @log.plan_append(layout)
 }
 
-pub fn Shelf.flush(edit self, layout: Layout, plan: Flush, targets: [Size]) {
+pub fn Shelf.flush(edit self, layout: Layout, plan: Flush, targets: [Place]) {
   written = @log.flush(layout, plan, targets)
 
   // Condensing moves every record.

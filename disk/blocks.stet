@@ -2,6 +2,7 @@
 //
 // A block of a chain is never changed once it's written. Its header links to the block before it,
 // and a link has the checksum of the block that it leads to, so a stale block can't pass for it.
+// A block may have a second copy, with the same bytes, and then a link says where both are.
 
 import crc
 import ../device { Device }
@@ -20,23 +21,48 @@ pub fn sync() {
   if Device.sync() is not :done { fail Problem.device_failed }
 }
 
-pub data Link { block: Size = 0, checksum: u32 = 0 }
+// Where the copies of one block of bookkeeping are.
+pub data Place { first: Size = 0, second: Size? = none }
 
+pub fn Place.blocks(self) -> List<Size> {
+  if @second is some(second) { [@first, second] } else { [@first] }
+}
+
+pub fn Place.is_within(self, layout: Layout) -> Bool { max(@first, @second else 0) < layout.blocks }
+
+pub data Link { place: Place = Place {}, checksum: u32 = 0 }
+
+// Block 0 is a root's, so it can stand for no second copy.
 pub fn Link.put(self, edit out: List<u8>) {
-  out.put_le64(u64(@block))
+  out.put_le64(u64(@place.first))
   out.put_le32(@checksum)
+  out.put_le64(u64(@place.second else 0))
 }
 
 pub fn Link.load(bytes: [u8]) -> Link {
-  require bytes.size >= 12
+  require bytes.size >= 20
 
-  block = Size.of(bytes.load_le64(0)) else fail Problem.damaged
-  Link { block, checksum: bytes.load_le32(8) }
+  first = Size.of(bytes.load_le64(0)) else fail Problem.damaged
+  second = Size.of(bytes.load_le64(12)) else fail Problem.damaged
+  place = Place { first, second: if second == 0 { none } else { second } }
+  Link { place, checksum: bytes.load_le32(8) }
 }
 
+// Whether these are the bytes of the block that the link leads to.
+pub fn Link.matches(self, bytes: [u8]) -> Bool { crc.crc32c(0, bytes) == @checksum }
+
 // Adds a block to the chain that ends at `previous`, and returns the link to it.
-pub fn write_linked(layout: Layout, block: Size, previous: Link, payload: [u8]) -> Link {
+pub fn write_linked(layout: Layout, place: Place, previous: Link, payload: [u8]) -> Link {
   require payload.size <= layout.payload()
+
+  // Each copy gets bytes that the link will accept, and nothing else is written.
+  claim before Device.write(block, _) { block == place.first or place.second == block }
+  claim if succeeds {
+    result.place == place
+      and Device.write(block: place.first) returned :done
+      and (if place.second is some(second) { Device.write(block: second) returned :done })
+      and every Device.write(_, bytes) returned _ { result.matches(bytes) }
+  }
 
   var bytes = List<u8>()
   bytes.reserve(layout.block_size)
@@ -44,8 +70,9 @@ pub fn write_linked(layout: Layout, block: Size, previous: Link, payload: [u8]) 
   bytes.grow_to(header_size, 0)
   bytes.extend(payload)
   bytes.grow_to(layout.block_size, 0)
-  write(block, bytes)
-  Link { block, checksum: crc.crc32c(0, bytes) }
+  write(place.first, bytes)
+  if place.second is some(second) { write(second, bytes) }
+  Link { place, checksum: crc.crc32c(0, bytes) }
 }
 
 // Returns a whole block of a chain, with its header.
@@ -55,10 +82,43 @@ pub fn read_linked(layout: Layout, link: Link) -> List<u8> {
   bytes
 }
 
+// Every read of a log comes down to this, apart from a scrub's.
 fn read_linked_into(layout: Layout, link: Link, edit into: [u8]) {
-  if link.block >= layout.blocks { fail Problem.damaged }
-  read(link.block, edit into)
-  if crc.crc32c(0, into) != link.checksum { fail Problem.damaged }
+  // One intact copy is enough, whatever became of the other.
+  claim succeeds == has_read_intact_copy(link)
+  claim if succeeds { link.matches(into) }
+  claim if fails and link.place.is_within(layout) { has_tried_each_copy(link.place) }
+  claim if fails {
+    if has_failed_read() { fails Problem.device_failed } else { fails Problem.damaged }
+  }
+
+  // No copy is read that isn't needed, and none is repaired.
+  claim before Device.read(_, _) { not has_read_intact_copy(link) }
+  claim never uses Device.write
+
+  if not link.place.is_within(layout) { fail Problem.damaged }
+  read_copy(link, link.place.first, edit into) catch problem {
+    second = link.place.second else fail problem
+    read_copy(link, second, edit into) catch :damaged { fail problem }
+  }
+}
+
+fn read_copy(link: Link, block: Size, edit into: [u8]) {
+  read(block, edit into)
+  if not link.matches(into) { fail Problem.damaged }
+}
+
+spec fn has_read_intact_copy(link: Link) -> Bool {
+  any Device.read(_, bytes) returned :done { link.matches(bytes) }
+}
+
+pub spec fn has_tried_each_copy(place: Place) -> Bool {
+  Device.read(block: place.first) called
+    and if place.second is some(second) { Device.read(block: second) called }
+}
+
+pub spec fn has_failed_read() -> Bool {
+  any Device.read(_, _) returned answer { answer is not :done }
 }
 
 // A chain's blocks and what they hold, both oldest first.

@@ -1,4 +1,5 @@
 import ../simulated { SimulatedDevice }
+import ./blocks { Place }
 import ./layout { Layout }
 import ./log { Flush, Log }
 
@@ -14,7 +15,7 @@ pub fn small_disk() -> SimulatedDevice { SimulatedDevice.new(small.blocks, small
 
 // Carries out a flush on the blocks from `next` on, in place of an allocator.
 pub fn flush_at(edit log: Log, plan: Flush, edit next: Size) {
-  targets = List.filled_by(plan.blocks_needed(small), i => Size(next + i))
+  targets = List.filled_by(plan.blocks_needed(small), i => Place { first: next + i })
   _ = log.flush(small, plan, targets)
   next += targets.size
 }

@@ -4,7 +4,7 @@
 // A flush is planned first and carried out later, because allocating its blocks in between may add
 // records to this very log. Those wait for the next flush.
 
-import ./blocks { Chain, Link }
+import ./blocks { Chain, Link, Place }
 import ./layout { Layout, header_size }
 
 // The part of a log that's on the device. Only its last block may be partly filled.
@@ -137,7 +137,7 @@ pub fn Log.plan_condense(
 }
 
 // Writes a flush to blocks that were allocated for it, and returns the links to them.
-pub fn Log.flush(edit self, layout: Layout, plan: Flush, targets: [Size]) -> List<Link> {
+pub fn Log.flush(edit self, layout: Layout, plan: Flush, targets: [Place]) -> List<Link> {
   require targets.size == plan.blocks_needed(layout)
   claim if succeeds { @stored.size == plan.kept.size + plan.bytes.size }
   claim if succeeds {

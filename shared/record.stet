@@ -1,6 +1,6 @@
 // The records of the shared log. Each is about one region or one shelf of the catalog.
 
-import ../disk/blocks { Link }
+import ../disk/blocks { Link, Place }
 import ../disk/extent { Extent }
 import ../disk/log { Stored }
 import ../disk/wire { Reader }
@@ -31,7 +31,8 @@ pub data Span { offset: Size, size: Size }
 // `index` is the number of the region or the shelf.
 pub data Record { index: Size, event: Event }
 
-// A record starts with its index times this, plus its kind.
+// A record starts with its index times this, plus its kind. A checkpoint is of another kind if its
+// link has a second copy.
 const kinds = 8
 
 pub inline fn Record.put(self, edit out: List<u8>) {
@@ -40,7 +41,7 @@ pub inline fn Record.put(self, edit out: List<u8>) {
     :allocated(extent, longest) => put_all(edit out, [head, extent.start, extent.length, longest])
     :freed(extent) => put_all(edit out, [head + 1, extent.start, extent.length])
     :region_flushed(checkpoint, totals) => {
-      wire.put(edit out, head + 2)
+      wire.put(edit out, head + if checkpoint.has_second_copy() { 6 } else { 2 })
       checkpoint.put(edit out)
       put_all(edit out, [totals.free, totals.longest, totals.condensed_size])
     }
@@ -50,7 +51,7 @@ pub inline fn Record.put(self, edit out: List<u8>) {
     }
     :removed(span) => put_all(edit out, [head + 4, span.offset, span.size])
     :shelf_flushed(checkpoint, totals) => {
-      wire.put(edit out, head + 5)
+      wire.put(edit out, head + if checkpoint.has_second_copy() { 7 } else { 5 })
       checkpoint.put(edit out)
       put_all(edit out, [totals.files, totals.live_bytes])
     }
@@ -62,15 +63,15 @@ pub fn Record.read(edit from: Reader) -> Record {
   event: Event = match head % kinds {
     0 => :allocated(read_extent(edit from), from.number())
     1 => :freed(read_extent(edit from))
-    2 => {
-      checkpoint = Checkpoint.read(edit from)
+    2 | 6 => {
+      checkpoint = Checkpoint.read(edit from, has_second_copy: head % kinds == 6)
       (free, longest) = (from.number(), from.number())
       :region_flushed(checkpoint, RegionTotals { free, longest, condensed_size: from.number() })
     }
     3 => :added(from.sized_bytes())
     4 => :removed(Span { offset: from.number(), size: from.number() })
-    5 => {
-      checkpoint = Checkpoint.read(edit from)
+    5 | 7 => {
+      checkpoint = Checkpoint.read(edit from, has_second_copy: head % kinds == 7)
       :shelf_flushed(checkpoint, ShelfTotals { files: from.number(), live_bytes: from.number() })
     }
     else => fail Problem.damaged
@@ -87,13 +88,17 @@ fn read_extent(edit from: Reader) -> Extent {
   Extent { start: from.number(), length: from.number() }
 }
 
+fn Checkpoint.has_second_copy(self) -> Bool { @stored.last.place.second is not none }
+
 fn Checkpoint.put(self, edit out: List<u8>) {
-  wire.put(edit out, @stored.last.block)
+  wire.put(edit out, @stored.last.place.first)
+  if @stored.last.place.second is some(second) { wire.put(edit out, second) }
   out.put_le32(@stored.last.checksum)
   put_all(edit out, [@stored.size, @since])
 }
 
-fn Checkpoint.read(edit from: Reader) -> Checkpoint {
-  last = Link { block: from.number(), checksum: from.checksum() }
+fn Checkpoint.read(edit from: Reader, has_second_copy: Bool) -> Checkpoint {
+  place = Place { first: from.number(), second: if has_second_copy { from.number() } else { none } }
+  last = Link { place, checksum: from.checksum() }
   Checkpoint { stored: Stored { last, size: from.number() }, since: from.number() }
 }

@@ -24,7 +24,7 @@ test "records read back as they were written" (
   expect reader.is_done()
 }
 
-test "a record that's cut short, or of no known kind, is damaged" {
+test "a record that's cut short is damaged" {
   bytes: List<u8> = each([], [0, 1], [3, 2, 0], [2, 0, 0], [7])
   var reader = Reader.new(bytes)
   expect Record.read(edit reader) fails :damaged

@@ -5,7 +5,7 @@
 
 import crc
 import ../device { Device }
-import ../disk/blocks { Link }
+import ../disk/blocks { Link, has_failed_read }
 import ../disk/layout {
   BlockSize, DeviceBlocks, Layout, RegionBlocks, SharedLogBlocks, header_size,
 }
@@ -138,10 +138,6 @@ spec fn has_read_oversized_root() -> Bool {
     decode(bytes) is some(root)
       and any Device.geometry() returned geometry { root.layout.blocks > geometry.blocks }
   }
-}
-
-spec fn has_failed_read() -> Bool {
-  any Device.read(_, _) returned answer { answer is not :done }
 }
 
 spec fn has_failed_write_or_sync() -> Bool {

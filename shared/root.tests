@@ -1,3 +1,4 @@
+import ../disk/blocks { Place }
 import ../disk/fixtures { small, small_disk }
 import ../simulated { SimulatedDevice }
 
@@ -5,7 +6,13 @@ with Device = small_disk()
 
 fn root_at(end: Size) -> Root {
   tail = List.filled(end % 192, u8.wrap(end))
-  Root { layout: small, start: 3, end, last: Link { block: 9, checksum: 77 }, tail }
+  Root {
+    layout: small,
+    start: 3,
+    end,
+    last: Link { place: Place { first: 9 }, checksum: 77 },
+    tail,
+  }
 }
 
 test "a root survives damage to either copy, but not to both" {

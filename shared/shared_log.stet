@@ -3,7 +3,7 @@
 // A position counts the bytes that were ever appended. The full blocks are a chain, and the bytes
 // after them, the tail, are saved in the root.
 
-import ../disk/blocks { Link }
+import ../disk/blocks { Link, Place }
 import ../disk/layout { Layout }
 import ./record { Event, Record }
 import ./root { Root }
@@ -13,7 +13,7 @@ pub type SharedLog {
   // Nothing before this position is needed any more.
   pub readonly start: Size = 0,
   // The chain's blocks, oldest first. They end where the tail starts.
-  chain: Deque<Size> = Deque(),
+  chain: Deque<Place> = Deque(),
   last: Link = Link {},
   tail_start: Size = 0,
   tail: List<u8> = [],
@@ -30,7 +30,7 @@ pub fn SharedLog.open(root: Root) -> (SharedLog, List<u8>) {
   log = SharedLog {
     layout: root.layout,
     start: root.start,
-    chain: Deque.of(chain.links.map(link => link.block)),
+    chain: Deque.of(chain.links.map(link => link.place)),
     last: root.last,
     tail_start: root.end - root.tail.size,
     tail: root.tail,
@@ -41,19 +41,19 @@ pub fn SharedLog.open(root: Root) -> (SharedLog, List<u8>) {
 
 pub fn SharedLog.end(self) -> Size { @tail_start + @tail.size }
 
-pub fn SharedLog.blocks(self) -> List<Size> { @chain.map(block => block) }
+pub fn SharedLog.places(self) -> List<Place> { @chain.map(place => place) }
 
 pub inline fn SharedLog.append(edit self, index: Size, event: Event) {
   Record { index, event }.put(edit @tail)
 }
 
 // Forgets what's before a position, and returns the blocks that held only that.
-pub fn SharedLog.forget_before(edit self, position: Size) -> List<Size> {
+pub fn SharedLog.forget_before(edit self, position: Size) -> List<Place> {
   require @start <= position <= @end()
 
   payload = @layout.payload()
   @start = position
-  var dropped = List<Size>()
+  var dropped = List<Place>()
   while @tail_start - @chain.size * payload + payload <= position {
     dropped.push(@chain.pop_front() else break)
   }
@@ -72,7 +72,7 @@ pub fn SharedLog.forget_before(edit self, position: Size) -> List<Size> {
 pub fn SharedLog.full_blocks_in_tail(self) -> Size { @tail.size / @layout.payload() }
 
 // Moves the front of the tail to blocks that were allocated for it.
-pub fn SharedLog.write_blocks(edit self, targets: [Size]) {
+pub fn SharedLog.write_blocks(edit self, targets: [Place]) {
   require targets.size <= @full_blocks_in_tail()
 
   payload = @layout.payload()

@@ -2,6 +2,7 @@
 
 part proofs/region
 
+import ../disk/blocks { Place }
 import ../disk/extent { Extent }
 import ../disk/layout { Layout }
 import ../disk/log { Flush, Log, appends_or_shrinks }
@@ -300,7 +301,7 @@ fn Region.condense(edit self, log: [u8]) -> List<u8> {
 }
 
 // Writes a flush to blocks that were allocated for it.
-pub fn Region.flush(edit self, layout: Layout, plan: Flush, targets: [Size]) {
+pub fn Region.flush(edit self, layout: Layout, plan: Flush, targets: [Place]) {
   _ = @log.flush(layout, plan, targets)
 }
 

@@ -1,6 +1,6 @@
 // The allocator. It decides which regions are loaded, and records each change in the shared log.
 
-import ../disk/blocks { Link }
+import ../disk/blocks { Link, Place }
 import ../disk/extent { Extent }
 import ../disk/layout { Layout }
 import ../disk/log { Log, appends_or_shrinks }
@@ -114,8 +114,8 @@ pub fn Space.allocate(edit self, edit shared: SharedLog, count: Size) -> List<Ex
 }
 
 // Allocates blocks for a log. They needn't be next to each other, so they fill small holes.
-pub fn Space.allocate_for_log(edit self, edit shared: SharedLog, count: Size) -> List<Size> {
-  List.filled_by(count, _ => @allocate(edit shared, 1)[0].start)
+pub fn Space.allocate_for_log(edit self, edit shared: SharedLog, count: Size) -> List<Place> {
+  List.filled_by(count, _ => Place { first: @allocate(edit shared, 1)[0].start })
 }
 
 fn Space.longest_loaded(self) -> Size {
@@ -226,7 +226,11 @@ pub fn Space.release_held(edit self) {
 
 // Frees the blocks that a flush took out of a log.
 pub fn Space.free_from_log(edit self, edit shared: SharedLog, dropped: [Link]) {
-  for link in dropped { @free(edit shared, Extent { start: link.block, length: 1 }) }
+  for link in dropped { @free_copies(edit shared, link.place) }
+}
+
+pub fn Space.free_copies(edit self, edit shared: SharedLog, place: Place) {
+  for block in place.blocks() { @free(edit shared, Extent { start: block, length: 1 }) }
 }
 
 // Moves a region's waiting changes to its own log, which doesn't load it.

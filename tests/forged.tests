@@ -4,7 +4,7 @@ import crc
 import random { Rng }
 import ../catalog/entry { Details, Entry }
 import ../device { Device }
-import ../disk/blocks { Link }
+import ../disk/blocks { Link, Place }
 import ../disk/extent { Extent }
 import ../disk/fixtures { small, small_disk }
 import ../disk/layout { Layout, header_size }
@@ -82,7 +82,7 @@ test "a root that links to an impossible block is just one bad copy"
   bad = each(0, 1)
   var bytes = List.filled(small.block_size, u8(0))
   blocks.read(bad, edit bytes)
-  bytes.store_le64(40, u64.max_value())
+  bytes.store_le64(each(40, 52), u64.max_value())
   bytes.store_le32(header_size - 4, 0)
   bytes.store_le32(header_size - 4, crc.crc32c(0, bytes))
   blocks.write(bad, bytes)
@@ -116,8 +116,12 @@ fn Forger.extent(edit self, truth: Extent) -> Extent {
   Extent { start: @number(truth.start), length: @number(truth.length) }
 }
 
+fn Forger.place(edit self, truth: Place) -> Place {
+  Place { first: @number(truth.first), second: truth.second.map(second => @number(second)) }
+}
+
 fn Forger.checkpoint(edit self, truth: Checkpoint) -> Checkpoint {
-  last = Link { ..truth.stored.last, block: @number(truth.stored.last.block) }
+  last = Link { ..truth.stored.last, place: @place(truth.stored.last.place) }
   stored = Stored { last, size: @number(truth.stored.size) }
 
   // A checkpoint from before the log's start has a newer one after it.
@@ -168,10 +172,10 @@ fn Forger.forge(edit self) {
   }
 
   // The log keeps its blocks, and takes any more that it needs from the end of the device.
-  (targets, count) = (log.blocks(), bytes.size / payload)
+  (targets, count) = (log.places(), bytes.size / payload)
   var last = Link {}
   for at in 0..count {
-    target = targets.get(at) else (truth.layout.blocks - 1 - at)
+    target = targets.get(at) else Place { first: truth.layout.blocks - 1 - at }
     last = blocks.write_linked(truth.layout, target, last, bytes.chunk(at, payload))
   }
 

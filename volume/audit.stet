@@ -51,12 +51,13 @@ pub fn audit(volume: Volume) -> Usage {
 // Finds these by reading them, so that damage to any is noticed.
 fn bookkeeping_blocks(volume: Volume) -> List<Size> {
   (shared, _) = SharedLog.open(Root.reread(volume.layout))
-  var blocks = List.filled_by(root.copies, block => Size(block)) + shared.blocks()
+  var blocks = List.filled_by(root.copies, block => Size(block))
+  for place in shared.places() { blocks.append(place.blocks()) }
   for region in volume.space.regions { blocks.append(blocks_of(volume, region.log)) }
   for shelf in volume.catalog.shelves { blocks.append(blocks_of(volume, shelf.log)) }
   blocks
 }
 
 fn blocks_of(volume: Volume, log: Log) -> List<Size> {
-  log.read(volume.layout).links.map(link => link.block)
+  log.read(volume.layout).links.flat_map(link => link.place.blocks())
 }

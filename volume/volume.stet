@@ -172,8 +172,8 @@ fn Volume.flush(edit self, log: Size) {
 }
 
 fn Volume.forget_flushed_records(edit self) {
-  for block in @shared.forget_before(@schedule.oldest_needed()) {
-    @space.free(edit @shared, Extent { start: block, length: 1 })
+  for place in @shared.forget_before(@schedule.oldest_needed()) {
+    @space.free_copies(edit @shared, place)
   }
 }
 
