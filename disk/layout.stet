@@ -8,12 +8,21 @@ pub type BlockSize = Int where 256 <= it <= 1 << 20
 pub type DeviceBlocks = Int where 1 <= it <= 1 << 40
 pub type RegionBlocks = Int where 64 <= it <= 1 << 30
 pub type SharedLogBlocks = Int where 1 <= it <= 1 << 30
+pub type LogCopies = Int where 1 <= it <= 2
+
+// Damage comes in runs, so the numbers of a block's two copies differ by at least this much.
+pub const least_copy_distance = 16
+
+// How many blocks, at most, are closer than that to a first copy, including the copy itself.
+pub const blocks_near_a_copy = 2 * least_copy_distance - 1
 
 pub data Layout {
   block_size: BlockSize,
   blocks: DeviceBlocks,
   region_blocks: RegionBlocks,
   shared_log_blocks: SharedLogBlocks,
+  // How many copies each block of a log has.
+  log_copies: LogCopies = 1,
 }
 
 // How many bytes of a log fit in one block.

@@ -67,6 +67,28 @@ pub inline fn FreeRanges.allocate(edit self, length: Size) -> Extent {
   extent
 }
 
+// Takes the first free block that isn't from `from` to `to`, if there is one. This sets aside each
+// free block that it passes, so the range has to be short.
+pub fn FreeRanges.allocate_outside(edit self, from: Int, to: Int) -> Extent? {
+  spec before = (old self).blocks()
+  claim succeeds and match result {
+    some(extent) => extent.length == 1
+      and not (from <= extent.start < to)
+      and can_mark(before, extent.start, extent.end(), :used)
+      and @blocks() == marked(before, extent.start, extent.end(), :used)
+    none => @blocks() == before and every at in 0..before.size { not before[at] or from <= at < to }
+  }
+
+  if @longest() == 0 { return none }
+  first = @allocate(1)
+  if not (from <= first.start < to) { return first }
+
+  // allow(may-not-terminate): each level has taken another of the range's free blocks.
+  found = @allocate_outside(from, to)
+  @release(first)
+  found
+}
+
 // The extent may have come from the device, so this fails unless all of it is in use.
 pub fn FreeRanges.release(edit self, extent: Extent) {
   require extent.length >= 1

@@ -30,10 +30,23 @@ pub type Region {
   claim every extent in @held { extent.length >= 1 }
   claim every pub method except [load, unload] { @is_loaded() == (old self).is_loaded() }
   // A method that has no claim of its own about these leaves the log alone and stays true to it.
-  claim every pub method except [allocate, free, redo_allocate, redo_free, flush] {
-    @log == old @log
-  }
-  claim every pub method except [allocate, free, redo_allocate, redo_free, load, plan_flush] {
+  claim every pub method except [
+    allocate,
+    allocate_outside,
+    free,
+    redo_allocate,
+    redo_free,
+    flush,
+  ] { @log == old @log }
+  claim every pub method except [
+    allocate,
+    allocate_outside,
+    free,
+    redo_allocate,
+    redo_free,
+    load,
+    plan_flush,
+  ] {
     every log: List<u8> {
       if (old self).is_true_to(log) { @is_true_to(log) }
     }
@@ -138,8 +151,7 @@ pub fn Region.allocate(edit self, length: Size) -> Extent {
   edit ranges = @ranges else panic("only a loaded region can be allocated from")
   extent = ranges.allocate(length)
   longest_left = ranges.longest()
-  @summary = @summary.after_allocation(length, longest_left) else panic("the blocks were free")
-  put_record(edit @log.waiting, extent, :used)
+  @record_allocation(extent, longest_left)
   prove every log: List<u8> {
     if before.is_true_to(log) { @is_true_to(log + record_of(extent, :used)) }
   } by {
@@ -147,6 +159,44 @@ pub fn Region.allocate(edit self, length: Size) -> Extent {
   }
 
   extent
+}
+
+// Allocates one block that isn't from `from` to `to`. Returns none if there's no such block.
+pub fn Region.allocate_outside(edit self, from: Int, to: Int) -> Extent? {
+  claim @log.stored == old @log.stored
+  claim succeeds and match result {
+    some(extent) => extent.length == 1
+      and not (from <= extent.start < to)
+      and @log.waiting == old @log.waiting + record_of(extent, :used)
+      and @summary.free == old @summary.free - 1
+    none => @log == old @log and @summary == old @summary
+  }
+
+  claim every log: List<u8> {
+    if (old self).is_true_to(log) {
+      succeeds
+        and @is_true_to(if result is some(extent) { log + record_of(extent, :used) } else { log })
+    }
+  }
+
+  spec before = self
+  edit ranges = @ranges else panic("only a loaded region can be allocated from")
+  extent = try ranges.allocate_outside(from, to)
+  longest_left = ranges.longest()
+  @record_allocation(extent, longest_left)
+  prove every log: List<u8> {
+    if before.is_true_to(log) { @is_true_to(log + record_of(extent, :used)) }
+  } by {
+    allocating_stays_true(before, self, log, extent, longest_left)
+  }
+
+  extent
+}
+
+fn Region.record_allocation(edit self, extent: Extent, longest_left: Size) {
+  @summary =
+    @summary.after_allocation(extent.length, longest_left) else panic("the blocks were free")
+  put_record(edit @log.waiting, extent, :used)
 }
 
 // Frees an extent, and holds it until `release_held`. The region needn't be loaded.

@@ -2,7 +2,7 @@
 
 import ../disk/blocks { Link, Place }
 import ../disk/extent { Extent }
-import ../disk/layout { Layout }
+import ../disk/layout { Layout, blocks_near_a_copy, least_copy_distance }
 import ../disk/log { Log, appends_or_shrinks }
 import ../problem { Problem }
 import ../shared/record { Checkpoint }
@@ -115,7 +115,85 @@ pub fn Space.allocate(edit self, edit shared: SharedLog, count: Size) -> List<Ex
 
 // Allocates blocks for a log. They needn't be next to each other, so they fill small holes.
 pub fn Space.allocate_for_log(edit self, edit shared: SharedLog, count: Size) -> List<Place> {
-  List.filled_by(count, _ => Place { first: @allocate(edit shared, 1)[0].start })
+  // Each has as many copies as the layout says, and no run of 16 blocks covers two of them.
+  claim if succeeds {
+    result.size == count and every place in result {
+      if place.second is some(second) {
+        @layout.log_copies == 2 and (second - place.first).abs() >= 16
+      } else {
+        @layout.log_copies == 1
+      }
+    }
+  }
+
+  claim if succeeds {
+    @free_blocks == old @free_blocks - count * @layout.log_copies
+  }
+
+  spec knew = @knows_summaries()
+  var places = List<Place>()
+  for _ in 0..count {
+    invariant if knew { @knows_summaries() }
+
+    first = @allocate(edit shared, 1)[0].start
+    second: Size? = if @layout.log_copies == 2 {
+      @allocate_far_from(edit shared, first)
+    } else {
+      none
+    }
+
+    places.push(Place { first, second })
+  }
+
+  places
+}
+
+// Allocates the block for a second copy.
+fn Space.allocate_far_from(edit self, edit shared: SharedLog, first: Size) -> Size {
+  claim if succeeds {
+    (result - first).abs() >= 16 and @free_blocks == old @free_blocks - 1
+  }
+
+  claim if succeeds and (old self).knows_summaries() { @knows_summaries() }
+
+  if @allocate_loaded_far_from(edit shared, first) is some(block) { return block }
+
+  // With more than this many, some region has more free blocks than can be near the first copy. The
+  // reserve sees to that.
+  if @free_blocks <= blocks_near_a_copy { fail Problem.full }
+  @load_for(1, far_from: first)
+  @allocate_loaded_far_from(edit shared, first) else panic("a summary promised such a block")
+}
+
+fn Space.allocate_loaded_far_from(edit self, edit shared: SharedLog, first: Size) -> Size? {
+  claim if succeeds and result is some(block) { (block - first).abs() >= 16 }
+  claim if succeeds { @free_blocks == old @free_blocks - Int(result is not none) }
+  claim if succeeds and (old self).knows_summaries() { @knows_summaries() }
+
+  spec knew = @knows_summaries()
+  for at in 0..@loaded.size {
+    invariant if knew { @knows_summaries() }
+
+    index = @loaded[at]
+    (from, to) = blocks_near(@layout, index, first)
+    if @regions[index].allocate_outside(from, to) is some(extent) {
+      return @record_allocation(edit shared, index, extent).start
+    }
+  }
+
+  none
+}
+
+// Returns the range that's too near a block for its other copy, counted from a region's start.
+fn blocks_near(layout: Layout, index: Size, block: Size) -> (Int, Int) {
+  from = block - index * layout.region_blocks - (least_copy_distance - 1)
+  (from, from + blocks_near_a_copy)
+}
+
+// Whether a region's summary shows that its free blocks can't all be near this one.
+fn promises_block_far_from(layout: Layout, index: Size, summary: Summary, block: Size) -> Bool {
+  (from, to) = blocks_near(layout, index, block)
+  summary.free > max(0, min(to, summary.blocks) - max(from, 0))
 }
 
 fn Space.longest_loaded(self) -> Size {
@@ -134,15 +212,25 @@ fn Space.allocate_from(edit self, edit shared: SharedLog, index: Size, length: S
   claim result.length == length
   claim if (old self).knows_summaries() { @knows_summaries() }
 
-  edit region = @regions[index]
-  extent = region.allocate(length)
-  shared.append(index, :allocated(extent, region.summary.longest))
-  @free_blocks -= length
-  Extent { start: index * @layout.region_blocks + extent.start, length }
+  extent = @regions[index].allocate(length)
+  @record_allocation(edit shared, index, extent)
 }
 
-// Loads a region that has `request` free blocks in a row. This is the only place that loads one.
-fn Space.load_for(edit self, request: Size) {
+// Takes note of an extent that a region gave out, and returns where it is on the device.
+inline fn Space.record_allocation(
+  edit self,
+  edit shared: SharedLog,
+  index: Size,
+  extent: Extent,
+) -> Extent {
+  shared.append(index, :allocated(extent, @regions[index].summary.longest))
+  @free_blocks -= extent.length
+  Extent { start: index * @layout.region_blocks + extent.start, length: extent.length }
+}
+
+// Loads a region that has `request` free blocks in a row, and one for a second copy of any block
+// `far_from`. This is the only place that loads one.
+fn Space.load_for(edit self, request: Size, far_from: Size? = none) {
   require request >= 1
   claim if succeeds { @loads == old @loads + 1 and @knows_summaries() }
   claim if succeeds {
@@ -150,7 +238,8 @@ fn Space.load_for(edit self, request: Size) {
   }
 
   if @loaded.size >= @max_loaded { @unload_least_useful() }
-  index = most_promising(@regions, request) else panic("a summary promised this many blocks")
+  index = most_promising(@layout, @regions, request, far_from)
+    else panic("a summary promised this many blocks")
   @regions[index].load(@layout, request)
   @loaded.push(index)
   @loads += 1
@@ -158,7 +247,7 @@ fn Space.load_for(edit self, request: Size) {
 }
 
 // Of the unloaded regions that can meet a request, returns the emptiest, which will last longest.
-fn most_promising(regions: [Region], request: Size) -> Size? {
+fn most_promising(layout: Layout, regions: [Region], request: Size, far_from: Size?) -> Size? {
   claim if result is some(index) {
     index < regions.size
       and regions[index].summary.longest >= request
@@ -168,10 +257,14 @@ fn most_promising(regions: [Region], request: Size) -> Size? {
   var best: Size? = none, most_free = -1
   for index, region in regions {
     if region.is_loaded() or region.summary.rules_out(request) { continue }
-    if region.summary.free > most_free {
-      best = index
-      most_free = region.summary.free
+    if region.summary.free <= most_free { continue }
+    if far_from is some(block)
+        and not promises_block_far_from(layout, index, region.summary, block) {
+      continue
     }
+
+    best = index
+    most_free = region.summary.free
   }
 
   best

@@ -79,3 +79,60 @@ test "no block is given out twice, every free one can be had, and no load is was
     expect space.regions.count(region => region.is_loaded()) == space.loaded.size <= max_loaded
   }
 }
+
+const two_copies = Layout { ..small, region_blocks: 64, log_copies: 2 }
+
+// Returns a space in which just these blocks are free, and only the last region is loaded.
+fn space_with(edit shared: SharedLog, free: [Int], max_loaded: MaxLoaded = 1) -> Space {
+  var space = Space.all_free(two_copies, max_loaded)
+  _ = space.allocate(edit shared, 1000)
+  for start in free { space.free(edit shared, Extent { start, length: 1 }) }
+  space.release_held()
+  space
+}
+
+test "a second copy takes the first block that's far enough, and leaves those that it passed" {
+  var shared = SharedLog.new(two_copies), space = Space.all_free(two_copies, 1)
+  places = space.allocate_for_log(edit shared, 17)
+  expect places[..16] == List.filled_by(16, at => Place { first: at, second: at + 16 })
+  expect places[16] == Place { first: 32, second: 48 }
+  expect space.allocate(edit shared, 15) == [Extent { start: 33, length: 15 }] and space.loads == 1
+}
+
+test "a second copy passes over the emptiest regions, if their free blocks are all too near" {
+  // The run of 16 spans two regions, and each of the others has just one free block.
+  free = List.filled_by(16, at => 56 + at) + List.filled_by(17, at => 130 + 50 * at)
+  var shared = SharedLog.new(two_copies)
+  var space = space_with(edit shared, free.filter(at => at < 960))
+  loads = space.loads
+  expect space.allocate_for_log(edit shared, 1) == [Place { first: 56, second: 130 }]
+  expect space.loads == loads + 2
+}
+
+test "two copies are 16 apart, wherever the last free blocks are" (seed: u32) {
+  var rng = random.new(seed), shared = SharedLog.new(two_copies), free = Set<Int>()
+  while free.size < 40 {
+    start = rng.below(1000)
+    for block in start..min(1000, start + (1 << rng.below(6))) { free.add(block) }
+  }
+
+  max_loaded = 1 + rng.below(3)
+  var space = space_with(edit shared, free.keys(), max_loaded)
+  while free.size > 32 {
+    loads = space.loads
+    [place] = space.allocate_for_log(edit shared, 1) else panic("one was asked for")
+    [first, second] = place.blocks() else panic("there are two copies")
+    expect (first - second).abs() >= 16 and free.swap_remove(first) and free.swap_remove(second)
+    expect space.free_blocks == free.size
+    expect space.loads <= loads + 2 and space.loaded.size <= max_loaded
+  }
+
+  rest = space.allocate(edit shared, free.size)
+  expect Set.of(rest.flat_map(run => List.filled_by(run.length, at => run.start + at))) == free
+}
+
+test "a log's block is refused, rather than having its copies close together" {
+  var shared = SharedLog.new(two_copies)
+  var space = space_with(edit shared, List.filled_by(16, at => 56 + at))
+  expect space.allocate_for_log(edit shared, 1) fails :full
+}
