@@ -1,7 +1,7 @@
 // What can be chosen when a device is formatted.
 
 import ./device { Geometry }
-import ./disk/layout { BlockSize, DeviceBlocks, Layout, RegionBlocks, SharedLogBlocks }
+import ./disk/layout { BlockSize, DeviceBlocks, Layout, LogCopies, RegionBlocks, SharedLogBlocks }
 import ./problem { Problem }
 
 pub data Options {
@@ -11,6 +11,9 @@ pub data Options {
   // The most blocks of the shared log that startup may have to replay. With more, each flush moves
   // more changes, so a deletion costs fewer writes. The default is about one for each region.
   shared_log_blocks: Int? = none,
+  // How many copies each block of every log has, which is 1 or 2. With two, a bad block of a log
+  // loses nothing, but bookkeeping takes twice the writes and the room. Files always have one.
+  log_copies: Int = 1,
 }
 
 pub fn layout_for(options: Options, geometry: Geometry) -> Layout fails Problem {
@@ -22,6 +25,8 @@ pub fn layout_for(options: Options, geometry: Geometry) -> Layout fails Problem 
     region_blocks: RegionBlocks.of(options.region_blocks)
       else fail :bad_layout("region_blocks has to be from 64 to 2^30"),
     shared_log_blocks: 1,
+    log_copies: LogCopies.of(options.log_copies)
+      else fail :bad_layout("log_copies has to be 1 or 2"),
   }
 
   least = chosen.least_shared_log_blocks()

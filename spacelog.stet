@@ -170,6 +170,7 @@ pub data RegionStatus {
   free_blocks: Size,
   longest_run: Size,
   is_loaded: Bool,
+  // Each of these takes a block of the device for every copy.
   log_blocks: Size,
 }
 

@@ -61,6 +61,23 @@ test "formatting replaces an older file system" {
   expect FileSystem.mount().names().is_empty()
 }
 
+test "a number of copies other than 1 or 2 is refused, and nothing is written" {
+  expect FileSystem.format(Options { log_copies: each(-1, 0, 3) }) fails :bad_layout(_)
+  expect Device.traffic.blocks_written == 0
+}
+
+test "a device remembers how many copies its logs have, and both count as bookkeeping" {
+  log_copies = each(1, 2)
+  _ = FileSystem.format(Options { log_copies })
+  var files = FileSystem.mount()
+
+  // The name fills two blocks of the shared log, beside the roots and the region's one block.
+  files.write("n".repeat(400), "photo")
+  files.commit()
+  usage = files.audit()
+  expect usage.file_blocks == 1 and usage.bookkeeping_blocks == 2 + 3 * log_copies
+}
+
 test "a layout that can't work is refused" {
   expect FileSystem.format(Options { region_blocks: each(-1, 63, 1 << 31) }) fails :bad_layout(_)
   expect FileSystem.format(Options { shared_log_blocks: each(0, 2) }) fails :bad_layout(_)

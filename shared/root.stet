@@ -7,13 +7,17 @@ import crc
 import ../device { Device }
 import ../disk/blocks { Link, has_failed_read }
 import ../disk/layout {
-  BlockSize, DeviceBlocks, Layout, RegionBlocks, SharedLogBlocks, header_size,
+  BlockSize, DeviceBlocks, Layout, LogCopies, RegionBlocks, SharedLogBlocks, header_size,
 }
 import ../problem { Problem }
 
 pub const copies = 2
 
 const magic = "spacelg1"
+
+// How many extra copies the logs have is kept in the top byte of the count of blocks. So a version
+// that knows of only one copy finds its marker but an impossible count, and calls that damage.
+const extra_copies_shift = 56
 
 // The shared log runs from position `start` to `end`. `last` is its newest full block, and `tail`
 // is what comes after that.
@@ -194,7 +198,7 @@ fn Root.encode(self) -> List<u8> {
   require @tail.size == @end % @layout.payload()
 
   var bytes = copy magic.bytes
-  bytes.put_le64(u64(@layout.blocks))
+  bytes.put_le64(u64(@layout.blocks + ((@layout.log_copies - 1) << extra_copies_shift)))
   bytes.put_le32(u32(@layout.region_blocks))
   bytes.put_le32(u32(@layout.shared_log_blocks))
   bytes.put_le64(u64(@start))
@@ -219,9 +223,10 @@ fn decode(block: [u8]) -> Root? {
 
   layout = Layout {
     block_size,
-    blocks: try DeviceBlocks.of(block.load_le64(8)),
+    blocks: try DeviceBlocks.of(block.load_le64(8) % (1 << extra_copies_shift)),
     region_blocks: try RegionBlocks.of(block.load_le32(16)),
     shared_log_blocks: try SharedLogBlocks.of(block.load_le32(20)),
+    log_copies: try LogCopies.of(1 + (block.load_le64(8) >> extra_copies_shift)),
   }
 
   start = try Size.of(block.load_le64(24))

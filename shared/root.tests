@@ -101,6 +101,18 @@ test "a root that was loaded is durable, even if its save failed before the sync
   expect Root.load().0 == root_at(500)
 }
 
+test "a root keeps the number of copies, where an older version finds an impossible size" {
+  last = Link { place: Place { first: 9, second: 25 }, checksum: 77 }
+  saved = Root { ..root_at(100), layout: Layout { ..small, log_copies: 2 }, last }
+  saved.save(0)
+  expect Root.load().0 == saved
+
+  // Those versions say :damaged of a root that has their marker, and more than 2^40 blocks.
+  var bytes = List.filled(small.block_size, u8(0))
+  blocks.read(each(0, 1), edit bytes)
+  expect bytes.starts_with("spacelg1") and bytes.load_le64(8) > 1 << 40
+}
+
 test "a root for more blocks than the device has is damaged" {
   with Device = SimulatedDevice.new(small.blocks - 1, small.block_size) {
     root_at(100).save(0)

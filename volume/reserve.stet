@@ -1,7 +1,7 @@
 // The free blocks that files may not take. A deletion has to be committed before its blocks can be
 // used, and committing takes blocks, so without these a full device would stay full.
 
-import ../disk/layout { Layout }
+import ../disk/layout { Layout, blocks_near_a_copy }
 import ../space/records { condensed_bytes_per_block }
 
 // This has what depends only on the layout, since every write needs it.
@@ -26,14 +26,20 @@ fn for_commits(layout: Layout) -> Size {
   // twice.
   flushes = 4 * layout.logs()
 
-  shared_log + flushes + layout.log_blocks(layout.blocks * record_bytes_per_block)
+  // The last few free blocks may be too close together to hold two copies.
+  unusable = if layout.log_copies == 2 { blocks_near_a_copy } else { 0 }
+
+  records = layout.log_blocks(layout.blocks * record_bytes_per_block)
+  layout.log_copies * (shared_log + flushes + records) + unusable
 }
 
 // Enough to condense any one log, given the size of the catalog's live records. Without this, new
 // files would take each block as it was freed, and the logs of a full device would only ever grow.
 pub fn Reserve.for_condensing(self, catalog_bytes: Size) -> Size {
-  @layout.log_blocks(max(catalog_bytes, @condensed_region_bytes))
+  @layout.log_copies * @layout.log_blocks(max(catalog_bytes, @condensed_region_bytes))
 }
 
 // A new file's name is written to the shared log and to its shelf, which may later be condensed.
-pub fn for_name(layout: Layout, name: Str) -> Size { 3 * layout.log_blocks(name.size) }
+pub fn for_name(layout: Layout, name: Str) -> Size {
+  3 * layout.log_copies * layout.log_blocks(name.size)
+}

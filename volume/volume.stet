@@ -104,6 +104,13 @@ pub fn Volume.room(self) -> Size {
 // How many blocks condensing can take now.
 fn Volume.spare_blocks(self) -> Size { max(0, @space.free_blocks - @reserve.for_commits) }
 
+// How many blocks a condensed log can have now, given that each takes a block for every copy.
+fn Volume.spare_log_blocks(self) -> Size {
+  claim result == 0 or result * @layout.log_copies + @reserve.for_commits <= @space.free_blocks
+
+  @spare_blocks() / @layout.log_copies
+}
+
 // Tries to make room for `blocks`, by releasing those of deleted files, and then by condensing
 // wasteful logs before their turns. Returns false if that isn't enough.
 pub fn Volume.make_room(edit self, blocks: Int) -> Bool {
@@ -151,9 +158,9 @@ pub fn Volume.allocate(edit self, count: Size) -> List<Extent> {
 
 fn Volume.is_wasteful(self, log: Size) -> Bool {
   if log % 2 == 0 {
-    @space.regions[log / 2].is_wasteful(@layout, @spare_blocks())
+    @space.regions[log / 2].is_wasteful(@layout, @spare_log_blocks())
   } else {
-    @catalog.shelves[log / 2].is_wasteful(@layout, @spare_blocks())
+    @catalog.shelves[log / 2].is_wasteful(@layout, @spare_log_blocks())
   }
 }
 
@@ -165,9 +172,9 @@ pub fn Volume.is_due_to_commit(self) -> Bool {
 fn Volume.flush(edit self, log: Size) {
   @schedule.note_flush(log, @shared.end())
   if log % 2 == 0 {
-    @space.flush_region(edit @shared, log / 2, @spare_blocks())
+    @space.flush_region(edit @shared, log / 2, @spare_log_blocks())
   } else {
-    @catalog.flush_shelf(edit @shared, edit @space, log / 2, @spare_blocks())
+    @catalog.flush_shelf(edit @shared, edit @space, log / 2, @spare_log_blocks())
   }
 }
 
