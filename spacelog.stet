@@ -23,11 +23,13 @@ import ./shared/root { Root }
 import ./volume/audit
 import ./volume/contents { Writer }
 import ./volume/reserve
+import ./volume/scrub { SyncFailed }
 import ./volume/volume { Volume }
 import ./space/free_ranges { FreeRanges }
 import ./space/space { Space }
 
 pub type Extent = extent.Extent
+pub type Findings = scrub.Findings
 pub type Options = options.Options
 pub type Problem = problem.Problem
 pub type Usage = audit.Usage
@@ -203,6 +205,17 @@ pub fn FileSystem.audit(self) -> Usage fails Problem uses Device {
 
   @check_running()
   audit.audit(@volume)
+}
+
+// Reads every copy of the root and of the logs, and every file, and writes the intact copy over
+// each bad one. This commits nothing. It fails only if no root is intact, or if a sync fails, which
+// stops the file system.
+pub fn FileSystem.scrub(edit self) -> Findings fails Problem uses Device {
+  @check_running()
+  scrub.scrub(@volume) catch SyncFailed(_) {
+    @is_stopped = true
+    fail Problem.device_failed
+  }
 }
 
 fn FileSystem.of(take volume: Volume) -> FileSystem {

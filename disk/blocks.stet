@@ -13,6 +13,13 @@ pub fn read(block: Size, edit into: [u8]) {
   if Device.read(block, edit into) is not :done { fail Problem.device_failed }
 }
 
+// Returns none if the block can't be read.
+pub fn read_if_possible(block: Size, block_size: Size) -> List<u8>? {
+  var bytes = List.filled(block_size, u8(0))
+  read(block, edit bytes) catch _ { return none }
+  bytes
+}
+
 pub fn write(block: Size, bytes: [u8]) {
   if Device.write(block, bytes) is not :done { fail Problem.device_failed }
 }

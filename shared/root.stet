@@ -5,13 +5,14 @@
 
 import crc
 import ../device { Device }
-import ../disk/blocks { Link, has_failed_read }
+import ../disk/blocks { Link, Place, has_failed_read }
 import ../disk/layout {
   BlockSize, DeviceBlocks, Layout, LogCopies, RegionBlocks, SharedLogBlocks, header_size,
 }
 import ../problem { Problem }
 
 pub const copies = 2
+pub const place = Place { first: 0, second: 1 }
 
 const magic = "spacelg1"
 
@@ -22,6 +23,9 @@ const extra_copies_shift = 56
 // The shared log runs from position `start` to `end`. `last` is its newest full block, and `tail`
 // is what comes after that.
 pub data Root { layout: Layout, start: Size, end: Size, last: Link, tail: List<u8> }
+
+// How many blocks the shared log has, apart from its tail.
+pub fn Root.chain_blocks(self) -> Size { @end / @layout.payload() - @start / @layout.payload() }
 
 // Which copy to overwrite first. The other has the last commit, in case that write is torn.
 pub type Spare = Int where 0 <= it < copies
@@ -151,14 +155,7 @@ spec fn has_failed_write_or_sync() -> Bool {
 
 // Each copy has a read of its own, since one bad sector fails a whole read.
 fn read_copies(block_size: Size) -> (List<u8>?, List<u8>?) {
-  (read_copy(0, block_size), read_copy(1, block_size))
-}
-
-// Returns none if the block can't be read.
-fn read_copy(block: Size, block_size: Size) -> List<u8>? {
-  var bytes = List.filled(block_size, u8(0))
-  blocks.read(block, edit bytes) catch :device_failed { return none }
-  bytes
+  (blocks.read_if_possible(0, block_size), blocks.read_if_possible(1, block_size))
 }
 
 // Returns the newest copy that's intact, which the other one is, and whether that may hold a
@@ -213,7 +210,8 @@ fn Root.encode(self) -> List<u8> {
   bytes
 }
 
-fn decode(block: [u8]) -> Root? {
+// Returns none unless the block is an intact root.
+pub fn decode(block: [u8]) -> Root? {
   block_size = try BlockSize.of(block.size)
   var bytes = copy block
   bytes.store_le32(header_size - 4, 0)
@@ -233,6 +231,6 @@ fn decode(block: [u8]) -> Root? {
   end = try Size.of(block.load_le64(32))
   if start > end { return none }
   tail = block[header_size..header_size + end % layout.payload()]
-  last = Link.load(block[40..]) catch :damaged { return none }
+  last = Link.load(block[40..]) catch _ { return none }
   Root { layout, start, end, last, tail }
 }

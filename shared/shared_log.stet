@@ -24,8 +24,7 @@ pub fn SharedLog.new(layout: Layout) -> SharedLog { SharedLog { layout } }
 // Reads the log that a root points to, and returns it with its records from `start` on.
 pub fn SharedLog.open(root: Root) -> (SharedLog, List<u8>) {
   payload = root.layout.payload()
-  count = root.end / payload - root.start / payload
-  var chain = blocks.read_chain(root.layout, root.last, count, root.tail.size)
+  var chain = blocks.read_chain(root.layout, root.last, root.chain_blocks(), root.tail.size)
   chain.bytes.extend(root.tail)
   log = SharedLog {
     layout: root.layout,

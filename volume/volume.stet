@@ -21,7 +21,7 @@ pub type Volume {
   reserve: Reserve,
   spare: Spare = 0,
   // Where the shared log ended at the last commit.
-  committed: Size = 0,
+  pub readonly committed: Size = 0,
 }
 
 pub fn Volume.format(layout: Layout, max_loaded: MaxLoaded) -> Volume {
