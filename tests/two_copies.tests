@@ -1,0 +1,69 @@
+// Devices that have two copies of their logs, and aren't scrubbed.
+
+import ../device { Device }
+import ../disk/extent { Extent }
+import ../spacelog { FileSystem }
+import ./checks { read_all }
+import ./photos { Damage, disk_with_photos, photos_left, spoil, survey }
+
+fn free_blocks(files: FileSystem) -> List<List<Extent>> {
+  List.filled_by(files.region_count(), region => files.free_extents(region))
+}
+
+test "one bad block of any log changes no answer, and every file can still be deleted" {
+  var intact = disk_with_photos()
+  (found, free, usage) = with Device = edit intact {
+    files = FileSystem.mount(1)
+    (survey(), free_blocks(files), files.audit())
+  }
+
+  expect not found.shared_log.is_empty()
+  expect found.regions.any(log => not log.is_empty())
+    and found.shelves.any(log => not log.is_empty())
+  expect usage.bookkeeping_blocks == 2 + found.log_blocks().size
+
+  (damage, expected) = (each(Damage.all), photos_left())
+  for block in found.log_blocks() {
+    var disk = copy intact
+    spoil(edit disk, block, damage)
+    with Device = edit disk {
+      var files = FileSystem.mount(1)
+      expect read_all(edit files) == expected
+      expect free_blocks(files) == free and files.audit() == usage
+      expect Device.traffic.blocks_written == intact.traffic.blocks_written
+
+      for name, _ in expected { files.delete(name) }
+      files.commit()
+      expect FileSystem.mount(1).audit().file_blocks == 0
+    }
+  }
+}
+
+test "only a scrub reads a second copy while the first is intact" {
+  var disk = disk_with_photos()
+  found = with Device = edit disk { survey() }
+  with Device = edit disk {
+    before = Device.traffic.blocks_read
+    files = FileSystem.mount(1)
+    expect Device.traffic.blocks_read == before + 2 + found.shared_log.size
+
+    mounted = Device.traffic.blocks_read
+    _ = (files.names(), free_blocks(files))
+    own_logs = found.regions + found.shelves
+    expect Device.traffic.blocks_read == mounted + own_logs.sum(log => log.size)
+  }
+}
+
+test "a mount fails by what became of both copies of a block of the shared log" {
+  var disk = disk_with_photos()
+  found = with Device = edit disk { survey() }
+  damages = [each(Damage.all), each(Damage.all)]
+  for at, block in found.shared_log[0].blocks() { spoil(edit disk, block, damages[at]) }
+  with Device = edit disk {
+    if damages.has(:unreadable) {
+      expect FileSystem.mount() fails :device_failed
+    } else {
+      expect FileSystem.mount() fails :damaged
+    }
+  }
+}
