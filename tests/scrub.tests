@@ -1,0 +1,203 @@
+import ../device { Device }
+import ../spacelog { FileSystem, Findings }
+import ./checks { read_all }
+import ./photos {
+  Damage, blank_disk, disk_with_photos, photo, photos_left, spoil, store_photos, survey,
+}
+import ./worn { WornDevice }
+
+with Device = WornDevice { disk: blank_disk() }
+
+fn all_bytes() -> List<u8> {
+  var bytes = List.filled(4000 * 512, u8(0))
+  expect Device.read(0, edit bytes) is :done
+  bytes
+}
+
+test "a scrub durably repairs any one block of bookkeeping, and changes nothing else" {
+  var files = store_photos()
+  (bytes, room, regions, stats) = (all_bytes(), files.room(), files.regions(), files.stats())
+  damage = each(Damage.all)
+  for block in [Size(0), 1].list() + survey().log_blocks() {
+    spoil(edit Device.disk, block, damage)
+    Device.written.clear()
+    expect files.scrub() == Findings { repaired: [block] }
+    Device.disk.cut_power(block)
+    expect Device.written == [block] and all_bytes() == bytes
+    expect files.room() == room and files.regions() == regions and files.stats() == stats
+
+    expect files.scrub() == Findings {}
+    expect Device.written == [block]
+  }
+}
+
+test "with one copy, a bad block of any log is a lost log, and nothing is written" {
+  var files = store_photos(log_copies: 1)
+  damage = each(Damage.all)
+  for block in survey().log_blocks() {
+    with Device = copy Device.disk {
+      if damage == :unreadable { Device.make_unreadable(block) } else { Device.corrupt(block, 9) }
+      written = Device.traffic.blocks_written
+      expect files.scrub() == Findings { lost_logs: 1 }
+      expect Device.traffic.blocks_written == written
+    }
+  }
+}
+
+test "a scrub counts a lost shelf, skips its files, and goes on to the others" {
+  _ = store_photos()
+  found = survey()
+  Device.disk.cut_power(0)
+  shelf = each(0..4)
+  damages = [each(Damage.all), each(Damage.all)]
+  place = found.shelves[shelf][each(0, found.shelves[shelf].size - 1)]
+  for at, block in place.blocks() { spoil(edit Device.disk, block, damages[at]) }
+
+  names = found.shelf_of.keys()
+  elsewhere = names.first_where(name => found.shelf_of[name] != shelf) else panic("there are four")
+  skipped = names.first_where(name => found.shelf_of[name] == shelf) else panic("it has a log")
+  for name in [elsewhere, skipped] { Device.disk.corrupt(found.blocks_of[name][0], 0) }
+
+  Device.written.clear()
+  var files = FileSystem.mount(1)
+  if damages.has(:unreadable) {
+    expect files.names() fails :device_failed
+  } else {
+    expect files.names() fails :damaged
+  }
+
+  expect files.scrub() == Findings { lost_logs: 1, damaged_files: [elsewhere] }
+  expect Device.written.is_empty()
+  expect files.read(elsewhere) fails :damaged
+}
+
+test "a copy that takes no write, or that a write doesn't cure, is still bad" {
+  var files = store_photos()
+  found = survey()
+  places = [found.shared_log[0], found.regions[0][0], found.shelves[0][0]]
+  turn = each(0..3)
+  side = each(0, 1)
+  (unwritable, incurable, wrong) = (
+    places[turn].blocks()[side],
+    places[(turn + 1) % 3].blocks()[1 - side],
+    places[(turn + 2) % 3].blocks()[side],
+  )
+
+  Device.unreadable[unwritable] = :and_unwritable
+  Device.unreadable[incurable] = :even_if_written
+  Device.disk.corrupt(wrong, 200)
+  expect files.scrub()
+    == Findings { repaired: [wrong], still_bad: [unwritable, incurable].sorted() }
+  expect read_all(edit files) == photos_left()
+}
+
+// Passes every call on, but only pretends to write.
+type Deaf {}
+
+Deaf is Device {
+  fn write(self, _block: Size, _bytes: [u8]) -> Device.write { :done }
+
+  forward geometry, read, sync
+}
+
+test "a copy that reads back with the wrong bytes is still bad" {
+  var files = store_photos()
+  block = each(Size(1), survey().log_blocks()[0])
+  Device.disk.corrupt(block, 200)
+  with Device = Deaf {} { expect files.scrub() == Findings { still_bad: [block] } }
+}
+
+test "a scrub checks uncommitted files, and wherever the device dies, says so and harms nothing" {
+  set_time_limit(120s)
+  var intact = disk_with_photos()
+  (found, damage) = (with Device = edit intact { survey() }, each(Damage.all))
+  log_block = found.shelves[1][0].first
+  for calls in 0..10_000 {
+    with Device = WornDevice { disk: intact } {
+      var files = FileSystem.mount(1)
+      files.write("new", photo(600))
+      [new_block] = Device.written else panic("the file has one block, and isn't committed")
+      for block in [new_block, found.blocks_of["p1"][0], found.blocks_of["p10"][0]] {
+        Device.disk.corrupt(block, 0)
+      }
+
+      for block in [1, log_block] { spoil(edit Device.disk, block, damage) }
+      Device.disk.fail_after(calls)
+      findings: Findings? = files.scrub() catch :device_failed { none }
+      Device.disk.cut_power(calls)
+      if findings is none { expect files.read("p2") fails :stopped }
+
+      files = FileSystem.mount(1)
+      expect files.names().sorted() == found.shelf_of.keys().sorted()
+      again = files.scrub()
+      expect again == Findings { repaired: again.repaired, damaged_files: ["p1", "p10"] }
+      expect again.repaired.all(block => block == 1 or block == log_block)
+
+      // The first scrub that returns is the first whose calls all succeeded.
+      if findings is some(first) {
+        expect first == Findings { repaired: [1, log_block], damaged_files: ["new", "p1", "p10"] }
+        expect again.repaired.is_empty()
+        return
+      }
+    }
+  }
+
+  panic("no scrub finished")
+}
+
+test "damaged files are named in byte order, whichever of their blocks is bad" {
+  var files = store_photos()
+  names: List<Text> = ["", "Z", "a", "a/b", "z", "é", "\u{FF5E}", "\u{1F4F7}"]
+  for name in names.reversed() { files.write(name, List.filled(3 * 512, u8(1))) }
+  files.commit()
+  found = survey()
+  for at, name in names {
+    spoil(edit Device.disk, found.blocks_of[name][at % 3], Damage.all[at % 2])
+  }
+
+  Device.written.clear()
+  expect files.scrub() == Findings { damaged_files: names }
+  expect Device.written.is_empty()
+}
+
+test "on a full device, a scrub finds just what any 16 unreadable blocks in a row hold" {
+  set_time_limit(480s)
+  var files = store_photos()
+  for at, name in fill(edit files, "first ") {
+    if at % 2 == 1 { files.delete(name) }
+  }
+
+  _ = fill(edit files, "second ")
+  files.commit()
+  Device.disk.cut_power(0)
+  (found, names) = (survey(), files.names())
+  bookkeeping = found.log_blocks().sorted()
+  var owners = List<Text?>.filled(4000, none)
+  for name, blocks in found.blocks_of { owners[blocks[0]] = name }
+
+  for start in 2..=3984 {
+    with Device = copy Device.disk {
+      for block in start..start + 16 { Device.make_unreadable(block) }
+      files = FileSystem.mount(1)
+      expect files.names() == names
+      expect files.scrub() == Findings {
+        repaired: bookkeeping.filter(block => start <= block < start + 16),
+        damaged_files: owners[start..start + 16].filter_map(owner => owner).sorted(),
+      }
+
+      for name in names { files.delete(name) }
+      files.commit()
+      expect files.audit().file_blocks == 0
+    }
+  }
+}
+
+// Writes files of one block until one is refused, and returns their names.
+fn fill(edit files: FileSystem, prefix: Str) -> List<Text> {
+  var names = List<Text>()
+  loop {
+    name = "{prefix}{names.size}"
+    files.write(name, photo(names.size)) catch :full { return names }
+    names.push(name)
+  }
+}
