@@ -1,6 +1,7 @@
 // What the tests expect of a device, worked out without knowing its format.
 
 import ../device { Device }
+import ../shared/root { Root }
 import ../spacelog { FileSystem }
 
 // The plain version of a file system.
@@ -18,6 +19,15 @@ Watcher is Device {
   forward geometry, write, sync
 }
 
+// Refuses every write, so that a scrub leaves the device as it is.
+type ReadOnly {}
+
+ReadOnly is Device {
+  fn write(self, _block: Size, _bytes: [u8]) -> Device.write { :failed }
+
+  forward geometry, read, sync
+}
+
 pub fn read_all(edit files: FileSystem) -> Files {
   var all = Files()
   for name in files.names() {
@@ -30,6 +40,7 @@ pub fn read_all(edit files: FileSystem) -> Files {
 
 // Mounts the device, expects its free space to be exact, and returns its files. A block is in use
 // if mounting, replaying the logs or reading the files touches it, and otherwise has to be free.
+// Only a scrub touches the second copy of a log's block, so a device with two gets one as well.
 pub fn mount_and_check() -> Files {
   geometry = Device.geometry()
   var is_free = List.filled(geometry.blocks, false)
@@ -45,6 +56,10 @@ pub fn mount_and_check() -> Files {
       expect not region.is_loaded
       expect region.free_blocks == extents.sum(extent => Int(extent.length))
       expect region.longest_run <= (extents.map(extent => extent.length).max() else 0)
+    }
+
+    if Root.load().0.layout.log_copies == 2 {
+      _ = with Device = ReadOnly {} { files.scrub() }
     }
 
     read_all(edit files)

@@ -25,7 +25,8 @@ fn blocks_read_by_mount() -> Int {
 }
 
 test "scattered deletions take few writes, spread evenly, and don't load their regions" {
-  var files = FileSystem.format(sixteen_regions)
+  log_copies = each(1, 2)
+  var files = FileSystem.format(Options { ..sixteen_regions, log_copies })
   names = write_photos(edit files)
   files = FileSystem.mount()
 
@@ -36,11 +37,11 @@ test "scattered deletions take few writes, spread evenly, and don't load their r
     files.commit()
 
     // Bitmaps would take a write for each of the 16 regions, and more for the files' entries.
-    expect Device.traffic.blocks_written - before <= 15
+    expect Device.traffic.blocks_written - before <= 15 * log_copies
     expect blocks_read_by_mount() <= 16 + 2
   }
 
-  expect Device.traffic.blocks_written - start < 10_000 / 25
+  expect Device.traffic.blocks_written - start < 10_000 / 25 * log_copies
 
   // The logs' own blocks have to come from somewhere.
   expect files.regions().count(region => region.is_loaded) == 1
@@ -82,7 +83,12 @@ test "a commit of one deletion usually writes only the roots" {
 
 test "startup keeps to its limit, even after a change that's larger than the shared log" {
   with Device = SimulatedDevice.new(4000, block_size: 256) {
-    var files = FileSystem.format(Options { region_blocks: 1000, shared_log_blocks: 11 })
+    var files = FileSystem.format(Options {
+      region_blocks: 1000,
+      shared_log_blocks: 11,
+      log_copies: each(1, 2),
+    })
+
     for size in [10, 20_000, 10, 3000, 2100] {
       name = "n".repeat(size)
       files.write(name, "photo")
@@ -94,13 +100,14 @@ test "startup keeps to its limit, even after a change that's larger than the sha
 }
 
 test "the logs don't grow with the number of changes" {
+  log_copies = each(1, 2)
   with Device = SimulatedDevice.new(4000, block_size: 256) {
-    var files = FileSystem.format(Options { region_blocks: 1000 }), rng = random.new(1)
+    var files = FileSystem.format(Options { region_blocks: 1000, log_copies }), rng = random.new(1)
     for _ in 0..20_000 { files.write("{rng.below(300)}", rng.bytes(rng.below(1500))) }
     files.commit()
 
     // The 300 entries alone take about 25 blocks, and the shared log up to 16.
-    expect files.audit().bookkeeping_blocks < 100
+    expect files.audit().bookkeeping_blocks < 100 * log_copies
     expect files.stats().region_logs_condensed > 0 and files.stats().catalog_logs_condensed > 0
     expect mount_and_check().size == files.stats().files == 300
   }

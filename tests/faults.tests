@@ -10,6 +10,8 @@ with Device = SimulatedDevice.new(700, block_size: 256)
 const options = Options { region_blocks: 256, shared_log_blocks: 8 }
 const names_in_use = 25
 
+fn with_copies(log_copies: Int) -> Options { Options { ..options, log_copies } }
+
 // Makes random changes. `possible` is kept as what mounting may find: the files at the last commit
 // that returned, and after each change that has been started since.
 fn make_changes(edit files: FileSystem, edit rng: Rng, count: Int, edit possible: List<Files>) {
@@ -33,8 +35,11 @@ fn make_changes(edit files: FileSystem, edit rng: Rng, count: Int, edit possible
 
 test "a power cut at any call keeps the changes up to some point after the last commit" {
   set_time_limit(120s)
+  log_copies = each(1, 2)
   for calls in 0..100_000 {
-    var files = FileSystem.format(options, 1), rng = random.new(7), possible = [Files()].list()
+    var files = FileSystem.format(with_copies(log_copies), 1)
+    var rng = random.new(7)
+    var possible = [Files()].list()
     Device.fail_after(calls)
     finished = {
       make_changes(edit files, edit rng, 450, edit possible)
@@ -58,7 +63,7 @@ test "after the device fails for a moment, a file system is either stopped or un
   seed: u32,
 ) {
   var rng = random.new(seed), possible = [Files()].list()
-  _ = FileSystem.format(options)
+  _ = FileSystem.format(with_copies(each(1, 2)))
   for _ in 0..12 {
     var files = FileSystem.mount(1)
     Device.fail_after(rng.below(100))
@@ -75,7 +80,7 @@ test "after the device fails for a moment, a file system is either stopped or un
 
 test "a file system lives through one failure after another" (seed: u32) {
   var rng = random.new(seed), possible = [Files()].list()
-  _ = FileSystem.format(options)
+  _ = FileSystem.format(with_copies(each(1, 2)))
   for _ in 0..12 {
     Device.fail_after(rng.below(200))
     {
@@ -110,7 +115,9 @@ test "a power cut while formatting leaves the old files, an empty file system or
 }
 
 test "a power cut while formatting never leaves the old roots over the new logs" {
-  var files = FileSystem.format(options), rng = random.new(7), possible = [Files()].list()
+  var files = FileSystem.format(with_copies(each(1, 2)))
+  var rng = random.new(7)
+  var possible = [Files()].list()
   make_changes(edit files, edit rng, 300, edit possible)
   files.commit()
   old_files = read_all(edit files)
@@ -139,7 +146,10 @@ test "a power cut during a commit spares the only root that isn't damaged" {
 }
 
 test "damage to any block is reported, or else changes nothing" {
-  var files = FileSystem.format(options), rng = random.new(7), possible = [Files()].list()
+  log_copies = each(1, 2)
+  var files = FileSystem.format(with_copies(log_copies))
+  var rng = random.new(7)
+  var possible = [Files()].list()
   make_changes(edit files, edit rng, 300, edit possible)
   files.commit()
   expected = read_all(edit files)
@@ -157,8 +167,9 @@ test "damage to any block is reported, or else changes nothing" {
     Device.corrupt(block, 0)
   }
 
-  // A root has a second copy, and an empty file's block holds nothing.
-  harmless = 2 + expected.count((_, bytes) => bytes.is_empty())
+  // A root has a second copy, as a log may, and an empty file's block holds nothing.
+  mirrored = if log_copies == 2 { files.audit().bookkeeping_blocks } else { 2 }
+  harmless = mirrored + expected.count((_, bytes) => bytes.is_empty())
   expect reported == 700 - files.audit().free_blocks - harmless
 }
 
@@ -197,9 +208,11 @@ test "an audit finds damage to the shared log, which would fail the next mount" 
 
 test "damage to a root after a power cut at any call never undoes a commit unnoticed" {
   set_time_limit(120s)
+  log_copies = each(1, 2)
   for calls in 0..400 {
     var disk = SimulatedDevice.new(700, block_size: 256), possible = [Files()].list()
-    var files = with Device = edit disk { FileSystem.format(options, 1) }, rng = random.new(7)
+    var files = with Device = edit disk { FileSystem.format(with_copies(log_copies), 1) }
+    var rng = random.new(7)
     disk.fail_after(calls)
     with Device = edit disk {
       make_changes(edit files, edit rng, 450, edit possible) catch :device_failed {}
@@ -251,8 +264,9 @@ fn salvage(possible: [Files]) -> Files {
 fn any_block(edit rng: Rng) -> Size { rng.below([2, 100, 700][rng.below(3)]) }
 
 test "a device that's damaged and cut off again and again gives no wrong answer" (seed: u32) {
+  log_copies = each(1, 2)
   var rng = random.new(seed), possible = [Files()].list()
-  _ = FileSystem.format(options)
+  _ = FileSystem.format(with_copies(log_copies))
   for _ in 0..25 {
     Device.fail_after(rng.below(300))
     {
@@ -266,7 +280,7 @@ test "a device that's damaged and cut off again and again gives no wrong answer"
     Device.cut_power(rng.below(1000))
     if rng.chance(0.5) { Device.corrupt(any_block(edit rng), rng.below(256)) }
     left = salvage(possible) catch :damaged {
-      _ = FileSystem.format(options)
+      _ = FileSystem.format(with_copies(log_copies))
       Files()
     }
 
@@ -287,7 +301,9 @@ fn has_intact_logs() -> Bool {
 }
 
 test "an audit passes just when a restart would find every log intact" (seed: u32) {
-  var files = FileSystem.format(options), rng = random.new(seed), possible = [Files()].list()
+  var files = FileSystem.format(with_copies(each(1, 2)))
+  var rng = random.new(seed)
+  var possible = [Files()].list()
   make_changes(edit files, edit rng, rng.below(300), edit possible)
   for _ in 0..40 {
     damage = List.filled_by(1 + rng.below(3), _ => (any_block(edit rng), rng.below(256)))
@@ -312,9 +328,12 @@ fn worn_disk() -> WornDevice {
   WornDevice { disk: SimulatedDevice.new(700, block_size: 256) }
 }
 
-test "a block that can't be read is reported as that, unless it's free or a root"
+test "a block that can't be read is reported as that, unless it's free or has a second copy"
     with Device = worn_disk() {
-  var files = FileSystem.format(options), rng = random.new(7), possible = [Files()].list()
+  log_copies = each(1, 2)
+  var files = FileSystem.format(with_copies(log_copies))
+  var rng = random.new(7)
+  var possible = [Files()].list()
   make_changes(edit files, edit rng, 300, edit possible)
   files.commit()
   (expected, usage) = (read_all(edit files), files.audit())
@@ -331,8 +350,9 @@ test "a block that can't be read is reported as that, unless it's free or a root
     }
   }
 
-  expect reported == 700 - usage.free_blocks - 2
-  expect found_by_audit == usage.bookkeeping_blocks - 2
+  mirrored = if log_copies == 2 { usage.bookkeeping_blocks } else { 2 }
+  expect reported == 700 - usage.free_blocks - mirrored
+  expect found_by_audit == usage.bookkeeping_blocks - mirrored
 }
 
 // What a mount would find if each block that can't be read had a wrong byte instead.
@@ -374,7 +394,7 @@ test "roots that can't be read for a while cost no more than damaged ones, and u
   seed: u32,
 ) {
   var device = worn_disk(), rng = random.new(seed), possible = [Files()].list()
-  _ = with Device = edit device { FileSystem.format(options) }
+  _ = with Device = edit device { FileSystem.format(with_copies(each(1, 2))) }
   for _ in 0..40 {
     device.unreadable.clear()
     for root in 0..2 {

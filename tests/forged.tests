@@ -190,28 +190,29 @@ fn make_calls(edit files: FileSystem, edit rng: Rng, count: Int) {
     number = rng.below(30)
     name = "photo {number}".pad_end(if number % 7 == 0 { 130 } else { 0 })
     {
-      match rng.below(20) {
+      match rng.below(21) {
         0 => _ = files.audit()
         1 => _ = files.names()
         2 => files.write(name, too_large)
         3..=4 => files.commit()
         5..=7 => _ = files.read(name)
         8..=12 => files.delete(name)
+        13 => _ = files.scrub()
         else => files.write(name, List.filled(rng.below(2000), u8(0)))
       }
     } catch :not_found | :damaged | :full {}
   }
 }
 
-fn used_file_system(edit rng: Rng) -> FileSystem {
-  var files = FileSystem.format(Options { region_blocks: 400, shared_log_blocks: 8 })
+fn used_file_system(edit rng: Rng, log_copies: Int) -> FileSystem {
+  var files = FileSystem.format(Options { region_blocks: 400, shared_log_blocks: 8, log_copies })
   make_calls(edit files, edit rng, rng.below(200))
   files.commit()
   files
 }
 
 test "a forger that tells no lies leaves the files as they were" (seed: u32) {
-  var rng = random.new(seed), files = used_file_system(edit rng)
+  var rng = random.new(seed), files = used_file_system(edit rng, each(1, 2))
   truth = read_all(edit files)
   var forger = Forger { rng, chance_of_lie: 0.0 }
   forger.forge()
@@ -222,7 +223,7 @@ test "a forger that tells no lies leaves the files as they were" (seed: u32) {
 test "whatever a forged device says, each call returns or fails with a Problem" (seed: u32) {
   set_time_limit(120s)
   var rng = random.new(seed)
-  _ = used_file_system(edit rng)
+  _ = used_file_system(edit rng, each(1, 2))
   var original = List.filled(small.blocks * small.block_size, u8(0))
   blocks.read(0, edit original)
   for _ in 0..20 {

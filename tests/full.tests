@@ -3,6 +3,7 @@ import ../device { Device }
 import ../simulated { SimulatedDevice }
 import ../spacelog { FileSystem, Options }
 import ./checks { mount_and_check }
+import ./photos { survey }
 
 with Device = SimulatedDevice.new(2000, block_size: 256)
 
@@ -25,16 +26,19 @@ fn fill(edit files: FileSystem, prefix: Str, blocks: Int) -> List<Text> {
   names
 }
 
-fn format(region_blocks: Int) -> FileSystem { FileSystem.format(Options { region_blocks }, 2) }
+fn format(region_blocks: Int, log_copies: Int = 1) -> FileSystem {
+  FileSystem.format(Options { region_blocks, log_copies }, 2)
+}
 
 test "a file with a very long name is either refused, or can be committed and deleted" {
-  var files = format(1 << 17)
-  name = "n".repeat(each(50_000, 95_000, 140_000, 190_000, 377_262))
+  log_copies = each(1, 2)
+  var files = format(1 << 17, log_copies)
+  name = "n".repeat(each(50_000, 95_000, 140_000, 190_000, 377_262) / log_copies)
   if fits(edit files, name, 1) {
     files.commit()
     files.delete(name)
   } else {
-    expect name.size > 50_000
+    expect name.size > 50_000 / log_copies
   }
 
   files.commit()
@@ -42,7 +46,8 @@ test "a file with a very long name is either refused, or can be committed and de
 }
 
 test "every file on a full device can be deleted, however often that's committed" {
-  var files = format(each(64, 512, 1 << 17)), rng = random.new(1)
+  (region_blocks, log_copies) = each((64, 1), (512, 1), (1 << 17, 1), (512, 2), (1 << 17, 2))
+  var files = format(region_blocks, log_copies), rng = random.new(1)
   var names = fill(edit files, "", each(0, 7))
   expect files.audit().file_blocks > 700
   rng.shuffle(edit names)
@@ -63,14 +68,15 @@ test "a write takes the blocks of a file that was just deleted" {
 }
 
 test "a file can fill every hole in a device, and then be deleted" {
-  var files = format(each(64, 1 << 17))
+  (region_blocks, log_copies) = each((64, 1), (1 << 17, 1), (256, 2), (1 << 17, 2))
+  var files = format(region_blocks, log_copies)
   for at, name in fill(edit files, "", 1) {
     if at % 2 == 0 { files.delete(name) }
   }
 
   files.commit()
   expect files.room() > 200
-  expect fits(edit files, "pieces", files.room() - 5)
+  expect fits(edit files, "pieces", files.room() - 5 * log_copies)
   _ = fill(edit files, "more", 1)
   files.commit()
   expect mount_and_check().has("pieces")
@@ -81,7 +87,7 @@ test "a file can fill every hole in a device, and then be deleted" {
 }
 
 test "a device that's kept full doesn't lose its room to its logs" {
-  var files = format(each(256, 1 << 17)), rng = random.new(1)
+  var files = format(each(256, 1 << 17), each(1, 2)), rng = random.new(1)
   var names = fill(edit files, "", 1)
   at_first = names.size
   for round in 0..6000 {
@@ -96,10 +102,11 @@ test "a device that's kept full doesn't lose its room to its logs" {
 }
 
 test "deleting every file gives back the room that their names took" {
-  var files = format(each(256, 1 << 17))
+  log_copies = each(1, 2)
+  var files = format(each(256, 1 << 17), log_copies)
   at_first = files.room()
   for name in fill(edit files, "long".repeat(200), 1) { files.delete(name) }
-  expect fits(edit files, "everything", at_first - 40)
+  expect fits(edit files, "everything", at_first - 40 * log_copies)
   files.commit()
   expect mount_and_check().size == 1
 }
@@ -113,7 +120,7 @@ test "a write can have the room of names that were still in the shared log when 
 }
 
 test "refusing a write again and again doesn't wear the device" {
-  var files = format(256)
+  var files = format(256, each(1, 2))
   for name in fill(edit files, "", 1)[..500] { files.delete(name) }
   expect not fits(edit files, "large", 2000)
   before = Device.traffic
@@ -145,11 +152,20 @@ test "a write is refused only when asking again would find no more room" (seed: 
 
 test "a device of any shape that's nearly full can always commit" (seed: u32) {
   var rng = random.new(seed), names = List<Text>()
-  blocks = rng.between(120, 1500)
-  options = Options { region_blocks: 64 << rng.below(6), shared_log_blocks: rng.between(3, 70) }
+  log_copies = each(1, 2)
+  blocks = if log_copies == 1 { rng.between(120, 1500) } else { rng.between(300, 3000) }
+  options = Options {
+    region_blocks: 64 << rng.below(6),
+    shared_log_blocks: rng.between(3, 70),
+    log_copies,
+  }
+
   longest_name = 1 << rng.below(14)
   with Device = SimulatedDevice.new(blocks, block_size: 256) {
-    var files = FileSystem.format(options, 1) catch :bad_layout(_) { FileSystem.format() }
+    var files = FileSystem.format(options, 1) catch :bad_layout(_) {
+      FileSystem.format(Options { log_copies })
+    }
+
     for step in 0..600 {
       name = "{step}".pad_end(rng.below(longest_name))
       size = if rng.chance(0.05) { max(0, files.room() - rng.below(9)) } else { rng.below(3) }
@@ -166,5 +182,9 @@ test "a device of any shape that's nearly full can always commit" (seed: u32) {
 
     files.commit()
     expect mount_and_check().keys().sorted() == names.sorted()
+    for place in survey().logs().flat_map(log => log) {
+      expect place.blocks().size == log_copies
+      if place.second is some(second) { expect (second - place.first).abs() >= 16 }
+    }
   }
 }

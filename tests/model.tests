@@ -10,7 +10,7 @@ test "a file system agrees with a Map, and its free space is exact" (seed: u32) 
   var rng = random.new(seed), model = Files()
   region_blocks = [100, 512, 1 << 17][rng.below(3)]
   max_loaded = 1 + rng.below(3)
-  var files = FileSystem.format(Options { region_blocks }, max_loaded)
+  var files = FileSystem.format(Options { region_blocks, log_copies: each(1, 2) }, max_loaded)
   for _ in 0..250 {
     name = "photo {rng.below(40)}"
     match rng.below(40) {

@@ -61,19 +61,20 @@ fn Run.delete_where(edit self, goes: fn(Int) -> Bool, commits_each: Bool) {
 // Expects more than three quarters of the reserve to be left at every moment.
 fn make_costly_changes(options: Options, commits_each: Bool) {
   var run = Run { files: FileSystem.format(options, 1) }
+  for_name = 3 * options.log_copies
 
   // One file takes every other block, so it has as many records as a file can.
   run.fill("")
   run.delete_where(at => at % 2 == 0, commits_each)
   run.make(:commit)
-  expect run.make(:write("pieces", run.files.room() - 3))
+  expect run.make(:write("pieces", run.files.room() - for_name))
   run.fill("more ")
 
   // Another takes the blocks in between, while the catalog is too small to add to the reserve.
   pieces = run.names.find("pieces") else panic("it was written")
   run.delete_where(at => at != pieces, commits_each)
   expect not run.make(:write("too large", Device.geometry().blocks))
-  expect run.make(:write("more pieces", run.files.room() - 3))
+  expect run.make(:write("more pieces", run.files.room() - for_name))
   run.delete_where(_ => true, commits_each)
 
   // Names take most of the room, so a shelf's log is as long as can be when it's condensed.
@@ -90,11 +91,14 @@ fn make_costly_changes(options: Options, commits_each: Bool) {
 
 test "the costliest changes on a full device leave most of the reserve" {
   set_time_limit(120s)
-  var options = Options { region_blocks: each(64, 700, 1 << 17) }
-  with Device = SimulatedDevice.new(each(300, 1200, 6000), block_size: 256) {
+  log_copies = each(1, 2)
+
+  // With two copies, the reserve would take nearly all of a device with the smallest regions.
+  var options = Options { region_blocks: log_copies * each(64, 700, 1 << 17), log_copies }
+  with Device = SimulatedDevice.new(log_copies * each(300, 1200, 6000), block_size: 256) {
     // The shared log is as short as it can be, or holds many changes for one commit to move.
     least = layout_for(options, Device.geometry()).least_shared_log_blocks()
-    options.shared_log_blocks = least + each(0, Device.geometry().blocks / 30)
+    options.shared_log_blocks = least + each(0, Device.geometry().blocks / 30 / log_copies)
     make_costly_changes(options, commits_each: each(false, true))
   }
 }
@@ -102,6 +106,9 @@ test "the costliest changes on a full device leave most of the reserve" {
 test "so they do on a device that's large enough for a file's pieces to cost the most" {
   set_time_limit(120s)
   with Device = SimulatedDevice.new(60_000, block_size: 256) {
-    make_costly_changes(Options { region_blocks: 6000 }, commits_each: false)
+    make_costly_changes(
+      Options { region_blocks: 6000, log_copies: each(1, 2) },
+      commits_each: false,
+    )
   }
 }
