@@ -1,8 +1,10 @@
 import random { Rng }
 import ../device { Device }
+import ../shared/root
 import ../simulated { SimulatedDevice }
-import ../spacelog { FileSystem, Options }
+import ../spacelog { FileSystem, Findings, Options }
 import ./checks { Files, mount_and_check, read_all }
+import ./photos { Damage, spoil, survey }
 import ./worn { Fault, WornDevice }
 
 with Device = SimulatedDevice.new(700, block_size: 256)
@@ -425,5 +427,52 @@ test "roots that can't be read for a while cost no more than damaged ones, and u
     }
 
     with Device = copy device.disk { expect possible.has(mount_and_check()) }
+  }
+}
+
+test "scrubs that are cut off harm nothing, and one that finishes leaves every copy intact" (
+  seed: u32,
+) {
+  var disk = SimulatedDevice.new(700, block_size: 256), rng = random.new(seed)
+  var possible = [Files()].list()
+  _ = with Device = edit disk { FileSystem.format(with_copies(2)) }
+  for _ in 0..6 {
+    // The files are changed, and then one copy of about half of the bookkeeping goes bad.
+    var files = with Device = edit disk { FileSystem.mount(1) }, bad = List<Size>()
+    with Device = edit disk {
+      make_changes(edit files, edit rng, rng.below(80), edit possible)
+    }
+
+    places =
+      [root.place].list() + (with Device = edit disk { survey() }).logs().flat_map(log => log)
+    for place in places {
+      if rng.chance(0.5) { bad.push(place.blocks()[rng.below(2)]) }
+    }
+
+    for block in bad { spoil(edit disk, block, Damage.all[rng.below(2)]) }
+    while rng.chance(0.6) {
+      disk.fail_after(rng.below(5 * places.size))
+      with Device = edit disk {
+        _ = files.scrub() catch :device_failed { Findings {} }
+      }
+
+      disk.cut_power(rng.below(1000))
+      files = with Device = edit disk { FileSystem.mount(1) }
+    }
+
+    findings = with Device = edit disk { files.scrub() }
+    expect findings == Findings { repaired: findings.repaired.filter(block => bad.has(block)) }
+    disk.cut_power(rng.below(1000))
+    found = with Device = edit disk { mount_and_check() }
+    expect possible.has(found)
+    possible = [found]
+
+    // Either copy of each block is now enough by itself.
+    for side in 0..2 {
+      with Device = copy disk {
+        for place in places { Device.make_unreadable(place.blocks()[side]) }
+        expect mount_and_check() == found
+      }
+    }
   }
 }

@@ -2,7 +2,7 @@
 // the package, so while they match, it can mount what this one writes. A change that rightly alters
 // the writes may replace them, as long as the devices in older/ still mount.
 
-import random
+import random { Rng }
 import xxh { Xxh64 }
 import ../device { Device }
 import ../simulated { SimulatedDevice }
@@ -86,7 +86,11 @@ fn fingerprint(
     answers(options, max_loaded, names, size_bits)
   }
 
-  "{recorder.hash.digest().hex(16)} {answered.hex(16)}"
+  recorder.fingerprint(answered)
+}
+
+fn Recorder.fingerprint(self, answered: u64) -> Text {
+  "{@hash.digest().hex(16)} {answered.hex(16)}"
 }
 
 test "the writes and the answers are the first version's, with the default options" {
@@ -104,4 +108,45 @@ test "the writes and the answers are the first version's, on a device that keeps
   disk = SimulatedDevice.new(5000, block_size: 300)
   expect fingerprint(disk, Options { region_blocks: 2000 }, 1, 1500, 13)
     == "548d7feb20ba3208 1f80a97ab8185cc8"
+}
+
+// Passes every call on, but one copy of each block of a log goes bad as soon as both are written.
+// It knows them as the same bytes, not all zeros, written twice in a row.
+type Decay { rng: Rng, latest: (Size, List<u8>) = (0, []), bad: Set<Int> = Set() }
+
+Decay is Device {
+  fn write(edit self, block: Size, bytes: [u8]) -> Device.write {
+    for at in 0..bytes.size / Device.geometry().block_size { _ = @bad.swap_remove(block + at) }
+    (before, bytes_before) = replace(edit @latest, (block, copy bytes))
+    if block >= 2 and bytes == bytes_before and bytes.any(byte => byte != 0) {
+      @bad.add(if @rng.chance(0.5) { before } else { block })
+    }
+
+    Device.write(block, bytes)
+  }
+
+  fn read(edit self, block: Size, edit into: [u8]) -> Device.read {
+    answer = Device.read(block, edit into)
+    if not @bad.has(block) { return answer }
+    if @rng.chance(0.5) { return :failed }
+    into[@rng.below(into.size)] ^= 1
+    answer
+  }
+
+  forward geometry, sync
+}
+
+// This fingerprint is from the version that added the second copy.
+test "with two copies, the writes and the answers are the same if one of each goes bad" {
+  options = Options { region_blocks: 2000, log_copies: 2 }
+  disk = SimulatedDevice.new(7000, block_size: 300)
+  expected = fingerprint(disk, options, 1, 1500, 13)
+  expect expected == "501d7ea19061f001 01f8198f5161f5b4"
+
+  var recorder = Recorder { hash: Xxh64.new() }, decay = Decay { rng: random.new(1) }
+  answered = with Device = take disk, Device = edit decay, Device = edit recorder {
+    answers(options, 1, 1500, 13)
+  }
+
+  expect recorder.fingerprint(answered) == expected and decay.bad.size > 100
 }
