@@ -1,9 +1,9 @@
 // Stores millions of photographs, deletes most of them in a random order, restarts, reads some of
 // the rest, and fills the holes while more expire. It prints what that cost, and fails if the
-// writes or the replay at startup weren't small.
+// writes or the replay at startup weren't small. Give it the argument 2 for two copies of the logs.
 
 import random { Rng }
-import spacelog { FileSystem }
+import spacelog { FileSystem, Options }
 import spacelog/device { Device }
 import spacelog/simulated { SimulatedDevice, Traffic }
 
@@ -120,9 +120,19 @@ fn measure<E>(
 }
 
 fn main() {
+  log_copies = if Env.args() is [argument] {
+    argument.to_int() else panic("give 1 or 2")
+  } else {
+    1
+  }
+
+  most_deletion_writes = if log_copies == 2 { 98_000 } else { first_expired / 25 }
+
   start = Clock.monotonic()
   var disk = SimulatedDevice.new(device_blocks)
-  var market = Marketplace { files: with Device = edit disk { FileSystem.format() } }
+  var market = Marketplace {
+    files: with Device = edit disk { FileSystem.format(Options { log_copies }) },
+  }
 
   _ = measure(edit disk, "store", (edit on) => with Device = edit on {
     for _ in 0..first_photos { market.store_one() }
@@ -133,7 +143,7 @@ fn main() {
   })
 
   Console.print("{market.files.stats()}")
-  if deleting.blocks_written > first_expired / 25 { fail TooCostly { what: "deleting" } }
+  if deleting.blocks_written > most_deletion_writes { fail TooCostly { what: "deleting" } }
 
   disk.cut_power(1)
   mounting = measure(edit disk, "mount", (edit on) => {

@@ -1,4 +1,6 @@
 // Mounts devices that older versions wrote. saved/first/ is from the first, untuned version.
+// saved/second/ is from the one that added a second copy of the logs. Its other devices were the
+// same as the first's.
 
 import random
 import ../../device { Device }
@@ -48,4 +50,4 @@ test "an older version's device can be changed, emptied and filled again" {
   }
 }
 
-expect saved_devices().size >= 3
+expect saved_devices().size >= 4

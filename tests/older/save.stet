@@ -69,6 +69,12 @@ fn main() {
     save(folder, "full")
   }
 
+  with Device = SimulatedDevice.new(1500, block_size: 256) {
+    var files = FileSystem.format(Options { region_blocks: 500, log_copies: 2 }, 1)
+    churn(edit files, 2500, 60, 14)
+    save(folder, "two-copies")
+  }
+
   // The power is cut during a commit, so that only one copy of the root has it.
   var disk = SimulatedDevice.new(900, block_size: 300)
   var files = with Device = edit disk { FileSystem.format(Options { region_blocks: 300 }) }
