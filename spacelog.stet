@@ -211,6 +211,15 @@ pub fn FileSystem.audit(self) -> Usage fails Problem uses Device {
 // each bad one. This commits nothing. It fails only if no root is intact, or if a sync fails, which
 // stops the file system.
 pub fn FileSystem.scrub(edit self) -> Findings fails Problem uses Device {
+  claim never uses Device.write except [scrub.scrub]
+  claim never uses Root.save
+  claim never uses FreeRanges.new
+  claim identical(@volume, old @volume)
+
+  // A dead device is never reported as damage.
+  claim @is_stopped == (old @is_stopped or scrub.has_failed_sync())
+  claim if scrub.has_failed_sync() { fails Problem.device_failed }
+
   @check_running()
   scrub.scrub(@volume) catch SyncFailed(_) {
     @is_stopped = true

@@ -5,6 +5,7 @@
 
 import ../disk/blocks { Link, Place }
 import ../disk/layout { Layout }
+import ../problem { Problem }
 import ./record { Event, Record }
 import ./root { Root }
 
@@ -23,6 +24,8 @@ pub fn SharedLog.new(layout: Layout) -> SharedLog { SharedLog { layout } }
 
 // Reads the log that a root points to, and returns it with its records from `start` on.
 pub fn SharedLog.open(root: Root) -> (SharedLog, List<u8>) {
+  claim never (fails Problem.not_formatted)
+
   payload = root.layout.payload()
   var chain = blocks.read_chain(root.layout, root.last, root.chain_blocks(), root.tail.size)
   chain.bytes.extend(root.tail)

@@ -18,6 +18,8 @@ const most_bytes = 1 << 54
 
 // `records` is the shared log from position `start` on.
 pub fn replay(layout: Layout, start: Size, records: [u8]) -> Replayed {
+  claim if fails { fails Problem.damaged }
+
   if start > most_bytes { fail Problem.damaged }
   var state = restore_checkpoints(layout, start, records), reader = Reader.new(records)
   while not reader.is_done() {

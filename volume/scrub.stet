@@ -25,6 +25,14 @@ pub data SyncFailed {}
 
 // Fails with a Problem only if no copy of the root is intact.
 pub fn scrub(volume: Volume) -> Findings {
+  // However it ends, a sync comes after all that it read and wrote.
+  claim (fails SyncFailed { .. }) == has_failed_sync()
+  claim has_failed_sync() or (is_synced_after_reads() and is_synced_after_writes())
+
+  // Nothing but the want of a root or a failed sync ends it early.
+  claim if fails Problem { Findings.mend_root failed }
+  claim never uses Device.write except [Findings.mend]
+
   findings = check_everything(volume) catch Problem(problem) {
     sync()
     fail problem
@@ -33,6 +41,18 @@ pub fn scrub(volume: Volume) -> Findings {
   // If the device has died, this is what tells that from damage.
   sync()
   findings
+}
+
+pub spec fn has_failed_sync() -> Bool {
+  any Device.sync() returned answer { answer is not :done }
+}
+
+spec fn is_synced_after_reads() -> Bool {
+  after Device.read(_, _) returned _ { Device.sync returned :done }
+}
+
+spec fn is_synced_after_writes() -> Bool {
+  after Device.write(_, _) returned _ { Device.sync returned :done }
 }
 
 fn sync() {
@@ -103,6 +123,34 @@ fn Findings.mend(
   place: Place,
   is_intact: pure fn([u8]) -> Bool,
 ) -> List<u8> {
+  // All that it writes is the bytes of an intact copy, over the other one, which it found bad.
+  claim Device.write.calls.size <= 1
+  claim before Device.write(target, bytes) {
+    (target == place.first or place.second == target)
+      and is_intact(bytes)
+      and any Device.read(_, found) returned :done { found == bytes }
+      and any Device.read(block, found) returned answer {
+        block == target and (answer is not :done or not is_intact(found))
+      }
+  }
+
+  // One intact copy is enough, and it looks at both even so.
+  claim if place.is_within(layout) { has_tried_each_copy(place) }
+  claim if succeeds { is_intact(result) }
+  claim if fails Problem {
+    Device.write never called
+      and every Device.read(_, found) returned answer {
+        answer is not :done or not is_intact(found)
+      }
+  }
+
+  claim if fails Problem { (fails Problem.device_failed) == has_failed_read() }
+
+  // If it has nothing to report, every copy was intact.
+  claim if succeeds and self == old self {
+    every Device.read(_, found) returned answer { answer is :done and is_intact(found) }
+  }
+
   if not place.is_within(layout) { fail Problem.damaged }
   first = blocks.read_if_possible(place.first, layout.block_size)
   second = place.second.map(block => blocks.read_if_possible(block, layout.block_size))
@@ -127,6 +175,15 @@ fn Findings.repair(edit self, block: Size, intact: [u8]) {
 }
 
 fn is_cured_by_writing(block: Size, intact: [u8]) -> Bool {
+  // A block counts as repaired only if it was written, then synced, and then read back right.
+  claim before Device.read(_, _) {
+    Device.write(block: block) returned :done and is_synced_after_writes()
+  }
+
+  claim if succeeds {
+    result == any Device.read(read, found) returned :done { read == block and found == intact }
+  }
+
   blocks.write(block, intact) catch _ { return false }
   sync()
   blocks.read_if_possible(block, intact.size) is some(found) and found == intact
