@@ -170,10 +170,7 @@ fn Space.allocate_loaded_far_from(edit self, edit shared: SharedLog, first: Size
   claim if succeeds { @free_blocks == old @free_blocks - Int(result is not none) }
   claim if succeeds and (old self).knows_summaries() { @knows_summaries() }
 
-  spec knew = @knows_summaries()
   for at in 0..@loaded.size {
-    invariant if knew { @knows_summaries() }
-
     index = @loaded[at]
     (from, to) = blocks_near(@layout, index, first)
     if @regions[index].allocate_outside(from, to) is some(extent) {
