@@ -44,6 +44,19 @@ test "with one copy, a bad block of any log is a lost log, and nothing is writte
   }
 }
 
+test "each lost log counts once, and the blocks of those after it are still repaired" {
+  var files = store_photos()
+  found = survey()
+  for place in found.shared_log + found.regions[0] + found.shelves[0] {
+    for block in place.blocks() { spoil(edit Device.disk, block, :unreadable) }
+  }
+
+  block = found.shelves[3][0].first
+  spoil(edit Device.disk, block, :wrong_byte)
+  expect files.scrub() == Findings { repaired: [block], lost_logs: 3 }
+  expect files.size_of("p1") == 100
+}
+
 test "a scrub counts a lost shelf, skips its files, and goes on to the others" {
   _ = store_photos()
   found = survey()
