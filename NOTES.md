@@ -1,5 +1,8 @@
 # Notes
 
+## Open question
+- Should a commit succeed if only one copy of a log's new block can be written? For now it fails, as any failed write does. Since a bad block isn't retired, and the first free block is given out first, one that takes no writes can fail the same commit again after every mount. The files stay readable.
+
 ## Rules that must always hold
 1. Replaying the logs gives exactly the blocks that no file or bookkeeping uses.
 2. A region is never loaded for a request that its current summary rules out.
@@ -35,7 +38,6 @@
 - A damaged file can still be deleted.
 - A device with one copy of its logs is written just as it was before there could be two. Versions from before then refuse a device with two as `:damaged`.
 - Only a scrub reads a copy of a log's block that it doesn't need, or repairs one.
-- A commit has to write both copies of each new block of a log, and fails if either write does.
 - `shared_log_blocks` and a region's `log_blocks` count each block of a log once, however many copies it has.
 - To a scrub, a copy of the root is intact only if it holds the last commit. An older one is a bad copy.
 - A scrub that finds no intact root still ends with a sync, and stops the file system only if that fails.
