@@ -1,7 +1,7 @@
 # Notes
 
 ## Open question
-- Should a commit succeed if only one copy of a log's new block can be written? For now it fails, as any failed write does. Since a bad block isn't retired, and the first free block is given out first, one that takes no writes can fail the same commit again after every mount. The files stay readable.
+- Should an erase that's cut off be finished by the next mount? For now it isn't. Zeroing a file that's still committed would let a power cut leave half of it, against rule 4, so an erase commits the deletion first. If it fails after that, the file is gone but some or all of its bytes may remain, and erasing it again says `:not_found`. Finishing it would take a new kind of record, and so a change of format.
 
 ## Rules that must always hold
 1. Replaying the logs gives exactly the blocks that no file or bookkeeping uses.
@@ -18,6 +18,8 @@
 12. The two copies of a log's block are at least 16 blocks apart, however full the device is.
 13. A scrub never harms what was intact, even if the power is cut during it. When it reports nothing, every copy and every file was intact.
 14. Every rule here holds with one copy or two, and both copies count as bookkeeping.
+15. Once erasing has succeeded, each block that held the file's bytes has only zeros until it's used again, and the file doesn't come back.
+16. Erasing a file changes no other file.
 
 ## Other rules that a user would notice
 - Files have flat names, and are written and read whole.
@@ -35,7 +37,11 @@
 - No run is known to use up the reserve. If one did, the call would fail with `:full` as one that failed partway, and the device would keep its last commit.
 - If a change or a commit fails partway, every call that needs the device fails with `:stopped` until the next mount. That change may or may not be there afterward.
 - A mount writes only if a commit was cut off between the root's two copies, or if one copy can't be read. It then writes the copy that it opens over the other. That comes before it reads the shared log, so a mount that goes on to fail may have written.
-- A damaged file can still be deleted.
+- A commit fails if either copy of a log's new block can't be written. The owner would rather be told than have one copy without knowing it.
+- A damaged file can still be deleted or erased.
+- An erase that fails before it has found the file, as when its shelf's log can't be read, changes nothing and doesn't stop the file system.
+- An erase gives up at the first write that fails, and doesn't go on to the file's other blocks.
+- An erase zeros whole blocks, even an empty file's, and doesn't read them back.
 - A device with one copy of its logs is written just as it was before there could be two. Versions from before then refuse a device with two as `:damaged`.
 - Only a scrub reads a copy of a log's block that it doesn't need, or repairs one.
 - `shared_log_blocks` and a region's `log_blocks` count each block of a log once, however many copies it has.
