@@ -127,6 +127,22 @@ pub fn FileSystem.delete(edit self, name: Str) fails Problem uses Device {
   @finish_change()
 }
 
+// Deletes a file and writes zeros over its blocks, without reading them. Both are durable when this
+// returns, as is every earlier change. If it fails, the file may be gone while its bytes remain.
+pub fn FileSystem.erase(edit self, name: Str) fails Problem uses Device {
+  @check_running()
+  search = @volume.catalog.search(name)
+  found = @volume.catalog.find(search) else fail Problem.not_found
+
+  // The zeros come after the commit, or a power cut could bring the file back with some of them in
+  // it. The commit can't take these blocks for a log, since they're held until it ends.
+  @is_stopped = true
+  @remove(search, found)
+  @volume.commit()
+  contents.erase(@volume.layout, found.details.extents)
+  @is_stopped = false
+}
+
 // Makes every change so far durable. This also happens by itself, whenever enough have built up.
 pub fn FileSystem.commit(edit self) fails Problem uses Device {
   claim never uses FreeRanges.new except [Space.load_for]

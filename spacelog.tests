@@ -46,6 +46,7 @@ test "after a change fails partway, nothing works until the next mount" {
   expect files.read("a") fails :stopped
   expect files.write("b", "") fails :stopped
   expect files.delete("a") fails :stopped
+  expect files.erase("a") fails :stopped
   expect files.names() fails :stopped
   expect files.commit() fails :stopped
   expect files.scrub() fails :stopped

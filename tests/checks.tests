@@ -28,6 +28,16 @@ ReadOnly is Device {
   forward geometry, read, sync
 }
 
+pub fn read_block(block: Size) -> List<u8> {
+  var bytes = List.filled(Device.geometry().block_size, u8(0))
+  expect Device.read(block, edit bytes) is :done
+  bytes
+}
+
+pub fn are_blank(blocks: [Size]) -> Bool {
+  blocks.all(block => read_block(block).all(byte => byte == 0))
+}
+
 pub fn read_all(edit files: FileSystem) -> Files {
   var all = Files()
   for name in files.names() {

@@ -73,3 +73,20 @@ pub fn read(layout: Layout, details: Details) -> List<u8> {
   if scan(bytes).checksum != details.checksum { fail Problem.damaged }
   bytes
 }
+
+// Erasing writes at most this many bytes at once, so a large file takes no more memory than that.
+const most_zeros_per_write = 1 << 20
+
+// Writes zeros over a file's extents, and makes them durable.
+pub fn erase(layout: Layout, extents: [Extent]) {
+  for extent in extents {
+    var at = extent.start
+    while at < extent.end() {
+      count = min(extent.end() - at, most_zeros_per_write / layout.block_size)
+      blocks.write(at, List.filled(count * layout.block_size, u8(0)))
+      at += count
+    }
+  }
+
+  blocks.sync()
+}

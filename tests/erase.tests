@@ -1,0 +1,133 @@
+import random
+import ../device { Device }
+import ../spacelog { FileSystem, Findings, Options }
+import ./checks { are_blank, mount_and_check, read_all, read_block }
+import ./photos { blank_disk, survey }
+
+with Device = blank_disk()
+
+// Bytes that differ from one name to another, and have no zeros among them.
+fn picture(name: Str, size: Size) -> List<u8> {
+  var rng = random.new(name.bytes.sum(byte => Int(byte)))
+  rng.bytes(size).map(byte => max(byte, 1))
+}
+
+fn store_a_and_b() -> FileSystem {
+  var files = FileSystem.format(Options { region_blocks: 1000, log_copies: each(1, 2) }, 1)
+  files.write("a", picture("a", 1300))
+  files.write("b", picture("b", 100))
+  files.commit()
+  files
+}
+
+// Searches the whole device for each block's worth of these bytes.
+fn blocks_holding(bytes: [u8]) -> List<Size> {
+  List.filled_by(4000, block => Size(block)).filter(block => {
+    found = read_block(block)
+    bytes.chunks(512).any(piece => found.starts_with(piece))
+  })
+}
+
+test "an erased file is gone after a power cut, and its blocks have only zeros" {
+  var files = store_a_and_b()
+  blocks = blocks_holding(picture("a", 1300))
+  files.erase("a")
+  Device.cut_power(each(0..4))
+  expect blocks.size == 3 and are_blank(blocks)
+  expect mount_and_check() == Map.of_pairs([("b", picture("b", 100))])
+
+  files = FileSystem.mount(1)
+  expect files.audit().file_blocks == 1
+  expect files.scrub() == Findings {}
+}
+
+test "erasing a name that no file has writes nothing, and an erased name can be used again" {
+  var files = store_a_and_b(), before = Device.traffic
+  expect files.erase("c") fails :not_found
+  expect Device.traffic == before
+
+  files.erase("a")
+  before = Device.traffic
+  expect files.erase("a") fails :not_found
+  expect Device.traffic == before
+
+  files.write("a", picture("a", 600))
+  expect files.read("a") == picture("a", 600)
+
+  // Nor does it commit what's waiting.
+  before = Device.traffic
+  expect files.erase("c") fails :not_found
+  expect Device.traffic == before
+}
+
+test "erasing a file that was never committed makes the other changes durable too" {
+  var files = store_a_and_b()
+  files.write("c", picture("c", 600))
+  files.write("d", picture("d", 100))
+  blocks = blocks_holding(picture("c", 600))
+  files.erase("c")
+  Device.cut_power(each(0..4))
+  expect blocks.size == 2 and are_blank(blocks)
+  expect mount_and_check() == Map.of(
+    [("a", 1300), ("b", 100), ("d", 100)],
+    ((name, size)) => (Text(name), picture(name, size)),
+  )
+}
+
+test "a file that's damaged and can't be read is erased without reading it" {
+  var files = store_a_and_b()
+  blocks = blocks_holding(picture("a", 1300))
+  Device.corrupt(blocks[0], 0)
+  Device.make_unreadable(blocks[2])
+  reads = Device.read.calls.size
+  files.erase("a")
+  expect Device.read.calls.size == reads
+  expect blocks.size == 3 and are_blank(blocks)
+  expect files.scrub() == Findings {}
+}
+
+test "a file in many pieces is erased from among the others, and its room can be used again" {
+  var files = store_a_and_b(), count = 0
+  loop {
+    files.write("{count}", picture("{count}", 512)) catch :full { break }
+    count += 1
+  }
+
+  for number in 0..count by 2 { files.delete("{number}") }
+  files.commit()
+  (others, big) = (read_all(edit files), picture("big", 1200 * 512))
+  files.write("big", big)
+  files.commit()
+  blocks = survey().blocks_of["big"]
+  expect blocks.size == 1200 and blocks.count(block => not blocks.has(block + 1)) > 100
+
+  files.erase("big")
+  expect are_blank(blocks)
+  expect read_all(edit files) == others
+  expect files.audit() succeeds
+  files.write("big", big)
+  expect files.read("big") == big
+}
+
+test "an empty file can be erased" {
+  var files = store_a_and_b()
+  files.write("e", "")
+  files.commit()
+  files.erase("e")
+  expect files.names().sorted() == ["a", "b"]
+}
+
+test "erasing on a device that has died stops the file system" {
+  var files = store_a_and_b()
+  Device.fail_after(0)
+  expect files.erase("a") fails :device_failed
+  expect files.read("b") fails :stopped
+}
+
+test "deleting or replacing a file leaves its bytes on the device" {
+  var files = store_a_and_b()
+  blocks = blocks_holding(picture("a", 1300))
+  if each(true, false) { files.delete("a") } else { files.write("a", "another") }
+  files.commit()
+  expect blocks.size == 3 and blocks_holding(picture("a", 1300)) == blocks
+}
