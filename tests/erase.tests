@@ -1,5 +1,6 @@
 import random
 import ../device { Device }
+import ../simulated { SimulatedDevice }
 import ../spacelog { FileSystem, Findings, Options }
 import ./checks { are_blank, mount_and_check, read_all, read_block }
 import ./photos { blank_disk, survey }
@@ -130,4 +131,33 @@ test "deleting or replacing a file leaves its bytes on the device" {
   if each(true, false) { files.delete("a") } else { files.write("a", "another") }
   files.commit()
   expect blocks.size == 3 and blocks_holding(picture("a", 1300)) == blocks
+}
+
+test "a file that takes several writes is zeroed to its ends and no further" {
+  block_size = each(300, 4096, 1 << 20)
+  count = (2 << 20) / block_size + each(0, 1)
+  with Device = SimulatedDevice.new(count + 2000, block_size) {
+    var files = FileSystem.format()
+    files.write("before", "a lamp")
+    files.write("large", List.filled(count * block_size, u8(1)))
+    files.write("after", "a sofa")
+    files.commit()
+    blocks = survey().blocks_of
+    expect blocks["large"] == List.filled_by(count, at => Size(blocks["before"][0] + 1 + at))
+    expect blocks["after"] == [blocks["large"][count - 1] + 1]
+
+    written = Device.traffic.blocks_written
+    files.erase("large")
+    expect are_blank(blocks["large"]) and Device.traffic.blocks_written == written + count + 2
+    expect files.read("before") == "a lamp".bytes and files.read("after") == "a sofa".bytes
+  }
+}
+
+test "erasing a file doesn't load its regions" {
+  var files = store_a_and_b()
+  files.write("big", List.filled(2500 * 512, u8(1)))
+  files.commit()
+  files = FileSystem.mount(1)
+  files.erase("big")
+  expect files.stats().region_loads == 0
 }

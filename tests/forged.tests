@@ -190,7 +190,7 @@ fn make_calls(edit files: FileSystem, edit rng: Rng, count: Int) {
     number = rng.below(30)
     name = "photo {number}".pad_end(if number % 7 == 0 { 130 } else { 0 })
     {
-      match rng.below(21) {
+      match rng.below(22) {
         0 => _ = files.audit()
         1 => _ = files.names()
         2 => files.write(name, too_large)
@@ -198,6 +198,7 @@ fn make_calls(edit files: FileSystem, edit rng: Rng, count: Int) {
         5..=7 => _ = files.read(name)
         8..=12 => files.delete(name)
         13 => _ = files.scrub()
+        14 => files.erase(name)
         else => files.write(name, List.filled(rng.below(2000), u8(0)))
       }
     } catch :not_found | :damaged | :full {}

@@ -2,7 +2,7 @@ import random
 import ../device { Device }
 import ../simulated { SimulatedDevice }
 import ../spacelog { FileSystem, Options }
-import ./checks { mount_and_check }
+import ./checks { are_blank, mount_and_check }
 import ./photos { survey }
 
 with Device = SimulatedDevice.new(2000, block_size: 256)
@@ -54,6 +54,20 @@ test "every file on a full device can be deleted, however often that's committed
   for batch in names.chunks(each(1, 5000)) {
     for name in batch { files.delete(name) }
     files.commit()
+  }
+
+  expect mount_and_check().is_empty()
+}
+
+test "every file on a full device can be erased" {
+  var files = format(each(512, 1 << 17), each(1, 2)), rng = random.new(1)
+  var names = fill(edit files, "", each(1, 7))
+  files.commit()
+  blocks_of = survey().blocks_of
+  rng.shuffle(edit names)
+  for name in names {
+    files.erase(name)
+    expect are_blank(blocks_of[name])
   }
 
   expect mount_and_check().is_empty()

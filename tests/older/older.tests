@@ -5,7 +5,8 @@
 import random
 import ../../device { Device }
 import ../../spacelog { FileSystem }
-import ../checks { mount_and_check }
+import ../checks { are_blank, mount_and_check }
+import ../photos { survey }
 import ./image { device_from, listing }
 
 const saved = embed "saved/"
@@ -47,6 +48,20 @@ test "an older version's device can be changed, emptied and filled again" {
 
     files.commit()
     expect mount_and_check() == model and model.size > 20
+  }
+}
+
+test "an older version's files can be erased" {
+  with Device = device_from(saved_file("{each(saved_devices())}.image")) {
+    var model = mount_and_check(), files = FileSystem.mount()
+    for name, blocks in survey().blocks_of {
+      files.erase(name)
+      _ = model.swap_remove(name)
+      expect are_blank(blocks)
+      if model.size % 20 == 0 { expect mount_and_check() == model }
+    }
+
+    expect model.is_empty()
   }
 }
 

@@ -1,0 +1,133 @@
+// Erases files while the device fails, loses power and fills up.
+
+import random
+import ../device { Device }
+import ../simulated { SimulatedDevice }
+import ../spacelog { FileSystem, Options }
+import ./checks { Files, are_blank, mount_and_check, read_all }
+import ./photos { survey }
+
+with Device = SimulatedDevice.new(700, block_size: 256)
+
+fn format(region_blocks: Int = 256) -> FileSystem {
+  FileSystem.format(Options { region_blocks, log_copies: each(1, 2) }, 1)
+}
+
+// Lets some writes and syncs through, and fails the next one, but none after it.
+type Hiccup { calls_left: Int }
+
+Hiccup is Device {
+  fn write(edit self, block: Size, bytes: [u8]) -> Device.write {
+    @calls_left -= 1
+    if @calls_left == -1 { :failed } else { Device.write(block, bytes) }
+  }
+
+  fn sync(edit self) -> Device.sync {
+    @calls_left -= 1
+    if @calls_left == -1 { :failed } else { Device.sync() }
+  }
+
+  forward geometry, read
+}
+
+// Returns false if the device failed.
+fn erases(edit files: FileSystem, name: Str) -> Bool {
+  {
+    files.erase(name)
+    true
+  } catch :device_failed {
+    expect files.names() fails :stopped
+    false
+  }
+}
+
+// Fills the device with small files, and puts one called "pieces" in place of every second one.
+fn store_pieces() -> Files {
+  var files = format(1000), rng = random.new(1), count = 0
+  loop {
+    files.write("{count}", rng.bytes(512)) catch :full { break }
+    count += 1
+  }
+
+  for number in 0..count by 2 { files.delete("{number}") }
+  files.commit()
+  files.write("pieces", rng.bytes(650 * 512))
+  files.commit()
+  read_all(edit files)
+}
+
+test "an erase that fails at any write or sync says so, and leaves the whole file or none of it" {
+  var start = SimulatedDevice.new(2000, block_size: 512)
+  (with_file, blocks) = with Device = edit start { (store_pieces(), survey().blocks_of["pieces"]) }
+  var without_file = copy with_file
+  _ = without_file.swap_remove("pieces")
+
+  for calls in 0..10_000 {
+    var disk = copy start, hiccup = Hiccup { calls_left: calls }
+    var files = with Device = edit disk { FileSystem.mount(1) }
+    is_erased = with Device = edit disk, Device = edit hiccup { erases(edit files, "pieces") }
+    expect is_erased == (hiccup.calls_left >= 0)
+
+    disk.cut_power(calls)
+    found = with Device = edit disk { mount_and_check() }
+    if is_erased {
+      expect found == without_file and with Device = edit disk { are_blank(blocks) }
+      expect calls > 20
+      return
+    }
+
+    expect found == with_file or found == without_file
+  }
+
+  panic("the erase never finished")
+}
+
+// Each block of one of these files starts with its version, which no other file has.
+fn marked(version: Int, blocks: Int) -> List<u8> {
+  "version {version}.".pad_end(256, 'x').repeat(blocks).into_bytes()
+}
+
+fn blocks_marked_like(bytes: [u8]) -> List<Size> {
+  var all = List.filled(700 * 256, u8(0))
+  expect Device.read(0, edit all) is :done
+  List.filled_by(700, block => Size(block)).filter(block => all.chunk(block, 256) == bytes[..256])
+}
+
+test "erasing agrees with a Map on a device that keeps filling up and losing power" (seed: u32) {
+  var files = format(), rng = random.new(seed), model = Files()
+  for version in 0..150 {
+    name = "photo {rng.below(20)}"
+    if not model.has(name) or rng.chance(0.5) {
+      bytes = marked(version, 1 + rng.below(1 << rng.below(9)))
+      files.write(name, bytes) catch :full { continue }
+      model[name] = bytes
+    } else if rng.chance(0.5) {
+      files.delete(name)
+      _ = model.swap_remove(name)
+    } else {
+      (size, blocks) = (model[name].size, blocks_marked_like(model[name]))
+      files.erase(name)
+      _ = model.swap_remove(name)
+      if rng.chance(0.3) {
+        Device.cut_power(version)
+        expect mount_and_check() == model
+        files = FileSystem.mount(1)
+      }
+
+      expect blocks.size * 256 == size and are_blank(blocks)
+    }
+  }
+
+  expect read_all(edit files) == model
+  expect files.audit() succeeds
+}
+
+test "an erased file doesn't come back if either copy of the root goes bad" {
+  var files = format()
+  files.write("a", "a lamp")
+  files.commit()
+  files.erase("a")
+  Device.cut_power(each(0..4))
+  Device.corrupt(each(0, 1), 30)
+  expect mount_and_check().is_empty()
+}
