@@ -130,6 +130,28 @@ pub fn FileSystem.delete(edit self, name: Str) fails Problem uses Device {
 // Deletes a file and writes zeros over its blocks, without reading them. Both are durable when this
 // returns, as is every earlier change. If it fails, the file may be gone while its bytes remain.
 pub fn FileSystem.erase(edit self, name: Str) fails Problem uses Device {
+  claim never uses FreeRanges.new except [Space.load_for]
+  claim never uses Space.release_held except [Volume.commit]
+  claim never uses Device.read except [Catalog.search, Catalog.find, Volume.commit]
+  claim never uses Device.write except [Volume.commit, contents.erase]
+
+  // It zeros just the file that it found, and only once that file's removal is committed.
+  claim before contents.erase(layout, extents) {
+    layout == old @volume.layout
+      and last Catalog.find returned some(file)
+      and extents == file.details.extents
+      and Catalog.remove(found: file) returned _
+      and after Catalog.remove returned _ { Volume.commit returned _ }
+  }
+
+  // Nothing is written after the zeros.
+  claim before Volume.commit(_) { contents.erase never called }
+  claim if succeeds { contents.erase returned _ and not @is_stopped }
+
+  claim if Catalog.find returned none { fails Problem.not_found and Device.write never called }
+  claim if fails and Catalog.remove called { @is_stopped }
+  claim if contents.erase failed { fails Problem.device_failed }
+
   @check_running()
   search = @volume.catalog.search(name)
   found = @volume.catalog.find(search) else fail Problem.not_found
@@ -273,6 +295,8 @@ fn FileSystem.find(edit self, name: Str) -> Found? {
 }
 
 fn FileSystem.remove(edit self, search: Search, found: Found) {
+  claim if succeeds { Catalog.remove(found: found) returned _ }
+
   @volume.catalog.remove(edit @volume.shared, search, found)
   for piece in found.details.extents { @volume.space.free(edit @volume.shared, piece) }
 }

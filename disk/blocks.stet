@@ -128,6 +128,11 @@ pub spec fn has_failed_read() -> Bool {
   any Device.read(_, _) returned answer { answer is not :done }
 }
 
+pub spec fn has_failed_write_or_sync() -> Bool {
+  any Device.write(_, _) returned answer { answer is not :done }
+    or any Device.sync() returned answer { answer is not :done }
+}
+
 // A chain's blocks and what they hold, both oldest first.
 pub data Chain { links: List<Link>, bytes: List<u8> }
 

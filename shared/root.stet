@@ -5,7 +5,7 @@
 
 import crc
 import ../device { Device }
-import ../disk/blocks { Link, Place, has_failed_read }
+import ../disk/blocks { Link, Place, has_failed_read, has_failed_write_or_sync }
 import ../disk/layout {
   BlockSize, DeviceBlocks, Layout, LogCopies, RegionBlocks, SharedLogBlocks, header_size,
 }
@@ -146,11 +146,6 @@ spec fn has_read_oversized_root() -> Bool {
     decode(bytes) is some(root)
       and any Device.geometry() returned geometry { root.layout.blocks > geometry.blocks }
   }
-}
-
-spec fn has_failed_write_or_sync() -> Bool {
-  any Device.write(_, _) returned answer { answer is not :done }
-    or any Device.sync() returned answer { answer is not :done }
 }
 
 // Each copy has a read of its own, since one bad sector fails a whole read.

@@ -2,7 +2,8 @@
 
 import crc
 import ../catalog/entry { Details }
-import ../disk/blocks
+import ../device { Device }
+import ../disk/blocks { has_failed_write_or_sync }
 import ../disk/checksum
 import ../disk/extent { Extent }
 import ../disk/layout { Layout }
@@ -79,6 +80,26 @@ const most_zeros_per_write = 1 << 20
 
 // Writes zeros over a file's extents, and makes them durable.
 pub fn erase(layout: Layout, extents: [Extent]) {
+  // It writes only zeros, and only inside the extents.
+  claim before Device.write(first, bytes) {
+    zeros.are_zeros(bytes, 0, bytes.size) and any extent in extents {
+      extent.start <= first and bytes.size <= (extent.end() - first) * layout.block_size
+    }
+  }
+
+  // No block is left out, and a sync comes after them all.
+  claim if succeeds {
+    every extent in extents {
+      every block in extent.start..extent.end() { has_written(layout, block) }
+    }
+  }
+
+  claim if succeeds {
+    after Device.write(_, _) returned _ { Device.sync returned :done }
+  }
+
+  claim fails == has_failed_write_or_sync()
+
   for extent in extents {
     var at = extent.start
     while at < extent.end() {
@@ -89,4 +110,10 @@ pub fn erase(layout: Layout, extents: [Extent]) {
   }
 
   blocks.sync()
+}
+
+spec fn has_written(layout: Layout, block: Int) -> Bool {
+  any Device.write(first, bytes) returned :done {
+    first <= block and (block - first + 1) * layout.block_size <= bytes.size
+  }
 }
