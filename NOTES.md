@@ -52,7 +52,7 @@
 - On the simulated device, a write cures an unreadable block for good, even if a power cut then loses that write.
 - If the copy that can't be read is the only one with a commit that was cut off, the mount drops that commit for good.
 - A power cut while formatting can leave a device that mounts as `:damaged`, and has to be formatted again.
-- Checksums catch accidents, not forgery. A forged device can give wrong answers, and can make a call ask for as much memory as the device has room.
+- Checksums catch accidents, not forgery. A forged device can give wrong answers, can make an erase zero blocks that aren't the file's, and can make a call ask for as much memory as the device has room.
 - A mount says `:not_formatted` only if it can read both of the first two blocks, and neither starts with at least six of the format's eight marker bytes. Damage that wipes out both markers can't be told from that.
 - A shelf's log is checked when it's first searched, and its entries are then kept in memory. Later damage to that log may go unnoticed, with the answers still right, until it's condensed, listed, audited, scrubbed or searched after another mount.
 - A commit may load a region, to find blocks for the logs themselves.
