@@ -1,0 +1,34 @@
+# Reviews
+
+## 2027-01-09, at 7c150f4
+
+### What was tried
+- Reading the code and its claims against SPEC.md, TICKET.md, README.md and NOTES.md.
+- About 18,000 random layouts, with blocks of 256 to 4,096 bytes, regions of 64 to 2^30 blocks, the shortest shared logs, and one copy or two. Each that could be formatted took 6,000 writes, deletions and erases, compared with a Map. They had names that were empty, very long or full of NULs, files that filled the device, and failed calls with and without a power cut. Every mount showed the last commit and some first part of the later changes, and kept to the shared log's limit. Audits and scrubs passed, and deleting everything gave back all the room but what the logs may keep. This found nothing.
+- Millions of replacements on devices that were 90% to 100% full, devices of up to 16 TiB, and regions from very small to the largest allowed.
+- A power cut at each call of an erase and of a commit, with a bad root before or after it, and the gaps that README.md and NOTES.md name, apart from forged devices.
+
+### Bugs, worst first
+
+**1. If a copy of the root reads wrong once after a cut-off commit, every file can be lost.** It takes a device whose wrong bytes don't last, as with a bad cable. Start as the ticket's cases do, with "a" and "b" committed on 4,000 blocks of 512 bytes, regions of 1,000 and `max_loaded` 1.
+1. Mount, and write "c0" to "c19" with 100 bytes each. Call `fail_after(3)`, or 4 with two copies. Commit, which fails, and call `cut_power(0)`.
+2. Mount while the read of block 1 succeeds with one wrong byte. On the simulated device, call `corrupt(1, 100)` before the mount and again after it, which puts the byte back. The mount lists "a" and "b".
+3. Write "d" with 30,000 bytes, don't commit, and mount again.
+
+The right answer is a mount with "a" and "b". They were committed, block 0 was intact throughout, and the device took every write after the cut (rules 4 and 8). That's what happens if the read in step 2 fails outright. But the mount in step 3 **fails with `:damaged`, and so does the next**, with one copy or two.
+
+**2. With very large regions, storing files takes minutes.** On 2^30 blocks of 4 KiB, format with `region_blocks: 1 << 30`, which is allowed. Write 3,000,000 blank files of 32 KiB, and commit after every 1,000. It should take seconds: the default regions take 4.7 s, and the only costs that options.stet gives for larger ones are memory and slower loads, of which there's one. It took **163 s**, and 17 s with regions of 2^27.
+
+**3. With small regions, storing files takes minutes.** Write the same files on the benchmark's 2^25 blocks, with `region_blocks: 256`. It should take seconds, as it does with the default (3.4 s). It took **110 s**, and 32 s with 512, so halving the regions' size nearly quadruples the time.
+
+### For the owner to decide
+Each of these was seen. README.md or NOTES.md allows or names it, unless it says otherwise, but it could hurt a user.
+- **One block that takes no writes can stop all writing for good.** On a device with one region, make the first block of "a" refuse writes, and erase "a". The erase fails, and leaves all three blocks whole and "a" gone. After each new mount, writing even five bytes fails with `:device_failed`, though over 3,000 blocks are free, with one copy or two.
+- **An erase that's cut off can leave the photograph whole, with no way to erase it.** That happened at four of the seven calls of a small erase. It's the open question in NOTES.md.
+- **Bytes can stay on the device in two ways that README.md's limits don't list.** A file that a power cut loses before its commit leaves its bytes, and has no name to erase. Formatting leaves the old files' bytes too.
+- **One power cut and one bad block can lose every file, even with two copies.** If a cut tears a copy of the root, the next mount succeeds and leaves it torn, without saying so. If the other copy goes bad before the next commit or scrub, the mount fails. The other order does it too: block 0 goes bad while mounted, and a cut tears block 1. Each lost everything in 16 or 17 of 100 cuts at that write.
+- **A copy of the root that can be neither read nor written fails every mount,** though the other is intact. There's no way to mount just for reading.
+- **With the default of one copy, one bad block can lose every file.** With 1,000 small files on 4,000 blocks, any one of 14 blocks failed the mount, and any one of 22 more lost the only shelf.
+- **A second mount silently loses committed files.** Two mounts each wrote and committed a file, and only the second one's was there afterward.
+- **Names that are made to collide are slow.** Writing 80,000 took 21 s.
+- **On a full device, deleting a file doesn't always make room to write it again.** That was refused 10 times in 9,895, and 19 times in 9,787 with two copies. Rule 7 can be read as promising it.
