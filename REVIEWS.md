@@ -32,3 +32,33 @@ Each of these was seen. README.md or NOTES.md allows or names it, unless it says
 - **A second mount silently loses committed files.** Two mounts each wrote and committed a file, and only the second one's was there afterward.
 - **Names that are made to collide are slow.** Writing 80,000 took 21 s.
 - **On a full device, deleting a file doesn't always make room to write it again.** That was refused 10 times in 9,895, and 19 times in 9,787 with two copies. Rule 7 can be read as promising it.
+
+## 2027-01-09, second review, at cfd1e37
+
+This one looked where the first didn't. The code is unchanged, so that review's bugs and gaps still stand.
+
+### What was tried
+- Reading the code again, and calling it from another project, added as README.md says.
+- About 4,000 random layouts, compared with a Map, with blocks of odd sizes from 256 to 65,536 bytes. Their device let a failed write land or tear, tore blocks by sectors in any order, failed and then recovered, and gave passing wrong reads of any block but the root's. Each of 296,000 mounts showed the last commit and some first part of the later changes, and passed an audit. This found nothing.
+- About 2.4 million forged roots, with lies in the layout too. Half of them mounted, and no call panicked or hung.
+- A file of 5 GiB, a name of 200 MiB, blocks of 1 MiB, a device of 2^40 blocks, a million names in each of eight patterns, and files of 64 MiB on a device full of small holes. These found nothing.
+- Erasing millions of files on devices of several sizes, and up to 30 million replacements on nearly full ones.
+- Devices that say that a write is done and drop it, and blocks that take writes but stay unreadable.
+
+### Bugs, worst first
+
+**1. After a dropped write, reading a file can give another file's bytes, with no warning.** It takes a device that reports a write as done but keeps the old bytes, and two files of one size that each end with their own CRC-32C, as checksummed records may. Nothing is forged. Use 4,000 blocks of 512 bytes, regions of 1,000 and `max_loaded` 1.
+1. Write "alice" with the text `alice owes 100`, followed by that text's CRC-32C in four bytes, lowest first. It goes to block 3. Commit, delete it, and commit.
+2. Make the device drop writes to block 3. Write "bobby" with `bobby owes 999` and its CRC-32C, commit, and mount.
+3. Read "bobby", and scrub.
+
+The read should fail with `:damaged`, and the scrub should name "bobby" (rules 4 and 13, and "checksums catch accidents"). That's what happens without the last four bytes. But the read **returns `alice owes 100`** and its checksum, and the scrub names no file, with one copy or two.
+
+**2. On a large device, erasing files takes minutes.** Format 2^35 blocks of 512 bytes, which is 16 TiB, with the default options. Write 3,000,000 blank files of 32 KiB, with a commit after every 1,000, and erase 2,000,000 of them in a random order. It should take seconds. README.md gives about 5 s for that many, and on 2^28 blocks the same calls take 5.1 s, with as many writes and syncs and more reads. It took **279 s**. Deleting them on the large device, with a commit after every 1,000, takes 2.8 s.
+
+### For the owner to decide
+Each of these was seen.
+- **With one copy, deleting the file that a scrub names can lose all the others.** README.md says that a bad block may be given out again, but warns only of a damaged file or a failed write. On 4,000 blocks of 512 bytes with the default options, commit about 1,000 small files, and make the first one's block stay unreadable while it takes writes. A scrub names that file. Delete it, commit, delete 20 more and commit. All of that succeeds. But with each count of files from 1,000 to 1,099, the next mount failed 28 times in 100, and the only shelf was lost 6 more times. With two copies nothing was lost.
+- **The root's two copies are next to each other, even when the logs' are 16 blocks apart.** One run of damage over blocks 0 and 1 fails every mount. With blocks of 512 bytes on a drive with sectors of 4 KiB, that's one bad sector. If it happens while mounted, a scrub fails and repairs nothing, and `commit()` with no changes succeeds and writes nothing. Committing any change saves every file, which README.md doesn't say.
+- **If one copy of the root drops its writes and the other goes bad, an old state comes back unnoticed.** Commit "a", make block 0 drop writes, write "b" and erase "a". After block 1 is corrupted, a mount lists just "a", and an audit passes. It takes two faults, but rule 15 says that an erased file doesn't come back.
+- **A device that's kept nearly full suddenly gets about ten times slower.** Store 3,900,000 photographs of random sizes up to 64 KiB on the benchmark's device, which takes 99.85% of its room. Then keep deleting one at random and writing a new one, with a commit after every 1,000 changes. The first three million pairs take under 3 s a million. From then on, about every second write loads a region, and a million take 21 to 29 s. Ten million took 181 s, against 27 s with 3,870,000 photographs, or 32 s with `max_loaded` 256. It may be the price of keeping files whole, but README.md's costs don't give it.
