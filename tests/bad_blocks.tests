@@ -1,10 +1,12 @@
 // Devices with a free block that's bad, which a commit may take for a log.
 
+import random { Rng }
 import ../device { Device }
+import ../simulated { SimulatedDevice }
 import ../spacelog { FileSystem, Findings, Options }
-import ./checks { read_all }
+import ./checks { Files, read_all }
 import ./photos { blank_disk, photo, survey }
-import ./worn { WornDevice }
+import ./worn { Flaw, WornDevice }
 
 with Device = WornDevice { disk: blank_disk() }
 
@@ -41,5 +43,108 @@ test "deleting the file that a scrub names loses no other" {
     } else if number > 20 or found.has("p{number}") {
       expect found.get("p{number}") == photo(number)
     }
+  }
+}
+
+// Passes every call on, but answers a read of a block that was written since the last sync from
+// memory, as a drive's cache would.
+type Cache { is_on: Bool, unsynced: Map<Int, List<u8>> = Map() }
+
+Cache is Device {
+  fn read(self, block: Size, edit into: [u8]) -> Device.read {
+    if @unsynced.get(block) is some(bytes) and bytes.size == into.size {
+      into.copy_from(bytes)
+      return :done
+    }
+
+    Device.read(block, edit into)
+  }
+
+  fn write(edit self, block: Size, bytes: [u8]) -> Device.write {
+    if @is_on { @unsynced[block] = copy bytes }
+    Device.write(block, bytes)
+  }
+
+  fn sync(edit self) -> Device.sync {
+    @unsynced.clear()
+    Device.sync()
+  }
+
+  forward geometry
+}
+
+// Mounts, and adds and deletes files. A few have names that are longer than the shared log, so that
+// every log is flushed. `possible` is kept as the files at the last commit that returned, and after
+// each change that has been started since.
+fn make_changes(take rng: Rng, count: Int, edit possible: List<Files>) {
+  var files = FileSystem.mount(1)
+  for _ in 0..count {
+    var next = copy possible[possible.size - 1]
+    if rng.chance(0.1) {
+      files.commit()
+      possible = [next]
+    } else if rng.chance(0.4) and rng.choice(next.keys()) is some(name) {
+      _ = next.swap_remove(name)
+      possible.push(next)
+      files.delete(name)
+    } else {
+      name = "{rng.below(1 << 60)}".repeat(if rng.chance(0.1) { 90 } else { 1 })
+      next[name] = rng.bytes(1 + rng.below(1 << rng.below(13)))
+      possible.push(next)
+      files.write(name, next[name]) catch :full { possible.pop() }
+    }
+  }
+
+  files.commit()
+  possible = [possible[possible.size - 1]]
+}
+
+// Mounts, and expects one of the possible states, with just the file on the bad block damaged.
+fn check_all_but(bad: Size, possible: [Files]) {
+  var files = FileSystem.mount(1)
+  expect files.audit() succeeds
+  names = files.names().sorted()
+  expected = possible.first_where(state => state.keys().sorted() == names)
+    else panic("these files were never committed")
+  for name, blocks in survey().blocks_of {
+    if not blocks.has(bad) { expect files.read(name) == expected[name] }
+  }
+}
+
+test "no free block that's bad in any way costs a file that was committed earlier" (seed: u32) {
+  set_time_limit(120s)
+  var rng = random.new(seed), before = [Files()].list()
+  var start = WornDevice { disk: SimulatedDevice.new(900, block_size: 256) }
+  options = Options { region_blocks: 128, log_copies: each(1, 2) }
+  free = with Device = edit start {
+    _ = FileSystem.format(options)
+    make_changes(random.new(rng.below(1 << 32)), rng.below(100), edit before)
+    files = FileSystem.mount()
+    List.filled_by(files.region_count(), region => files.free_extents(region)).flat_map(all => all)
+  }
+
+  // Each free block that the changes would write goes bad in turn.
+  start.written.clear()
+  (changes, has_cache) = (random.new(rng.below(1 << 32)), rng.chance(0.5))
+  var healthy = copy start, after = copy before
+  with Device = edit healthy { make_changes(changes, 15, edit after) }
+  for bad in Set.of(healthy.written) {
+    if not free.any(extent => extent.start <= bad < extent.end()) { continue }
+
+    var device = copy start, cache = Cache { is_on: has_cache }, possible = copy before
+    flaw = Flaw.all.get(rng.below(Flaw.all.size + 1))
+    match flaw {
+      some(kind) => device.flaws[bad] = kind
+      none => device.unreadable[bad] = :even_if_written
+    }
+
+    with Device = edit device, Device = edit cache {
+      make_changes(changes, 15, edit possible) catch :device_failed {
+        expect options.log_copies == 1 or flaw == :refuses_writes
+      }
+    }
+
+    device.disk.cut_power(bad)
+    with Device = edit device { check_all_but(bad, possible) }
   }
 }
