@@ -1,6 +1,7 @@
 # Notes
 
-## Open question
+## Open questions
+- Should replacing a file read the new version back? Files are never read back, so a new version that lands on a bad free block is damaged, and the old one is gone. Rule 17 is taken not to cover a version that I replaced myself. Reading it back would double a replacement's traffic.
 - Should an erase that's cut off be finished by the next mount? For now it isn't. Zeroing a file that's still committed would let a power cut leave half of it, against rule 4, so an erase commits the deletion first. If it fails after that, the file is gone but some or all of its bytes may remain, and erasing it again says `:not_found`. Finishing it would take a new kind of record, and so a change of format.
 
 ## Rules that must always hold
@@ -20,6 +21,7 @@
 14. Every rule here holds with one copy or two, and both copies count as bookkeeping.
 15. Once erasing has succeeded, each block that held the file's bytes has only zeros until it's used again, and the file doesn't come back.
 16. Erasing a file changes no other file.
+17. A free block that's bad never costs me files that I committed earlier.
 
 ## Other rules that a user would notice
 - Files have flat names, and are written and read whole.
@@ -37,7 +39,7 @@
 - No run is known to use up the reserve. If one did, the call would fail with `:full` as one that failed partway, and the device would keep its last commit.
 - If a change or a commit fails partway, every call that needs the device fails with `:stopped` until the next mount. That change may or may not be there afterward.
 - A mount writes only if a commit was cut off between the root's two copies, or if one copy can't be read. It then writes the copy that it opens over the other. That comes before it reads the shared log, so a mount that goes on to fail may have written.
-- A commit fails if either copy of a log's new block can't be written. The owner would rather be told than have one copy without knowing it.
+- A commit fails if either copy of a log's new block can't be written. The owner would rather be told than have one copy without knowing it. But if both are written, it reads the second back only when the first is bad.
 - A damaged file can still be deleted or erased.
 - An erase that fails before it has found the file, as when its shelf's log can't be read, changes nothing and doesn't stop the file system.
 - An erase gives up at the first write that fails, and doesn't go on to the file's other blocks.

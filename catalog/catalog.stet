@@ -1,6 +1,7 @@
 // Every file's entry, spread over shelves by the hash of its name.
 
 import xxh
+import ../disk/blocks { Link }
 import ../disk/layout { Layout }
 import ../disk/log { appends_or_shrinks }
 import ../disk/wire
@@ -61,14 +62,14 @@ pub fn Catalog.remove(edit self, edit shared: SharedLog, search: Search, found: 
   @live_bytes -= found.span.size
 }
 
-// Moves a shelf's waiting changes to its own log.
+// Moves a shelf's waiting changes to its own log, and returns its new blocks.
 pub fn Catalog.flush_shelf(
   edit self,
   edit shared: SharedLog,
   edit space: Space,
   index: Size,
   spare_blocks: Size,
-) {
+) -> List<Link> {
   require index < @shelves.size
   claim if succeeds {
     appends_or_shrinks(@layout, old @shelves[index].log, @shelves[index].log.stored.size)
@@ -78,7 +79,9 @@ pub fn Catalog.flush_shelf(
   edit shelf = @shelves[index]
   plan = shelf.plan_flush(@layout, spare_blocks)
   @logs_condensed += Int(plan.is_condensing)
-  shelf.flush(@layout, plan, space.allocate_for_log(edit shared, plan.blocks_needed(@layout)))
+  targets = space.allocate_for_log(edit shared, plan.blocks_needed(@layout))
+  written = shelf.flush(@layout, plan, targets)
   space.free_from_log(edit shared, plan.dropped)
   shared.append(index, :shelf_flushed(Checkpoint { stored: shelf.log.stored, since }, shelf.totals))
+  written
 }

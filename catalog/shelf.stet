@@ -210,12 +210,14 @@ pub fn Shelf.plan_flush(self, layout: Layout, spare_blocks: Size) -> Flush {
   @log.plan_condense(layout, chain.links, condensed) else @log.plan_append(layout)
 }
 
-pub fn Shelf.flush(edit self, layout: Layout, plan: Flush, targets: [Place]) {
+// Writes a flush to blocks that were allocated for it, and returns the links to them.
+pub fn Shelf.flush(edit self, layout: Layout, plan: Flush, targets: [Place]) -> List<Link> {
   written = @log.flush(layout, plan, targets)
 
   // Condensing moves every record.
   if plan.is_condensing { @lookup = none }
-  edit lookup = @lookup else return
+  edit lookup = @lookup else return written
   lookup.links.truncate(lookup.links.size - plan.dropped.size)
   lookup.links.extend(written)
+  written
 }

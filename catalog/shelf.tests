@@ -9,7 +9,7 @@ fn flush(edit shelf: Shelf, edit next: Size) {
   before = shelf.log.blocks(small)
   plan = shelf.plan_flush(small, 100)
   targets = List.filled_by(plan.blocks_needed(small), i => Place { first: next + i })
-  shelf.flush(small, plan, targets)
+  _ = shelf.flush(small, plan, targets)
   next += targets.size
   if plan.is_condensing { expect shelf.log.blocks(small) < before }
 }

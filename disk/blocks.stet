@@ -89,6 +89,19 @@ pub fn read_linked(layout: Layout, link: Link) -> List<u8> {
   bytes
 }
 
+// Fails unless each of these new blocks has a copy that reads back as it was written.
+pub fn read_back(layout: Layout, links: [Link]) {
+  claim if succeeds {
+    every link in links { has_read_intact_copy(link) }
+  }
+
+  claim if fails { fails Problem.device_failed }
+
+  for link in links {
+    _ = read_linked(layout, link) catch _ { fail Problem.device_failed }
+  }
+}
+
 // Every read of a log comes down to this, apart from a scrub's.
 fn read_linked_into(layout: Layout, link: Link, edit into: [u8]) {
   // One intact copy is enough, whatever became of the other.
@@ -115,7 +128,7 @@ fn read_copy(link: Link, block: Size, edit into: [u8]) {
   if not link.matches(into) { fail Problem.damaged }
 }
 
-spec fn has_read_intact_copy(link: Link) -> Bool {
+pub spec fn has_read_intact_copy(link: Link) -> Bool {
   any Device.read(_, bytes) returned :done { link.matches(bytes) }
 }
 

@@ -5,7 +5,9 @@
 
 import crc
 import ../device { Device }
-import ../disk/blocks { Link, Place, has_failed_read, has_failed_write_or_sync }
+import ../disk/blocks {
+  Link, Place, has_failed_read, has_failed_write_or_sync, has_read_intact_copy,
+}
 import ../disk/layout {
   BlockSize, DeviceBlocks, Layout, LogCopies, RegionBlocks, SharedLogBlocks, header_size,
 }
@@ -30,8 +32,15 @@ pub fn Root.chain_blocks(self) -> Size { @end / @layout.payload() - @start / @la
 // Which copy to overwrite first. The other has the last commit, in case that write is torn.
 pub type Spare = Int where 0 <= it < copies
 
-// Makes everything that has been written durable, and then commits it.
-pub fn Root.save(self, spare: Spare) {
+// Makes everything that has been written durable, and then commits it, unless one of the logs' new
+// blocks can't be read back.
+pub fn Root.save(self, spare: Spare, new_blocks: [Link] = []) {
+  // A read before the sync might only reach a cache.
+  claim before Device.read(_, _) { Device.sync returned :done }
+  claim before Device.write(_, _) {
+    every link in new_blocks { has_read_intact_copy(link) }
+  }
+
   // Each write comes after a sync of its own.
   claim before Device.write(_, _) {
     last Device.sync returned :done and Device.sync.calls.size == Device.write.calls.size + 1
@@ -52,6 +61,7 @@ pub fn Root.save(self, spare: Spare) {
 
   bytes = @encode()
   blocks.sync()
+  blocks.read_back(@layout, new_blocks)
   blocks.write(spare, bytes)
   blocks.sync()
 

@@ -73,18 +73,21 @@ pub fn SharedLog.forget_before(edit self, position: Size) -> List<Place> {
 // How many blocks have to be written before the tail fits in the root.
 pub fn SharedLog.full_blocks_in_tail(self) -> Size { @tail.size / @layout.payload() }
 
-// Moves the front of the tail to blocks that were allocated for it.
-pub fn SharedLog.write_blocks(edit self, targets: [Place]) {
+// Moves the front of the tail to blocks that were allocated for it, and returns the links to them.
+pub fn SharedLog.write_blocks(edit self, targets: [Place]) -> List<Link> {
   require targets.size <= @full_blocks_in_tail()
 
   payload = @layout.payload()
+  var links = List<Link>()
   for at, target in targets {
     @last = blocks.write_linked(@layout, target, @last, @tail.chunk(at, payload))
     @chain.push_back(target)
+    links.push(@last)
   }
 
   @tail.remove_range(0, targets.size * payload)
   @tail_start += targets.size * payload
+  links
 }
 
 pub fn SharedLog.root(self) -> Root {

@@ -23,7 +23,7 @@ test "the shared log keeps the bytes and the blocks from its start to its end" (
       second: if has_two_copies { next + i + 500 } else { none },
     })
 
-    log.write_blocks(targets)
+    _ = log.write_blocks(targets)
     in_use.extend(targets)
     next += targets.size
 

@@ -2,7 +2,7 @@
 
 part proofs/region
 
-import ../disk/blocks { Place }
+import ../disk/blocks { Link, Place }
 import ../disk/extent { Extent }
 import ../disk/layout { Layout }
 import ../disk/log { Flush, Log, appends_or_shrinks }
@@ -350,9 +350,9 @@ fn Region.condense(edit self, log: [u8]) -> List<u8> {
   records
 }
 
-// Writes a flush to blocks that were allocated for it.
-pub fn Region.flush(edit self, layout: Layout, plan: Flush, targets: [Place]) {
-  _ = @log.flush(layout, plan, targets)
+// Writes a flush to blocks that were allocated for it, and returns the links to them.
+pub fn Region.flush(edit self, layout: Layout, plan: Flush, targets: [Place]) -> List<Link> {
+  @log.flush(layout, plan, targets)
 }
 
 pub spec fn are_true_of(totals: RegionTotals, blocks: Size, log: [u8]) -> Bool {

@@ -323,8 +323,13 @@ pub fn Space.free_copies(edit self, edit shared: SharedLog, place: Place) {
   for block in place.blocks() { @free(edit shared, Extent { start: block, length: 1 }) }
 }
 
-// Moves a region's waiting changes to its own log, which doesn't load it.
-pub fn Space.flush_region(edit self, edit shared: SharedLog, index: Size, spare_blocks: Size) {
+// Moves a region's waiting changes to its own log, which doesn't load it. Returns its new blocks.
+pub fn Space.flush_region(
+  edit self,
+  edit shared: SharedLog,
+  index: Size,
+  spare_blocks: Size,
+) -> List<Link> {
   require index < @regions.size
   claim if succeeds {
     appends_or_shrinks(old @layout, old @regions[index].log, @regions[index].log.stored.size)
@@ -338,8 +343,9 @@ pub fn Space.flush_region(edit self, edit shared: SharedLog, index: Size, spare_
   totals = @regions[index].totals()
 
   targets = @allocate_for_log(edit shared, plan.blocks_needed(@layout))
-  @regions[index].flush(@layout, plan, targets)
+  written = @regions[index].flush(@layout, plan, targets)
   @free_from_log(edit shared, plan.dropped)
   checkpoint = Checkpoint { stored: @regions[index].log.stored, since }
   shared.append(index, :region_flushed(checkpoint, totals))
+  written
 }

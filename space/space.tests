@@ -37,7 +37,7 @@ test "so does condensing, and the next request loads the region that it found" {
   space.free(edit shared, Extent { start: 990, length: 10 })
   for start in 10..210 { space.free(edit shared, Extent { start, length: 1 }) }
   space.release_held()
-  for _ in 0..2 { space.flush_region(edit shared, 0, 100) }
+  for _ in 0..2 { _ = space.flush_region(edit shared, 0, 100) }
   expect space.logs_condensed == 1 and space.loaded == [3]
 
   expect space.allocate(edit shared, 200) == [Extent { start: 10, length: 200 }]

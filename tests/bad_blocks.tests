@@ -148,3 +148,28 @@ test "no free block that's bad in any way costs a file that was committed earlie
     with Device = edit device { check_all_but(bad, possible) }
   }
 }
+
+// README.md gives this as the way out.
+test "commits that keep failing on a bad block work again once a file has taken it" {
+  var files = store_small_files(1016, log_copies: 1)
+  bad = survey().blocks_of["p0"][0]
+  Device.unreadable[bad] = :even_if_written
+  files.delete("p0")
+  files.commit()
+  for _ in 0..2 {
+    for number in 1..=100 { files.delete("p{number}") }
+    expect files.commit() fails :device_failed
+    expect files.read("p500") fails :stopped
+    files = FileSystem.mount()
+  }
+
+  for number in 0..20 {
+    files.write("plug {number}", photo(number))
+    _ = files.read("plug {number}") catch :device_failed { break }
+  }
+
+  for number in 1..1016 { files.delete("p{number}") }
+  files.commit()
+  findings = FileSystem.mount().scrub()
+  expect findings.lost_logs == 0 and findings.damaged_files.size == 1
+}

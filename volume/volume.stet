@@ -2,6 +2,7 @@
 
 import ../catalog/catalog { Catalog }
 import ../catalog/shelf { Shelf }
+import ../disk/blocks { Link }
 import ../disk/extent { Extent }
 import ../disk/layout { Layout }
 import ../problem { Problem }
@@ -20,6 +21,8 @@ pub type Volume {
   schedule: Schedule,
   reserve: Reserve,
   spare: Spare = 0,
+  // The blocks of logs that have been written since the last commit.
+  new_blocks: List<Link> = [],
   // Where the shared log ended at the last commit.
   pub readonly committed: Size = 0,
 }
@@ -79,8 +82,22 @@ pub fn Volume.commit(edit self) {
 
   if @shared.end() == @committed { return }
 
-  // Each of these steps allocates or frees blocks, which adds records and may call for another
-  // pass. That dies down quickly, since a block holds far more than the record that it costs.
+  // This may read a block that it has just written. If that one is wrong, the device has failed,
+  // and nothing that was committed is damaged.
+  @write_logs() catch :damaged {
+    blocks.read_back(@layout, @new_blocks)
+    fail Problem.damaged
+  }
+
+  @shared.root().save(@spare, @new_blocks)
+  @new_blocks.clear()
+  @committed = @shared.end()
+  @space.release_held()
+}
+
+// Each of these steps allocates or frees blocks, which adds records and may call for another pass.
+// That dies down quickly, since a block holds far more than the record that it costs.
+fn Volume.write_logs(edit self) {
   loop {
     end = @shared.end()
     while @schedule.next_due(@shared.end()) is some(log) { @flush(log) }
@@ -88,10 +105,6 @@ pub fn Volume.commit(edit self) {
     @write_full_blocks()
     if @shared.end() == end { break }
   }
-
-  @shared.root().save(@spare)
-  @committed = @shared.end()
-  @space.release_held()
 }
 
 // How many blocks files and their names can take now.
@@ -171,11 +184,13 @@ pub fn Volume.is_due_to_commit(self) -> Bool {
 
 fn Volume.flush(edit self, log: Size) {
   @schedule.note_flush(log, @shared.end())
-  if log % 2 == 0 {
+  written = if log % 2 == 0 {
     @space.flush_region(edit @shared, log / 2, @spare_log_blocks())
   } else {
     @catalog.flush_shelf(edit @shared, edit @space, log / 2, @spare_log_blocks())
   }
+
+  @new_blocks.extend(written)
 }
 
 fn Volume.forget_flushed_records(edit self) {
@@ -187,5 +202,5 @@ fn Volume.forget_flushed_records(edit self) {
 fn Volume.write_full_blocks(edit self) {
   count = @shared.full_blocks_in_tail()
   targets = @space.allocate_for_log(edit @shared, count)
-  @shared.write_blocks(targets)
+  @new_blocks.extend(@shared.write_blocks(targets))
 }

@@ -65,3 +65,20 @@ test "a commit that runs out of blocks fails, and leaves the last commit on the 
   mounted = Volume.mount(1)
   expect free_runs(mounted) == free_before and entries(mounted) == entries_before
 }
+
+test "a commit that appends to a wrong block fails as the device's fault, unless it was committed" {
+  var volume = Volume.format(Layout { ..small, region_blocks: small.blocks }, 1)
+  add_file(edit volume, "a", 1)
+  volume.flush(1)
+  is_committed = each(false, true)
+  if is_committed { volume.commit() }
+  Device.corrupt(volume.catalog.shelves[0].log.stored.last.place.first, 70)
+
+  // This name gives the shelf its turn.
+  add_file(edit volume, "n".repeat(small.shared_log_bytes()), 1)
+  if is_committed {
+    expect volume.commit() fails :damaged
+  } else {
+    expect volume.commit() fails :device_failed
+  }
+}
