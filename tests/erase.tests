@@ -1,25 +1,10 @@
-import random
 import ../device { Device }
 import ../simulated { SimulatedDevice }
 import ../spacelog { FileSystem, Findings, Options }
 import ./checks { are_blank, mount_and_check, read_all, read_block }
-import ./photos { blank_disk, survey }
+import ./photos { blank_disk, picture, store_a_and_b, survey }
 
 with Device = blank_disk()
-
-// Bytes that differ from one name to another, and have no zeros among them.
-fn picture(name: Str, size: Size) -> List<u8> {
-  var rng = random.new(name.bytes.sum(byte => Int(byte)))
-  rng.bytes(size).map(byte => max(byte, 1))
-}
-
-fn store_a_and_b() -> FileSystem {
-  var files = FileSystem.format(Options { region_blocks: 1000, log_copies: each(1, 2) }, 1)
-  files.write("a", picture("a", 1300))
-  files.write("b", picture("b", 100))
-  files.commit()
-  files
-}
 
 // Searches the whole device for each block's worth of these bytes.
 fn blocks_holding(bytes: [u8]) -> List<Size> {

@@ -1,4 +1,4 @@
-// A device with two copies of its logs and 400 small files, for tests to damage.
+// Devices for tests to damage: one with 400 small files, and one with just "a" and "b".
 
 import random
 import ../device { Device }
@@ -44,6 +44,20 @@ pub fn disk_with_photos(log_copies: Int = 2) -> SimulatedDevice {
   _ = with Device = edit disk { store_photos(log_copies) }
   disk.cut_power(0)
   disk
+}
+
+// Bytes that differ from one name to another, and have no zeros among them.
+pub fn picture(name: Str, size: Size) -> List<u8> {
+  var rng = random.new(name.bytes.sum(byte => Int(byte)))
+  rng.bytes(size).map(byte => max(byte, 1))
+}
+
+pub fn store_a_and_b() -> FileSystem {
+  var files = FileSystem.format(Options { region_blocks: 1000, log_copies: each(1, 2) }, 1)
+  files.write("a", picture("a", 1300))
+  files.write("b", picture("b", 100))
+  files.commit()
+  files
 }
 
 pub type Damage = wrong_byte | unreadable

@@ -62,3 +62,20 @@ pub WornDevice is Device {
     with Device = edit @disk { Device.sync() }
   }
 }
+
+// Passes every call on, but the first read of one block has a wrong byte.
+pub data Misread { block: Int?, at: Size }
+
+pub Misread is Device {
+  fn read(edit self, block: Size, edit into: [u8]) -> Device.read {
+    answer = Device.read(block, edit into)
+    if @block == block {
+      into[@at] ^= 1
+      @block = none
+    }
+
+    answer
+  }
+
+  forward geometry, write, sync
+}

@@ -1,0 +1,58 @@
+// Devices on which a copy of the root reads with wrong bytes.
+
+import ../device { Device }
+import ../spacelog { FileSystem }
+import ./checks { Files, mount_and_check, read_all }
+import ./photos { blank_disk, picture, store_a_and_b }
+import ./worn { Misread, WornDevice }
+
+with Device = WornDevice { disk: blank_disk() }
+
+fn a_and_b() -> Files {
+  Map.of_pairs([("a", picture("a", 1300)), ("b", picture("b", 100))])
+}
+
+test "a cut-off commit whose root read wrong once doesn't come back over blocks that were reused" {
+  _ = store_a_and_b()
+  var files = FileSystem.mount(1)
+  for number in 0..20 { files.write("c{number}", picture("c{number}", 100)) }
+  Device.flaws[0] = :refuses_writes
+  expect files.commit() fails :device_failed
+  expect Device.written.last() == 1
+  Device.flaws.clear()
+  Device.disk.cut_power(0)
+
+  var misread = Misread { block: 1, at: 100 }
+  files = with Device = edit misread { FileSystem.mount(1) }
+  expect files.names().sorted() == ["a", "b"]
+  files.write("d", picture("d", 30_000))
+  expect mount_and_check() == a_and_b()
+  expect FileSystem.mount(1).audit() succeeds
+}
+
+test "a mount puts right a copy that has wrong bytes, so that the other can go bad next" {
+  _ = store_a_and_b()
+  first = each(0, 1)
+  for block in [first, 1 - first] {
+    Device.disk.corrupt(block, 100)
+    var files = FileSystem.mount(1)
+    expect read_all(edit files) == a_and_b()
+    Device.disk.cut_power(block)
+  }
+}
+
+fn commit_x(edit files: FileSystem) {
+  files.write("x", "photo")
+  files.commit()
+}
+
+test "if that copy refuses writes, the files can be read but not changed" {
+  _ = store_a_and_b()
+  bad = each(0, 1)
+  Device.disk.corrupt(bad, 100)
+  Device.flaws[bad] = :refuses_writes
+  var files = FileSystem.mount(1)
+  expect read_all(edit files) == a_and_b()
+  expect commit_x(edit files) fails :device_failed
+  expect mount_and_check() == a_and_b()
+}
