@@ -5,7 +5,7 @@ import ../simulated { SimulatedDevice }
 import ../spacelog { FileSystem, Findings, Options }
 import ./checks { Files, mount_and_check, read_all }
 import ./photos { Damage, spoil, survey }
-import ./worn { Fault, WornDevice }
+import ./worn { Fault, Misread, WornDevice }
 
 with Device = SimulatedDevice.new(700, block_size: 256)
 
@@ -427,6 +427,58 @@ test "roots that can't be read for a while cost no more than damaged ones, and u
     }
 
     with Device = copy device.disk { expect possible.has(mount_and_check()) }
+  }
+}
+
+// Lets this many copies of the root be written, and fails every write from the next one on.
+type HalfCommit { roots_left: Int }
+
+HalfCommit is Device {
+  fn write(edit self, block: Size, bytes: [u8]) -> Device.write {
+    @roots_left -= Int(block < root.copies)
+    if @roots_left < 0 { :failed } else { Device.write(block, bytes) }
+  }
+
+  forward geometry, read, sync
+}
+
+test "a root that reads wrong once costs no commit, even if it then refuses writes" (seed: u32) {
+  set_time_limit(120s)
+  var rng = random.new(seed), disk = SimulatedDevice.new(700, block_size: 256)
+  var possible = [Files()].list()
+  _ = with Device = edit disk { FileSystem.format(with_copies(each(1, 2))) }
+  for _ in 0..20 {
+    // Most rounds end with a commit that only one copy has.
+    var cut = HalfCommit { roots_left: 1 + 2 * rng.below(3) }
+    with Device = edit disk {
+      var files = FileSystem.mount(1)
+      possible = [read_all(edit files)]
+      with Device = edit cut {
+        make_changes(edit files, edit rng, 30, edit possible) catch :device_failed {}
+      }
+    }
+
+    disk.cut_power(rng.below(1000))
+    (bad, refuses) = (rng.below(2), rng.chance(0.5))
+    var device = WornDevice { disk }, misread = Misread { block: bad, at: rng.below(256) }
+    if refuses { device.flaws[bad] = :refuses_writes }
+    var files = with Device = edit device, Device = edit misread { FileSystem.mount(1) }
+    shown = with Device = edit device { read_all(edit files) }
+    expect possible.has(shown)
+
+    // The copy may take writes again, and the device may die during any change.
+    if rng.chance(0.5) { device.flaws.clear() }
+    device.disk.fail_after(rng.below(1 << rng.below(8)))
+    var later = [shown].list()
+    with Device = edit device {
+      make_changes(edit files, edit rng, 30, edit later) catch :device_failed {}
+    }
+
+    // If the mount couldn't write over that copy, its commit may come back until a change is made.
+    if refuses and device.written.all(block => block == bad) { later.append(possible) }
+    disk = device.disk
+    disk.cut_power(rng.below(1000))
+    expect later.has(with Device = copy disk { mount_and_check() })
   }
 }
 
