@@ -22,6 +22,7 @@
 15. Once erasing has succeeded, each block that held the file's bytes has only zeros until it's used again, and the file doesn't come back.
 16. Erasing a file changes no other file.
 17. A free block that's bad never costs me files that I committed earlier.
+18. While the other is intact, a copy of the root that reads wrong once never costs me what I committed.
 
 ## Other rules that a user would notice
 - Files have flat names, and are written and read whole.
@@ -38,7 +39,7 @@
 - Files can't take the reserve. With the default options and blocks of 4 KiB it's about 0.8% of a large device, plus as much as the catalog takes. With two copies it's twice that, and 31 blocks more. It's a larger share with smaller blocks or regions, and a device that can't hold it isn't formatted.
 - No run is known to use up the reserve. If one did, the call would fail with `:full` as one that failed partway, and the device would keep its last commit.
 - If a change or a commit fails partway, every call that needs the device fails with `:stopped` until the next mount. That change may or may not be there afterward.
-- A mount writes only if a commit was cut off between the root's two copies, or if one copy can't be read. It then writes the copy that it opens over the other. That comes before it reads the shared log, so a mount that goes on to fail may have written.
+- A mount writes only if a commit was cut off between the root's two copies, or if one copy is bad. It then writes the copy that it opens over the other. Unless that one had wrong bytes, this comes before it reads the shared log, so a mount that goes on to fail may have written.
 - A commit fails if either copy of a log's new block can't be written. The owner would rather be told than have one copy without knowing it. But if both are written, it reads the second back only when the first is bad.
 - A damaged file can still be deleted or erased.
 - An erase that fails before it has found the file, as when its shelf's log can't be read, changes nothing and doesn't stop the file system.
@@ -52,7 +53,7 @@
 - Each block of a log says where the one before it is. So a scrub checks and repairs a lost log only from its newest block back to the one that's lost.
 - A scrub names just the files that `read` would fail on. It doesn't mind wrong bytes in the padding after a file's end, and doesn't check a file that was deleted or replaced since the last commit.
 - On the simulated device, a write cures an unreadable block for good, even if a power cut then loses that write.
-- If the copy that can't be read is the only one with a commit that was cut off, the mount drops that commit for good.
+- If the copy that can't be read, or that reads wrong, is the only one with a commit that was cut off, the mount drops that commit for good. But while a copy that read wrong refuses to be written over, a later mount may still find that commit, whole, and an audit may fail with `:damaged` on seeing it.
 - A power cut while formatting can leave a device that mounts as `:damaged`, and has to be formatted again.
 - Checksums catch accidents, not forgery. A forged device can give wrong answers, can make an erase zero blocks that aren't the file's, and can make a call ask for as much memory as the device has room.
 - A mount says `:not_formatted` only if it can read both of the first two blocks, and neither starts with at least six of the format's eight marker bytes. Damage that wipes out both markers can't be told from that.

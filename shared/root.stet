@@ -70,9 +70,18 @@ pub fn Root.save(self, spare: Spare, new_blocks: [Link] = []) {
   blocks.sync()
 }
 
+// The bytes of an intact copy, which are to be written over the other one.
+pub data Repair { block: Spare, intact: List<u8> }
+
+pub fn Repair.make(self) {
+  blocks.write(@block, @intact)
+  blocks.sync()
+}
+
 // Returns the newest root that's intact. If the other copy is older or can't be read, this replaces
-// it.
-pub fn Root.load() -> (Root, Spare) {
+// it. One with wrong bytes doesn't have to be replaced for a mount to succeed, so its repair is
+// left to the caller.
+pub fn Root.load() -> (Root, Spare, Repair?) {
   // One intact copy is enough, whatever became of the other.
   claim if succeeds { has_read(result.0) }
   claim if fails {
@@ -96,6 +105,19 @@ pub fn Root.load() -> (Root, Spare) {
     after Device.write(_, _) returned _ { Device.sync returned :done }
   }
 
+  // So may one that read with wrong bytes, if they don't last.
+  claim if succeeds {
+    every Device.read(bad, found) returned answer {
+      answer is not :done
+        or decode(found) is not none
+        or (result.2 is some(repair) and repair.block == bad)
+    }
+  }
+
+  claim if succeeds and result.2 is some(repair) {
+    decode(repair.intact) == result.0 and Device.write never called
+  }
+
   // All that it writes is one copy, with the bytes of an intact one from the other block.
   claim Device.write.calls.size <= 1
   claim before Device.write(target, bytes) {
@@ -116,18 +138,18 @@ pub fn Root.load() -> (Root, Spare) {
     fail Problem.not_formatted
   }
 
-  (root, spare, may_differ) = newest_of(first, second)
+  (root, spare, other) = newest_of(first, second)
   if root.layout.blocks > geometry.blocks { fail Problem.damaged }
+
+  if other == :same { return (root, spare, none) }
 
   // An older root in the spare could come back after damage, and take away files that were seen
   // here. A newer one could come back once it's readable, after its blocks had been used again.
-  if may_differ {
-    intact = (if spare == 0 { second } else { first }) else panic("the root came from this copy")
-    blocks.write(spare, intact)
-    blocks.sync()
-  }
-
-  (root, spare)
+  intact = (if spare == 0 { second } else { first }) else panic("the root came from this copy")
+  repair = Repair { block: spare, intact }
+  if other == :wrong { return (root, spare, repair) }
+  repair.make()
+  (root, spare, none)
 }
 
 // Reads a mounted file system's root again, as the next mount would find it.
@@ -163,15 +185,17 @@ fn read_copies(block_size: Size) -> (List<u8>?, List<u8>?) {
   (blocks.read_if_possible(0, block_size), blocks.read_if_possible(1, block_size))
 }
 
-// Returns the newest copy that's intact, which the other one is, and whether that may hold a
-// different commit.
-fn newest_of(first: List<u8>?, second: List<u8>?) -> (Root, Spare, Bool) {
-  is_one_unread = first is none or second is none
+type OtherCopy = same | older | unreadable | wrong
+
+// Returns the newest copy that's intact, which the other one is, and how that was found.
+fn newest_of(first: List<u8>?, second: List<u8>?) -> (Root, Spare, OtherCopy) {
+  bad: OtherCopy = if first is none or second is none { :unreadable } else { :wrong }
   match (root_in(first), root_in(second)) {
-    (some(a), some(b)) => if a.end >= b.end { (a, 1, a.end > b.end) } else { (b, 0, true) }
-    (some(a), none) => (a, 1, is_one_unread)
-    (none, some(b)) => (b, 0, is_one_unread)
-    (none, none) => fail if is_one_unread { Problem.device_failed } else { Problem.damaged }
+    (some(a), some(b)) if a.end == b.end => (a, 1, :same)
+    (some(a), some(b)) => if a.end > b.end { (a, 1, :older) } else { (b, 0, :older) }
+    (some(a), none) => (a, 1, bad)
+    (none, some(b)) => (b, 0, bad)
+    (none, none) => fail if bad == :unreadable { Problem.device_failed } else { Problem.damaged }
   }
 }
 

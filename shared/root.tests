@@ -21,7 +21,8 @@ test "a root survives damage to either copy, but not to both" {
   root_at(500).save(0)
   damaged = each(0, 1)
   Device.corrupt(damaged, each(0, 30, 62, 255))
-  expect Root.load() == (root_at(500), damaged)
+  repair = Repair { block: damaged, intact: root_at(500).encode() }
+  expect Root.load() == (root_at(500), damaged, repair)
 
   Device.corrupt(1 - damaged, 100)
   expect Root.load() fails :damaged
@@ -35,7 +36,7 @@ test "power cuts during one save after another never bring back an older root" {
     root_at(10).save(0)
     var end: Size = 10
     for round in 0..4 {
-      (_, spare) = Root.load()
+      spare = Root.load().1
       Device.fail_after((seed / 5.pow(round)) % 5 + 1)
       is_saved = {
         root_at(end + 150).save(spare)
@@ -46,7 +47,7 @@ test "power cuts during one save after another never bring back an older root" {
 
       Device.cut_power(seed + round)
 
-      (root, _) = Root.load()
+      root = Root.load().0
       expect root == root_at(end + 150) or (not is_saved and root == root_at(end))
       end = root.end
     }

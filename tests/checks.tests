@@ -19,10 +19,10 @@ Watcher is Device {
   forward geometry, write, sync
 }
 
-// Refuses every write, so that a scrub leaves the device as it is.
-type ReadOnly {}
+// Refuses every write, so that a mount or a scrub leaves the device as it is.
+pub data ReadOnly {}
 
-ReadOnly is Device {
+pub ReadOnly is Device {
   fn write(self, _block: Size, _bytes: [u8]) -> Device.write { :failed }
 
   forward geometry, read, sync

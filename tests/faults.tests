@@ -3,7 +3,7 @@ import ../device { Device }
 import ../shared/root
 import ../simulated { SimulatedDevice }
 import ../spacelog { FileSystem, Findings, Options }
-import ./checks { Files, mount_and_check, read_all }
+import ./checks { Files, ReadOnly, mount_and_check, read_all }
 import ./photos { Damage, spoil, survey }
 import ./worn { Fault, Misread, WornDevice }
 
@@ -133,16 +133,19 @@ test "a power cut while formatting never leaves the old roots over the new logs"
   expect found.is_empty() or found == old_files
 }
 
-test "a power cut during a commit spares the only root that isn't damaged" {
+test "a power cut during a mount or a commit spares the only root that isn't damaged" {
   var files = FileSystem.format(options)
   files.write("kept", "photo")
   files.commit()
   Device.corrupt(each(0, 1), 30)
 
-  files = FileSystem.mount()
-  files.write("new", "photo")
-  Device.fail_after(each(0..6))
-  files.commit() catch :device_failed {}
+  Device.fail_after(each(0..12))
+  {
+    files = FileSystem.mount()
+    files.write("new", "photo")
+    files.commit()
+  } catch :device_failed {}
+
   Device.cut_power(each(0..30))
   expect mount_and_check().has("kept")
 }
@@ -166,7 +169,8 @@ test "damage to any block is reported, or else changes nothing" {
       reported += 1
     }
 
-    Device.corrupt(block, 0)
+    // The mount has put a root right, and corrupting any other block again restores it.
+    if block >= root.copies { Device.corrupt(block, 0) }
   }
 
   // A root has a second copy, as a log may, and an empty file's block holds nothing.
@@ -319,7 +323,7 @@ test "an audit passes just when a restart would find every log intact" (seed: u3
     }
 
     expect Device.traffic.blocks_written == before.blocks_written
-    expect passes == has_intact_logs()
+    expect passes == with Device = ReadOnly {} { has_intact_logs() }
 
     // Corrupting a byte again restores it.
     for (block, at) in damage { Device.corrupt(block, at) }

@@ -89,6 +89,8 @@ test "a root that links to an impossible block is just one bad copy"
   expect files.audit() succeeds
   expect FileSystem.mount().names() == ["kept"]
 
+  // That mount put the copy right.
+  blocks.write(bad, bytes)
   Device.unreadable[1 - bad] = :until_written
   expect files.audit() fails :device_failed
   expect FileSystem.mount() fails :device_failed
@@ -160,7 +162,7 @@ fn Forger.put(edit self, truth: Record, edit out: List<u8>) {
 }
 
 fn Forger.forge(edit self) {
-  (truth, _) = Root.load()
+  truth = Root.load().0
   (log, records) = SharedLog.open(truth)
   payload = truth.layout.payload()
   var reader = Reader.new(records), bytes = List<u8>()

@@ -29,6 +29,7 @@ fn device_with_half_of_b(newer: Size) -> WornDevice {
   // A commit starts with the copy that the mount found damaged.
   device.disk.corrupt(newer, 30)
   var files = with Device = edit device { FileSystem.mount() }
+  expect device.written.take() == [newer]
   with Device = edit device.disk { files.write("b", "b") }
   device.disk.fail_after(3)
   with Device = edit device { expect files.commit() fails :device_failed }

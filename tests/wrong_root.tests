@@ -35,8 +35,9 @@ test "a mount puts right a copy that has wrong bytes, so that the other can go b
   first = each(0, 1)
   for block in [first, 1 - first] {
     Device.disk.corrupt(block, 100)
+    Device.written.clear()
     var files = FileSystem.mount(1)
-    expect read_all(edit files) == a_and_b()
+    expect read_all(edit files) == a_and_b() and Device.written == [block]
     Device.disk.cut_power(block)
   }
 }
@@ -55,4 +56,47 @@ test "if that copy refuses writes, the files can be read but not changed" {
   expect read_all(edit files) == a_and_b()
   expect commit_x(edit files) fails :device_failed
   expect mount_and_check() == a_and_b()
+}
+
+type Change = write | delete | erase
+
+fn commit_change(edit files: FileSystem, change: Change) {
+  match change {
+    :write => files.write("a", "another")
+    :delete => files.delete("a")
+    :erase => files.erase("a")
+  }
+
+  files.commit()
+}
+
+test "no change writes anything until that copy has been put right" {
+  _ = store_a_and_b()
+  (bad, change) = (each(0, 1), each(Change.all))
+  Device.disk.corrupt(bad, 100)
+  Device.flaws[bad] = :refuses_writes
+  Device.written.clear()
+  var files = FileSystem.mount(1)
+  expect commit_change(edit files, change) fails :device_failed
+  expect Device.written.is_empty()
+
+  // A write is refused before it starts, so it doesn't stop the file system.
+  if change != :write { files = FileSystem.mount(1) }
+  expect read_all(edit files) == a_and_b()
+
+  Device.flaws.clear()
+  commit_change(edit files, change)
+  expect Device.written[0] == bad
+  expect mount_and_check().get("a") == if change == :write { "another".bytes } else { none }
+}
+
+test "a mount succeeds if the sync of its repair fails, and a change makes the repair again" {
+  _ = store_a_and_b()
+  Device.disk.corrupt(1, 100)
+  Device.sync.answer_next(:done)
+  Device.sync.answer_next(:failed)
+  var files = FileSystem.mount(1)
+  Device.written.clear()
+  commit_x(edit files)
+  expect Device.written[0] == 1
 }

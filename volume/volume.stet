@@ -2,11 +2,12 @@
 
 import ../catalog/catalog { Catalog }
 import ../catalog/shelf { Shelf }
+import ../device { Device }
 import ../disk/blocks { Link }
 import ../disk/extent { Extent }
 import ../disk/layout { Layout }
 import ../problem { Problem }
-import ../shared/root { Root, Spare }
+import ../shared/root { Repair, Root, Spare }
 import ../shared/shared_log { SharedLog }
 import ../space/space { MaxLoaded, Space }
 import ./replay { replay }
@@ -21,6 +22,10 @@ pub type Volume {
   schedule: Schedule,
   reserve: Reserve,
   spare: Spare = 0,
+  // For a copy of the root that read with wrong bytes, until it's written over. That copy may
+  // really hold a later commit, whose blocks are free here, so no free block may be written before
+  // then.
+  pub readonly owed_repair: Repair? = none,
   // The blocks of logs that have been written since the last commit.
   new_blocks: List<Link> = [],
   // Where the shared log ended at the last commit.
@@ -54,12 +59,12 @@ pub fn Volume.format(layout: Layout, max_loaded: MaxLoaded) -> Volume {
 
 // This reads the roots and the shared log, and nothing else.
 pub fn Volume.mount(max_loaded: MaxLoaded) -> Volume {
-  (saved, spare) = Root.load()
+  (saved, spare, owed_repair) = Root.load()
   layout = saved.layout
   if layout.shared_log_blocks < layout.least_shared_log_blocks() { fail Problem.damaged }
   (shared, records) = SharedLog.open(saved)
   state = replay(layout, saved.start, records)
-  Volume {
+  var volume = Volume {
     layout,
     shared,
     space: Space.new(layout, max_loaded, take state.regions),
@@ -67,12 +72,32 @@ pub fn Volume.mount(max_loaded: MaxLoaded) -> Volume {
     schedule: Schedule.new(layout, take state.since, saved.end),
     reserve: Reserve.new(layout),
     spare,
+    owed_repair,
     committed: saved.end,
   }
+
+  // If the device refuses this, the files can still be read, and a change tries it again.
+  volume.repair_root() catch _ {}
+  volume
+}
+
+// Makes the repair that's owed, if there is one. Nothing changes if it fails.
+pub fn Volume.repair_root(edit self) {
+  claim if succeeds and old @owed_repair is some(repair) {
+    Device.write(block: repair.block, bytes: repair.intact) returned :done
+      and after Device.write(_, _) returned _ { Device.sync returned :done }
+  }
+
+  claim @owed_repair == if succeeds { none } else { old @owed_repair }
+
+  repair = @owed_repair else return
+  repair.make()
+  @owed_repair = none
 }
 
 pub fn Volume.commit(edit self) {
   claim before Space.release_held(_) { Root.save returned _ }
+  claim before Device.write(block, _) { block < root.copies or Volume.repair_root returned _ }
 
   // Unless there was nothing new, it saved a root that reaches the shared log's end.
   claim if succeeds { @committed == @shared.end() }
@@ -81,6 +106,7 @@ pub fn Volume.commit(edit self) {
   }
 
   if @shared.end() == @committed { return }
+  @repair_root()
 
   // This may read a block that it has just written. If that one is wrong, the device has failed,
   // and nothing that was committed is damaged.
