@@ -23,6 +23,7 @@
 16. Erasing a file changes no other file.
 17. A free block that's bad never costs me files that I committed earlier.
 18. While the other is intact, a copy of the root that reads wrong once never costs me what I committed.
+19. On a newly formatted device, files that carry their own checksums are as well protected as any others.
 
 ## Other rules that a user would notice
 - Files have flat names, and are written and read whole.
@@ -45,7 +46,7 @@
 - An erase that fails before it has found the file, as when its shelf's log can't be read, changes nothing and doesn't stop the file system.
 - An erase gives up at the first write that fails, and doesn't go on to the file's other blocks.
 - An erase zeros whole blocks, even an empty file's, and doesn't read them back.
-- A device with one copy of its logs is written just as it was before there could be two. Versions from before then refuse a device with two as `:damaged`.
+- A device keeps the format that it was given, so the version that formatted it can still mount it after this one has changed it. No option formats a device for an earlier version.
 - Only a scrub reads a copy of a log's block that it doesn't need, or repairs one.
 - `shared_log_blocks` and a region's `log_blocks` count each block of a log once, however many copies it has.
 - To a scrub, a copy of the root is intact only if it holds the last commit. An older one is a bad copy.

@@ -92,7 +92,7 @@ pub fn FileSystem.write(edit self, name: Str, bytes: [u8]) fails Problem uses De
 
   // The catalog's part of memory is on its way to the cache while the bytes are scanned.
   search = @volume.catalog.search(name, :absent)
-  file = contents.scan(bytes)
+  file = contents.scan(@volume.layout, bytes)
   replaced = @volume.catalog.find(search)
 
   @is_stopped = true
@@ -267,7 +267,7 @@ pub fn FileSystem.scrub(edit self) -> Findings fails Problem uses Device {
   }
 }
 
-fn FileSystem.of(take volume: Volume) -> FileSystem {
+internal fn FileSystem.of(take volume: Volume) -> FileSystem {
   FileSystem { writer: Writer.new(volume.layout), volume }
 }
 

@@ -10,6 +10,10 @@ pub type RegionBlocks = Int where 64 <= it <= 1 << 30
 pub type SharedLogBlocks = Int where 1 <= it <= 1 << 30
 pub type LogCopies = Int where 1 <= it <= 2
 
+// A CRC is the same for any bytes of one size that end with their own, so it can't tell such files
+// apart. It's only kept for the devices that were formatted with it.
+pub type FileChecksum = crc32c | xxh64
+
 // Damage comes in runs, so the numbers of a block's two copies differ by at least this much.
 pub const least_copy_distance = 16
 
@@ -23,6 +27,7 @@ pub data Layout {
   shared_log_blocks: SharedLogBlocks,
   // How many copies each block of a log has.
   log_copies: LogCopies = 1,
+  file_checksum: FileChecksum = :xxh64,
 }
 
 // How many bytes of a log fit in one block.

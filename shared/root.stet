@@ -9,7 +9,7 @@ import ../disk/blocks {
   Link, Place, has_failed_read, has_failed_write_or_sync, has_read_intact_copy,
 }
 import ../disk/layout {
-  BlockSize, DeviceBlocks, Layout, LogCopies, RegionBlocks, SharedLogBlocks, header_size,
+  BlockSize, DeviceBlocks, Layout, RegionBlocks, SharedLogBlocks, header_size,
 }
 import ../problem { Problem }
 
@@ -18,9 +18,10 @@ pub const place = Place { first: 0, second: 1 }
 
 const magic = "spacelg1"
 
-// How many extra copies the logs have is kept in the top byte of the count of blocks. So a version
-// that knows of only one copy finds its marker but an impossible count, and calls that damage.
-const extra_copies_shift = 56
+// What the format has gained is kept as flags in the top byte of the count of blocks. So a version
+// that doesn't know a flag finds its marker but an impossible number, and calls that damage.
+const two_copies_flag: u64 = 1 << 56
+const xxh64_flag: u64 = 1 << 57
 
 // The shared log runs from position `start` to `end`. `last` is its newest full block, and `tail`
 // is what comes after that.
@@ -223,8 +224,10 @@ pub fn erase(layout: Layout) {
 fn Root.encode(self) -> List<u8> {
   require @tail.size == @end % @layout.payload()
 
-  var bytes = copy magic.bytes
-  bytes.put_le64(u64(@layout.blocks + ((@layout.log_copies - 1) << extra_copies_shift)))
+  var bytes = copy magic.bytes, count = u64(@layout.blocks)
+  if @layout.log_copies == 2 { count |= two_copies_flag }
+  if @layout.file_checksum == :xxh64 { count |= xxh64_flag }
+  bytes.put_le64(count)
   bytes.put_le32(u32(@layout.region_blocks))
   bytes.put_le32(u32(@layout.shared_log_blocks))
   bytes.put_le64(u64(@start))
@@ -248,12 +251,14 @@ pub fn decode(block: [u8]) -> Root? {
     return none
   }
 
+  count = block.load_le64(8)
   layout = Layout {
     block_size,
-    blocks: try DeviceBlocks.of(block.load_le64(8) % (1 << extra_copies_shift)),
+    blocks: try DeviceBlocks.of(count & ~(two_copies_flag | xxh64_flag)),
     region_blocks: try RegionBlocks.of(block.load_le32(16)),
     shared_log_blocks: try SharedLogBlocks.of(block.load_le32(20)),
-    log_copies: try LogCopies.of(1 + (block.load_le64(8) >> extra_copies_shift)),
+    log_copies: if (count & two_copies_flag) != 0 { 2 } else { 1 },
+    file_checksum: if (count & xxh64_flag) != 0 { :xxh64 } else { :crc32c },
   }
 
   start = try Size.of(block.load_le64(24))

@@ -1,5 +1,6 @@
 import ../disk/blocks { Place }
 import ../disk/fixtures { small, small_disk }
+import ../disk/layout { FileChecksum }
 import ../simulated { SimulatedDevice }
 
 with Device = small_disk()
@@ -102,16 +103,19 @@ test "a root that was loaded is durable, even if its save failed before the sync
   expect Root.load().0 == root_at(500)
 }
 
-test "a root keeps the number of copies, where an older version finds an impossible size" {
+test "a root keeps its copies and its checksum, where an older version finds an impossible size" {
   last = Link { place: Place { first: 9, second: 25 }, checksum: 77 }
-  saved = Root { ..root_at(100), layout: Layout { ..small, log_copies: 2 }, last }
+  layout = Layout { ..small, log_copies: each(1, 2), file_checksum: each(FileChecksum.all) }
+  saved = Root { ..root_at(100), layout, last }
   saved.save(0)
   expect Root.load().0 == saved
 
-  // Those versions say :damaged of a root that has their marker, and more than 2^40 blocks.
+  // The first version says :damaged of a root that has its marker and anything in this byte, and
+  // the one that added a second copy does if the byte is more than 1.
   var bytes = List.filled(small.block_size, u8(0))
   blocks.read(each(0, 1), edit bytes)
-  expect bytes.starts_with("spacelg1") and bytes.load_le64(8) > 1 << 40
+  expect bytes.starts_with("spacelg1")
+  expect bytes[15] == layout.log_copies - 1 + if layout.file_checksum == :xxh64 { 2 } else { 0 }
 }
 
 test "a root for more blocks than the device has is damaged" {

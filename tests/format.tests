@@ -1,12 +1,16 @@
-// Pins what's written to the device. The fingerprints were taken from the first, untuned version of
-// the package, so while they match, it can mount what this one writes. A change that rightly alters
-// the writes may replace them, as long as the devices in older/ still mount.
+// Pins what's written to the device. The fingerprints with CRC-32C were taken from the versions
+// that formatted devices so, and while they match, those can still mount one that this version has
+// changed. A change that rightly alters the writes may replace them, as long as the devices in
+// older/ still mount.
 
 import random { Rng }
 import xxh { Xxh64 }
 import ../device { Device }
+import ../disk/layout { FileChecksum, Layout }
+import ../options { layout_for }
 import ../simulated { SimulatedDevice }
 import ../spacelog { FileSystem, Options }
+import ../volume/volume { Volume }
 
 // Passes every call on, and hashes the writes and syncs in order. It leaves out the sync after a
 // root's second copy, which the first version didn't make.
@@ -40,10 +44,19 @@ fn name_of(number: Int) -> Text {
 }
 
 // Makes random changes, and returns a hash of every answer.
-fn answers(options: Options, max_loaded: Int, names: Int, size_bits: Int) -> u64 {
+fn answers(
+  options: Options,
+  max_loaded: Int,
+  names: Int,
+  size_bits: Int,
+  file_checksum: FileChecksum = :crc32c,
+) -> u64 {
   require max_loaded >= 1
 
-  var files = FileSystem.format(options, max_loaded), rng = random.new(names), hash = Xxh64.new()
+  layout = Layout { ..layout_for(options, Device.geometry()), file_checksum }
+  var files = FileSystem.of(Volume.format(layout, max_loaded))
+  var rng = random.new(names)
+  var hash = Xxh64.new()
   for step in 0..12_000 {
     name = name_of(rng.below(names))
     is_emptying = step / 3000 == 2
@@ -80,10 +93,11 @@ fn fingerprint(
   max_loaded: Int,
   names: Int,
   size_bits: Int,
+  file_checksum: FileChecksum = :crc32c,
 ) -> Text {
   var recorder = Recorder { hash: Xxh64.new() }
   answered = with Device = take disk, Device = edit recorder {
-    answers(options, max_loaded, names, size_bits)
+    answers(options, max_loaded, names, size_bits, file_checksum)
   }
 
   recorder.fingerprint(answered)
@@ -108,6 +122,12 @@ test "the writes and the answers are the first version's, on a device that keeps
   disk = SimulatedDevice.new(5000, block_size: 300)
   expect fingerprint(disk, Options { region_blocks: 2000 }, 1, 1500, 13)
     == "548d7feb20ba3208 1f80a97ab8185cc8"
+}
+
+// These writes are from the version that added the hash.
+test "with files checked by a hash, the answers are still the first version's" {
+  expect fingerprint(SimulatedDevice.new(300_000), Options {}, 8, 5000, 16, :xxh64)
+    == "53f32f8f427768f6 7e0d3208ab42d45e"
 }
 
 // Passes every call on, but one copy of each block of a log goes bad as soon as both are written.

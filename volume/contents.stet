@@ -1,6 +1,7 @@
 // A file's bytes on the device.
 
 import crc
+import xxh
 import ../catalog/entry { Details }
 import ../device { Device }
 import ../disk/blocks { has_failed_write_or_sync }
@@ -16,12 +17,19 @@ pub fn blocks_for(layout: Layout, size: Size) -> Size { max(1, size.ceil_div(lay
 // A file's bytes, and what one pass over them found. `blank` is how many zeros they start with.
 pub data Scanned { bytes: [u8], blank: Size, checksum: u32 }
 
-pub fn scan(bytes: [u8]) -> Scanned {
-  claim result.bytes == bytes and result.checksum == crc.crc32c_of(0, bytes)
-  claim zeros.are_zeros(bytes, 0, result.blank)
+pub fn scan(layout: Layout, bytes: [u8]) -> Scanned {
+  from bytes
+  claim result.bytes == bytes and zeros.are_zeros(bytes, 0, result.blank)
+  claim if layout.file_checksum == :crc32c { result.checksum == crc.crc32c_of(0, bytes) }
 
+  // Neither checksum has to go through the zeros. The hash takes their count as its seed.
   blank = zeros.leading(bytes)
-  Scanned { bytes, blank, checksum: checksum.after_zeros(bytes, blank) }
+  sum = match layout.file_checksum {
+    :crc32c => checksum.after_zeros(bytes, blank)
+    :xxh64 => u32.wrap(xxh.xxh64(bytes[blank..], seed: u64(blank)))
+  }
+
+  Scanned { bytes, blank, checksum: sum }
 }
 
 // Pads each file's last block with zeros.
@@ -71,7 +79,7 @@ pub fn read(layout: Layout, details: Details) -> List<u8> {
   }
 
   bytes.truncate(details.size)
-  if scan(bytes).checksum != details.checksum { fail Problem.damaged }
+  if scan(layout, bytes).checksum != details.checksum { fail Problem.damaged }
   bytes
 }
 

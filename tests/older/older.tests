@@ -1,6 +1,6 @@
 // Mounts devices that older versions wrote. saved/first/ is from the first, untuned version.
 // saved/second/ is from the one that added a second copy of the logs. Its other devices were the
-// same as the first's.
+// same as the first's. saved/third/ is from the one that checks files by a hash.
 
 import random
 import ../../device { Device }
@@ -65,4 +65,4 @@ test "an older version's files can be erased" {
   }
 }
 
-expect saved_devices().size >= 4
+expect saved_devices().size >= 5
