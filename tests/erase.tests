@@ -3,6 +3,7 @@ import ../simulated { SimulatedDevice }
 import ../spacelog { FileSystem, Findings, Options }
 import ./checks { are_blank, mount_and_check, read_all, read_block }
 import ./photos { blank_disk, picture, store_a_and_b, survey }
+import ./worn { WornDevice }
 
 with Device = blank_disk()
 
@@ -72,7 +73,8 @@ test "a file that's damaged and can't be read is erased without reading it" {
   expect files.scrub() == Findings {}
 }
 
-test "a file in many pieces is erased from among the others, and its room can be used again" {
+// Fills the device with files of one block, and deletes every second one.
+fn store_with_holes() -> FileSystem {
   var files = store_a_and_b(), count = 0
   loop {
     files.write("{count}", picture("{count}", 512)) catch :full { break }
@@ -81,6 +83,11 @@ test "a file in many pieces is erased from among the others, and its room can be
 
   for number in 0..count by 2 { files.delete("{number}") }
   files.commit()
+  files
+}
+
+test "a file in many pieces is erased from among the others, and its room can be used again" {
+  var files = store_with_holes()
   (others, big) = (read_all(edit files), picture("big", 1200 * 512))
   files.write("big", big)
   files.commit()
@@ -93,6 +100,32 @@ test "a file in many pieces is erased from among the others, and its room can be
   expect files.audit() succeeds
   files.write("big", big)
   expect files.read("big") == big
+}
+
+test "a block that refuses its zeros fails an erase, which still zeros the file's other blocks"
+    with Device = WornDevice { disk: blank_disk() } {
+  var files = store_a_and_b(), blocks = blocks_holding(picture("a", 1300))
+  bad = blocks.remove(each(0..3))
+  Device.flaws[bad] = :refuses_writes
+  expect files.erase("a") fails :device_failed
+  expect files.read("b") fails :stopped
+  Device.disk.cut_power(each(0..4))
+  expect blocks.size == 2 and are_blank(blocks)
+  expect mount_and_check() == Map.of_pairs([("b", picture("b", 100))])
+}
+
+test "so do two such blocks of a file in many pieces"
+    with Device = WornDevice { disk: blank_disk() } {
+  var files = store_with_holes()
+  others = read_all(edit files)
+  files.write("big", picture("big", 1200 * 512))
+  files.commit()
+  var blocks = copy survey().blocks_of["big"]
+  for bad in [blocks.remove(1199), blocks.remove(3)] { Device.flaws[bad] = :refuses_writes }
+  expect files.erase("big") fails :device_failed
+  Device.disk.cut_power(0)
+  expect blocks.size == 1198 and are_blank(blocks)
+  expect mount_and_check() == others
 }
 
 test "an empty file can be erased" {
