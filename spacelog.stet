@@ -148,6 +148,7 @@ pub fn FileSystem.erase(edit self, name: Str) fails Problem uses Device {
 
   // Nothing is written after the zeros.
   claim before Volume.commit(_) { contents.erase never called }
+  claim after Volume.commit(_) returned _ { contents.erase called }
   claim if succeeds { contents.erase returned _ and not @is_stopped }
 
   claim if Catalog.find returned none { fails Problem.not_found and Device.write never called }

@@ -95,7 +95,17 @@ pub fn erase(layout: Layout, extents: [Extent]) {
     }
   }
 
-  // No block is left out, and a sync comes after them all.
+  // Even if it fails, no block is left out unless that very block refused, and a sync is tried
+  // last.
+  claim every extent in extents {
+    every block in extent.start..extent.end() {
+      has_written(layout, block) or has_refused(layout, block)
+    }
+  }
+
+  claim after Device.write(_, _) returned _ { Device.sync called }
+
+  // If it succeeds, no block is left out, and a sync comes after them all.
   claim if succeeds {
     every extent in extents {
       every block in extent.start..extent.end() { has_written(layout, block) }
@@ -123,5 +133,11 @@ pub fn erase(layout: Layout, extents: [Extent]) {
 spec fn has_written(layout: Layout, block: Int) -> Bool {
   any Device.write(first, bytes) returned :done {
     first <= block and (block - first + 1) * layout.block_size <= bytes.size
+  }
+}
+
+spec fn has_refused(layout: Layout, block: Int) -> Bool {
+  any Device.write(first, bytes) returned answer {
+    answer is not :done and first == block and bytes.size == layout.block_size
   }
 }
