@@ -1,8 +1,7 @@
 # Notes
 
-## Open questions
+## Open question
 - Should replacing a file read the new version back? Files are never read back, so a new version that lands on a bad free block is damaged, and the old one is gone. Rule 17 is taken not to cover a version that I replaced myself. Reading it back would double a replacement's traffic.
-- Should an erase that's cut off be finished by the next mount? For now it isn't. Zeroing a file that's still committed would let a power cut leave half of it, against rule 4, so an erase commits the deletion first. If it fails after that, the file is gone but some or all of its bytes may remain, and erasing it again says `:not_found`. Finishing it would take a new kind of record, and so a change of format.
 
 ## Rules that must always hold
 1. Replaying the logs gives exactly the blocks that no file or bookkeeping uses.
@@ -24,6 +23,7 @@
 17. A free block that's bad never costs me files that I committed earlier.
 18. While the other is intact, a copy of the root that reads wrong once never costs me what I committed.
 19. On a newly formatted device, files that carry their own checksums are as well protected as any others.
+20. An erase whose only trouble is blocks that refuse its zeros leaves zeros in all the file's other blocks.
 
 ## Other rules that a user would notice
 - Files have flat names, and are written and read whole.
@@ -44,7 +44,8 @@
 - A commit fails if either copy of a log's new block can't be written. The owner would rather be told than have one copy without knowing it. But if both are written, it reads the second back only when the first is bad.
 - A damaged file can still be deleted or erased.
 - An erase that fails before it has found the file, as when its shelf's log can't be read, changes nothing and doesn't stop the file system.
-- An erase gives up at the first write that fails, and doesn't go on to the file's other blocks.
+- A mount doesn't finish an erase that was cut off.
+- If a write of zeros fails, an erase tries each of its blocks alone. It fails even if they all take their zeros then.
 - An erase zeros whole blocks, even an empty file's, and doesn't read them back.
 - A device keeps the format that it was given, so the version that formatted it can still mount it after this one has changed it. No option formats a device for an earlier version.
 - Only a scrub reads a copy of a log's block that it doesn't need, or repairs one.

@@ -1,3 +1,4 @@
+import random
 import ../device { Device }
 import ../simulated { SimulatedDevice }
 import ../spacelog { FileSystem, Findings, Options }
@@ -169,6 +170,24 @@ test "a file that takes several writes is zeroed to its ends and no further" {
     expect are_blank(blocks["large"]) and Device.traffic.blocks_written == written + count + 2
     expect files.read("before") == "a lamp".bytes and files.read("after") == "a sofa".bytes
   }
+}
+
+test "a file that takes several writes is zeroed around whichever blocks refuse" (seed: u32) {
+  var rng = random.new(seed), device = WornDevice { disk: SimulatedDevice.new(500, 1 << 16) }
+  var files = with Device = edit device { FileSystem.format() }
+  var blocks = with Device = edit device {
+    files.write("large", List.filled(40 << 16, u8(1)))
+    files.commit()
+    copy survey().blocks_of["large"]
+  }
+
+  for _ in 0..=rng.below(6) {
+    device.flaws[blocks.remove(rng.below(blocks.size))] = :refuses_writes
+  }
+
+  with Device = edit device { expect files.erase("large") fails :device_failed }
+  device.disk.cut_power(seed)
+  expect with Device = edit device { are_blank(blocks) }
 }
 
 test "erasing a file doesn't load its regions" {

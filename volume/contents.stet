@@ -86,7 +86,8 @@ pub fn read(layout: Layout, details: Details) -> List<u8> {
 // Erasing writes at most this many bytes at once, so a large file takes no more memory than that.
 const most_zeros_per_write = 1 << 20
 
-// Writes zeros over a file's extents, and makes them durable.
+// Writes zeros over a file's extents, and makes them durable. If any write fails, this does too,
+// but only once it has done that for every block that takes them.
 pub fn erase(layout: Layout, extents: [Extent]) {
   // It writes only zeros, and only inside the extents.
   claim before Device.write(first, bytes) {
@@ -118,16 +119,33 @@ pub fn erase(layout: Layout, extents: [Extent]) {
 
   claim fails == has_failed_write_or_sync()
 
+  var has_failed = false
   for extent in extents {
+    invariant has_failed == has_failed_write_or_sync()
+
     var at = extent.start
     while at < extent.end() {
+      invariant has_failed == has_failed_write_or_sync()
+
       count = min(extent.end() - at, most_zeros_per_write / layout.block_size)
-      blocks.write(at, List.filled(count * layout.block_size, u8(0)))
+      write_zeros(layout, at, count) catch _ {
+        // One bad block fails a whole write, and may keep it from the others.
+        has_failed = true
+        for block in at..at + count {
+          write_zeros(layout, block, 1) catch _ {}
+        }
+      }
+
       at += count
     }
   }
 
   blocks.sync()
+  if has_failed { fail Problem.device_failed }
+}
+
+fn write_zeros(layout: Layout, first: Size, count: Size) {
+  blocks.write(first, List.filled(count * layout.block_size, u8(0)))
 }
 
 spec fn has_written(layout: Layout, block: Int) -> Bool {
