@@ -3,7 +3,11 @@
 // The logs take turns, and a turn comes up whenever the shared log has grown by a fixed step. So
 // flushes are spread evenly over the changes, each one moves a whole round's worth of them, and
 // nothing in the shared log is needed for longer than one round.
+//
+// A large device has millions of logs, so nothing that a commit asks of this may go through them
+// all.
 
+import cost
 import ../disk/layout { Layout }
 
 pub type Schedule {
@@ -24,6 +28,8 @@ pub fn Schedule.new(layout: Layout, take since: List<Size>, end: Size) -> Schedu
 
 // Takes the next turn, if it's due now that the shared log ends at `end`, and returns its log.
 pub fn Schedule.next_due(edit self, end: Size) -> Size? {
+  claim cost.steps() <= 64
+
   due = end / @step
   if @turn >= due { return none }
 
@@ -33,7 +39,16 @@ pub fn Schedule.next_due(edit self, end: Size) -> Size? {
   turn % @since.size
 }
 
-pub fn Schedule.note_flush(edit self, log: Size, since: Size) { @since[log] = since }
+pub fn Schedule.note_flush(edit self, log: Size, since: Size) {
+  claim cost.steps() <= 64
+
+  @since[log] = since
+}
 
 // The first position of the shared log that some log still needs.
-pub fn Schedule.oldest_needed(self) -> Size { @since.min() else panic("a device has a region") }
+pub fn Schedule.oldest_needed(self) -> Size {
+  claim cost.steps() <= 64
+  claim @since.has(result) and every since in @since { result <= since }
+
+  @since.min() else panic("a device has a region")
+}
