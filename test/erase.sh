@@ -5,3 +5,4 @@ out=$(mktemp -d)
 trap 'rm -rf "$out"' EXIT
 stet build bench/erase.stet -o "$out/erase"
 "$out/erase" 150000
+"$out/erase" 3000000

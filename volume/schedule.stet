@@ -9,21 +9,22 @@
 
 import cost
 import ../disk/layout { Layout }
+import ./min_tree { MinTree }
 
 pub type Schedule {
   step: Size,
   // How many turns have passed.
   turn: Size,
   // Where in the shared log each log was last flushed.
-  since: List<Size>,
+  since: MinTree,
 }
 
 // Picks up after a commit that ended at `end`, which left no turn due.
-pub fn Schedule.new(layout: Layout, take since: List<Size>, end: Size) -> Schedule {
+pub fn Schedule.new(layout: Layout, since: [Size], end: Size) -> Schedule {
   require since.size == layout.logs()
 
   step = layout.shared_log_bytes() / since.size
-  Schedule { step, turn: end / step, since }
+  Schedule { step, turn: end / step, since: MinTree.new(since) }
 }
 
 // Takes the next turn, if it's due now that the shared log ends at `end`, and returns its log.
@@ -34,21 +35,22 @@ pub fn Schedule.next_due(edit self, end: Size) -> Size? {
   if @turn >= due { return none }
 
   // However much was appended, one round moves all of it.
-  turn = max(@turn, due - @since.size)
+  logs = @since.items().size
+  turn = max(@turn, due - logs)
   @turn = turn + 1
-  turn % @since.size
+  turn % logs
 }
 
 pub fn Schedule.note_flush(edit self, log: Size, since: Size) {
   claim cost.steps() <= 64
 
-  @since[log] = since
+  @since.set(log, since)
 }
 
 // The first position of the shared log that some log still needs.
 pub fn Schedule.oldest_needed(self) -> Size {
   claim cost.steps() <= 64
-  claim @since.has(result) and every since in @since { result <= since }
+  claim @since.items().has(result) and every since in @since.items() { result <= since }
 
-  @since.min() else panic("a device has a region")
+  @since.least()
 }

@@ -13,6 +13,6 @@ test "after any commits, the oldest position that's needed is within the limit" 
 
     expect end - schedule.oldest_needed() < 16 * 192
     expect flushes <= min(size / 300 + 2, 10)
-    expect Schedule.new(small, schedule.since, end) == schedule
+    expect Schedule.new(small, schedule.since.items(), end) == schedule
   }
 }

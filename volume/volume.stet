@@ -69,7 +69,7 @@ pub fn Volume.mount(max_loaded: MaxLoaded) -> Volume {
     shared,
     space: Space.new(layout, max_loaded, take state.regions),
     catalog: Catalog.new(layout, take state.shelves),
-    schedule: Schedule.new(layout, take state.since, saved.end),
+    schedule: Schedule.new(layout, state.since, saved.end),
     reserve: Reserve.new(layout),
     spare,
     owed_repair,
