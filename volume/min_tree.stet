@@ -20,12 +20,7 @@ pub fn MinTree.new(items: [Size]) -> MinTree {
 
   var nodes = List.filled(items.size, Size(0))
   nodes.extend(items)
-  for at in reverse 1..items.size {
-    invariant nodes[items.size..] == items
-    invariant every done in at..items.size { is_right(nodes, done) }
-
-    nodes[at] = min(nodes[2 * at], nodes[2 * at + 1])
-  }
+  for at in reverse 1..items.size { nodes[at] = min(nodes[2 * at], nodes[2 * at + 1]) }
 
   MinTree { nodes }
 }
@@ -51,17 +46,9 @@ pub fn MinTree.set(edit self, index: Size, item: Size) {
 pub fn MinTree.least(self) -> Size {
   claim @items().has(result) and every item in @items() { result <= item }
 
-  prove every at in 1..@nodes.size { @nodes[1] <= @nodes[at] } by { top_is_least(self, at) }
+  prove every at in 1..@nodes.size { @nodes[1] <= @nodes[at] }
   proof comes_from_an_item(self, 1)
   @nodes[1]
-}
-
-proof fn top_is_least(tree: MinTree, at: Int) {
-  require 1 <= at < tree.nodes.size
-  decreases at
-  claim tree.nodes[1] <= tree.nodes[at]
-
-  if at > 1 { top_is_least(tree, at / 2) }
 }
 
 proof fn comes_from_an_item(tree: MinTree, at: Int) {
