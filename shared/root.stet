@@ -106,7 +106,7 @@ pub fn Root.load() -> (Root, Spare, Repair?) {
     after Device.write(_, _) returned _ { Device.sync returned :done }
   }
 
-  // So may one that read with wrong bytes, if they don't last.
+  // Wrong bytes may not last either, so such a copy always gets a repair.
   claim if succeeds {
     every Device.read(bad, found) returned answer {
       answer is not :done
@@ -141,11 +141,10 @@ pub fn Root.load() -> (Root, Spare, Repair?) {
 
   (root, spare, other) = newest_of(first, second)
   if root.layout.blocks > geometry.blocks { fail Problem.damaged }
-
   if other == :same { return (root, spare, none) }
 
   // An older root in the spare could come back after damage, and take away files that were seen
-  // here. A newer one could come back once it's readable, after its blocks had been used again.
+  // here. A newer one could come back once it reads right, after its blocks had been used again.
   intact = (if spare == 0 { second } else { first }) else panic("the root came from this copy")
   repair = Repair { block: spare, intact }
   if other == :wrong { return (root, spare, repair) }

@@ -83,6 +83,10 @@ pub fn Volume.mount(max_loaded: MaxLoaded) -> Volume {
 
 // Makes the repair that's owed, if there is one. Nothing changes if it fails.
 pub fn Volume.repair_root(edit self) {
+  claim before Device.write(block, bytes) {
+    old @owed_repair is some(repair) and block == repair.block and bytes == repair.intact
+  }
+
   claim if succeeds and old @owed_repair is some(repair) {
     Device.write(block: repair.block, bytes: repair.intact) returned :done
       and after Device.write(_, _) returned _ { Device.sync returned :done }
