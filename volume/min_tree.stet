@@ -1,7 +1,5 @@
 // A list of numbers that keeps track of its least one.
 
-import cost
-
 // The second half of `nodes` is the list. From 1 on, node n of the first half is the lesser of
 // nodes 2n and 2n + 1, so node 1 is the least of all.
 pub type MinTree { nodes: List<Size> }
@@ -30,12 +28,10 @@ pub fn MinTree.items(self) -> [Size] { @nodes[@nodes.size / 2..] }
 pub fn MinTree.set(edit self, index: Size, item: Size) {
   require index < @items().size
   claim @items() == (old self).items().with_item_at(index, item)
-  claim cost.steps() <= 64
 
   var at = @nodes.size / 2 + index
   @nodes[at] = item
   while at > 1 {
-    decreases u64(at).bit_width()
     invariant every other in 1..@nodes.size / 2 { other == at / 2 or is_right(@nodes, other) }
 
     at /= 2

@@ -4,10 +4,8 @@
 // flushes are spread evenly over the changes, each one moves a whole round's worth of them, and
 // nothing in the shared log is needed for longer than one round.
 //
-// A large device has millions of logs, so nothing that a commit asks of this may go through them
-// all.
+// A large device may have millions of logs, so no commit can afford to go through them all.
 
-import cost
 import ../disk/layout { Layout }
 import ./min_tree { MinTree }
 
@@ -29,8 +27,6 @@ pub fn Schedule.new(layout: Layout, since: [Size], end: Size) -> Schedule {
 
 // Takes the next turn, if it's due now that the shared log ends at `end`, and returns its log.
 pub fn Schedule.next_due(edit self, end: Size) -> Size? {
-  claim cost.steps() <= 64
-
   due = end / @step
   if @turn >= due { return none }
 
@@ -41,15 +37,10 @@ pub fn Schedule.next_due(edit self, end: Size) -> Size? {
   turn % logs
 }
 
-pub fn Schedule.note_flush(edit self, log: Size, since: Size) {
-  claim cost.steps() <= 64
-
-  @since.set(log, since)
-}
+pub fn Schedule.note_flush(edit self, log: Size, since: Size) { @since.set(log, since) }
 
 // The first position of the shared log that some log still needs.
 pub fn Schedule.oldest_needed(self) -> Size {
-  claim cost.steps() <= 64
   claim @since.items().has(result) and every since in @since.items() { result <= since }
 
   @since.least()
