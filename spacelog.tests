@@ -1,5 +1,6 @@
 import random
 import ./simulated { SimulatedDevice }
+import ./tests/photos { blank_disk, picture, store_a_and_b }
 
 with Device = SimulatedDevice.new(2000, block_size: 256)
 
@@ -54,6 +55,17 @@ test "after a change fails partway, nothing works until the next mount" {
   expect files.read("a") == "committed".bytes
 }
 
+test "a stopped file system still answers what it can without the device"
+    with Device = blank_disk() {
+  var files = store_a_and_b()
+  Device.fail_after(0)
+  expect files.write("c", picture("c", 5)) fails :device_failed
+  expect files.size_of("a") fails :stopped
+  expect files.free_extents(0) fails :stopped
+  expect files.audit() fails :stopped
+  expect files.room() > 0 and files.regions().size == 4 and files.stats().files == 2
+}
+
 test "formatting replaces an older file system" {
   expect FileSystem.mount() fails :not_formatted
   var files = FileSystem.format(small_regions)
@@ -91,6 +103,21 @@ test "a layout that can't work is refused" {
     expect FileSystem.format() fails :bad_layout(_)
     expect FileSystem.mount() fails :not_formatted
   }
+}
+
+test "a shared log that's too short or too long is refused with its limits, and the files stay"
+    with Device = blank_disk() {
+  log_copies = each(1, 2)
+  _ = store_a_and_b(log_copies)
+  options = Options { region_blocks: 1000, log_copies }
+  for shared_log_blocks in [0, 4, (1 << 30) + 1] {
+    expect FileSystem.format(Options { ..options, shared_log_blocks }) fails :bad_layout(
+      "shared_log_blocks has to be from 5 to 2^30"
+    )
+  }
+
+  expect FileSystem.mount(1).names().sorted() == ["a", "b"]
+  expect FileSystem.format(Options { ..options, shared_log_blocks: 5 }) succeeds
 }
 
 test "with one copy, a scrub repairs a root and names a damaged file"

@@ -5,7 +5,7 @@ import ../device { Device }
 import ../simulated { SimulatedDevice }
 import ../spacelog { FileSystem, Findings, Options }
 import ./checks { Files, read_all }
-import ./photos { blank_disk, photo, survey }
+import ./photos { blank_disk, photo, picture, store_a_and_b, survey }
 import ./worn { Flaw, WornDevice }
 
 with Device = WornDevice { disk: blank_disk() }
@@ -172,4 +172,23 @@ test "commits that keep failing on a bad block work again once a file has taken 
   files.commit()
   findings = FileSystem.mount().scrub()
   expect findings.lost_logs == 0 and findings.damaged_files.size == 1
+}
+
+test "a file isn't read back, so replacing it onto a bad free block loses it, and no other" {
+  var files = store_a_and_b()
+  files.write("x", picture("x", 100))
+  files.commit()
+  bad = survey().blocks_of["x"][0]
+  files.delete("x")
+  files.commit()
+
+  Device.unreadable[bad] = :even_if_written
+  files.write("b", picture("another", 100))
+  files.commit()
+  expect survey().blocks_of["b"] == [bad]
+  files = FileSystem.mount(1)
+  expect files.read("b") fails :device_failed
+  expect files.read("a") == picture("a", 1300)
+  expect files.scrub() == Findings { damaged_files: ["b"] }
+  expect files.audit() succeeds
 }

@@ -3,7 +3,7 @@ import ../device { Device }
 import ../simulated { SimulatedDevice }
 import ../spacelog { FileSystem, Findings, Options }
 import ./checks { are_blank, mount_and_check, read_all, read_block }
-import ./photos { blank_disk, picture, store_a_and_b, survey }
+import ./photos { blank_disk, photo, picture, store_a_and_b, survey }
 import ./worn { WornDevice }
 
 with Device = blank_disk()
@@ -152,6 +152,25 @@ test "deleting or replacing a file leaves its bytes on the device" {
   expect blocks.size == 3 and blocks_holding(picture("a", 1300)) == blocks
 }
 
+test "a file that's lost before its commit leaves its bytes, and can't be erased" {
+  var files = store_a_and_b()
+  files.write("c", picture("c", 600))
+  blocks = blocks_holding(picture("c", 600))
+  files = FileSystem.mount(1)
+  expect files.names().sorted() == ["a", "b"]
+  expect files.erase("c") fails :not_found
+  expect blocks.size == 2 and blocks_holding(picture("c", 600)) == blocks
+}
+
+test "formatting leaves the old files' bytes on the device" {
+  log_copies = each(1, 2)
+  _ = store_a_and_b(log_copies)
+  blocks = blocks_holding(picture("a", 1300))
+  files = FileSystem.format(Options { region_blocks: 1000, log_copies }, 1)
+  expect files.names().is_empty()
+  expect blocks.size == 3 and blocks_holding(picture("a", 1300)) == blocks
+}
+
 test "a file that takes several writes is zeroed to its ends and no further" {
   block_size = each(300, 4096, 1 << 20)
   count = (2 << 20) / block_size + each(0, 1)
@@ -197,4 +216,22 @@ test "erasing a file doesn't load its regions" {
   files = FileSystem.mount(1)
   files.erase("big")
   expect files.stats().region_loads == 0
+}
+
+test "an erase that finds its shelf damaged writes nothing, and doesn't stop the file system" {
+  var files = FileSystem.format()
+  for number in 0..1000 { files.write("p{number}", photo(number)) }
+  files.commit()
+  [shelf] = survey().shelves else panic("the device has one region")
+  block = shelf[each(0, shelf.size - 1)].first
+  Device.corrupt(block, 100)
+  files = FileSystem.mount()
+  written = Device.traffic.blocks_written
+  expect files.erase("p5") fails :damaged
+  expect Device.traffic.blocks_written == written
+
+  // Corrupting a byte again restores it.
+  Device.corrupt(block, 100)
+  expect files.read("p5") == photo(5)
+  expect files.erase("p5") succeeds
 }

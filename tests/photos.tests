@@ -52,8 +52,10 @@ pub fn picture(name: Str, size: Size) -> List<u8> {
   rng.bytes(size).map(byte => max(byte, 1))
 }
 
-pub fn store_a_and_b() -> FileSystem {
-  var files = FileSystem.format(Options { region_blocks: 1000, log_copies: each(1, 2) }, 1)
+// A test that leaves out `log_copies` runs with one copy of the logs, and again with two.
+pub fn store_a_and_b(log_copies: Int? = none) -> FileSystem {
+  options = Options { region_blocks: 1000, log_copies: log_copies else each(1, 2) }
+  var files = FileSystem.format(options, 1)
   files.write("a", picture("a", 1300))
   files.write("b", picture("b", 100))
   files.commit()

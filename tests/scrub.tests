@@ -2,7 +2,8 @@ import ../device { Device }
 import ../spacelog { FileSystem, Findings }
 import ./checks { read_all }
 import ./photos {
-  Damage, blank_disk, disk_with_photos, photo, photos_left, spoil, store_photos, survey,
+  Damage, blank_disk, disk_with_photos, photo, photos_left, picture, spoil, store_a_and_b,
+  store_photos, survey,
 }
 import ./worn { WornDevice }
 
@@ -171,6 +172,19 @@ test "damaged files are named in byte order, whichever of their blocks is bad" {
   Device.written.clear()
   expect files.scrub() == Findings { damaged_files: names }
   expect Device.written.is_empty()
+}
+
+test "a wrong byte just past a file's end is no damage, but its last byte is" {
+  var files = store_a_and_b()
+  block = survey().blocks_of["b"][0]
+  Device.disk.corrupt(block, 100)
+  expect files.read("b") == picture("b", 100)
+  expect files.scrub() == Findings {}
+
+  Device.disk.corrupt(block, 99)
+  expect files.read("b") fails :damaged
+  expect files.scrub() == Findings { damaged_files: ["b"] }
+  expect files.size_of("b") == 100
 }
 
 test "on a full device, a scrub finds just what any 16 unreadable blocks in a row hold" {

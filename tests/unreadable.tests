@@ -2,8 +2,9 @@
 
 import ../device { Device }
 import ../simulated { SimulatedDevice }
-import ../spacelog { FileSystem }
+import ../spacelog { FileSystem, Findings }
 import ./checks { Files, mount_and_check, read_all }
+import ./photos { blank_disk, picture, store_a_and_b }
 import ./worn { Fault, WornDevice }
 
 with Device = device_with_a()
@@ -154,4 +155,21 @@ test "an audit passes with one unreadable copy, but not with two, and writes not
   Device.unreadable[1 - bad] = :until_written
   expect files.audit() fails :device_failed
   expect Device.written.is_empty()
+}
+
+test "if both copies go bad while mounted, committing a change saves the files, but a scrub doesn't"
+    with Device = blank_disk() {
+  var files = store_a_and_b()
+  for block in 0..2 { Device.make_unreadable(block) }
+  written = Device.traffic.blocks_written
+  expect files.scrub() fails :device_failed
+  files.commit()
+  expect Device.traffic.blocks_written == written
+
+  files.write("c", picture("c", 5))
+  files.commit()
+  Device.cut_power(each(0..4))
+  files = FileSystem.mount(1)
+  expect files.names().sorted() == ["a", "b", "c"]
+  expect files.scrub() == Findings {}
 }

@@ -1,7 +1,7 @@
 // Devices on which a copy of the root reads with wrong bytes.
 
 import ../device { Device }
-import ../spacelog { FileSystem }
+import ../spacelog { FileSystem, Findings }
 import ./checks { Files, mount_and_check, read_all }
 import ./photos { blank_disk, picture, store_a_and_b }
 import ./worn { Misread, WornDevice }
@@ -99,4 +99,24 @@ test "a mount succeeds if the sync of its repair fails, and a change makes the r
   Device.written.clear()
   commit_x(edit files)
   expect Device.written[0] == 1
+}
+
+test "a scrub finds that copy still bad until it takes writes, and then repairs it" {
+  _ = store_a_and_b()
+  bad = each(0, 1)
+  Device.disk.corrupt(bad, 100)
+  Device.flaws[bad] = :refuses_writes
+  Device.written.clear()
+  var files = FileSystem.mount(1)
+  expect files.scrub() == Findings { still_bad: [bad] }
+  expect files.audit() succeeds
+  files.commit()
+  expect Device.written.is_empty()
+
+  Device.flaws.clear()
+  expect files.scrub() == Findings { repaired: [bad] }
+  files.write("c", picture("c", 5))
+  files.commit()
+  Device.disk.corrupt(1 - bad, 100)
+  expect FileSystem.mount(1).names().sorted() == ["a", "b", "c"]
 }
