@@ -19,7 +19,7 @@ import ./device { Device }
 import ./disk/extent
 import ./options { layout_for }
 import ./problem
-import ./shared/root { Root }
+import ./shared/root { OtherCopy, Root }
 import ./volume/audit
 import ./volume/contents { Writer }
 import ./volume/reserve
@@ -64,7 +64,7 @@ pub fn FileSystem.format(options: Options = Options {}, max_loaded: MaxLoaded = 
 pub fn FileSystem.mount(max_loaded: MaxLoaded = 8) -> FileSystem fails Problem uses Device {
   claim never uses FreeRanges.new
   claim before Space.new(_, cap, _) { cap == max_loaded }
-  claim never uses Device.write except [Root.load, Volume.repair_root]
+  claim never uses Device.write except [OtherCopy.repair]
 
   // A caller may format on hearing this, so only the roots themselves can show it.
   claim if fails Problem.not_formatted { Root.load failed :not_formatted }
@@ -83,10 +83,10 @@ pub fn FileSystem.write(edit self, name: Str, bytes: [u8]) fails Problem uses De
   // A file's blocks come only from the function that leaves the reserve.
   claim never uses Space.allocate except [Volume.allocate, Volume.make_room, Volume.commit]
   claim if fails and Volume.allocate called { @is_stopped }
-  claim before Device.write(block, _) { block < root.copies or Volume.repair_root returned _ }
+  claim before Device.write(block, _) { block < root.copies or OtherCopy.repair returned _ }
 
   @check_running()
-  @volume.repair_root()
+  @volume.other_root.repair()
   count = contents.blocks_for(@volume.layout, bytes.size)
   @make_room(count + reserve.for_name(@volume.layout, name))
 

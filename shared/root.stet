@@ -30,12 +30,12 @@ pub data Root { layout: Layout, start: Size, end: Size, last: Link, tail: List<u
 // How many blocks the shared log has, apart from its tail.
 pub fn Root.chain_blocks(self) -> Size { @end / @layout.payload() - @start / @layout.payload() }
 
-// Which copy to overwrite first. The other has the last commit, in case that write is torn.
-pub type Spare = Int where 0 <= it < copies
+// The block that a copy is in.
+pub type RootBlock = Int where 0 <= it < copies
 
 // Makes everything that has been written durable, and then commits it, unless one of the logs' new
 // blocks can't be read back.
-pub fn Root.save(self, spare: Spare, new_blocks: [Link] = []) {
+pub fn Root.save(self, first: RootBlock, new_blocks: [Link] = []) {
   // A read before the sync might only reach a cache.
   claim before Device.read(_, _) { Device.sync returned :done }
   claim before Device.write(_, _) {
@@ -47,9 +47,9 @@ pub fn Root.save(self, spare: Spare, new_blocks: [Link] = []) {
     last Device.sync returned :done and Device.sync.calls.size == Device.write.calls.size + 1
   }
 
-  // The spare goes first, since the other copy may be the only one that's intact.
+  // The order matters, since the second copy may be the only one that's intact.
   claim before Device.write(block, _) {
-    block == spare or Device.write(block: spare) returned :done
+    block == first or Device.write(block: first) returned :done
   }
 
   // Both copies are written, and both are durable before this returns.
@@ -63,28 +63,63 @@ pub fn Root.save(self, spare: Spare, new_blocks: [Link] = []) {
   bytes = @encode()
   blocks.sync()
   blocks.read_back(@layout, new_blocks)
-  blocks.write(spare, bytes)
+  blocks.write(first, bytes)
   blocks.sync()
 
   // With just one copy, damage to it would look like a torn write, and silently undo a commit.
-  blocks.write(1 - spare, bytes)
+  blocks.write(1 - first, bytes)
   blocks.sync()
 }
 
-// The bytes of an intact copy, which are to be written over the other one.
-pub data Repair { block: Spare, intact: List<u8> }
+// What can be wrong with one copy while the other is intact. An older root could come back after
+// damage, and take away files that were seen. A copy that can't be read, or that has wrong bytes,
+// may really hold a later commit, and could come back after its blocks had been used again.
+pub type Flaw = older | unreadable | wrong_bytes
 
-pub fn Repair.make(self) {
-  blocks.write(@block, @intact)
+// `intact` has the bytes of the good copy, to write over the flawed one.
+pub data Repair { flaw: Flaw, intact: List<u8> }
+
+// The copy that the root wasn't taken from. A commit overwrites this one first, so that the last
+// commit is safe if that write is torn. No free block may be written while it's owed a repair.
+pub type OtherCopy { pub readonly block: RootBlock, pub readonly owed: Repair? = none }
+
+// A device that's being formatted has no root to put right or to keep safe.
+pub fn OtherCopy.for_new_device() -> OtherCopy { OtherCopy { block: 0 } }
+
+// Whether a mount has to fail if the repair can't be made. With wrong bytes, it can wait until
+// something is to be changed.
+pub fn OtherCopy.is_urgent(self) -> Bool { @owed?.flaw is some(:older | :unreadable) }
+
+// Makes the repair that's owed, if there is one. It's still owed if this fails.
+pub fn OtherCopy.repair(edit self) {
+  claim Device.write.calls.size <= 1
+  claim before Device.write(block, bytes) {
+    old @owed is some(repair) and block == old @block and bytes == repair.intact
+  }
+
+  claim if succeeds and old @owed is some(repair) {
+    Device.write(block: @block, bytes: repair.intact) returned :done
+      and after Device.write(_, _) returned _ { Device.sync returned :done }
+  }
+
+  claim fails == has_failed_write_or_sync()
+  claim @block == old @block and @owed == if succeeds { none } else { old @owed }
+
+  repair = @owed else return
+  blocks.write(@block, repair.intact)
   blocks.sync()
+  @owed = none
 }
 
-// Returns the newest root that's intact. If the other copy is older or can't be read, this replaces
-// it. One with wrong bytes doesn't have to be replaced for a mount to succeed, so its repair is
-// left to the caller.
-pub fn Root.load() -> (Root, Spare, Repair?) {
+// The newest root that's intact, and how the other copy was found.
+pub data Loaded { root: Root, other_copy: OtherCopy }
+
+// Reads both copies, as a mount does first.
+pub fn Root.load() -> Loaded {
+  claim never uses Device.write
+
   // One intact copy is enough, whatever became of the other.
-  claim if succeeds { has_read(result.0) }
+  claim if succeeds { has_read(result.root) }
   claim if fails {
     not has_read_any_root() or has_read_oversized_root() or has_failed_write_or_sync()
   }
@@ -95,36 +130,22 @@ pub fn Root.load() -> (Root, Spare, Repair?) {
   claim if fails and has_failed_read() and not has_read_any_root() { fails Problem.device_failed }
   claim if fails Problem.not_formatted { not has_failed_read() }
 
-  // A copy that couldn't be read may hold another commit, so it's replaced for good.
+  // Each bad copy is owed a repair, which is urgent if the copy couldn't be read.
   claim if succeeds {
-    after Device.read(bad, _) returned answer {
-      answer is :done or Device.write(block: bad) returned :done
+    every Device.read(block, found) returned answer {
+      (answer is :done and decode(found) is not none)
+        or (result.other_copy.block == block
+          and result.other_copy.owed is not none
+          and (answer is :done or result.other_copy.is_urgent()))
     }
   }
 
-  claim if succeeds {
-    after Device.write(_, _) returned _ { Device.sync returned :done }
-  }
-
-  // Wrong bytes may not last either, so such a copy always gets a repair.
-  claim if succeeds {
-    every Device.read(bad, found) returned answer {
-      answer is not :done
-        or decode(found) is not none
-        or (result.2 is some(repair) and repair.block == bad)
-    }
-  }
-
-  claim if succeeds and result.2 is some(repair) {
-    decode(repair.intact) == result.0 and Device.write never called
-  }
-
-  // All that it writes is one copy, with the bytes of an intact one from the other block.
-  claim Device.write.calls.size <= 1
-  claim before Device.write(target, bytes) {
-    any Device.read(block, found) returned :done {
-      target == 1 - block and found == bytes and decode(found) is not none
-    }
+  // A repair has the bytes of the root that was taken, as they were read from its own block.
+  claim if succeeds and result.other_copy.owed is some(repair) {
+    decode(repair.intact) == result.root
+      and any Device.read(block, found) returned :done {
+        block == 1 - result.other_copy.block and found == repair.intact
+      }
   }
 
   geometry = Device.geometry()
@@ -139,17 +160,9 @@ pub fn Root.load() -> (Root, Spare, Repair?) {
     fail Problem.not_formatted
   }
 
-  (root, spare, other) = newest_of(first, second)
-  if root.layout.blocks > geometry.blocks { fail Problem.damaged }
-  if other == :same { return (root, spare, none) }
-
-  // An older root in the spare could come back after damage, and take away files that were seen
-  // here. A newer one could come back once it reads right, after its blocks had been used again.
-  intact = (if spare == 0 { second } else { first }) else panic("the root came from this copy")
-  repair = Repair { block: spare, intact }
-  if other == :wrong { return (root, spare, repair) }
-  repair.make()
-  (root, spare, none)
+  loaded = newest_of(first, second)
+  if loaded.root.layout.blocks > geometry.blocks { fail Problem.damaged }
+  loaded
 }
 
 // Reads a mounted file system's root again, as the next mount would find it.
@@ -158,7 +171,7 @@ pub fn Root.reread(layout: Layout) -> Root {
   claim if fails and has_failed_read() { fails Problem.device_failed }
 
   (first, second) = read_copies(layout.block_size)
-  newest_of(first, second).0
+  newest_of(first, second).root
 }
 
 spec fn has_tried_each_copy() -> Bool {
@@ -185,18 +198,21 @@ fn read_copies(block_size: Size) -> (List<u8>?, List<u8>?) {
   (blocks.read_if_possible(0, block_size), blocks.read_if_possible(1, block_size))
 }
 
-type OtherCopy = same | older | unreadable | wrong
-
-// Returns the newest copy that's intact, which the other one is, and how that was found.
-fn newest_of(first: List<u8>?, second: List<u8>?) -> (Root, Spare, OtherCopy) {
-  bad: OtherCopy = if first is none or second is none { :unreadable } else { :wrong }
+fn newest_of(first: List<u8>?, second: List<u8>?) -> Loaded {
+  flaw: Flaw = if first is none or second is none { :unreadable } else { :wrong_bytes }
   match (root_in(first), root_in(second)) {
-    (some(a), some(b)) if a.end == b.end => (a, 1, :same)
-    (some(a), some(b)) => if a.end > b.end { (a, 1, :older) } else { (b, 0, :older) }
-    (some(a), none) => (a, 1, bad)
-    (none, some(b)) => (b, 0, bad)
-    (none, none) => fail if bad == :unreadable { Problem.device_failed } else { Problem.damaged }
+    (some(a), some(b)) if a.end == b.end => Loaded { root: a, other_copy: OtherCopy { block: 1 } }
+    (some(a), some(b)) if a.end > b.end => Loaded { root: a, other_copy: flawed(1, :older, first) }
+    (some(_), some(b)) => Loaded { root: b, other_copy: flawed(0, :older, second) }
+    (some(a), none) => Loaded { root: a, other_copy: flawed(1, flaw, first) }
+    (none, some(b)) => Loaded { root: b, other_copy: flawed(0, flaw, second) }
+    (none, none) => fail if flaw == :unreadable { Problem.device_failed } else { Problem.damaged }
   }
+}
+
+fn flawed(block: RootBlock, flaw: Flaw, good_copy: List<u8>?) -> OtherCopy {
+  intact = good_copy else panic("the root came from this copy")
+  OtherCopy { block, owed: Repair { flaw, intact } }
 }
 
 fn root_in(block: List<u8>?) -> Root? { decode(try block) }

@@ -16,14 +16,21 @@ fn root_at(end: Size) -> Root {
   }
 }
 
+// What a mount does before it reads the shared log.
+fn open() -> Loaded {
+  var loaded = Root.load()
+  if loaded.other_copy.is_urgent() { loaded.other_copy.repair() }
+  loaded
+}
+
 test "a root survives damage to either copy, but not to both" {
   expect Root.load() fails :not_formatted
   root_at(100).save(0)
   root_at(500).save(0)
   damaged = each(0, 1)
   Device.corrupt(damaged, each(0, 30, 62, 255))
-  repair = Repair { block: damaged, intact: root_at(500).encode() }
-  expect Root.load() == (root_at(500), damaged, repair)
+  owed = Repair { flaw: :wrong_bytes, intact: root_at(500).encode() }
+  expect open() == Loaded { root: root_at(500), other_copy: OtherCopy { block: damaged, owed } }
 
   Device.corrupt(1 - damaged, 100)
   expect Root.load() fails :damaged
@@ -37,10 +44,10 @@ test "power cuts during one save after another never bring back an older root" {
     root_at(10).save(0)
     var end: Size = 10
     for round in 0..4 {
-      spare = Root.load().1
+      first = open().other_copy.block
       Device.fail_after((seed / 5.pow(round)) % 5 + 1)
       is_saved = {
-        root_at(end + 150).save(spare)
+        root_at(end + 150).save(first)
         true
       } catch _ {
         false
@@ -48,7 +55,7 @@ test "power cuts during one save after another never bring back an older root" {
 
       Device.cut_power(seed + round)
 
-      root = Root.load().0
+      root = open().root
       expect root == root_at(end + 150) or (not is_saved and root == root_at(end))
       end = root.end
     }
@@ -60,21 +67,21 @@ test "once a save returns, a power cut and then damage to either copy don't undo
   root_at(500).save(each(0, 1))
   Device.cut_power(each(0..8))
   Device.corrupt(each(0, 1), 30)
-  expect Root.load().0 == root_at(500)
+  expect open().root == root_at(500)
 }
 
-test "loading finishes a save that was cut off between its copies, and otherwise writes nothing" {
+test "opening finishes a save that was cut off between its copies, and otherwise writes nothing" {
   root_at(10).save(0)
   Device.fail_after(3)
   expect root_at(500).save(each(0, 1)) fails :device_failed
   Device.cut_power(0)
 
   before = Device.traffic.blocks_written
-  for _ in 0..2 { expect Root.load().0 == root_at(500) }
+  for _ in 0..2 { expect open().root == root_at(500) }
   expect Device.traffic.blocks_written == before + 1
   Device.cut_power(each(0..8))
   Device.corrupt(each(0, 1), 30)
-  expect Root.load().0 == root_at(500)
+  expect open().root == root_at(500)
 }
 
 test "damage to the start of both copies doesn't pass for a device that was never formatted" {
@@ -97,10 +104,10 @@ test "a root that was loaded is durable, even if its save failed before the sync
   expect root_at(500).save(0) fails :device_failed
   Device.corrupt(1, 30)
   Device.fail_after(100)
-  expect Root.load().0 == root_at(500)
+  expect open().root == root_at(500)
 
   Device.cut_power(each(0..8))
-  expect Root.load().0 == root_at(500)
+  expect open().root == root_at(500)
 }
 
 test "a root keeps its copies and its checksum, where an older version finds an impossible size" {
@@ -108,7 +115,7 @@ test "a root keeps its copies and its checksum, where an older version finds an 
   layout = Layout { ..small, log_copies: each(1, 2), file_checksum: each(FileChecksum.all) }
   saved = Root { ..root_at(100), layout, last }
   saved.save(0)
-  expect Root.load().0 == saved
+  expect open().root == saved
 
   // The first version says :damaged of a root that has its marker and anything in this byte, and
   // the one that added a second copy does if the byte is more than 1.

@@ -68,7 +68,7 @@ pub fn mount_and_check() -> Files {
       expect region.longest_run <= (extents.map(extent => extent.length).max() else 0)
     }
 
-    if Root.load().0.layout.log_copies == 2 {
+    if Root.load().root.layout.log_copies == 2 {
       _ = with Device = ReadOnly {} { files.scrub() }
     }
 

@@ -162,7 +162,7 @@ fn Forger.put(edit self, truth: Record, edit out: List<u8>) {
 }
 
 fn Forger.forge(edit self) {
-  truth = Root.load().0
+  truth = Root.load().root
   (log, records) = SharedLog.open(truth)
   payload = truth.layout.payload()
   var reader = Reader.new(records), bytes = List<u8>()

@@ -7,7 +7,7 @@ import ../disk/blocks { Link }
 import ../disk/extent { Extent }
 import ../disk/layout { Layout }
 import ../problem { Problem }
-import ../shared/root { Repair, Root, Spare }
+import ../shared/root { OtherCopy, Root }
 import ../shared/shared_log { SharedLog }
 import ../space/space { MaxLoaded, Space }
 import ./replay { replay }
@@ -21,11 +21,8 @@ pub type Volume {
   pub catalog: Catalog,
   schedule: Schedule,
   reserve: Reserve,
-  spare: Spare = 0,
-  // For a copy of the root that read with wrong bytes, until it's written over. That copy may
-  // really hold a later commit, whose blocks are free here, so no free block may be written before
-  // then.
-  pub readonly owed_repair: Repair? = none,
+  // The copy of the root that the mount didn't open, with any repair that it's still owed.
+  pub other_root: OtherCopy,
   // The blocks of logs that have been written since the last commit.
   new_blocks: List<Link> = [],
   // Where the shared log ended at the last commit.
@@ -48,6 +45,7 @@ pub fn Volume.format(layout: Layout, max_loaded: MaxLoaded) -> Volume {
     catalog: Catalog.new(layout, List.filled(layout.regions(), Shelf.empty())),
     schedule: Schedule.new(layout, List.filled(layout.logs(), Size(0)), 0),
     reserve: reserved,
+    other_root: OtherCopy.for_new_device(),
   }
 
   roots = volume.space.allocate(edit volume.shared, root.copies)
@@ -59,7 +57,27 @@ pub fn Volume.format(layout: Layout, max_loaded: MaxLoaded) -> Volume {
 
 // This reads the roots and the shared log, and nothing else.
 pub fn Volume.mount(max_loaded: MaxLoaded) -> Volume {
-  (saved, spare, owed_repair) = Root.load()
+  // All that it writes is the repair that the root's other copy is owed.
+  claim Device.write.calls.size <= 1
+  claim before Device.write(block, bytes) {
+    last Root.load returned loaded
+      and loaded.other_copy.owed is some(repair)
+      and block == loaded.other_copy.block
+      and bytes == repair.intact
+  }
+
+  // That repair is either made and synced, or isn't urgent and is still owed.
+  claim if succeeds {
+    last Root.load returned loaded
+      and ((not loaded.other_copy.is_urgent() and result.other_root == loaded.other_copy)
+        or (Device.write(block: loaded.other_copy.block) returned :done
+          and after Device.write(_, _) returned _ { Device.sync returned :done }))
+  }
+
+  var loaded = Root.load()
+  if loaded.other_copy.is_urgent() { loaded.other_copy.repair() }
+
+  saved = loaded.root
   layout = saved.layout
   if layout.shared_log_blocks < layout.least_shared_log_blocks() { fail Problem.damaged }
   (shared, records) = SharedLog.open(saved)
@@ -71,37 +89,18 @@ pub fn Volume.mount(max_loaded: MaxLoaded) -> Volume {
     catalog: Catalog.new(layout, take state.shelves),
     schedule: Schedule.new(layout, state.since, saved.end),
     reserve: Reserve.new(layout),
-    spare,
-    owed_repair,
+    other_root: take loaded.other_copy,
     committed: saved.end,
   }
 
-  // If the device refuses this, the files can still be read, and a change tries it again.
-  volume.repair_root() catch _ {}
+  // If the device refuses a repair that can wait, the files can be read, and a change tries again.
+  volume.other_root.repair() catch _ {}
   volume
-}
-
-// Makes the repair that's owed, if there is one. Nothing changes if it fails.
-pub fn Volume.repair_root(edit self) {
-  claim before Device.write(block, bytes) {
-    old @owed_repair is some(repair) and block == repair.block and bytes == repair.intact
-  }
-
-  claim if succeeds and old @owed_repair is some(repair) {
-    Device.write(block: repair.block, bytes: repair.intact) returned :done
-      and after Device.write(_, _) returned _ { Device.sync returned :done }
-  }
-
-  claim @owed_repair == if succeeds { none } else { old @owed_repair }
-
-  repair = @owed_repair else return
-  repair.make()
-  @owed_repair = none
 }
 
 pub fn Volume.commit(edit self) {
   claim before Space.release_held(_) { Root.save returned _ }
-  claim before Device.write(block, _) { block < root.copies or Volume.repair_root returned _ }
+  claim before Device.write(block, _) { block < root.copies or OtherCopy.repair returned _ }
 
   // Unless there was nothing new, it saved a root that reaches the shared log's end.
   claim if succeeds { @committed == @shared.end() }
@@ -110,7 +109,7 @@ pub fn Volume.commit(edit self) {
   }
 
   if @shared.end() == @committed { return }
-  @repair_root()
+  @other_root.repair()
 
   // This may read a block that it has just written. If that one is wrong, the device has failed,
   // and nothing that was committed is damaged.
@@ -119,7 +118,7 @@ pub fn Volume.commit(edit self) {
     fail Problem.damaged
   }
 
-  @shared.root().save(@spare, @new_blocks)
+  @shared.root().save(@other_root.block, @new_blocks)
   @new_blocks.clear()
   @committed = @shared.end()
   @space.release_held()
