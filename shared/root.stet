@@ -33,18 +33,11 @@ pub fn Root.chain_blocks(self) -> Size { @end / @layout.payload() - @start / @la
 // The block that a copy is in.
 pub type RootBlock = Int where 0 <= it < copies
 
-// Makes everything that has been written durable, and then commits it, unless one of the logs' new
-// blocks can't be read back.
-pub fn Root.save(self, first: RootBlock, new_blocks: [Link] = []) {
-  // A read before the sync might only reach a cache.
-  claim before Device.read(_, _) { Device.sync returned :done }
+// Commits this root. All that it leads to has to be durable already.
+pub fn Root.save(self, first: RootBlock) {
+  // One copy is durable before the other is written.
   claim before Device.write(_, _) {
-    every link in new_blocks { has_read_intact_copy(link) }
-  }
-
-  // Each write comes after a sync of its own.
-  claim before Device.write(_, _) {
-    last Device.sync returned :done and Device.sync.calls.size == Device.write.calls.size + 1
+    after Device.write(_, _) returned _ { Device.sync returned :done }
   }
 
   // The order matters, since the second copy may be the only one that's intact.
@@ -61,8 +54,6 @@ pub fn Root.save(self, first: RootBlock, new_blocks: [Link] = []) {
   }
 
   bytes = @encode()
-  blocks.sync()
-  blocks.read_back(@layout, new_blocks)
   blocks.write(first, bytes)
   blocks.sync()
 

@@ -45,7 +45,7 @@ test "power cuts during one save after another never bring back an older root" {
     var end: Size = 10
     for round in 0..4 {
       first = open().other_copy.block
-      Device.fail_after((seed / 5.pow(round)) % 5 + 1)
+      Device.fail_after((seed / 5.pow(round)) % 5)
       is_saved = {
         root_at(end + 150).save(first)
         true
@@ -72,7 +72,7 @@ test "once a save returns, a power cut and then damage to either copy don't undo
 
 test "opening finishes a save that was cut off between its copies, and otherwise writes nothing" {
   root_at(10).save(0)
-  Device.fail_after(3)
+  Device.fail_after(2)
   expect root_at(500).save(each(0, 1)) fails :device_failed
   Device.cut_power(0)
 
@@ -100,7 +100,7 @@ test "a device that holds something else isn't formatted" {
 
 test "a root that was loaded is durable, even if its save failed before the sync" {
   root_at(10).save(0)
-  Device.fail_after(2)
+  Device.fail_after(1)
   expect root_at(500).save(0) fails :device_failed
   Device.corrupt(1, 30)
   Device.fail_after(100)

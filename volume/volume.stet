@@ -3,7 +3,7 @@
 import ../catalog/catalog { Catalog }
 import ../catalog/shelf { Shelf }
 import ../device { Device }
-import ../disk/blocks { Link }
+import ../disk/blocks { Link, has_read_intact_copy }
 import ../disk/extent { Extent }
 import ../disk/layout { Layout }
 import ../problem { Problem }
@@ -102,6 +102,12 @@ pub fn Volume.commit(edit self) {
   claim before Space.release_held(_) { Root.save returned _ }
   claim before Device.write(block, _) { block < root.copies or OtherCopy.repair returned _ }
 
+  // The root is saved only once the logs have been checked, and all that was written is durable.
+  claim before Root.save(_, _) {
+    Volume.write_logs returned _
+      and after Device.write(_, _) returned _ { Device.sync returned :done }
+  }
+
   // Unless there was nothing new, it saved a root that reaches the shared log's end.
   claim if succeeds { @committed == @shared.end() }
   claim if succeeds and (old @shared).end() != old @committed {
@@ -111,22 +117,37 @@ pub fn Volume.commit(edit self) {
   if @shared.end() == @committed { return }
   @other_root.repair()
 
-  // This may read a block that it has just written. If that one is wrong, the device has failed,
-  // and nothing that was committed is damaged.
-  @write_logs() catch :damaged {
-    blocks.read_back(@layout, @new_blocks)
-    fail Problem.damaged
-  }
-
-  @shared.root().save(@other_root.block, @new_blocks)
+  @write_logs()
+  @shared.root().save(@other_root.block)
   @new_blocks.clear()
   @committed = @shared.end()
   @space.release_held()
 }
 
+// Brings the logs up to date on the device, and fails unless each new block is durable and has a
+// copy that reads back.
+fn Volume.write_logs(edit self) {
+  // A read before the sync might only reach a cache.
+  claim if succeeds {
+    Device.sync returned :done
+      and after Device.sync() returned _ {
+        Device.write never called and every link in @new_blocks { has_read_intact_copy(link) }
+      }
+  }
+
+  var found_damage = false
+  @write_until_settled() catch :damaged { found_damage = true }
+  if not found_damage { blocks.sync() }
+
+  // Damage may have been found in a new block. Then the device has failed, as this will say, and
+  // nothing that was committed is damaged.
+  blocks.read_back(@layout, @new_blocks)
+  if found_damage { fail Problem.damaged }
+}
+
 // Each of these steps allocates or frees blocks, which adds records and may call for another pass.
 // That dies down quickly, since a block holds far more than the record that it costs.
-fn Volume.write_logs(edit self) {
+fn Volume.write_until_settled(edit self) {
   loop {
     end = @shared.end()
     while @schedule.next_due(@shared.end()) is some(log) { @flush(log) }
