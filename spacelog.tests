@@ -1,6 +1,6 @@
 import random
 import ./simulated { SimulatedDevice }
-import ./tests/photos { blank_disk, picture, store_a_and_b }
+import ./tests/helpers/photos { blank_disk, picture, store_a_and_b }
 
 with Device = SimulatedDevice.new(2000, block_size: 256)
 

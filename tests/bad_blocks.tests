@@ -4,9 +4,10 @@ import random { Rng }
 import ../device { Device }
 import ../simulated { SimulatedDevice }
 import ../spacelog { FileSystem, Findings, Options }
-import ./checks { Files, read_all }
-import ./photos { blank_disk, photo, picture, store_a_and_b, survey }
-import ./worn { Flaw, WornDevice }
+import ./helpers/checks { Files, read_all }
+import ./helpers/devices { Flaw, WornDevice }
+import ./helpers/photos { blank_disk, photo, picture, store_a_and_b }
+import ./helpers/survey { survey }
 
 with Device = WornDevice { disk: blank_disk() }
 

@@ -5,8 +5,9 @@ import random { Rng }
 import xxh
 import ../device { Device }
 import ../spacelog { FileSystem, Findings, Options }
-import ./photos { blank_disk, survey }
-import ./worn { WornDevice }
+import ./helpers/devices { WornDevice }
+import ./helpers/photos { blank_disk }
+import ./helpers/survey { survey }
 
 with Device = WornDevice { disk: blank_disk() }
 

@@ -2,7 +2,7 @@ import random
 import ../device { Device }
 import ../simulated { SimulatedDevice }
 import ../spacelog { FileSystem, Options }
-import ./checks { mount_and_check }
+import ./helpers/checks { mount_and_check }
 
 with Device = SimulatedDevice.new(1 << 16)
 

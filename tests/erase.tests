@@ -2,9 +2,10 @@ import random
 import ../device { Device }
 import ../simulated { SimulatedDevice }
 import ../spacelog { FileSystem, Findings, Options }
-import ./checks { are_blank, mount_and_check, read_all, read_block }
-import ./photos { blank_disk, photo, picture, store_a_and_b, survey }
-import ./worn { WornDevice }
+import ./helpers/checks { are_blank, mount_and_check, read_all, read_block }
+import ./helpers/devices { WornDevice }
+import ./helpers/photos { blank_disk, photo, picture, store_a_and_b }
+import ./helpers/survey { survey }
 
 with Device = blank_disk()
 

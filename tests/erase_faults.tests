@@ -4,8 +4,8 @@ import random
 import ../device { Device }
 import ../simulated { SimulatedDevice }
 import ../spacelog { FileSystem, Options }
-import ./checks { Files, are_blank, mount_and_check, read_all }
-import ./photos { survey }
+import ./helpers/checks { Files, are_blank, mount_and_check, read_all }
+import ./helpers/survey { survey }
 
 with Device = SimulatedDevice.new(700, block_size: 256)
 

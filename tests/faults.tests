@@ -3,9 +3,10 @@ import ../device { Device }
 import ../shared/root
 import ../simulated { SimulatedDevice }
 import ../spacelog { FileSystem, Findings, Options }
-import ./checks { Files, ReadOnly, mount_and_check, read_all }
-import ./photos { Damage, spoil, survey }
-import ./worn { Fault, Misread, WornDevice }
+import ./helpers/checks { Files, ReadOnly, mount_and_check, read_all }
+import ./helpers/devices { Fault, Misread, WornDevice }
+import ./helpers/photos { Damage, spoil }
+import ./helpers/survey { survey }
 
 with Device = SimulatedDevice.new(700, block_size: 256)
 

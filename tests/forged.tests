@@ -15,8 +15,8 @@ import ../shared/root { Root }
 import ../shared/shared_log { SharedLog }
 import ../spacelog { FileSystem, Options }
 import ../volume/volume { Volume }
-import ./checks { read_all }
-import ./worn { WornDevice }
+import ./helpers/checks { read_all }
+import ./helpers/devices { WornDevice }
 
 with Device = small_disk()
 

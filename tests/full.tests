@@ -2,8 +2,8 @@ import random
 import ../device { Device }
 import ../simulated { SimulatedDevice }
 import ../spacelog { FileSystem, Options }
-import ./checks { are_blank, mount_and_check }
-import ./photos { survey }
+import ./helpers/checks { are_blank, mount_and_check }
+import ./helpers/survey { survey }
 
 with Device = SimulatedDevice.new(2000, block_size: 256)
 

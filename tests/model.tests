@@ -2,7 +2,7 @@ import random
 import ../device { Device }
 import ../simulated { SimulatedDevice }
 import ../spacelog { FileSystem, Options }
-import ./checks { Files, mount_and_check, read_all }
+import ./helpers/checks { Files, mount_and_check, read_all }
 
 with Device = SimulatedDevice.new(2500, block_size: 256)
 

@@ -6,7 +6,7 @@ import ../options { layout_for }
 import ../simulated { SimulatedDevice }
 import ../spacelog { FileSystem, Options }
 import ../volume/reserve { Reserve }
-import ./checks { mount_and_check }
+import ./helpers/checks { mount_and_check }
 
 // Passes every call on, and counts down the free blocks, since each that's written was allocated,
 // apart from the roots. It ignores those that are released, so it may count too few.

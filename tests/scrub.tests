@@ -1,11 +1,12 @@
 import ../device { Device }
 import ../spacelog { FileSystem, Findings }
-import ./checks { read_all }
-import ./photos {
+import ./helpers/checks { read_all }
+import ./helpers/devices { WornDevice }
+import ./helpers/photos {
   Damage, blank_disk, disk_with_photos, photo, photos_left, picture, spoil, store_a_and_b,
-  store_photos, survey,
+  store_photos,
 }
-import ./worn { WornDevice }
+import ./helpers/survey { survey }
 
 with Device = WornDevice { disk: blank_disk() }
 

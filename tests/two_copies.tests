@@ -3,8 +3,9 @@
 import ../device { Device }
 import ../disk/extent { Extent }
 import ../spacelog { FileSystem }
-import ./checks { read_all }
-import ./photos { Damage, disk_with_photos, photos_left, spoil, survey }
+import ./helpers/checks { read_all }
+import ./helpers/photos { Damage, disk_with_photos, photos_left, spoil }
+import ./helpers/survey { survey }
 
 fn free_blocks(files: FileSystem) -> List<List<Extent>> {
   List.filled_by(files.region_count(), region => files.free_extents(region))

@@ -3,9 +3,9 @@
 import ../device { Device }
 import ../simulated { SimulatedDevice }
 import ../spacelog { FileSystem, Findings }
-import ./checks { Files, mount_and_check, read_all }
-import ./photos { blank_disk, picture, store_a_and_b }
-import ./worn { Fault, WornDevice }
+import ./helpers/checks { Files, mount_and_check, read_all }
+import ./helpers/devices { Fault, WornDevice }
+import ./helpers/photos { blank_disk, picture, store_a_and_b }
 
 with Device = device_with_a()
 

@@ -2,9 +2,9 @@
 
 import ../device { Device }
 import ../spacelog { FileSystem, Findings }
-import ./checks { Files, mount_and_check, read_all }
-import ./photos { blank_disk, picture, store_a_and_b }
-import ./worn { Misread, WornDevice }
+import ./helpers/checks { Files, mount_and_check, read_all }
+import ./helpers/devices { Misread, WornDevice }
+import ./helpers/photos { blank_disk, picture, store_a_and_b }
 
 with Device = WornDevice { disk: blank_disk() }
 

@@ -5,8 +5,8 @@
 import random
 import ../../device { Device }
 import ../../spacelog { FileSystem }
-import ../checks { are_blank, mount_and_check }
-import ../photos { survey }
+import ../helpers/checks { are_blank, mount_and_check }
+import ../helpers/survey { survey }
 import ./image { device_from, listing }
 
 const saved = embed "saved/"

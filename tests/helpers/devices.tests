@@ -1,7 +1,7 @@
 // A simulated device with bad sectors.
 
-import ../device { Device, Geometry }
-import ../simulated { SimulatedDevice }
+import ../../device { Device, Geometry }
+import ../../simulated { SimulatedDevice }
 
 // Each of these fails every read that covers the block.
 pub type Fault = until_written | even_if_written | and_unwritable

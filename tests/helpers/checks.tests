@@ -1,8 +1,8 @@
 // What the tests expect of a device, worked out without knowing its format.
 
-import ../device { Device }
-import ../shared/root { Root }
-import ../spacelog { FileSystem }
+import ../../device { Device }
+import ../../shared/root { Root }
+import ../../spacelog { FileSystem }
 
 // The plain version of a file system.
 pub type Files = Map<Text, List<u8>>
