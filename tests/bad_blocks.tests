@@ -5,7 +5,7 @@ import ../device { Device }
 import ../simulated { SimulatedDevice }
 import ../spacelog { FileSystem, Findings, Options }
 import ./helpers/checks { Files, read_all }
-import ./helpers/devices { Flaw, WornDevice }
+import ./helpers/devices { Fault, WornDevice }
 import ./helpers/photos { blank_disk, photo, picture, store_a_and_b }
 import ./helpers/survey { survey }
 
@@ -23,7 +23,7 @@ test "deleting the file that a scrub names loses no other" {
   (count, log_copies) = (each(1000..1100), each(1, 2))
   var files = store_small_files(count, log_copies), deleted = 0
   bad = survey().blocks_of["p0"][0]
-  Device.unreadable[bad] = :even_if_written
+  Device.spoil(bad, :stays_unreadable)
   expect files.scrub() == Findings { damaged_files: ["p0"] }
   {
     for end in [1, 21] {
@@ -112,6 +112,8 @@ fn check_all_but(bad: Size, possible: [Files]) {
   }
 }
 
+const lasting_faults: List<Fault> = [:garbled, :drops_writes, :refuses_writes, :stays_unreadable]
+
 test "no free block that's bad in any way costs a file that was committed earlier" (seed: u32) {
   set_time_limit(120s)
   var rng = random.new(seed), before = [Files()].list()
@@ -133,15 +135,11 @@ test "no free block that's bad in any way costs a file that was committed earlie
     if not free.any(extent => extent.start <= bad < extent.end()) { continue }
 
     var device = copy start, cache = Cache { is_on: has_cache }, possible = copy before
-    flaw = Flaw.all.get(rng.below(Flaw.all.size + 1))
-    match flaw {
-      some(kind) => device.flaws[bad] = kind
-      none => device.unreadable[bad] = :even_if_written
-    }
-
+    fault = lasting_faults[rng.below(lasting_faults.size)]
+    device.spoil(bad, fault)
     with Device = edit device, Device = edit cache {
       make_changes(changes, 15, edit possible) catch :device_failed {
-        expect options.log_copies == 1 or flaw == :refuses_writes
+        expect options.log_copies == 1 or fault == :refuses_writes
       }
     }
 
@@ -154,7 +152,7 @@ test "no free block that's bad in any way costs a file that was committed earlie
 test "commits that keep failing on a bad block work again once a file has taken it" {
   var files = store_small_files(1016, log_copies: 1)
   bad = survey().blocks_of["p0"][0]
-  Device.unreadable[bad] = :even_if_written
+  Device.spoil(bad, :stays_unreadable)
   files.delete("p0")
   files.commit()
   for _ in 0..2 {
@@ -183,7 +181,7 @@ test "a file isn't read back, so replacing it onto a bad free block loses it, an
   files.delete("x")
   files.commit()
 
-  Device.unreadable[bad] = :even_if_written
+  Device.spoil(bad, :stays_unreadable)
   files.write("b", picture("another", 100))
   files.commit()
   expect survey().blocks_of["b"] == [bad]

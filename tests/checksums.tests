@@ -37,7 +37,7 @@ test "a record that ends with its own CRC-32C isn't taken for another that was d
   files.delete("alice")
   files.commit()
 
-  Device.flaws[blocks[0]] = :drops_writes
+  Device.spoil(blocks[0], :drops_writes)
   files.write("bobby", List.filled(times, sealed("bobby owes 999", :crc32c)).join([]))
   files.commit()
   expect survey().blocks_of["bobby"] == blocks
@@ -71,7 +71,7 @@ test "whatever checksums a file carries, dropped writes never read as other byte
   var held = copy wanted
   for at, block in blocks {
     if rng.chance(0.3) { continue }
-    Device.flaws[block] = :drops_writes
+    Device.spoil(block, :drops_writes)
     (from, to) = (at * 512, min((at + 1) * 512, held.size))
     held[from..to].copy_from(stale[from..to])
   }

@@ -108,7 +108,7 @@ test "a block that refuses its zeros fails an erase, which still zeros the file'
     with Device = WornDevice { disk: blank_disk() } {
   var files = store_a_and_b(), blocks = blocks_holding(picture("a", 1300))
   bad = blocks.remove(each(0..3))
-  Device.flaws[bad] = :refuses_writes
+  Device.spoil(bad, :refuses_writes)
   expect files.erase("a") fails :device_failed
   expect files.read("b") fails :stopped
   Device.disk.cut_power(each(0..4))
@@ -123,7 +123,7 @@ test "so do two such blocks of a file in many pieces"
   files.write("big", picture("big", 1200 * 512))
   files.commit()
   var blocks = copy survey().blocks_of["big"]
-  for bad in [blocks.remove(1199), blocks.remove(3)] { Device.flaws[bad] = :refuses_writes }
+  for bad in [blocks.remove(1199), blocks.remove(3)] { Device.spoil(bad, :refuses_writes) }
   expect files.erase("big") fails :device_failed
   Device.disk.cut_power(0)
   expect blocks.size == 1198 and are_blank(blocks)
@@ -202,7 +202,7 @@ test "a file that takes several writes is zeroed around whichever blocks refuse"
   }
 
   for _ in 0..=rng.below(6) {
-    device.flaws[blocks.remove(rng.below(blocks.size))] = :refuses_writes
+    device.spoil(blocks.remove(rng.below(blocks.size)), :refuses_writes)
   }
 
   with Device = edit device { expect files.erase("large") fails :device_failed }

@@ -4,8 +4,7 @@ import ../shared/root
 import ../simulated { SimulatedDevice }
 import ../spacelog { FileSystem, Findings, Options }
 import ./helpers/checks { Files, ReadOnly, mount_and_check, read_all }
-import ./helpers/devices { Fault, Misread, WornDevice }
-import ./helpers/photos { Damage, spoil }
+import ./helpers/devices { Misread, WornDevice, curable_faults, read_faults }
 import ./helpers/survey { survey }
 
 with Device = SimulatedDevice.new(700, block_size: 256)
@@ -347,7 +346,8 @@ test "a block that can't be read is reported as that, unless it's free or has a 
 
   var reported = 0, found_by_audit = 0
   for block in 0..700 {
-    Device.unreadable = Map.of_pairs([(block, Fault.even_if_written)])
+    Device.faults.clear()
+    Device.spoil(block, :stays_unreadable)
     _ = files.audit() catch :device_failed { found_by_audit += 1 }
     {
       found = mount_and_check()
@@ -365,7 +365,7 @@ test "a block that can't be read is reported as that, unless it's free or has a 
 // What a mount would find if each block that can't be read had a wrong byte instead.
 fn found_with_wrong_bytes(device: WornDevice) -> Files? {
   with Device = copy device.disk {
-    for block, _ in device.unreadable { Device.corrupt(block, 0) }
+    for block, _ in device.faults { Device.corrupt(block, 0) }
     mount_and_check() catch :damaged | :not_formatted { return none }
   }
 }
@@ -373,8 +373,8 @@ fn found_with_wrong_bytes(device: WornDevice) -> Files? {
 // Expects a mount to make as much of the roots that can be read as it would of damaged ones.
 fn check_mount(take device: WornDevice) {
   expected = found_with_wrong_bytes(device)
-  bad = device.unreadable.keys()
-  can_be_mended = not device.unreadable.values().has(:and_unwritable)
+  bad = device.faults.keys()
+  can_be_mended = not device.faults.values().has(:dead)
   device.written.clear()
   if expected is none or not can_be_mended {
     with Device = edit device { expect FileSystem.mount() fails :device_failed }
@@ -393,7 +393,8 @@ fn check_mount(take device: WornDevice) {
   // The copy that couldn't be read is now enough by itself.
   expect device.written == bad
   device.disk.cut_power(0)
-  device.unreadable = Map.of_pairs([(1 - bad[0], Fault.until_written)])
+  device.faults.clear()
+  device.spoil(1 - bad[0], :unreadable)
   expect found_with_wrong_bytes(device) == expected
 }
 
@@ -403,11 +404,9 @@ test "roots that can't be read for a while cost no more than damaged ones, and u
   var device = worn_disk(), rng = random.new(seed), possible = [Files()].list()
   _ = with Device = edit device { FileSystem.format(with_copies(each(1, 2))) }
   for _ in 0..40 {
-    device.unreadable.clear()
+    device.faults.clear()
     for root in 0..2 {
-      if rng.chance(0.35) {
-        device.unreadable[root] = Fault.all[rng.below(Fault.all.size)]
-      }
+      if rng.chance(0.35) { device.spoil(root, read_faults[rng.below(read_faults.size)]) }
     }
 
     check_mount(device)
@@ -466,13 +465,13 @@ test "a root that reads wrong once costs no commit, even if it then refuses writ
     disk.cut_power(rng.below(1000))
     (bad, refuses) = (rng.below(2), rng.chance(0.5))
     var device = WornDevice { disk }, misread = Misread { block: bad, at: rng.below(256) }
-    if refuses { device.flaws[bad] = :refuses_writes }
+    if refuses { device.spoil(bad, :refuses_writes) }
     var files = with Device = edit device, Device = edit misread { FileSystem.mount(1) }
     shown = with Device = edit device { read_all(edit files) }
     expect possible.has(shown)
 
     // The copy may take writes again, and the device may die during any change.
-    if rng.chance(0.5) { device.flaws.clear() }
+    if rng.chance(0.5) { device.faults.clear() }
     device.disk.fail_after(rng.below(1 << rng.below(8)))
     var later = [shown].list()
     with Device = edit device {
@@ -490,44 +489,44 @@ test "a root that reads wrong once costs no commit, even if it then refuses writ
 test "scrubs that are cut off harm nothing, and one that finishes leaves every copy intact" (
   seed: u32,
 ) {
-  var disk = SimulatedDevice.new(700, block_size: 256), rng = random.new(seed)
+  var device = worn_disk(), rng = random.new(seed)
   var possible = [Files()].list()
-  _ = with Device = edit disk { FileSystem.format(with_copies(2)) }
+  _ = with Device = edit device { FileSystem.format(with_copies(2)) }
   for _ in 0..6 {
     // The files are changed, and then one copy of about half of the bookkeeping goes bad.
-    var files = with Device = edit disk { FileSystem.mount(1) }, bad = List<Size>()
-    with Device = edit disk {
+    var files = with Device = edit device { FileSystem.mount(1) }, bad = List<Size>()
+    with Device = edit device {
       make_changes(edit files, edit rng, rng.below(80), edit possible)
     }
 
     places =
-      [root.place].list() + (with Device = edit disk { survey() }).logs().flat_map(log => log)
+      [root.place].list() + (with Device = edit device { survey() }).logs().flat_map(log => log)
     for place in places {
       if rng.chance(0.5) { bad.push(place.blocks()[rng.below(2)]) }
     }
 
-    for block in bad { spoil(edit disk, block, Damage.all[rng.below(2)]) }
+    for block in bad { device.spoil(block, curable_faults[rng.below(2)]) }
     while rng.chance(0.6) {
-      disk.fail_after(rng.below(5 * places.size))
-      with Device = edit disk {
+      device.disk.fail_after(rng.below(5 * places.size))
+      with Device = edit device {
         _ = files.scrub() catch :device_failed { Findings {} }
       }
 
-      disk.cut_power(rng.below(1000))
-      files = with Device = edit disk { FileSystem.mount(1) }
+      device.disk.cut_power(rng.below(1000))
+      files = with Device = edit device { FileSystem.mount(1) }
     }
 
-    findings = with Device = edit disk { files.scrub() }
+    findings = with Device = edit device { files.scrub() }
     expect findings == Findings { repaired: findings.repaired.filter(block => bad.has(block)) }
-    disk.cut_power(rng.below(1000))
-    found = with Device = edit disk { mount_and_check() }
+    device.disk.cut_power(rng.below(1000))
+    found = with Device = edit device { mount_and_check() }
     expect possible.has(found)
     possible = [found]
 
     // Either copy of each block is now enough by itself.
     for side in 0..2 {
-      with Device = copy disk {
-        for place in places { Device.make_unreadable(place.blocks()[side]) }
+      with Device = copy device {
+        for place in places { Device.spoil(place.blocks()[side], :unreadable) }
         expect mount_and_check() == found
       }
     }

@@ -91,7 +91,7 @@ test "a root that links to an impossible block is just one bad copy"
 
   // That mount put the copy right.
   blocks.write(bad, bytes)
-  Device.unreadable[1 - bad] = :until_written
+  Device.spoil(1 - bad, :unreadable)
   expect files.audit() fails :device_failed
   expect FileSystem.mount() fails :device_failed
 }

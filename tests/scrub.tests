@@ -1,10 +1,9 @@
 import ../device { Device }
 import ../spacelog { FileSystem, Findings }
 import ./helpers/checks { read_all }
-import ./helpers/devices { WornDevice }
+import ./helpers/devices { WornDevice, curable_faults }
 import ./helpers/photos {
-  Damage, blank_disk, disk_with_photos, photo, photos_left, picture, spoil, store_a_and_b,
-  store_photos,
+  blank_disk, disk_with_photos, photo, photos_left, picture, store_a_and_b, store_photos,
 }
 import ./helpers/survey { survey }
 
@@ -19,9 +18,9 @@ fn all_bytes() -> List<u8> {
 test "a scrub durably repairs any one block of bookkeeping, and changes nothing else" {
   var files = store_photos()
   (bytes, room, regions, stats) = (all_bytes(), files.room(), files.regions(), files.stats())
-  damage = each(Damage.all)
+  damage = each(curable_faults)
   for block in [Size(0), 1].list() + survey().log_blocks() {
-    spoil(edit Device.disk, block, damage)
+    Device.spoil(block, damage)
     Device.written.clear()
     expect files.scrub() == Findings { repaired: [block] }
     Device.disk.cut_power(block)
@@ -35,13 +34,12 @@ test "a scrub durably repairs any one block of bookkeeping, and changes nothing 
 
 test "with one copy, a bad block of any log is a lost log, and nothing is written" {
   var files = store_photos(log_copies: 1)
-  damage = each(Damage.all)
+  damage = each(curable_faults)
   for block in survey().log_blocks() {
-    with Device = copy Device.disk {
-      if damage == :unreadable { Device.make_unreadable(block) } else { Device.corrupt(block, 9) }
-      written = Device.traffic.blocks_written
+    with Device = WornDevice { disk: Device.disk } {
+      Device.spoil(block, damage, at: 9)
       expect files.scrub() == Findings { lost_logs: 1 }
-      expect Device.traffic.blocks_written == written
+      expect Device.written.is_empty()
     }
   }
 }
@@ -50,11 +48,11 @@ test "each lost log counts once, and the blocks of those after it are still repa
   var files = store_photos()
   found = survey()
   for place in found.shared_log + found.regions[0] + found.shelves[0] {
-    for block in place.blocks() { spoil(edit Device.disk, block, :unreadable) }
+    for block in place.blocks() { Device.spoil(block, :unreadable) }
   }
 
   block = found.shelves[3][0].first
-  spoil(edit Device.disk, block, :wrong_byte)
+  Device.spoil(block, :wrong_byte)
   expect files.scrub() == Findings { repaired: [block], lost_logs: 3 }
   expect files.size_of("p1") == 100
 }
@@ -64,9 +62,9 @@ test "a scrub counts a lost shelf, skips its files, and goes on to the others" {
   found = survey()
   Device.disk.cut_power(0)
   shelf = each(0..4)
-  damages = [each(Damage.all), each(Damage.all)]
+  damages = [each(curable_faults), each(curable_faults)]
   place = found.shelves[shelf][each(0, found.shelves[shelf].size - 1)]
-  for at, block in place.blocks() { spoil(edit Device.disk, block, damages[at]) }
+  for at, block in place.blocks() { Device.spoil(block, damages[at]) }
 
   names = found.shelf_of.keys()
   elsewhere = names.first_where(name => found.shelf_of[name] != shelf) else panic("there are four")
@@ -98,8 +96,8 @@ test "a copy that takes no write, or that a write doesn't cure, is still bad" {
     places[(turn + 2) % 3].blocks()[side],
   )
 
-  Device.unreadable[unwritable] = :and_unwritable
-  Device.unreadable[incurable] = :even_if_written
+  Device.spoil(unwritable, :dead)
+  Device.spoil(incurable, :stays_unreadable)
   Device.disk.corrupt(wrong, 200)
   expect files.scrub()
     == Findings { repaired: [wrong], still_bad: [unwritable, incurable].sorted() }
@@ -125,7 +123,7 @@ test "a copy that reads back with the wrong bytes is still bad" {
 test "a scrub checks uncommitted files, and wherever the device dies, says so and harms nothing" {
   set_time_limit(120s)
   var intact = disk_with_photos()
-  (found, damage) = (with Device = edit intact { survey() }, each(Damage.all))
+  (found, damage) = (with Device = edit intact { survey() }, each(curable_faults))
   log_block = found.shelves[1][0].first
   for calls in 0..10_000 {
     with Device = WornDevice { disk: intact } {
@@ -136,7 +134,7 @@ test "a scrub checks uncommitted files, and wherever the device dies, says so an
         Device.disk.corrupt(block, 0)
       }
 
-      for block in [1, log_block] { spoil(edit Device.disk, block, damage) }
+      for block in [1, log_block] { Device.spoil(block, damage) }
       Device.disk.fail_after(calls)
       findings: Findings? = files.scrub() catch :device_failed { none }
       Device.disk.cut_power(calls)
@@ -167,7 +165,7 @@ test "damaged files are named in byte order, whichever of their blocks is bad" {
   files.commit()
   found = survey()
   for at, name in names {
-    spoil(edit Device.disk, found.blocks_of[name][at % 3], Damage.all[at % 2])
+    Device.spoil(found.blocks_of[name][at % 3], curable_faults[at % 2])
   }
 
   Device.written.clear()

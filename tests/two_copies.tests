@@ -4,7 +4,8 @@ import ../device { Device }
 import ../disk/extent { Extent }
 import ../spacelog { FileSystem }
 import ./helpers/checks { read_all }
-import ./helpers/photos { Damage, disk_with_photos, photos_left, spoil }
+import ./helpers/devices { WornDevice, curable_faults }
+import ./helpers/photos { disk_with_photos, photos_left }
 import ./helpers/survey { survey }
 
 fn free_blocks(files: FileSystem) -> List<List<Extent>> {
@@ -23,15 +24,14 @@ test "one bad block of any log changes no answer, and every file can still be de
     and found.shelves.any(log => not log.is_empty())
   expect usage.bookkeeping_blocks == 2 + found.log_blocks().size
 
-  (damage, expected) = (each(Damage.all), photos_left())
+  (damage, expected) = (each(curable_faults), photos_left())
   for block in found.log_blocks() {
-    var disk = copy intact
-    spoil(edit disk, block, damage)
-    with Device = edit disk {
+    with Device = WornDevice { disk: intact } {
+      Device.spoil(block, damage)
       var files = FileSystem.mount(1)
       expect read_all(edit files) == expected
       expect free_blocks(files) == free and files.audit() == usage
-      expect Device.traffic.blocks_written == intact.traffic.blocks_written
+      expect Device.written.is_empty()
 
       for name, _ in expected { files.delete(name) }
       files.commit()
@@ -55,16 +55,13 @@ test "only a scrub reads a second copy while the first is intact" {
   }
 }
 
-test "a mount fails by what became of both copies of a block of the shared log" {
-  var disk = disk_with_photos()
-  found = with Device = edit disk { survey() }
-  damages = [each(Damage.all), each(Damage.all)]
-  for at, block in found.shared_log[0].blocks() { spoil(edit disk, block, damages[at]) }
-  with Device = edit disk {
-    if damages.has(:unreadable) {
-      expect FileSystem.mount() fails :device_failed
-    } else {
-      expect FileSystem.mount() fails :damaged
-    }
+test "a mount fails by what became of both copies of a block of the shared log"
+    with Device = WornDevice { disk: disk_with_photos() } {
+  damages = [each(curable_faults), each(curable_faults)]
+  for at, block in survey().shared_log[0].blocks() { Device.spoil(block, damages[at]) }
+  if damages.has(:unreadable) {
+    expect FileSystem.mount() fails :device_failed
+  } else {
+    expect FileSystem.mount() fails :damaged
   }
 }

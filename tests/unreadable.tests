@@ -47,7 +47,7 @@ fn contents_of(block: Size) -> List<u8> {
 
 test "a mount opens the intact copy, and writes it durably over the one that can't be read" {
   bad = each(0, 1)
-  Device.unreadable[bad] = :until_written
+  Device.spoil(bad, :unreadable)
   var files = FileSystem.mount()
   expect files.read("a") == "a".bytes
   expect files.audit() succeeds
@@ -59,7 +59,7 @@ test "a mount opens the intact copy, and writes it durably over the one that can
 }
 
 test "a file system goes on working while one copy stays unreadable" {
-  Device.unreadable[each(0, 1)] = :even_if_written
+  Device.spoil(each(0, 1), :stays_unreadable)
   var files = FileSystem.mount()
   files.write("b", "b")
   files.commit()
@@ -72,13 +72,13 @@ test "a file system goes on working while one copy stays unreadable" {
 test "a cut-off commit that a mount couldn't read doesn't come back" {
   newer = each(0, 1)
   with Device = device_with_half_of_b(newer) {
-    Device.unreadable[newer] = each(Fault.until_written, :even_if_written)
+    Device.spoil(newer, each(Fault.unreadable, :stays_unreadable))
     var files = FileSystem.mount()
     expect files.names() == ["a"]
     files.write("c", "c")
 
     Device.disk.cut_power(each(0..4))
-    Device.unreadable.clear()
+    Device.faults.clear()
     expect mount_and_check() == files_named(["a"])
     expect FileSystem.mount().audit() succeeds
   }
@@ -87,12 +87,12 @@ test "a cut-off commit that a mount couldn't read doesn't come back" {
 test "a cut-off commit that a mount showed isn't undone by the older copy that it couldn't read" {
   newer = each(0, 1)
   with Device = device_with_half_of_b(newer) {
-    Device.unreadable[1 - newer] = each(Fault.until_written, :even_if_written)
+    Device.spoil(1 - newer, each(Fault.unreadable, :stays_unreadable))
     var files = FileSystem.mount()
     expect read_all(edit files) == files_named(["a", "b"])
 
     Device.disk.cut_power(each(0..4))
-    Device.unreadable.clear()
+    Device.faults.clear()
     Device.disk.corrupt(newer, 30)
     expect mount_and_check() == files_named(["a", "b"])
   }
@@ -101,7 +101,7 @@ test "a cut-off commit that a mount showed isn't undone by the older copy that i
 test "a power cut at any call of that mount loses nothing that was committed or shown" {
   (newer, bad, calls) = (each(0, 1), each(0, 1), each(0..=7))
   with Device = device_with_half_of_b(newer) {
-    Device.unreadable[bad] = :until_written
+    Device.spoil(bad, :unreadable)
     Device.disk.fail_after(calls)
     var possible = [files_named(["a"]), files_named(["a", "b"])].list()
     {
@@ -112,23 +112,16 @@ test "a power cut at any call of that mount loses nothing that was committed or 
     // The last cut comes after the mount has finished.
     expect calls < 7 or possible.size == 1
     Device.disk.cut_power(each(0..8))
-    Device.unreadable.clear()
+    Device.faults.clear()
     expect possible.has(mount_and_check())
   }
 }
 
-type Loss = unreadable | wrong_byte | zeros
-
 test "with an unreadable copy and no intact one, the device has failed, and nothing is written" {
   files = FileSystem.mount()
   bad = each(0, 1)
-  Device.unreadable[bad] = :until_written
-  match each(Loss.all) {
-    :unreadable => Device.unreadable[1 - bad] = :until_written
-    :wrong_byte => Device.disk.corrupt(1 - bad, 30)
-    :zeros => expect Device.write(1 - bad, List.filled(4096, u8(0))) is :done
-  }
-
+  Device.spoil(bad, :unreadable)
+  Device.spoil(1 - bad, each(Fault.unreadable, :wrong_byte, :blank), at: 30)
   Device.written.clear()
   expect FileSystem.mount() fails :device_failed
   expect files.audit() fails :device_failed
@@ -138,11 +131,11 @@ test "with an unreadable copy and no intact one, the device has failed, and noth
 test "a mount fails while a copy can be neither read nor written, and leaves the other alone" {
   bad = each(0, 1)
   before = contents_of(1 - bad)
-  Device.unreadable[bad] = :and_unwritable
+  Device.spoil(bad, :dead)
   expect FileSystem.mount() fails :device_failed
   expect contents_of(1 - bad) == before and Device.written.is_empty()
 
-  Device.unreadable.clear()
+  Device.faults.clear()
   expect mount_and_check() == files_named(["a"])
 }
 
@@ -150,9 +143,9 @@ test "an audit passes with one unreadable copy, but not with two, and writes not
   files = FileSystem.mount()
   usage = files.audit()
   bad = each(0, 1)
-  Device.unreadable[bad] = :until_written
+  Device.spoil(bad, :unreadable)
   expect files.audit() == usage
-  Device.unreadable[1 - bad] = :until_written
+  Device.spoil(1 - bad, :unreadable)
   expect files.audit() fails :device_failed
   expect Device.written.is_empty()
 }

@@ -16,10 +16,10 @@ test "a cut-off commit whose root read wrong once doesn't come back over blocks 
   _ = store_a_and_b()
   var files = FileSystem.mount(1)
   for number in 0..20 { files.write("c{number}", picture("c{number}", 100)) }
-  Device.flaws[0] = :refuses_writes
+  Device.spoil(0, :refuses_writes)
   expect files.commit() fails :device_failed
   expect Device.written.last() == 1
-  Device.flaws.clear()
+  Device.faults.clear()
   Device.disk.cut_power(0)
 
   var misread = Misread { block: 1, at: 100 }
@@ -51,7 +51,7 @@ test "if that copy refuses writes, the files can be read but not changed" {
   _ = store_a_and_b()
   bad = each(0, 1)
   Device.disk.corrupt(bad, 100)
-  Device.flaws[bad] = :refuses_writes
+  Device.spoil(bad, :refuses_writes)
   var files = FileSystem.mount(1)
   expect read_all(edit files) == a_and_b()
   expect commit_x(edit files) fails :device_failed
@@ -74,7 +74,7 @@ test "no change writes anything until that copy has been put right" {
   _ = store_a_and_b()
   (bad, change) = (each(0, 1), each(Change.all))
   Device.disk.corrupt(bad, 100)
-  Device.flaws[bad] = :refuses_writes
+  Device.spoil(bad, :refuses_writes)
   Device.written.clear()
   var files = FileSystem.mount(1)
   expect commit_change(edit files, change) fails :device_failed
@@ -84,7 +84,7 @@ test "no change writes anything until that copy has been put right" {
   if change != :write { files = FileSystem.mount(1) }
   expect read_all(edit files) == a_and_b()
 
-  Device.flaws.clear()
+  Device.faults.clear()
   commit_change(edit files, change)
   expect Device.written[0] == bad
   expect mount_and_check().get("a") == if change == :write { "another".bytes } else { none }
@@ -105,7 +105,7 @@ test "a scrub finds that copy still bad until it takes writes, and then repairs 
   _ = store_a_and_b()
   bad = each(0, 1)
   Device.disk.corrupt(bad, 100)
-  Device.flaws[bad] = :refuses_writes
+  Device.spoil(bad, :refuses_writes)
   Device.written.clear()
   var files = FileSystem.mount(1)
   expect files.scrub() == Findings { still_bad: [bad] }
@@ -113,7 +113,7 @@ test "a scrub finds that copy still bad until it takes writes, and then repairs 
   files.commit()
   expect Device.written.is_empty()
 
-  Device.flaws.clear()
+  Device.faults.clear()
   expect files.scrub() == Findings { repaired: [bad] }
   files.write("c", picture("c", 5))
   files.commit()

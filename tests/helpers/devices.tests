@@ -3,19 +3,49 @@
 import ../../device { Device, Geometry }
 import ../../simulated { SimulatedDevice }
 
-// Each of these fails every read that covers the block.
-pub type Fault = until_written | even_if_written | and_unwritable
+// The ways in which a block can be bad.
+pub type Fault =
+  // These change the bytes that it holds.
+  | wrong_byte
+  | blank
+  // These fail every read that covers it. The first lasts until it's next written, and the last
+  // fails writes too.
+  | unreadable
+  | stays_unreadable
+  | dead
+  // These fail no read. A garbled block reads with its first byte wrong, and a write that's dropped
+  // is said to be done.
+  | garbled
+  | drops_writes
+  | refuses_writes
 
-// None of these fails a read. A garbled block reads with its first byte wrong, and a write that's
-// dropped is said to be done.
-pub type Flaw = garbled | drops_writes | refuses_writes
+// The two kinds of damage that writing a block again puts right.
+pub const curable_faults: List<Fault> = [:wrong_byte, :unreadable]
+
+pub const read_faults: List<Fault> = [:unreadable, :stays_unreadable, :dead]
 
 pub data WornDevice {
   disk: SimulatedDevice,
-  unreadable: Map<Int, Fault> = Map(),
-  flaws: Map<Int, Flaw> = Map(),
+  // The faults that aren't in the disk's bytes. A test clears this to have them pass.
+  faults: Map<Int, Fault> = Map(),
   // Each block that a write has reached, in order.
   written: List<Int> = [],
+}
+
+// A wrong byte is the one at `at`, or else a different one in each block.
+pub fn WornDevice.spoil(edit self, block: Size, fault: Fault, at: Size? = none) {
+  size = @disk.shape.block_size
+  match fault {
+    :wrong_byte => @disk.corrupt(block, at else (7 * block % size))
+    :blank => with Device = edit @disk {
+      expect Device.write(block, List.filled(size, u8(0))) is :done
+    }
+    else => @faults[block] = fault
+  }
+}
+
+fn WornDevice.has_any(self, span: [Int], kinds: [Fault]) -> Bool {
+  span.any(block => @faults.get(block) is some(fault) and kinds.has(fault))
 }
 
 fn WornDevice.span(self, block: Size, bytes: Size) -> List<Int> {
@@ -30,20 +60,19 @@ pub WornDevice is Device {
     answer = with Device = edit @disk { Device.read(block, edit into) }
     span = @span(block, into.size)
     for at, covered in span {
-      if @flaws.get(covered) is some(:garbled) { into[at * @disk.shape.block_size] ^= 1 }
+      if @faults.get(covered) is some(:garbled) { into[at * @disk.shape.block_size] ^= 1 }
     }
 
-    if span.any(covered => @unreadable.has(covered)) { :failed } else { answer }
+    if @has_any(span, read_faults) { :failed } else { answer }
   }
 
   fn write(edit self, block: Size, bytes: [u8]) -> Device.write {
     span = @span(block, bytes.size)
-    if span.any(covered => @unreadable.get(covered) is some(:and_unwritable)) { return :failed }
-    if span.any(covered => @flaws.get(covered) is some(:refuses_writes)) { return :failed }
+    if @has_any(span, [:dead, :refuses_writes]) { return :failed }
 
     var kept = copy bytes
     for at, covered in span {
-      if @flaws.get(covered) is not some(:drops_writes) { continue }
+      if @faults.get(covered) is not some(:drops_writes) { continue }
       answer = with Device = edit @disk {
         Device.read(covered, edit kept.chunk(at, Device.geometry().block_size))
       }
@@ -54,7 +83,7 @@ pub WornDevice is Device {
     answer = with Device = edit @disk { Device.write(block, kept) }
     if answer is not :done { return :failed }
     @written.extend(span)
-    @unreadable.retain((bad, fault) => fault != :until_written or not span.has(bad))
+    @faults.retain((bad, fault) => fault != :unreadable or not span.has(bad))
     :done
   }
 

@@ -58,13 +58,3 @@ pub fn store_a_and_b(log_copies: Int? = none) -> FileSystem {
   files.commit()
   files
 }
-
-pub type Damage = wrong_byte | unreadable
-
-pub fn spoil(edit disk: SimulatedDevice, block: Size, damage: Damage) {
-  match damage {
-    // It's a different byte in each block.
-    :wrong_byte => disk.corrupt(block, 7 * block % disk.shape.block_size)
-    :unreadable => disk.make_unreadable(block)
-  }
-}
