@@ -2,6 +2,7 @@ import ../disk/blocks { Place }
 import ../disk/fixtures { small, small_disk }
 import ../disk/layout { FileChecksum }
 import ../simulated { SimulatedDevice }
+import ../tests/helpers/devices { HalfCommit }
 
 with Device = small_disk()
 
@@ -72,8 +73,10 @@ test "once a save returns, a power cut and then damage to either copy don't undo
 
 test "opening finishes a save that was cut off between its copies, and otherwise writes nothing" {
   root_at(10).save(0)
-  Device.fail_after(2)
-  expect root_at(500).save(each(0, 1)) fails :device_failed
+  with Device = HalfCommit { roots_left: 1 } {
+    expect root_at(500).save(each(0, 1)) fails :device_failed
+  }
+
   Device.cut_power(0)
 
   before = Device.traffic.blocks_written
@@ -100,10 +103,9 @@ test "a device that holds something else isn't formatted" {
 
 test "a root that was loaded is durable, even if its save failed before the sync" {
   root_at(10).save(0)
-  Device.fail_after(1)
+  Device.sync.answer_next(:failed)
   expect root_at(500).save(0) fails :device_failed
   Device.corrupt(1, 30)
-  Device.fail_after(100)
   expect open().root == root_at(500)
 
   Device.cut_power(each(0..8))

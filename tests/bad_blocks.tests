@@ -5,7 +5,7 @@ import ../device { Device }
 import ../simulated { SimulatedDevice }
 import ../spacelog { FileSystem, Findings, Options }
 import ./helpers/checks { Files, read_all }
-import ./helpers/devices { Fault, WornDevice }
+import ./helpers/devices { Cache, Fault, WornDevice }
 import ./helpers/photos { blank_disk, photo, picture, store_a_and_b }
 import ./helpers/survey { survey }
 
@@ -45,33 +45,6 @@ test "deleting the file that a scrub names loses no other" {
       expect found.get("p{number}") == photo(number)
     }
   }
-}
-
-// Passes every call on, but answers a read of a block that was written since the last sync from
-// memory, as a drive's cache would.
-type Cache { is_on: Bool, unsynced: Map<Int, List<u8>> = Map() }
-
-Cache is Device {
-  fn read(self, block: Size, edit into: [u8]) -> Device.read {
-    if @unsynced.get(block) is some(bytes) and bytes.size == into.size {
-      into.copy_from(bytes)
-      return :done
-    }
-
-    Device.read(block, edit into)
-  }
-
-  fn write(edit self, block: Size, bytes: [u8]) -> Device.write {
-    if @is_on { @unsynced[block] = copy bytes }
-    Device.write(block, bytes)
-  }
-
-  fn sync(edit self) -> Device.sync {
-    @unsynced.clear()
-    Device.sync()
-  }
-
-  forward geometry
 }
 
 // Mounts, and adds and deletes files. A few have names that are longer than the shared log, so that

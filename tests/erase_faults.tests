@@ -5,29 +5,13 @@ import ../device { Device }
 import ../simulated { SimulatedDevice }
 import ../spacelog { FileSystem, Options }
 import ./helpers/checks { Files, are_blank, mount_and_check, read_all }
+import ./helpers/devices { Hiccup }
 import ./helpers/survey { survey }
 
 with Device = SimulatedDevice.new(700, block_size: 256)
 
 fn format(region_blocks: Int = 256) -> FileSystem {
   FileSystem.format(Options { region_blocks, log_copies: each(1, 2) }, 1)
-}
-
-// Lets some writes and syncs through, and fails the next one, but none after it.
-type Hiccup { calls_left: Int }
-
-Hiccup is Device {
-  fn write(edit self, block: Size, bytes: [u8]) -> Device.write {
-    @calls_left -= 1
-    if @calls_left == -1 { :failed } else { Device.write(block, bytes) }
-  }
-
-  fn sync(edit self) -> Device.sync {
-    @calls_left -= 1
-    if @calls_left == -1 { :failed } else { Device.sync() }
-  }
-
-  forward geometry, read
 }
 
 // Returns false if the device failed.

@@ -3,8 +3,8 @@ import ../device { Device }
 import ../shared/root
 import ../simulated { SimulatedDevice }
 import ../spacelog { FileSystem, Findings, Options }
-import ./helpers/checks { Files, ReadOnly, mount_and_check, read_all }
-import ./helpers/devices { Misread, WornDevice, curable_faults, read_faults }
+import ./helpers/checks { Files, mount_and_check, read_all }
+import ./helpers/devices { HalfCommit, Misread, ReadOnly, WornDevice, curable_faults, read_faults }
 import ./helpers/survey { survey }
 
 with Device = SimulatedDevice.new(700, block_size: 256)
@@ -432,18 +432,6 @@ test "roots that can't be read for a while cost no more than damaged ones, and u
 
     with Device = copy device.disk { expect possible.has(mount_and_check()) }
   }
-}
-
-// Lets this many copies of the root be written, and fails every write from the next one on.
-type HalfCommit { roots_left: Int }
-
-HalfCommit is Device {
-  fn write(edit self, block: Size, bytes: [u8]) -> Device.write {
-    @roots_left -= Int(block < root.copies)
-    if @roots_left < 0 { :failed } else { Device.write(block, bytes) }
-  }
-
-  forward geometry, read, sync
 }
 
 test "a root that reads wrong once costs no commit, even if it then refuses writes" (seed: u32) {

@@ -3,7 +3,7 @@
 // changed. A change that rightly alters the writes may replace them, as long as the devices in
 // older/ still mount.
 
-import random { Rng }
+import random
 import xxh { Xxh64 }
 import ../device { Device }
 import ../disk/layout { FileChecksum, Layout }
@@ -11,6 +11,7 @@ import ../options { layout_for }
 import ../simulated { SimulatedDevice }
 import ../spacelog { FileSystem, Options }
 import ../volume/volume { Volume }
+import ./helpers/devices { Decay }
 
 // Passes every call on, and hashes the writes and syncs in order. It leaves out the sync after a
 // root's second copy, which the first version didn't make.
@@ -128,32 +129,6 @@ test "the writes and the answers are the first version's, on a device that keeps
 test "with files checked by a hash, the answers are still the first version's" {
   expect fingerprint(SimulatedDevice.new(300_000), Options {}, 8, 5000, 16, :xxh64)
     == "53f32f8f427768f6 7e0d3208ab42d45e"
-}
-
-// Passes every call on, but one copy of each block of a log goes bad as soon as both are written.
-// It knows them as the same bytes, not all zeros, written twice in a row.
-type Decay { rng: Rng, latest: (Size, List<u8>) = (0, []), bad: Set<Int> = Set() }
-
-Decay is Device {
-  fn write(edit self, block: Size, bytes: [u8]) -> Device.write {
-    for at in 0..bytes.size / Device.geometry().block_size { _ = @bad.swap_remove(block + at) }
-    (before, bytes_before) = replace(edit @latest, (block, copy bytes))
-    if block >= 2 and bytes == bytes_before and bytes.any(byte => byte != 0) {
-      @bad.add(if @rng.chance(0.5) { before } else { block })
-    }
-
-    Device.write(block, bytes)
-  }
-
-  fn read(edit self, block: Size, edit into: [u8]) -> Device.read {
-    answer = Device.read(block, edit into)
-    if not @bad.has(block) { return answer }
-    if @rng.chance(0.5) { return :failed }
-    into[@rng.below(into.size)] ^= 1
-    answer
-  }
-
-  forward geometry, sync
 }
 
 // This fingerprint is from the version that added the second copy.

@@ -104,20 +104,12 @@ test "a copy that takes no write, or that a write doesn't cure, is still bad" {
   expect read_all(edit files) == photos_left()
 }
 
-// Passes every call on, but only pretends to write.
-type Deaf {}
-
-Deaf is Device {
-  fn write(self, _block: Size, _bytes: [u8]) -> Device.write { :done }
-
-  forward geometry, read, sync
-}
-
 test "a copy that reads back with the wrong bytes is still bad" {
   var files = store_photos()
   block = each(Size(1), survey().log_blocks()[0])
   Device.disk.corrupt(block, 200)
-  with Device = Deaf {} { expect files.scrub() == Findings { still_bad: [block] } }
+  Device.spoil(block, :drops_writes)
+  expect files.scrub() == Findings { still_bad: [block] }
 }
 
 test "a scrub checks uncommitted files, and wherever the device dies, says so and harms nothing" {

@@ -4,7 +4,7 @@ import ../device { Device }
 import ../simulated { SimulatedDevice }
 import ../spacelog { FileSystem, Findings }
 import ./helpers/checks { Files, mount_and_check, read_all }
-import ./helpers/devices { Fault, WornDevice }
+import ./helpers/devices { Fault, HalfCommit, WornDevice }
 import ./helpers/photos { blank_disk, picture, store_a_and_b }
 
 with Device = device_with_a()
@@ -32,8 +32,8 @@ fn device_with_half_of_b(newer: Size) -> WornDevice {
   var files = with Device = edit device { FileSystem.mount() }
   expect device.written.take() == [newer]
   with Device = edit device.disk { files.write("b", "b") }
-  device.disk.fail_after(3)
-  with Device = edit device { expect files.commit() fails :device_failed }
+  var half = HalfCommit { roots_left: 1 }
+  with Device = edit device, Device = edit half { expect files.commit() fails :device_failed }
   device.disk.cut_power(0)
   expect device.written.take() == [newer]
   device

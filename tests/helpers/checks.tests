@@ -3,6 +3,7 @@
 import ../../device { Device }
 import ../../shared/root { Root }
 import ../../spacelog { FileSystem }
+import ./devices { ReadOnly }
 
 // The plain version of a file system.
 pub type Files = Map<Text, List<u8>>
@@ -17,15 +18,6 @@ Watcher is Device {
   }
 
   forward geometry, write, sync
-}
-
-// Refuses every write, so that a mount or a scrub leaves the device as it is.
-pub data ReadOnly {}
-
-pub ReadOnly is Device {
-  fn write(self, _block: Size, _bytes: [u8]) -> Device.write { :failed }
-
-  forward geometry, read, sync
 }
 
 pub fn read_block(block: Size) -> List<u8> {

@@ -1,6 +1,9 @@
-// A simulated device with bad sectors.
+// Devices that misbehave. A WornDevice is a simulated one with bad blocks, and each of the others
+// goes in front of the device that a test already has.
 
+import random { Rng }
 import ../../device { Device, Geometry }
+import ../../shared/root
 import ../../simulated { SimulatedDevice }
 
 // The ways in which a block can be bad.
@@ -107,4 +110,95 @@ pub Misread is Device {
   }
 
   forward geometry, write, sync
+}
+
+// Refuses every write, so that a mount or a scrub leaves the device as it is.
+pub data ReadOnly {}
+
+pub ReadOnly is Device {
+  fn write(self, _block: Size, _bytes: [u8]) -> Device.write { :failed }
+
+  forward geometry, read, sync
+}
+
+// Lets some writes and syncs through, and fails the next one, but none after it.
+pub data Hiccup { calls_left: Int }
+
+pub Hiccup is Device {
+  fn write(edit self, block: Size, bytes: [u8]) -> Device.write {
+    @calls_left -= 1
+    if @calls_left == -1 { :failed } else { Device.write(block, bytes) }
+  }
+
+  fn sync(edit self) -> Device.sync {
+    @calls_left -= 1
+    if @calls_left == -1 { :failed } else { Device.sync() }
+  }
+
+  forward geometry, read
+}
+
+// Lets this many copies of the root be written, and fails every write from the next one on.
+pub data HalfCommit { roots_left: Int }
+
+pub HalfCommit is Device {
+  fn write(edit self, block: Size, bytes: [u8]) -> Device.write {
+    @roots_left -= Int(block < root.copies)
+    if @roots_left < 0 { :failed } else { Device.write(block, bytes) }
+  }
+
+  forward geometry, read, sync
+}
+
+// Passes every call on, but answers a read of a block that was written since the last sync from
+// memory, as a drive's cache would.
+pub data Cache { is_on: Bool, unsynced: Map<Int, List<u8>> = Map() }
+
+pub Cache is Device {
+  fn read(self, block: Size, edit into: [u8]) -> Device.read {
+    if @unsynced.get(block) is some(bytes) and bytes.size == into.size {
+      into.copy_from(bytes)
+      return :done
+    }
+
+    Device.read(block, edit into)
+  }
+
+  fn write(edit self, block: Size, bytes: [u8]) -> Device.write {
+    if @is_on { @unsynced[block] = copy bytes }
+    Device.write(block, bytes)
+  }
+
+  fn sync(edit self) -> Device.sync {
+    @unsynced.clear()
+    Device.sync()
+  }
+
+  forward geometry
+}
+
+// Passes every call on, but one copy of each block of a log goes bad as soon as both are written.
+// It knows them as the same bytes, not all zeros, written twice in a row.
+pub data Decay { rng: Rng, latest: (Size, List<u8>) = (0, []), bad: Set<Int> = Set() }
+
+pub Decay is Device {
+  fn write(edit self, block: Size, bytes: [u8]) -> Device.write {
+    for at in 0..bytes.size / Device.geometry().block_size { _ = @bad.swap_remove(block + at) }
+    (before, bytes_before) = replace(edit @latest, (block, copy bytes))
+    if block >= 2 and bytes == bytes_before and bytes.any(byte => byte != 0) {
+      @bad.add(if @rng.chance(0.5) { before } else { block })
+    }
+
+    Device.write(block, bytes)
+  }
+
+  fn read(edit self, block: Size, edit into: [u8]) -> Device.read {
+    answer = Device.read(block, edit into)
+    if not @bad.has(block) { return answer }
+    if @rng.chance(0.5) { return :failed }
+    into[@rng.below(into.size)] ^= 1
+    answer
+  }
+
+  forward geometry, sync
 }

@@ -10,6 +10,9 @@ import spacelog/device { Device }
 import spacelog/simulated { SimulatedDevice }
 import ./image { image_of_device, listing }
 
+// A commit that adds no block to a log syncs, writes one copy of the root, and syncs again.
+const calls_before_second_root = 3
+
 // Some names are empty, some aren't ASCII, and some are longer than a block.
 fn name_of(number: Int) -> Text {
   if number % 10 == 0 { "é".repeat(3 * number) } else { "listing-{number}/front.jpg" }
@@ -83,7 +86,7 @@ fn main() {
     files.write("last", "written")
   }
 
-  disk.fail_after(3)
+  disk.fail_after(calls_before_second_root)
   with Device = edit disk {
     files.commit() catch :device_failed {}
   }
