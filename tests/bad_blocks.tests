@@ -4,6 +4,7 @@ import random { Rng }
 import ../device { Device }
 import ../simulated { SimulatedDevice }
 import ../spacelog { FileSystem, Findings, Options }
+import ./helpers/changes { make_changes }
 import ./helpers/checks { Files, read_all }
 import ./helpers/devices { Cache, Fault, WornDevice }
 import ./helpers/photos { blank_disk, photo, picture, store_a_and_b }
@@ -47,28 +48,10 @@ test "deleting the file that a scrub names loses no other" {
   }
 }
 
-// Mounts, and adds and deletes files. A few have names that are longer than the shared log, so that
-// every log is flushed. `possible` is kept as the files at the last commit that returned, and after
-// each change that has been started since.
-fn make_changes(take rng: Rng, count: Int, edit possible: List<Files>) {
+// No file is replaced, since a bad block may cost the old version as well as the new.
+fn mount_change_and_commit(take rng: Rng, count: Int, edit possible: List<Files>) {
   var files = FileSystem.mount(1)
-  for _ in 0..count {
-    var next = copy possible[possible.size - 1]
-    if rng.chance(0.1) {
-      files.commit()
-      possible = [next]
-    } else if rng.chance(0.4) and rng.choice(next.keys()) is some(name) {
-      _ = next.swap_remove(name)
-      possible.push(next)
-      files.delete(name)
-    } else {
-      name = "{rng.below(1 << 60)}".repeat(if rng.chance(0.1) { 90 } else { 1 })
-      next[name] = rng.bytes(1 + rng.below(1 << rng.below(13)))
-      possible.push(next)
-      files.write(name, next[name]) catch :full { possible.pop() }
-    }
-  }
-
+  make_changes(edit files, edit rng, count, edit possible, names: :fresh)
   files.commit()
   possible = [possible[possible.size - 1]]
 }
@@ -94,7 +77,7 @@ test "no free block that's bad in any way costs a file that was committed earlie
   options = Options { region_blocks: 128, log_copies: each(1, 2) }
   free = with Device = edit start {
     _ = FileSystem.format(options)
-    make_changes(random.new(rng.below(1 << 32)), rng.below(100), edit before)
+    mount_change_and_commit(random.new(rng.below(1 << 32)), rng.below(100), edit before)
     files = FileSystem.mount()
     List.filled_by(files.region_count(), region => files.free_extents(region)).flat_map(all => all)
   }
@@ -103,7 +86,7 @@ test "no free block that's bad in any way costs a file that was committed earlie
   start.written.clear()
   (changes, has_cache) = (random.new(rng.below(1 << 32)), rng.chance(0.5))
   var healthy = copy start, after = copy before
-  with Device = edit healthy { make_changes(changes, 15, edit after) }
+  with Device = edit healthy { mount_change_and_commit(changes, 15, edit after) }
   for bad in Set.of(healthy.written) {
     if not free.any(extent => extent.start <= bad < extent.end()) { continue }
 
@@ -111,7 +94,7 @@ test "no free block that's bad in any way costs a file that was committed earlie
     fault = lasting_faults[rng.below(lasting_faults.size)]
     device.spoil(bad, fault)
     with Device = edit device, Device = edit cache {
-      make_changes(changes, 15, edit possible) catch :device_failed {
+      mount_change_and_commit(changes, 15, edit possible) catch :device_failed {
         expect options.log_copies == 1 or fault == :refuses_writes
       }
     }

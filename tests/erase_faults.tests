@@ -4,11 +4,12 @@ import random
 import ../device { Device }
 import ../simulated { SimulatedDevice }
 import ../spacelog { FileSystem, Options }
+import ./helpers/changes { cramped_disk }
 import ./helpers/checks { Files, are_blank, mount_and_check, read_all }
 import ./helpers/devices { Hiccup }
 import ./helpers/survey { survey }
 
-with Device = SimulatedDevice.new(700, block_size: 256)
+with Device = cramped_disk()
 
 fn format(region_blocks: Int = 256) -> FileSystem {
   FileSystem.format(Options { region_blocks, log_copies: each(1, 2) }, 1)

@@ -1,45 +1,19 @@
 import random { Rng }
 import ../device { Device }
 import ../shared/root
-import ../simulated { SimulatedDevice }
 import ../spacelog { FileSystem, Findings, Options }
+import ./helpers/changes { cramped_disk, cramped_options, make_changes, reused_names }
 import ./helpers/checks { Files, mount_and_check, read_all }
 import ./helpers/devices { HalfCommit, Misread, ReadOnly, WornDevice, curable_faults, read_faults }
 import ./helpers/survey { survey }
 
-with Device = SimulatedDevice.new(700, block_size: 256)
-
-const options = Options { region_blocks: 256, shared_log_blocks: 8 }
-const names_in_use = 25
-
-fn with_copies(log_copies: Int) -> Options { Options { ..options, log_copies } }
-
-// Makes random changes. `possible` is kept as what mounting may find: the files at the last commit
-// that returned, and after each change that has been started since.
-fn make_changes(edit files: FileSystem, edit rng: Rng, count: Int, edit possible: List<Files>) {
-  for _ in 0..count {
-    var next = copy possible[possible.size - 1]
-    name = "photo {rng.below(names_in_use)}"
-    if rng.chance(0.15) {
-      files.commit()
-      possible = [next]
-    } else if rng.chance(0.4) and next.swap_remove(name) is not none {
-      possible.push(next)
-      files.delete(name)
-    } else {
-      bytes = rng.bytes(rng.below(1 << rng.below(16)))
-      next[name] = bytes
-      possible.push(next)
-      files.write(name, bytes) catch :full { possible.pop() }
-    }
-  }
-}
+with Device = cramped_disk()
 
 test "a power cut at any call keeps the changes up to some point after the last commit" {
   set_time_limit(120s)
   log_copies = each(1, 2)
   for calls in 0..100_000 {
-    var files = FileSystem.format(with_copies(log_copies), 1)
+    var files = FileSystem.format(cramped_options(log_copies), 1)
     var rng = random.new(7)
     var possible = [Files()].list()
     Device.fail_after(calls)
@@ -65,7 +39,7 @@ test "after the device fails for a moment, a file system is either stopped or un
   seed: u32,
 ) {
   var rng = random.new(seed), possible = [Files()].list()
-  _ = FileSystem.format(with_copies(each(1, 2)))
+  _ = FileSystem.format(cramped_options(each(1, 2)))
   for _ in 0..12 {
     var files = FileSystem.mount(1)
     Device.fail_after(rng.below(100))
@@ -82,7 +56,7 @@ test "after the device fails for a moment, a file system is either stopped or un
 
 test "a file system lives through one failure after another" (seed: u32) {
   var rng = random.new(seed), possible = [Files()].list()
-  _ = FileSystem.format(with_copies(each(1, 2)))
+  _ = FileSystem.format(cramped_options(each(1, 2)))
   for _ in 0..12 {
     Device.fail_after(rng.below(200))
     {
@@ -103,7 +77,7 @@ test "a file system lives through one failure after another" (seed: u32) {
 }
 
 test "a power cut while formatting leaves the old files, an empty file system or none that mounts" {
-  var files = FileSystem.format(options)
+  var files = FileSystem.format(cramped_options())
   files.write("old", List.filled(2000, u8(1)))
   files.commit()
   Device.fail_after(each(0..8))
@@ -117,7 +91,7 @@ test "a power cut while formatting leaves the old files, an empty file system or
 }
 
 test "a power cut while formatting never leaves the old roots over the new logs" {
-  var files = FileSystem.format(with_copies(each(1, 2)))
+  var files = FileSystem.format(cramped_options(each(1, 2)))
   var rng = random.new(7)
   var possible = [Files()].list()
   make_changes(edit files, edit rng, 300, edit possible)
@@ -134,7 +108,7 @@ test "a power cut while formatting never leaves the old roots over the new logs"
 }
 
 test "a power cut during a mount or a commit spares the only root that isn't damaged" {
-  var files = FileSystem.format(options)
+  var files = FileSystem.format(cramped_options())
   files.write("kept", "photo")
   files.commit()
   Device.corrupt(each(0, 1), 30)
@@ -152,7 +126,7 @@ test "a power cut during a mount or a commit spares the only root that isn't dam
 
 test "damage to any block is reported, or else changes nothing" {
   log_copies = each(1, 2)
-  var files = FileSystem.format(with_copies(log_copies))
+  var files = FileSystem.format(cramped_options(log_copies))
   var rng = random.new(7)
   var possible = [Files()].list()
   make_changes(edit files, edit rng, 300, edit possible)
@@ -180,7 +154,7 @@ test "damage to any block is reported, or else changes nothing" {
 }
 
 test "damage after the shelves have been searched gives no wrong answer, and an audit finds it" {
-  var files = FileSystem.format(options), rng = random.new(7), possible = [Files()].list()
+  var files = FileSystem.format(cramped_options()), rng = random.new(7), possible = [Files()].list()
   make_changes(edit files, edit rng, 300, edit possible)
   files.commit()
   expected = read_all(edit files)
@@ -202,7 +176,7 @@ test "damage after the shelves have been searched gives no wrong answer, and an 
 }
 
 test "an audit finds damage to the shared log, which would fail the next mount" {
-  var files = FileSystem.format(options)
+  var files = FileSystem.format(cramped_options())
   files.write("a long name".repeat(20), "photo")
   files.commit()
 
@@ -216,8 +190,8 @@ test "damage to a root after a power cut at any call never undoes a commit unnot
   set_time_limit(120s)
   log_copies = each(1, 2)
   for calls in 0..400 {
-    var disk = SimulatedDevice.new(700, block_size: 256), possible = [Files()].list()
-    var files = with Device = edit disk { FileSystem.format(with_copies(log_copies), 1) }
+    var disk = cramped_disk(), possible = [Files()].list()
+    var files = with Device = edit disk { FileSystem.format(cramped_options(log_copies), 1) }
     var rng = random.new(7)
     disk.fail_after(calls)
     with Device = edit disk {
@@ -247,7 +221,7 @@ test "damage to a root after a power cut at any call never undoes a commit unnot
 // others, and returns what's left.
 fn salvage(possible: [Files]) -> Files {
   var files = FileSystem.mount(), fitting = copy possible, left = Files()
-  for number in 0..names_in_use {
+  for number in 0..reused_names {
     name = "photo {number}"
     if files.size_of(name) is not none {
       left[name] = files.read(name) catch :damaged {
@@ -272,7 +246,7 @@ fn any_block(edit rng: Rng) -> Size { rng.below([2, 100, 700][rng.below(3)]) }
 test "a device that's damaged and cut off again and again gives no wrong answer" (seed: u32) {
   log_copies = each(1, 2)
   var rng = random.new(seed), possible = [Files()].list()
-  _ = FileSystem.format(with_copies(log_copies))
+  _ = FileSystem.format(cramped_options(log_copies))
   for _ in 0..25 {
     Device.fail_after(rng.below(300))
     {
@@ -286,7 +260,7 @@ test "a device that's damaged and cut off again and again gives no wrong answer"
     Device.cut_power(rng.below(1000))
     if rng.chance(0.5) { Device.corrupt(any_block(edit rng), rng.below(256)) }
     left = salvage(possible) catch :damaged {
-      _ = FileSystem.format(with_copies(log_copies))
+      _ = FileSystem.format(cramped_options(log_copies))
       Files()
     }
 
@@ -307,7 +281,7 @@ fn has_intact_logs() -> Bool {
 }
 
 test "an audit passes just when a restart would find every log intact" (seed: u32) {
-  var files = FileSystem.format(with_copies(each(1, 2)))
+  var files = FileSystem.format(cramped_options(each(1, 2)))
   var rng = random.new(seed)
   var possible = [Files()].list()
   make_changes(edit files, edit rng, rng.below(300), edit possible)
@@ -330,14 +304,10 @@ test "an audit passes just when a restart would find every log intact" (seed: u3
   }
 }
 
-fn worn_disk() -> WornDevice {
-  WornDevice { disk: SimulatedDevice.new(700, block_size: 256) }
-}
-
 test "a block that can't be read is reported as that, unless it's free or has a second copy"
-    with Device = worn_disk() {
+    with Device = WornDevice { disk: cramped_disk() } {
   log_copies = each(1, 2)
-  var files = FileSystem.format(with_copies(log_copies))
+  var files = FileSystem.format(cramped_options(log_copies))
   var rng = random.new(7)
   var possible = [Files()].list()
   make_changes(edit files, edit rng, 300, edit possible)
@@ -401,8 +371,10 @@ fn check_mount(take device: WornDevice) {
 test "roots that can't be read for a while cost no more than damaged ones, and undo nothing" (
   seed: u32,
 ) {
-  var device = worn_disk(), rng = random.new(seed), possible = [Files()].list()
-  _ = with Device = edit device { FileSystem.format(with_copies(each(1, 2))) }
+  var device = WornDevice { disk: cramped_disk() }
+  var rng = random.new(seed)
+  var possible = [Files()].list()
+  _ = with Device = edit device { FileSystem.format(cramped_options(each(1, 2))) }
   for _ in 0..40 {
     device.faults.clear()
     for root in 0..2 {
@@ -436,9 +408,9 @@ test "roots that can't be read for a while cost no more than damaged ones, and u
 
 test "a root that reads wrong once costs no commit, even if it then refuses writes" (seed: u32) {
   set_time_limit(120s)
-  var rng = random.new(seed), disk = SimulatedDevice.new(700, block_size: 256)
+  var rng = random.new(seed), disk = cramped_disk()
   var possible = [Files()].list()
-  _ = with Device = edit disk { FileSystem.format(with_copies(each(1, 2))) }
+  _ = with Device = edit disk { FileSystem.format(cramped_options(each(1, 2))) }
   for _ in 0..20 {
     // Most rounds end with a commit that only one copy has.
     var cut = HalfCommit { roots_left: 1 + 2 * rng.below(3) }
@@ -477,9 +449,9 @@ test "a root that reads wrong once costs no commit, even if it then refuses writ
 test "scrubs that are cut off harm nothing, and one that finishes leaves every copy intact" (
   seed: u32,
 ) {
-  var device = worn_disk(), rng = random.new(seed)
+  var device = WornDevice { disk: cramped_disk() }, rng = random.new(seed)
   var possible = [Files()].list()
-  _ = with Device = edit device { FileSystem.format(with_copies(2)) }
+  _ = with Device = edit device { FileSystem.format(cramped_options(2)) }
   for _ in 0..6 {
     // The files are changed, and then one copy of about half of the bookkeeping goes bad.
     var files = with Device = edit device { FileSystem.mount(1) }, bad = List<Size>()
