@@ -4,6 +4,7 @@ import ../simulated { SimulatedDevice }
 import ../spacelog { FileSystem, Findings, Options }
 import ./helpers/checks { are_blank, mount_and_check, read_all, read_block }
 import ./helpers/devices { WornDevice }
+import ./helpers/fill { fill_with_holes }
 import ./helpers/photos { blank_disk, photo, picture, store_a_and_b }
 import ./helpers/survey { survey }
 
@@ -75,21 +76,9 @@ test "a file that's damaged and can't be read is erased without reading it" {
   expect files.scrub() == Findings {}
 }
 
-// Fills the device with files of one block, and deletes every second one.
-fn store_with_holes() -> FileSystem {
-  var files = store_a_and_b(), count = 0
-  loop {
-    files.write("{count}", picture("{count}", 512)) catch :full { break }
-    count += 1
-  }
-
-  for number in 0..count by 2 { files.delete("{number}") }
-  files.commit()
-  files
-}
-
 test "a file in many pieces is erased from among the others, and its room can be used again" {
-  var files = store_with_holes()
+  var files = store_a_and_b()
+  fill_with_holes(edit files)
   (others, big) = (read_all(edit files), picture("big", 1200 * 512))
   files.write("big", big)
   files.commit()
@@ -118,7 +107,8 @@ test "a block that refuses its zeros fails an erase, which still zeros the file'
 
 test "so do two such blocks of a file in many pieces"
     with Device = WornDevice { disk: blank_disk() } {
-  var files = store_with_holes()
+  var files = store_a_and_b()
+  fill_with_holes(edit files)
   others = read_all(edit files)
   files.write("big", picture("big", 1200 * 512))
   files.commit()

@@ -7,6 +7,8 @@ import ../spacelog { FileSystem, Options }
 import ./helpers/changes { cramped_disk }
 import ./helpers/checks { Files, are_blank, mount_and_check, read_all }
 import ./helpers/devices { Hiccup }
+import ./helpers/fill { fill_with_holes }
+import ./helpers/photos { picture }
 import ./helpers/survey { survey }
 
 with Device = cramped_disk()
@@ -28,15 +30,9 @@ fn erases(edit files: FileSystem, name: Str) -> Bool {
 
 // Fills the device with small files, and puts one called "pieces" in place of every second one.
 fn store_pieces() -> Files {
-  var files = format(1000), rng = random.new(1), count = 0
-  loop {
-    files.write("{count}", rng.bytes(512)) catch :full { break }
-    count += 1
-  }
-
-  for number in 0..count by 2 { files.delete("{number}") }
-  files.commit()
-  files.write("pieces", rng.bytes(650 * 512))
+  var files = format(1000)
+  fill_with_holes(edit files)
+  files.write("pieces", picture("pieces", 650 * 512))
   files.commit()
   read_all(edit files)
 }

@@ -3,27 +3,16 @@ import ../device { Device }
 import ../simulated { SimulatedDevice }
 import ../spacelog { FileSystem, Options }
 import ./helpers/checks { are_blank, mount_and_check }
+import ./helpers/fill { fill, fill_with_holes, try_write }
 import ./helpers/survey { survey }
 
-with Device = SimulatedDevice.new(2000, block_size: 256)
+const block_size = 256
 
-// Returns false if the device is full.
+with Device = SimulatedDevice.new(2000, block_size)
+
+// Writes a file of this many blocks, and returns false if the device is full.
 fn fits(edit files: FileSystem, name: Str, blocks: Int) -> Bool {
-  {
-    files.write(name, List.filled(blocks * 256, u8(1)))
-    true
-  } catch :full {
-    // A commit that ran out of blocks would have stopped the file system.
-    expect files.size_of(name) succeeds
-    false
-  }
-}
-
-// Writes files until the device is full, and returns their names.
-fn fill(edit files: FileSystem, prefix: Str, blocks: Int) -> List<Text> {
-  var names = List<Text>()
-  while fits(edit files, "{prefix}{names.size}", blocks) { names.push("{prefix}{names.size}") }
-  names
+  try_write(edit files, name, List.filled(blocks * block_size, u8(1)))
 }
 
 fn format(region_blocks: Int, log_copies: Int = 1) -> FileSystem {
@@ -48,7 +37,7 @@ test "a file with a very long name is either refused, or can be committed and de
 test "every file on a full device can be deleted, however often that's committed" {
   (region_blocks, log_copies) = each((64, 1), (512, 1), (1 << 17, 1), (512, 2), (1 << 17, 2))
   var files = format(region_blocks, log_copies), rng = random.new(1)
-  var names = fill(edit files, "", each(0, 7))
+  var names = fill(edit files, "", each(0, 7) * block_size)
   expect files.audit().file_blocks > 700
   rng.shuffle(edit names)
   for batch in names.chunks(each(1, 5000)) {
@@ -61,7 +50,7 @@ test "every file on a full device can be deleted, however often that's committed
 
 test "every file on a full device can be erased" {
   var files = format(each(512, 1 << 17), each(1, 2)), rng = random.new(1)
-  var names = fill(edit files, "", each(1, 7))
+  var names = fill(edit files, "", each(1, 7) * block_size)
   files.commit()
   blocks_of = survey().blocks_of
   rng.shuffle(edit names)
@@ -84,14 +73,10 @@ test "a write takes the blocks of a file that was just deleted" {
 test "a file can fill every hole in a device, and then be deleted" {
   (region_blocks, log_copies) = each((64, 1), (1 << 17, 1), (256, 2), (1 << 17, 2))
   var files = format(region_blocks, log_copies)
-  for at, name in fill(edit files, "", 1) {
-    if at % 2 == 0 { files.delete(name) }
-  }
-
-  files.commit()
+  fill_with_holes(edit files)
   expect files.room() > 200
   expect fits(edit files, "pieces", files.room() - 5 * log_copies)
-  _ = fill(edit files, "more", 1)
+  fill(edit files, "more", block_size)
   files.commit()
   expect mount_and_check().has("pieces")
 
@@ -102,11 +87,11 @@ test "a file can fill every hole in a device, and then be deleted" {
 
 test "a device that's kept full doesn't lose its room to its logs" {
   var files = format(each(256, 1 << 17), each(1, 2)), rng = random.new(1)
-  var names = fill(edit files, "", 1)
+  var names = fill(edit files, "", block_size)
   at_first = names.size
   for round in 0..6000 {
     files.delete(names.swap_remove(rng.below(names.size)))
-    names.extend(fill(edit files, "{round}-", 1))
+    names.extend(fill(edit files, "{round}-", block_size))
   }
 
   // A log may be up to twice the size that it needs to be.
@@ -119,7 +104,7 @@ test "deleting every file gives back the room that their names took" {
   log_copies = each(1, 2)
   var files = format(each(256, 1 << 17), log_copies)
   at_first = files.room()
-  for name in fill(edit files, "long".repeat(200), 1) { files.delete(name) }
+  for name in fill(edit files, "long".repeat(200), block_size) { files.delete(name) }
   expect fits(edit files, "everything", at_first - 40 * log_copies)
   files.commit()
   expect mount_and_check().size == 1
@@ -135,7 +120,7 @@ test "a write can have the room of names that were still in the shared log when 
 
 test "refusing a write again and again doesn't wear the device" {
   var files = format(256, each(1, 2))
-  for name in fill(edit files, "", 1)[..500] { files.delete(name) }
+  for name in fill(edit files, "", block_size)[..500] { files.delete(name) }
   expect not fits(edit files, "large", 2000)
   before = Device.traffic
   expect not fits(edit files, "large", 2000)
@@ -175,7 +160,7 @@ test "a device of any shape that's nearly full can always commit" (seed: u32) {
   }
 
   longest_name = 1 << rng.below(14)
-  with Device = SimulatedDevice.new(blocks, block_size: 256) {
+  with Device = SimulatedDevice.new(blocks, block_size) {
     var files = FileSystem.format(options, 1) catch :bad_layout(_) {
       FileSystem.format(Options { log_copies })
     }

@@ -2,6 +2,7 @@ import ../device { Device }
 import ../spacelog { FileSystem, Findings }
 import ./helpers/checks { read_all }
 import ./helpers/devices { WornDevice, curable_faults }
+import ./helpers/fill { fill }
 import ./helpers/photos {
   blank_disk, disk_with_photos, photo, photos_left, picture, store_a_and_b, store_photos,
 }
@@ -181,11 +182,11 @@ test "a wrong byte just past a file's end is no damage, but its last byte is" {
 test "on a full device, a scrub finds just what any 16 unreadable blocks in a row hold" {
   set_time_limit(480s)
   var files = store_photos()
-  for at, name in fill(edit files, "first ") {
+  for at, name in fill(edit files, "first ", size: 100) {
     if at % 2 == 1 { files.delete(name) }
   }
 
-  _ = fill(edit files, "second ")
+  fill(edit files, "second ", size: 100)
   files.commit()
   Device.disk.cut_power(0)
   (found, names) = (survey(), files.names())
@@ -207,15 +208,5 @@ test "on a full device, a scrub finds just what any 16 unreadable blocks in a ro
       files.commit()
       expect files.audit().file_blocks == 0
     }
-  }
-}
-
-// Writes files of one block until one is refused, and returns their names.
-fn fill(edit files: FileSystem, prefix: Str) -> List<Text> {
-  var names = List<Text>()
-  loop {
-    name = "{prefix}{names.size}"
-    files.write(name, photo(names.size)) catch :full { return names }
-    names.push(name)
   }
 }

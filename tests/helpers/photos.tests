@@ -1,6 +1,7 @@
 // Devices for tests to damage: one with 400 small files, and one with just "a" and "b".
 
 import random
+import xxh
 import ../../device { Device }
 import ../../simulated { SimulatedDevice }
 import ../../spacelog { FileSystem, Options }
@@ -45,7 +46,7 @@ pub fn disk_with_photos(log_copies: Int = 2) -> SimulatedDevice {
 
 // Bytes that differ from one name to another, and have no zeros among them.
 pub fn picture(name: Str, size: Size) -> List<u8> {
-  var rng = random.new(name.bytes.sum(byte => Int(byte)))
+  var rng = random.new(u32.wrap(xxh.xxh64(name)))
   rng.bytes(size).map(byte => max(byte, 1))
 }
 
