@@ -1,5 +1,5 @@
 import ../disk/blocks { Place }
-import ../disk/fixtures { small, small_disk }
+import ../disk/fixtures { read_blocks, small, small_disk }
 import ../disk/layout { FileChecksum }
 import ../simulated { SimulatedDevice }
 import ../tests/helpers/devices { HalfCommit }
@@ -121,8 +121,7 @@ test "a root keeps its copies and its checksum, where an older version finds an 
 
   // The first version says :damaged of a root that has its marker and anything in this byte, and
   // the one that added a second copy does if the byte is more than 1.
-  var bytes = List.filled(small.block_size, u8(0))
-  blocks.read(each(0, 1), edit bytes)
+  bytes = read_blocks(each(0, 1))
   expect bytes.starts_with("spacelg1")
   expect bytes[15] == layout.log_copies - 1 + if layout.file_checksum == :xxh64 { 2 } else { 0 }
 }

@@ -1,8 +1,9 @@
 import random
 import ../device { Device }
+import ../disk/fixtures { read_blocks }
 import ../simulated { SimulatedDevice }
 import ../spacelog { FileSystem, Findings, Options }
-import ./helpers/checks { are_blank, mount_and_check, read_all, read_block }
+import ./helpers/checks { are_blank, mount_and_check, read_all }
 import ./helpers/devices { WornDevice }
 import ./helpers/fill { fill_with_holes }
 import ./helpers/photos { blank_disk, photo, picture, store_a_and_b }
@@ -13,7 +14,7 @@ with Device = blank_disk()
 // Searches the whole device for each block's worth of these bytes.
 fn blocks_holding(bytes: [u8]) -> List<Size> {
   List.filled_by(4000, block => Size(block)).filter(block => {
-    found = read_block(block)
+    found = read_blocks(block)
     bytes.chunks(512).any(piece => found.starts_with(piece))
   })
 }

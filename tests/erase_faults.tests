@@ -2,6 +2,7 @@
 
 import random
 import ../device { Device }
+import ../disk/fixtures { read_whole_device }
 import ../simulated { SimulatedDevice }
 import ../spacelog { FileSystem, Options }
 import ./helpers/changes { cramped_disk }
@@ -69,8 +70,7 @@ fn marked(version: Int, blocks: Int) -> List<u8> {
 }
 
 fn blocks_marked_like(bytes: [u8]) -> List<Size> {
-  var all = List.filled(700 * 256, u8(0))
-  expect Device.read(0, edit all) is :done
+  all = read_whole_device()
   List.filled_by(700, block => Size(block)).filter(block => all.chunk(block, 256) == bytes[..256])
 }
 

@@ -6,7 +6,7 @@ import ../catalog/entry { Details, Entry }
 import ../device { Device }
 import ../disk/blocks { Link, Place }
 import ../disk/extent { Extent }
-import ../disk/fixtures { small, small_disk }
+import ../disk/fixtures { read_blocks, read_whole_device, small, small_disk }
 import ../disk/layout { Layout, header_size }
 import ../disk/log { Stored }
 import ../disk/wire { Reader }
@@ -80,8 +80,7 @@ test "a root that links to an impossible block is just one bad copy"
   files.commit()
 
   bad = each(0, 1)
-  var bytes = List.filled(small.block_size, u8(0))
-  blocks.read(bad, edit bytes)
+  var bytes = read_blocks(bad)
   bytes.store_le64(each(40, 52), u64.max_value())
   bytes.store_le32(header_size - 4, 0)
   bytes.store_le32(header_size - 4, crc.crc32c(0, bytes))
@@ -227,8 +226,7 @@ test "whatever a forged device says, each call returns or fails with a Problem" 
   set_time_limit(120s)
   var rng = random.new(seed)
   _ = used_file_system(edit rng, each(1, 2))
-  var original = List.filled(small.blocks * small.block_size, u8(0))
-  blocks.read(0, edit original)
+  original = read_whole_device()
   for _ in 0..20 {
     blocks.write(0, original)
     var forger = Forger { rng: random.new(rng.below(1 << 32)), chance_of_lie: 0.005 }

@@ -1,4 +1,5 @@
 import ../device { Device }
+import ../disk/fixtures { read_whole_device }
 import ../spacelog { FileSystem, Findings }
 import ./helpers/checks { read_all }
 import ./helpers/devices { WornDevice, curable_faults }
@@ -10,22 +11,17 @@ import ./helpers/survey { survey }
 
 with Device = WornDevice { disk: blank_disk() }
 
-fn all_bytes() -> List<u8> {
-  var bytes = List.filled(4000 * 512, u8(0))
-  expect Device.read(0, edit bytes) is :done
-  bytes
-}
-
 test "a scrub durably repairs any one block of bookkeeping, and changes nothing else" {
   var files = store_photos()
-  (bytes, room, regions, stats) = (all_bytes(), files.room(), files.regions(), files.stats())
+  (bytes, room, regions, stats) =
+    (read_whole_device(), files.room(), files.regions(), files.stats())
   damage = each(curable_faults)
   for block in [Size(0), 1].list() + survey().log_blocks() {
     Device.spoil(block, damage)
     Device.written.clear()
     expect files.scrub() == Findings { repaired: [block] }
     Device.disk.cut_power(block)
-    expect Device.written == [block] and all_bytes() == bytes
+    expect Device.written == [block] and read_whole_device() == bytes
     expect files.room() == room and files.regions() == regions and files.stats() == stats
 
     expect files.scrub() == Findings {}

@@ -1,6 +1,7 @@
 // Devices on which a copy of the root can't be read.
 
 import ../device { Device }
+import ../disk/fixtures { read_blocks }
 import ../simulated { SimulatedDevice }
 import ../spacelog { FileSystem, Findings }
 import ./helpers/checks { Files, mount_and_check, read_all }
@@ -37,12 +38,6 @@ fn device_with_half_of_b(newer: Size) -> WornDevice {
   device.disk.cut_power(0)
   expect device.written.take() == [newer]
   device
-}
-
-fn contents_of(block: Size) -> List<u8> {
-  var bytes = List.filled(4096, u8(0))
-  expect Device.read(block, edit bytes) is :done
-  bytes
 }
 
 test "a mount opens the intact copy, and writes it durably over the one that can't be read" {
@@ -130,10 +125,10 @@ test "with an unreadable copy and no intact one, the device has failed, and noth
 
 test "a mount fails while a copy can be neither read nor written, and leaves the other alone" {
   bad = each(0, 1)
-  before = contents_of(1 - bad)
+  before = read_blocks(1 - bad)
   Device.spoil(bad, :dead)
   expect FileSystem.mount() fails :device_failed
-  expect contents_of(1 - bad) == before and Device.written.is_empty()
+  expect read_blocks(1 - bad) == before and Device.written.is_empty()
 
   Device.faults.clear()
   expect mount_and_check() == files_named(["a"])

@@ -1,10 +1,6 @@
-import ../disk/fixtures { small, small_disk }
+import ../disk/fixtures { read_blocks, small, small_disk }
 
 with Device = small_disk()
-
-fn bytes_at(block: Size) -> List<u8> {
-  blocks.read_if_possible(block, small.block_size) else panic("the block is readable")
-}
 
 test "a chain is mended from its newest block back to one that has no intact copy" {
   var last = Link {}, findings = Findings {}
@@ -16,20 +12,22 @@ test "a chain is mended from its newest block back to one that has no intact cop
   Device.make_unreadable(24)
   expect findings.mend_chain(small, last, 4) fails Problem.damaged
   expect findings == Findings { repaired: [5, 24] }
-  expect bytes_at(5) == bytes_at(25) and bytes_at(24) == bytes_at(4) and bytes_at(2) != bytes_at(22)
+  expect read_blocks(5) == read_blocks(25)
+    and read_blocks(24) == read_blocks(4)
+    and read_blocks(2) != read_blocks(22)
 }
 
 test "a root from an older commit is a bad copy, and is never the one that's kept" {
   var volume = Volume.format(small, 1)
-  older = bytes_at(0)
+  older = read_blocks(0)
   _ = volume.space.allocate(edit volume.shared, 1)
   volume.commit()
-  newer = bytes_at(0)
+  newer = read_blocks(0)
 
   stale = each(0, 1)
   blocks.write(stale, older)
   expect scrub(volume) == Findings { repaired: [stale] }
-  expect bytes_at(0) == newer and bytes_at(1) == newer
+  expect read_blocks(0) == newer and read_blocks(1) == newer
 
   blocks.write(stale, older)
   Device.make_unreadable(1 - stale)

@@ -1,6 +1,7 @@
 // What the tests expect of a device, worked out without knowing its format.
 
 import ../../device { Device }
+import ../../disk/fixtures { read_blocks }
 import ../../shared/root { Root }
 import ../../spacelog { FileSystem }
 import ./devices { ReadOnly }
@@ -20,14 +21,8 @@ Watcher is Device {
   forward geometry, write, sync
 }
 
-pub fn read_block(block: Size) -> List<u8> {
-  var bytes = List.filled(Device.geometry().block_size, u8(0))
-  expect Device.read(block, edit bytes) is :done
-  bytes
-}
-
 pub fn are_blank(blocks: [Size]) -> Bool {
-  blocks.all(block => read_block(block).all(byte => byte == 0))
+  blocks.all(block => read_blocks(block).all(byte => byte == 0))
 }
 
 pub fn read_all(edit files: FileSystem) -> Files {
