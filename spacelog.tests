@@ -119,47 +119,3 @@ test "a shared log that's too short or too long is refused with its limits, and 
   expect FileSystem.mount(1).names().sorted() == ["a", "b"]
   expect FileSystem.format(Options { ..options, shared_log_blocks: 5 }) succeeds
 }
-
-test "with one copy, a scrub repairs a root and names a damaged file"
-    with Device = SimulatedDevice.new(1000) {
-  var files = FileSystem.format()
-  files.write("a", "a".repeat(100))
-  block_of_b = files.free_extents(0)[0].start
-  files.write("b", "b".repeat(100))
-  files.commit()
-  expect files.scrub() == Findings {}
-
-  Device.corrupt(0, 30)
-  Device.corrupt(block_of_b, 0)
-  expect files.scrub() == Findings { repaired: [0], damaged_files: ["b"] }
-
-  Device.cut_power(each(0..4))
-  Device.corrupt(1, 30)
-  files = FileSystem.mount()
-  expect files.read("a") == "a".repeat(100).bytes
-  expect files.read("b") fails :damaged
-}
-
-test "with no intact root, a scrub fails as an audit does, and only syncs" {
-  var files = FileSystem.format(Options { log_copies: each(1, 2) })
-  files.write("a", "kept")
-  unreadable = each(0..=2)
-  for block in 0..2 {
-    if block < unreadable { Device.make_unreadable(block) } else { Device.corrupt(block, 30) }
-  }
-
-  // This is the first copy of the region's log.
-  Device.corrupt(2, 0)
-  before = Device.traffic
-  if unreadable > 0 {
-    expect files.audit() fails :device_failed
-    expect files.scrub() fails :device_failed
-  } else {
-    expect files.audit() fails :damaged
-    expect files.scrub() fails :damaged
-  }
-
-  expect Device.traffic.blocks_written == before.blocks_written
-  expect Device.traffic.syncs == before.syncs + 1
-  expect files.read("a") == "kept".bytes
-}

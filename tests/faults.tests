@@ -1,11 +1,10 @@
 import random { Rng }
 import ../device { Device }
 import ../shared/root
-import ../spacelog { FileSystem, Findings, Options }
+import ../spacelog { FileSystem, Options }
 import ./helpers/changes { cramped_disk, cramped_options, make_changes, reused_names }
 import ./helpers/checks { Files, mount_and_check, read_all }
-import ./helpers/devices { HalfCommit, Misread, ReadOnly, WornDevice, curable_faults, read_faults }
-import ./helpers/survey { survey }
+import ./helpers/devices { ReadOnly, WornDevice }
 
 with Device = cramped_disk()
 
@@ -107,23 +106,6 @@ test "a power cut while formatting never leaves the old roots over the new logs"
   expect found.is_empty() or found == old_files
 }
 
-test "a power cut during a mount or a commit spares the only root that isn't damaged" {
-  var files = FileSystem.format(cramped_options())
-  files.write("kept", "photo")
-  files.commit()
-  Device.corrupt(each(0, 1), 30)
-
-  Device.fail_after(each(0..12))
-  {
-    files = FileSystem.mount()
-    files.write("new", "photo")
-    files.commit()
-  } catch :device_failed {}
-
-  Device.cut_power(each(0..30))
-  expect mount_and_check().has("kept")
-}
-
 test "damage to any block is reported, or else changes nothing" {
   log_copies = each(1, 2)
   var files = FileSystem.format(cramped_options(log_copies))
@@ -184,37 +166,6 @@ test "an audit finds damage to the shared log, which would fail the next mount" 
   for block in each([5].list(), [0, 1]) { Device.corrupt(block, 100) }
   expect FileSystem.mount() fails :damaged
   expect files.audit() fails :damaged
-}
-
-test "damage to a root after a power cut at any call never undoes a commit unnoticed" {
-  set_time_limit(120s)
-  log_copies = each(1, 2)
-  for calls in 0..400 {
-    var disk = cramped_disk(), possible = [Files()].list()
-    var files = with Device = edit disk { FileSystem.format(cramped_options(log_copies), 1) }
-    var rng = random.new(7)
-    disk.fail_after(calls)
-    with Device = edit disk {
-      make_changes(edit files, edit rng, 450, edit possible) catch :device_failed {}
-    }
-
-    disk.cut_power(calls)
-    for root in 0..2 {
-      // This is :damaged if the power cut tore the other copy.
-      with Device = copy disk {
-        Device.corrupt(root, 30)
-        expect possible.has(mount_and_check() catch :damaged { continue })
-      }
-
-      // Nor does it take back what a mount has shown.
-      with Device = copy disk {
-        shown = mount_and_check()
-        Device.cut_power(calls + 1)
-        Device.corrupt(root, 30)
-        expect shown == (mount_and_check() catch :damaged { continue })
-      }
-    }
-  }
 }
 
 // Expects the files that can be read to be as they were in one of the possible states. Deletes the
@@ -330,165 +281,4 @@ test "a block that can't be read is reported as that, unless it's free or has a 
   mirrored = if log_copies == 2 { usage.bookkeeping_blocks } else { 2 }
   expect reported == 700 - usage.free_blocks - mirrored
   expect found_by_audit == usage.bookkeeping_blocks - mirrored
-}
-
-// What a mount would find if each block that can't be read had a wrong byte instead.
-fn found_with_wrong_bytes(device: WornDevice) -> Files? {
-  with Device = copy device.disk {
-    for block, _ in device.faults { Device.corrupt(block, 0) }
-    mount_and_check() catch :damaged | :not_formatted { return none }
-  }
-}
-
-// Expects a mount to make as much of the roots that can be read as it would of damaged ones.
-fn check_mount(take device: WornDevice) {
-  expected = found_with_wrong_bytes(device)
-  bad = device.faults.keys()
-  can_be_mended = not device.faults.values().has(:dead)
-  device.written.clear()
-  if expected is none or not can_be_mended {
-    with Device = edit device { expect FileSystem.mount() fails :device_failed }
-    expect device.written.is_empty()
-    return
-  }
-
-  var files = with Device = edit device { FileSystem.mount() }
-  with Device = edit device {
-    expect read_all(edit files) == expected
-    expect files.audit() succeeds
-  }
-
-  if bad.is_empty() { return }
-
-  // The copy that couldn't be read is now enough by itself.
-  expect device.written == bad
-  device.disk.cut_power(0)
-  device.faults.clear()
-  device.spoil(1 - bad[0], :unreadable)
-  expect found_with_wrong_bytes(device) == expected
-}
-
-test "roots that can't be read for a while cost no more than damaged ones, and undo nothing" (
-  seed: u32,
-) {
-  var device = WornDevice { disk: cramped_disk() }
-  var rng = random.new(seed)
-  var possible = [Files()].list()
-  _ = with Device = edit device { FileSystem.format(cramped_options(each(1, 2))) }
-  for _ in 0..40 {
-    device.faults.clear()
-    for root in 0..2 {
-      if rng.chance(0.35) { device.spoil(root, read_faults[rng.below(read_faults.size)]) }
-    }
-
-    check_mount(device)
-
-    // Half of these fail during the mount.
-    device.disk.fail_after(rng.below([8, 150][rng.below(2)]))
-    with Device = edit device {
-      {
-        var files = FileSystem.mount(1)
-        shown = read_all(edit files)
-        expect possible.has(shown)
-        possible = [shown]
-        make_changes(edit files, edit rng, 1000, edit possible)
-      } catch :device_failed {}
-    }
-
-    // The device may come back without a power cut, and so with writes that still aren't durable.
-    if rng.chance(0.3) {
-      device.disk.fail_after(1_000_000)
-    } else {
-      device.disk.cut_power(rng.below(1000))
-    }
-
-    with Device = copy device.disk { expect possible.has(mount_and_check()) }
-  }
-}
-
-test "a root that reads wrong once costs no commit, even if it then refuses writes" (seed: u32) {
-  set_time_limit(120s)
-  var rng = random.new(seed), disk = cramped_disk()
-  var possible = [Files()].list()
-  _ = with Device = edit disk { FileSystem.format(cramped_options(each(1, 2))) }
-  for _ in 0..20 {
-    // Most rounds end with a commit that only one copy has.
-    var cut = HalfCommit { roots_left: 1 + 2 * rng.below(3) }
-    with Device = edit disk {
-      var files = FileSystem.mount(1)
-      possible = [read_all(edit files)]
-      with Device = edit cut {
-        make_changes(edit files, edit rng, 30, edit possible) catch :device_failed {}
-      }
-    }
-
-    disk.cut_power(rng.below(1000))
-    (bad, refuses) = (rng.below(2), rng.chance(0.5))
-    var device = WornDevice { disk }, misread = Misread { block: bad, at: rng.below(256) }
-    if refuses { device.spoil(bad, :refuses_writes) }
-    var files = with Device = edit device, Device = edit misread { FileSystem.mount(1) }
-    shown = with Device = edit device { read_all(edit files) }
-    expect possible.has(shown)
-
-    // The copy may take writes again, and the device may die during any change.
-    if rng.chance(0.5) { device.faults.clear() }
-    device.disk.fail_after(rng.below(1 << rng.below(8)))
-    var later = [shown].list()
-    with Device = edit device {
-      make_changes(edit files, edit rng, 30, edit later) catch :device_failed {}
-    }
-
-    // If the mount couldn't write over that copy, its commit may come back until a change is made.
-    if refuses and device.written.all(block => block == bad) { later.append(possible) }
-    disk = device.disk
-    disk.cut_power(rng.below(1000))
-    expect later.has(with Device = copy disk { mount_and_check() })
-  }
-}
-
-test "scrubs that are cut off harm nothing, and one that finishes leaves every copy intact" (
-  seed: u32,
-) {
-  var device = WornDevice { disk: cramped_disk() }, rng = random.new(seed)
-  var possible = [Files()].list()
-  _ = with Device = edit device { FileSystem.format(cramped_options(2)) }
-  for _ in 0..6 {
-    // The files are changed, and then one copy of about half of the bookkeeping goes bad.
-    var files = with Device = edit device { FileSystem.mount(1) }, bad = List<Size>()
-    with Device = edit device {
-      make_changes(edit files, edit rng, rng.below(80), edit possible)
-    }
-
-    places =
-      [root.place].list() + (with Device = edit device { survey() }).logs().flat_map(log => log)
-    for place in places {
-      if rng.chance(0.5) { bad.push(place.blocks()[rng.below(2)]) }
-    }
-
-    for block in bad { device.spoil(block, curable_faults[rng.below(2)]) }
-    while rng.chance(0.6) {
-      device.disk.fail_after(rng.below(5 * places.size))
-      with Device = edit device {
-        _ = files.scrub() catch :device_failed { Findings {} }
-      }
-
-      device.disk.cut_power(rng.below(1000))
-      files = with Device = edit device { FileSystem.mount(1) }
-    }
-
-    findings = with Device = edit device { files.scrub() }
-    expect findings == Findings { repaired: findings.repaired.filter(block => bad.has(block)) }
-    device.disk.cut_power(rng.below(1000))
-    found = with Device = edit device { mount_and_check() }
-    expect possible.has(found)
-    possible = [found]
-
-    // Either copy of each block is now enough by itself.
-    for side in 0..2 {
-      with Device = copy device {
-        for place in places { Device.spoil(place.blocks()[side], :unreadable) }
-        expect mount_and_check() == found
-      }
-    }
-  }
 }

@@ -1,7 +1,13 @@
+// What a scrub repairs and reports, even on a device that fails while it runs.
+
+import random
 import ../device { Device }
 import ../disk/fixtures { read_whole_device }
-import ../spacelog { FileSystem, Findings }
-import ./helpers/checks { read_all }
+import ../shared/root
+import ../simulated { SimulatedDevice }
+import ../spacelog { FileSystem, Findings, Options }
+import ./helpers/changes { cramped_disk, cramped_options, make_changes }
+import ./helpers/checks { Files, mount_and_check, read_all }
 import ./helpers/devices { WornDevice, curable_faults }
 import ./helpers/fill { fill }
 import ./helpers/photos {
@@ -203,6 +209,98 @@ test "on a full device, a scrub finds just what any 16 unreadable blocks in a ro
       for name in names { files.delete(name) }
       files.commit()
       expect files.audit().file_blocks == 0
+    }
+  }
+}
+
+test "with one copy, a scrub repairs a root and names a damaged file"
+    with Device = SimulatedDevice.new(1000) {
+  var files = FileSystem.format()
+  files.write("a", "a".repeat(100))
+  block_of_b = files.free_extents(0)[0].start
+  files.write("b", "b".repeat(100))
+  files.commit()
+  expect files.scrub() == Findings {}
+
+  Device.corrupt(0, 30)
+  Device.corrupt(block_of_b, 0)
+  expect files.scrub() == Findings { repaired: [0], damaged_files: ["b"] }
+
+  Device.cut_power(each(0..4))
+  Device.corrupt(1, 30)
+  files = FileSystem.mount()
+  expect files.read("a") == "a".repeat(100).bytes
+  expect files.read("b") fails :damaged
+}
+
+test "with no intact root, a scrub fails as an audit does, and only syncs"
+    with Device = SimulatedDevice.new(2000, block_size: 256) {
+  var files = FileSystem.format(Options { log_copies: each(1, 2) })
+  files.write("a", "kept")
+  unreadable = each(0..=2)
+  for block in 0..2 {
+    if block < unreadable { Device.make_unreadable(block) } else { Device.corrupt(block, 30) }
+  }
+
+  // This is the first copy of the region's log.
+  Device.corrupt(2, 0)
+  before = Device.traffic
+  if unreadable > 0 {
+    expect files.audit() fails :device_failed
+    expect files.scrub() fails :device_failed
+  } else {
+    expect files.audit() fails :damaged
+    expect files.scrub() fails :damaged
+  }
+
+  expect Device.traffic.blocks_written == before.blocks_written
+  expect Device.traffic.syncs == before.syncs + 1
+  expect files.read("a") == "kept".bytes
+}
+
+test "scrubs that are cut off harm nothing, and one that finishes leaves every copy intact" (
+  seed: u32,
+) {
+  var device = WornDevice { disk: cramped_disk() }, rng = random.new(seed)
+  var possible = [Files()].list()
+  _ = with Device = edit device { FileSystem.format(cramped_options(2)) }
+  for _ in 0..6 {
+    // The files are changed, and then one copy of about half of the bookkeeping goes bad.
+    var files = with Device = edit device { FileSystem.mount(1) }, bad = List<Size>()
+    with Device = edit device {
+      make_changes(edit files, edit rng, rng.below(80), edit possible)
+    }
+
+    places =
+      [root.place].list() + (with Device = edit device { survey() }).logs().flat_map(log => log)
+    for place in places {
+      if rng.chance(0.5) { bad.push(place.blocks()[rng.below(2)]) }
+    }
+
+    for block in bad { device.spoil(block, curable_faults[rng.below(2)]) }
+    while rng.chance(0.6) {
+      device.disk.fail_after(rng.below(5 * places.size))
+      with Device = edit device {
+        _ = files.scrub() catch :device_failed { Findings {} }
+      }
+
+      device.disk.cut_power(rng.below(1000))
+      files = with Device = edit device { FileSystem.mount(1) }
+    }
+
+    findings = with Device = edit device { files.scrub() }
+    expect findings == Findings { repaired: findings.repaired.filter(block => bad.has(block)) }
+    device.disk.cut_power(rng.below(1000))
+    found = with Device = edit device { mount_and_check() }
+    expect possible.has(found)
+    possible = [found]
+
+    // Either copy of each block is now enough by itself.
+    for side in 0..2 {
+      with Device = copy device {
+        for place in places { Device.spoil(place.blocks()[side], :unreadable) }
+        expect mount_and_check() == found
+      }
     }
   }
 }

@@ -1,11 +1,13 @@
 // Devices on which a copy of the root can't be read.
 
+import random
 import ../device { Device }
 import ../disk/fixtures { read_blocks }
 import ../simulated { SimulatedDevice }
 import ../spacelog { FileSystem, Findings }
+import ./helpers/changes { cramped_disk, cramped_options, make_changes }
 import ./helpers/checks { Files, mount_and_check, read_all }
-import ./helpers/devices { Fault, HalfCommit, WornDevice }
+import ./helpers/devices { Fault, HalfCommit, WornDevice, read_faults }
 import ./helpers/photos { blank_disk, picture, store_a_and_b }
 
 with Device = device_with_a()
@@ -160,4 +162,78 @@ test "if both copies go bad while mounted, committing a change saves the files, 
   files = FileSystem.mount(1)
   expect files.names().sorted() == ["a", "b", "c"]
   expect files.scrub() == Findings {}
+}
+
+// What a mount would find if each block that can't be read had a wrong byte instead.
+fn found_with_wrong_bytes(device: WornDevice) -> Files? {
+  with Device = copy device.disk {
+    for block, _ in device.faults { Device.corrupt(block, 0) }
+    mount_and_check() catch :damaged | :not_formatted { return none }
+  }
+}
+
+// Expects a mount to make as much of the roots that can be read as it would of damaged ones.
+fn check_mount(take device: WornDevice) {
+  expected = found_with_wrong_bytes(device)
+  bad = device.faults.keys()
+  can_be_mended = not device.faults.values().has(:dead)
+  device.written.clear()
+  if expected is none or not can_be_mended {
+    with Device = edit device { expect FileSystem.mount() fails :device_failed }
+    expect device.written.is_empty()
+    return
+  }
+
+  var files = with Device = edit device { FileSystem.mount() }
+  with Device = edit device {
+    expect read_all(edit files) == expected
+    expect files.audit() succeeds
+  }
+
+  if bad.is_empty() { return }
+
+  // The copy that couldn't be read is now enough by itself.
+  expect device.written == bad
+  device.disk.cut_power(0)
+  device.faults.clear()
+  device.spoil(1 - bad[0], :unreadable)
+  expect found_with_wrong_bytes(device) == expected
+}
+
+test "roots that can't be read for a while cost no more than damaged ones, and undo nothing" (
+  seed: u32,
+) {
+  var device = WornDevice { disk: cramped_disk() }
+  var rng = random.new(seed)
+  var possible = [Files()].list()
+  _ = with Device = edit device { FileSystem.format(cramped_options(each(1, 2))) }
+  for _ in 0..40 {
+    device.faults.clear()
+    for root in 0..2 {
+      if rng.chance(0.35) { device.spoil(root, read_faults[rng.below(read_faults.size)]) }
+    }
+
+    check_mount(device)
+
+    // Half of these fail during the mount.
+    device.disk.fail_after(rng.below([8, 150][rng.below(2)]))
+    with Device = edit device {
+      {
+        var files = FileSystem.mount(1)
+        shown = read_all(edit files)
+        expect possible.has(shown)
+        possible = [shown]
+        make_changes(edit files, edit rng, 1000, edit possible)
+      } catch :device_failed {}
+    }
+
+    // The device may come back without a power cut, and so with writes that still aren't durable.
+    if rng.chance(0.3) {
+      device.disk.fail_after(1_000_000)
+    } else {
+      device.disk.cut_power(rng.below(1000))
+    }
+
+    with Device = copy device.disk { expect possible.has(mount_and_check()) }
+  }
 }

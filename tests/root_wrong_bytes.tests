@@ -1,9 +1,11 @@
 // Devices on which a copy of the root reads with wrong bytes.
 
+import random
 import ../device { Device }
 import ../spacelog { FileSystem, Findings }
+import ./helpers/changes { cramped_disk, cramped_options, make_changes }
 import ./helpers/checks { Files, mount_and_check, read_all }
-import ./helpers/devices { Misread, WornDevice }
+import ./helpers/devices { HalfCommit, Misread, WornDevice }
 import ./helpers/photos { blank_disk, picture, store_a_and_b }
 
 with Device = WornDevice { disk: blank_disk() }
@@ -119,4 +121,93 @@ test "a scrub finds that copy still bad until it takes writes, and then repairs 
   files.commit()
   Device.disk.corrupt(1 - bad, 100)
   expect FileSystem.mount(1).names().sorted() == ["a", "b", "c"]
+}
+
+test "a power cut during a mount or a commit spares the only root that isn't damaged"
+    with Device = cramped_disk() {
+  var files = FileSystem.format(cramped_options())
+  files.write("kept", "photo")
+  files.commit()
+  Device.corrupt(each(0, 1), 30)
+
+  Device.fail_after(each(0..12))
+  {
+    files = FileSystem.mount()
+    files.write("new", "photo")
+    files.commit()
+  } catch :device_failed {}
+
+  Device.cut_power(each(0..30))
+  expect mount_and_check().has("kept")
+}
+
+test "damage to a root after a power cut at any call never undoes a commit unnoticed" {
+  set_time_limit(120s)
+  log_copies = each(1, 2)
+  for calls in 0..400 {
+    var disk = cramped_disk(), possible = [Files()].list()
+    var files = with Device = edit disk { FileSystem.format(cramped_options(log_copies), 1) }
+    var rng = random.new(7)
+    disk.fail_after(calls)
+    with Device = edit disk {
+      make_changes(edit files, edit rng, 450, edit possible) catch :device_failed {}
+    }
+
+    disk.cut_power(calls)
+    for root in 0..2 {
+      // This is :damaged if the power cut tore the other copy.
+      with Device = copy disk {
+        Device.corrupt(root, 30)
+        expect possible.has(mount_and_check() catch :damaged { continue })
+      }
+
+      // Nor does it take back what a mount has shown.
+      with Device = copy disk {
+        shown = mount_and_check()
+        Device.cut_power(calls + 1)
+        Device.corrupt(root, 30)
+        expect shown == (mount_and_check() catch :damaged { continue })
+      }
+    }
+  }
+}
+
+test "a root that reads wrong once costs no commit, even if it then refuses writes" (seed: u32) {
+  set_time_limit(120s)
+  var rng = random.new(seed), disk = cramped_disk()
+  var possible = [Files()].list()
+  _ = with Device = edit disk { FileSystem.format(cramped_options(each(1, 2))) }
+  for _ in 0..20 {
+    // Most rounds end with a commit that only one copy has.
+    var cut = HalfCommit { roots_left: 1 + 2 * rng.below(3) }
+    with Device = edit disk {
+      var files = FileSystem.mount(1)
+      possible = [read_all(edit files)]
+      with Device = edit cut {
+        make_changes(edit files, edit rng, 30, edit possible) catch :device_failed {}
+      }
+    }
+
+    disk.cut_power(rng.below(1000))
+    (bad, refuses) = (rng.below(2), rng.chance(0.5))
+    var device = WornDevice { disk }, misread = Misread { block: bad, at: rng.below(256) }
+    if refuses { device.spoil(bad, :refuses_writes) }
+    var files = with Device = edit device, Device = edit misread { FileSystem.mount(1) }
+    shown = with Device = edit device { read_all(edit files) }
+    expect possible.has(shown)
+
+    // The copy may take writes again, and the device may die during any change.
+    if rng.chance(0.5) { device.faults.clear() }
+    device.disk.fail_after(rng.below(1 << rng.below(8)))
+    var later = [shown].list()
+    with Device = edit device {
+      make_changes(edit files, edit rng, 30, edit later) catch :device_failed {}
+    }
+
+    // If the mount couldn't write over that copy, its commit may come back until a change is made.
+    if refuses and device.written.all(block => block == bad) { later.append(possible) }
+    disk = device.disk
+    disk.cut_power(rng.below(1000))
+    expect later.has(with Device = copy disk { mount_and_check() })
+  }
 }
