@@ -12,6 +12,9 @@ pub fn cramped_options(log_copies: Int = 1) -> Options {
   Options { region_blocks: 256, shared_log_blocks: 8, log_copies }
 }
 
+// Chooses a block of it. This favors the roots and the first region, which has most of the logs.
+pub fn any_block(edit rng: Rng) -> Size { rng.below([2, 100, 700][rng.below(3)]) }
+
 // With `reused`, the files are "photo 0" and so on, and are often replaced. With `fresh`, none is
 // ever replaced, and a few names are longer than the shared log, so that every log is flushed.
 pub type Names = reused | fresh
@@ -51,6 +54,15 @@ pub fn make_changes(
       }
     }
   }
+}
+
+// Formats a cramped disk, makes the same 300 changes each time, and commits.
+pub fn store_random_files(log_copies: Int = 1) -> FileSystem {
+  var files = FileSystem.format(cramped_options(log_copies))
+  var rng = random.new(7), possible = [Files()].list()
+  make_changes(edit files, edit rng, 300, edit possible)
+  files.commit()
+  files
 }
 
 type Change = commit | delete(Text) | write(Text, List<u8>)
