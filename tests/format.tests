@@ -9,7 +9,7 @@ import ../device { Device }
 import ../disk/layout { FileChecksum, Layout }
 import ../options { layout_for }
 import ../simulated { SimulatedDevice }
-import ../spacelog { FileSystem, Options }
+import ../spacelog { FileSystem, MaxLoaded, Options }
 import ../volume/volume { Volume }
 import ./helpers/devices { Decay }
 
@@ -44,16 +44,30 @@ fn name_of(number: Int) -> Text {
   }
 }
 
-// Makes random changes, and returns a hash of every answer.
-fn answers(
-  options: Options,
-  max_loaded: Int,
-  names: Int,
-  size_bits: Int,
+// How a long run of random changes is made.
+data Run {
+  options: Options = Options {},
   file_checksum: FileChecksum = :crc32c,
-) -> u64 {
-  require max_loaded >= 1
+  max_loaded: MaxLoaded,
+  // How many different names it uses. This is also its seed.
+  names: Int,
+  // A file has fewer than 2^size_bits bytes.
+  size_bits: Int,
+}
 
+const default_run = Run { max_loaded: 8, names: 5000, size_bits: 16 }
+
+// On a few thousand small blocks, this keeps filling the device.
+const filling_run = Run {
+  options: Options { region_blocks: 2000 },
+  max_loaded: 1,
+  names: 1500,
+  size_bits: 13,
+}
+
+// Makes the changes, and returns a hash of every answer.
+fn answers(run: Run) -> u64 {
+  Run { options, file_checksum, max_loaded, names, size_bits } = run
   layout = Layout { ..layout_for(options, Device.geometry()), file_checksum }
   var files = FileSystem.of(Volume.format(layout, max_loaded))
   var rng = random.new(names)
@@ -88,19 +102,9 @@ fn answers(
   hash.digest()
 }
 
-fn fingerprint(
-  take disk: SimulatedDevice,
-  options: Options,
-  max_loaded: Int,
-  names: Int,
-  size_bits: Int,
-  file_checksum: FileChecksum = :crc32c,
-) -> Text {
+fn fingerprint(take disk: SimulatedDevice, run: Run) -> Text {
   var recorder = Recorder { hash: Xxh64.new() }
-  answered = with Device = take disk, Device = edit recorder {
-    answers(options, max_loaded, names, size_bits, file_checksum)
-  }
-
+  answered = with Device = take disk, Device = edit recorder { answers(run) }
   recorder.fingerprint(answered)
 }
 
@@ -109,39 +113,36 @@ fn Recorder.fingerprint(self, answered: u64) -> Text {
 }
 
 test "the writes and the answers are the first version's, with the default options" {
-  expect fingerprint(SimulatedDevice.new(300_000), Options {}, 8, 5000, 16)
+  expect fingerprint(SimulatedDevice.new(300_000), default_run)
     == "77fb3472df86eef9 7e0d3208ab42d45e"
 }
 
 test "the writes and the answers are the first version's, with many small regions" {
   disk = SimulatedDevice.new(20_000, block_size: 512)
-  expect fingerprint(disk, Options { region_blocks: 700 }, 2, 3000, 15)
-    == "21b19ce7684a02d3 3d845da3a2f3e8a0"
+  run = Run { options: Options { region_blocks: 700 }, max_loaded: 2, names: 3000, size_bits: 15 }
+  expect fingerprint(disk, run) == "21b19ce7684a02d3 3d845da3a2f3e8a0"
 }
 
 test "the writes and the answers are the first version's, on a device that keeps filling up" {
   disk = SimulatedDevice.new(5000, block_size: 300)
-  expect fingerprint(disk, Options { region_blocks: 2000 }, 1, 1500, 13)
-    == "548d7feb20ba3208 1f80a97ab8185cc8"
+  expect fingerprint(disk, filling_run) == "548d7feb20ba3208 1f80a97ab8185cc8"
 }
 
 // These writes are from the version that added the hash.
 test "with files checked by a hash, the answers are still the first version's" {
-  expect fingerprint(SimulatedDevice.new(300_000), Options {}, 8, 5000, 16, :xxh64)
+  expect fingerprint(SimulatedDevice.new(300_000), Run { ..default_run, file_checksum: :xxh64 })
     == "53f32f8f427768f6 7e0d3208ab42d45e"
 }
 
 // This fingerprint is from the version that added the second copy.
 test "with two copies, the writes and the answers are the same if one of each goes bad" {
-  options = Options { region_blocks: 2000, log_copies: 2 }
+  run = Run { ..filling_run, options: Options { ..filling_run.options, log_copies: 2 } }
   disk = SimulatedDevice.new(7000, block_size: 300)
-  expected = fingerprint(disk, options, 1, 1500, 13)
+  expected = fingerprint(disk, run)
   expect expected == "501d7ea19061f001 01f8198f5161f5b4"
 
   var recorder = Recorder { hash: Xxh64.new() }, decay = Decay { rng: random.new(1) }
-  answered = with Device = take disk, Device = edit decay, Device = edit recorder {
-    answers(options, 1, 1500, 13)
-  }
+  answered = with Device = take disk, Device = edit decay, Device = edit recorder { answers(run) }
 
   expect recorder.fingerprint(answered) == expected and decay.bad.size > 100
 }
