@@ -49,8 +49,25 @@ pub fn Layout.blocks_in_region(self, index: Size) -> Size {
   min(@region_blocks, @blocks - index * @region_blocks)
 }
 
-// Each region and each shelf has a log. Region n's is number 2n, and shelf n's is number 2n + 1.
+// Each region and each shelf has a log, and there are as many shelves as regions.
 pub fn Layout.logs(self) -> Size { 2 * @regions() }
+
+// The region or the shelf that a log belongs to, by its index.
+pub type LogOwner = region(Size) | shelf(Size)
+
+// The logs are numbered in the order of their turns: region 0's, shelf 0's, region 1's and so on.
+pub fn LogOwner.log(self) -> Int {
+  match self {
+    :region(index) => 2 * index
+    :shelf(index) => 2 * index + 1
+  }
+}
+
+pub fn owner_of(log: Size) -> LogOwner {
+  claim result.log() == log
+
+  if log % 2 == 0 { :region(log / 2) } else { :shelf(log / 2) }
+}
 
 // Flushing a log adds a checkpoint and a few other records to the shared log. That has to hold
 // several times as much for every log, or it would fill up with nothing but flushes.

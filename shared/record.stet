@@ -2,6 +2,7 @@
 
 import ../disk/blocks { Link, Place }
 import ../disk/extent { Extent }
+import ../disk/layout { LogOwner }
 import ../disk/log { Stored }
 import ../disk/wire { Reader }
 import ../problem { Problem }
@@ -30,6 +31,13 @@ pub data Span { offset: Size, size: Size }
 
 // `index` is the number of the region or the shelf.
 pub data Record { index: Size, event: Event }
+
+pub fn Record.owner(self) -> LogOwner {
+  match @event {
+    :allocated(_, _) | :freed(_) | :region_flushed(_, _) => :region(@index)
+    :added(_) | :removed(_) | :shelf_flushed(_, _) => :shelf(@index)
+  }
+}
 
 // A record starts with its index times this, plus its kind. A checkpoint is of another kind if its
 // link has a second copy.

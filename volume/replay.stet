@@ -2,11 +2,11 @@
 // missing.
 
 import ../catalog/shelf { Shelf }
-import ../disk/layout { Layout }
+import ../disk/layout { Layout, LogOwner }
 import ../disk/log { Log }
 import ../disk/wire { Reader }
 import ../problem { Problem }
-import ../shared/record { Record }
+import ../shared/record { Checkpoint, Record }
 import ../space/region { Region }
 
 // `since` has each log's newest checkpoint's position, by the log's number.
@@ -25,7 +25,7 @@ pub fn replay(layout: Layout, start: Size, records: [u8]) -> Replayed {
   while not reader.is_done() {
     position = start + reader.at
     record = Record.read(edit reader)
-    if position < state.since[log_of(record)] { continue }
+    if position < state.since[record.owner().log()] { continue }
     match record.event {
       :allocated(extent, longest) => state.regions[record.index].redo_allocate(extent, longest)
       :freed(extent) => state.regions[record.index].redo_free(extent)
@@ -38,42 +38,41 @@ pub fn replay(layout: Layout, start: Size, records: [u8]) -> Replayed {
   state
 }
 
-fn log_of(record: Record) -> Int {
-  match record.event {
-    :allocated(_, _) | :freed(_) | :region_flushed(_, _) => 2 * record.index
-    :added(_) | :removed(_) | :shelf_flushed(_, _) => 2 * record.index + 1
-  }
-}
-
 fn restore_checkpoints(layout: Layout, start: Size, records: [u8]) -> Replayed {
-  var state = Replayed { regions: [], shelves: [], since: [] }, stored_bytes = 0
-  for newest in newest_checkpoints(layout, records) {
-    found = match newest?.event {
-      some(:region_flushed(checkpoint, totals)) => {
-        blocks = layout.blocks_in_region(state.regions.size)
-        state.regions.push(Region.restore(blocks, Log.new(checkpoint.stored), totals))
-        checkpoint
-      }
-      some(:shelf_flushed(checkpoint, totals)) => {
-        if not (totals.files <= totals.live_bytes <= checkpoint.stored.size) {
-          fail Problem.damaged
-        }
-
-        state.shelves.push(Shelf.new(Log.new(checkpoint.stored), totals))
-        checkpoint
-      }
-      else => fail Problem.damaged
+  newest = newest_checkpoints(layout, records)
+  var state = Replayed { regions: [], shelves: [], since: List.filled(layout.logs(), Size(0)) }
+  var stored_bytes = 0
+  for index in 0..layout.regions() {
+    for owner in [LogOwner.region(index), :shelf(index)] {
+      found = state.restore(layout, index, newest[owner.log()])
+      stored_bytes += found.stored.size
+      if stored_bytes > most_bytes { fail Problem.damaged }
+      if not (start <= found.since <= start + records.size) { fail Problem.damaged }
+      state.since[owner.log()] = found.since
     }
-
-    stored_bytes += found.stored.size
-    if stored_bytes > most_bytes { fail Problem.damaged }
-    if not (start <= found.since <= start + records.size) { fail Problem.damaged }
-    state.since.push(found.since)
   }
 
   state
 }
 
+// Adds a region or a shelf as its last flush left it, and returns that flush's checkpoint.
+fn Replayed.restore(edit self, layout: Layout, index: Size, flush: Record?) -> Checkpoint {
+  match flush?.event {
+    some(:region_flushed(checkpoint, totals)) => {
+      blocks = layout.blocks_in_region(index)
+      @regions.push(Region.restore(blocks, Log.new(checkpoint.stored), totals))
+      checkpoint
+    }
+    some(:shelf_flushed(checkpoint, totals)) => {
+      if not (totals.files <= totals.live_bytes <= checkpoint.stored.size) { fail Problem.damaged }
+      @shelves.push(Shelf.new(Log.new(checkpoint.stored), totals))
+      checkpoint
+    }
+    else => fail Problem.damaged
+  }
+}
+
+// Returns the record of each log's last flush, by the log's number.
 fn newest_checkpoints(layout: Layout, records: [u8]) -> List<Record?> {
   // Every log has a checkpoint, so this is checked before making room for them.
   if layout.logs() > records.size { fail Problem.damaged }
@@ -82,7 +81,7 @@ fn newest_checkpoints(layout: Layout, records: [u8]) -> List<Record?> {
     record = Record.read(edit reader)
     if record.index >= layout.regions() { fail Problem.damaged }
     if record.event is :region_flushed(_, _) | :shelf_flushed(_, _) {
-      newest[log_of(record)] = record
+      newest[record.owner().log()] = record
     }
   }
 

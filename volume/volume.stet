@@ -5,7 +5,7 @@ import ../catalog/shelf { Shelf }
 import ../device { Device }
 import ../disk/blocks { Link, has_read_intact_copy }
 import ../disk/extent { Extent }
-import ../disk/layout { Layout }
+import ../disk/layout { Layout, owner_of }
 import ../problem { Problem }
 import ../shared/root { OtherCopy, Root }
 import ../shared/shared_log { SharedLog }
@@ -220,10 +220,9 @@ pub fn Volume.allocate(edit self, count: Size) -> List<Extent> {
 }
 
 fn Volume.is_wasteful(self, log: Size) -> Bool {
-  if log % 2 == 0 {
-    @space.regions[log / 2].is_wasteful(@layout, @spare_log_blocks())
-  } else {
-    @catalog.shelves[log / 2].is_wasteful(@layout, @spare_log_blocks())
+  match owner_of(log) {
+    :region(index) => @space.regions[index].is_wasteful(@layout, @spare_log_blocks())
+    :shelf(index) => @catalog.shelves[index].is_wasteful(@layout, @spare_log_blocks())
   }
 }
 
@@ -234,10 +233,9 @@ pub fn Volume.is_due_to_commit(self) -> Bool {
 
 fn Volume.flush(edit self, log: Size) {
   @schedule.note_flush(log, @shared.end())
-  written = if log % 2 == 0 {
-    @space.flush_region(edit @shared, log / 2, @spare_log_blocks())
-  } else {
-    @catalog.flush_shelf(edit @shared, edit @space, log / 2, @spare_log_blocks())
+  written = match owner_of(log) {
+    :region(index) => @space.flush_region(edit @shared, index, @spare_log_blocks())
+    :shelf(index) => @catalog.flush_shelf(edit @shared, edit @space, index, @spare_log_blocks())
   }
 
   @new_blocks.extend(written)

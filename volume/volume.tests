@@ -3,6 +3,7 @@ import ../catalog/entry { Details, Entry }
 import ../device { Device }
 import ../disk/extent { Extent }
 import ../disk/fixtures { small, small_disk }
+import ../disk/layout { LogOwner }
 
 with Device = small_disk()
 
@@ -69,7 +70,7 @@ test "a commit that runs out of blocks fails, and leaves the last commit on the 
 test "a commit that appends to a wrong block fails as the device's fault, unless it was committed" {
   var volume = Volume.format(Layout { ..small, region_blocks: small.blocks }, 1)
   add_file(edit volume, "a", 1)
-  volume.flush(1)
+  volume.flush(LogOwner.shelf(0).log())
   is_committed = each(false, true)
   if is_committed { volume.commit() }
   Device.corrupt(volume.catalog.shelves[0].log.stored.last.place.first, 70)
