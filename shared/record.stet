@@ -5,7 +5,6 @@ import ../disk/extent { Extent }
 import ../disk/layout { LogOwner }
 import ../disk/log { Stored }
 import ../disk/wire { Reader }
-import ../problem { Problem }
 
 // Where a region's or a shelf's own log is. That log has all of its changes from before position
 // `since` of the shared log. Startup finds every log by its newest checkpoint, so there's no table
@@ -39,27 +38,46 @@ pub fn Record.owner(self) -> LogOwner {
   }
 }
 
-// A record starts with its index times this, plus its kind. A checkpoint is of another kind if its
-// link has a second copy.
+// What the device calls an event. A kind's number is its position here, so the order can't change.
+// A flush is of another kind if its checkpoint links to a second copy.
+type Kind =
+  | allocated
+  | freed
+  | region_flushed
+  | added
+  | removed
+  | shelf_flushed
+  | region_flushed_two_copies
+  | shelf_flushed_two_copies
+
+// A record starts with its index times this, plus its kind's number.
 const kinds = 8
 
+inline fn Event.kind(self) -> Kind {
+  match self {
+    :allocated(_, _) => :allocated
+    :freed(_) => :freed
+    :region_flushed(checkpoint, _) if checkpoint.has_second_copy() => :region_flushed_two_copies
+    :region_flushed(_, _) => :region_flushed
+    :added(_) => :added
+    :removed(_) => :removed
+    :shelf_flushed(checkpoint, _) if checkpoint.has_second_copy() => :shelf_flushed_two_copies
+    :shelf_flushed(_, _) => :shelf_flushed
+  }
+}
+
 pub inline fn Record.put(self, edit out: List<u8>) {
-  head = @index * kinds
+  wire.put(edit out, @index * kinds + Int(@event.kind()))
   match @event {
-    :allocated(extent, longest) => put_all(edit out, [head, extent.start, extent.length, longest])
-    :freed(extent) => put_all(edit out, [head + 1, extent.start, extent.length])
+    :allocated(extent, longest) => put_all(edit out, [extent.start, extent.length, longest])
+    :freed(extent) => put_all(edit out, [extent.start, extent.length])
     :region_flushed(checkpoint, totals) => {
-      wire.put(edit out, head + if checkpoint.has_second_copy() { 6 } else { 2 })
       checkpoint.put(edit out)
       put_all(edit out, [totals.free, totals.longest, totals.condensed_size])
     }
-    :added(entry) => {
-      wire.put(edit out, head + 3)
-      wire.put_bytes(edit out, entry)
-    }
-    :removed(span) => put_all(edit out, [head + 4, span.offset, span.size])
+    :added(entry) => wire.put_bytes(edit out, entry)
+    :removed(span) => put_all(edit out, [span.offset, span.size])
     :shelf_flushed(checkpoint, totals) => {
-      wire.put(edit out, head + if checkpoint.has_second_copy() { 7 } else { 5 })
       checkpoint.put(edit out)
       put_all(edit out, [totals.files, totals.live_bytes])
     }
@@ -68,21 +86,21 @@ pub inline fn Record.put(self, edit out: List<u8>) {
 
 pub fn Record.read(edit from: Reader) -> Record {
   head = from.number()
-  event: Event = match head % kinds {
-    0 => :allocated(read_extent(edit from), from.number())
-    1 => :freed(read_extent(edit from))
-    2 | 6 => {
-      checkpoint = Checkpoint.read(edit from, has_second_copy: head % kinds == 6)
+  kind = Kind.all[head % kinds]
+  event: Event = match kind {
+    :allocated => :allocated(read_extent(edit from), from.number())
+    :freed => :freed(read_extent(edit from))
+    :region_flushed | :region_flushed_two_copies => {
+      checkpoint = Checkpoint.read(edit from, has_second_copy: kind == :region_flushed_two_copies)
       (free, longest) = (from.number(), from.number())
       :region_flushed(checkpoint, RegionTotals { free, longest, condensed_size: from.number() })
     }
-    3 => :added(from.sized_bytes())
-    4 => :removed(Span { offset: from.number(), size: from.number() })
-    5 | 7 => {
-      checkpoint = Checkpoint.read(edit from, has_second_copy: head % kinds == 7)
+    :added => :added(from.sized_bytes())
+    :removed => :removed(Span { offset: from.number(), size: from.number() })
+    :shelf_flushed | :shelf_flushed_two_copies => {
+      checkpoint = Checkpoint.read(edit from, has_second_copy: kind == :shelf_flushed_two_copies)
       :shelf_flushed(checkpoint, ShelfTotals { files: from.number(), live_bytes: from.number() })
     }
-    else => fail Problem.damaged
   }
 
   Record { index: head / kinds, event }

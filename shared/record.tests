@@ -29,3 +29,6 @@ test "a record that's cut short is damaged" {
   var reader = Reader.new(bytes)
   expect Record.read(edit reader) fails :damaged
 }
+
+// Every number that a record can start with has a kind.
+expect Kind.all.size == kinds
