@@ -16,6 +16,7 @@ import ./catalog/catalog { Catalog, Search }
 import ./catalog/entry { Details }
 import ./catalog/shelf { Found }
 import ./device { Device }
+import ./disk/blocks { has_failed_sync }
 import ./disk/extent
 import ./options { layout_for }
 import ./problem
@@ -258,8 +259,8 @@ pub fn FileSystem.scrub(edit self) -> Findings fails Problem uses Device {
   claim identical(@volume, old @volume)
 
   // A dead device is never reported as damage.
-  claim @is_stopped == (old @is_stopped or scrub.has_failed_sync())
-  claim if scrub.has_failed_sync() { fails Problem.device_failed }
+  claim @is_stopped == (old @is_stopped or has_failed_sync())
+  claim if has_failed_sync() { fails Problem.device_failed }
 
   @check_running()
   scrub.scrub(@volume) catch SyncFailed(_) {

@@ -141,9 +141,20 @@ pub spec fn has_failed_read() -> Bool {
   any Device.read(_, _) returned answer { answer is not :done }
 }
 
+pub spec fn has_failed_sync() -> Bool {
+  any Device.sync() returned answer { answer is not :done }
+}
+
 pub spec fn has_failed_write_or_sync() -> Bool {
-  any Device.write(_, _) returned answer { answer is not :done }
-    or any Device.sync() returned answer { answer is not :done }
+  has_failed_sync() or any Device.write(_, _) returned answer { answer is not :done }
+}
+
+pub spec fn is_synced_after_reads() -> Bool {
+  after Device.read(_, _) returned _ { Device.sync returned :done }
+}
+
+pub spec fn is_synced_after_writes() -> Bool {
+  after Device.write(_, _) returned _ { Device.sync returned :done }
 }
 
 // A chain's blocks and what they hold, both oldest first.

@@ -6,7 +6,8 @@
 import crc
 import ../device { Device }
 import ../disk/blocks {
-  Link, Place, has_failed_read, has_failed_write_or_sync, has_read_intact_copy,
+  Link, Place, has_failed_read, has_failed_write_or_sync, has_tried_each_copy,
+  is_synced_after_writes,
 }
 import ../disk/layout {
   BlockSize, DeviceBlocks, Layout, RegionBlocks, SharedLogBlocks, header_size,
@@ -36,9 +37,7 @@ pub type RootBlock = Int where 0 <= it < copies
 // Commits this root. All that it leads to has to be durable already.
 pub fn Root.save(self, first: RootBlock) {
   // One copy is durable before the other is written.
-  claim before Device.write(_, _) {
-    after Device.write(_, _) returned _ { Device.sync returned :done }
-  }
+  claim before Device.write(_, _) { is_synced_after_writes() }
 
   // The order matters, since the second copy may be the only one that's intact.
   claim before Device.write(block, _) {
@@ -50,7 +49,7 @@ pub fn Root.save(self, first: RootBlock) {
     Device.write.calls.size == 2
       and Device.write(block: 0) returned :done
       and Device.write(block: 1) returned :done
-      and after Device.write(_, _) returned _ { Device.sync returned :done }
+      and is_synced_after_writes()
   }
 
   bytes = @encode()
@@ -89,8 +88,7 @@ pub fn OtherCopy.repair(edit self) {
   }
 
   claim if succeeds and old @owed is some(repair) {
-    Device.write(block: @block, bytes: repair.intact) returned :done
-      and after Device.write(_, _) returned _ { Device.sync returned :done }
+    Device.write(block: @block, bytes: repair.intact) returned :done and is_synced_after_writes()
   }
 
   claim fails == has_failed_write_or_sync()
@@ -115,7 +113,7 @@ pub fn Root.load() -> Loaded {
     not has_read_any_root() or has_read_oversized_root() or has_failed_write_or_sync()
   }
 
-  claim if fails and Device.read called { has_tried_each_copy() }
+  claim if fails and Device.read called { has_tried_each_copy(place) }
 
   // A caller may format on hearing anything else.
   claim if fails and has_failed_read() and not has_read_any_root() { fails Problem.device_failed }
@@ -158,15 +156,11 @@ pub fn Root.load() -> Loaded {
 
 // Reads a mounted file system's root again, as the next mount would find it.
 pub fn Root.reread(layout: Layout) -> Root {
-  claim if fails { has_tried_each_copy() and not has_read_any_root() }
+  claim if fails { has_tried_each_copy(place) and not has_read_any_root() }
   claim if fails and has_failed_read() { fails Problem.device_failed }
 
   (first, second) = read_copies(layout.block_size)
   newest_of(first, second).root
-}
-
-spec fn has_tried_each_copy() -> Bool {
-  Device.read(block: 0) called and Device.read(block: 1) called
 }
 
 spec fn has_read(root: Root) -> Bool {
@@ -219,8 +213,7 @@ fn resembles_root(block: [u8]) -> Bool {
 pub fn erase(layout: Layout) {
   claim before Device.write(_, bytes) { bytes.size == copies * layout.block_size }
   claim if succeeds {
-    Device.write(block: 0) returned :done
-      and after Device.write(_, _) returned _ { Device.sync returned :done }
+    Device.write(block: 0) returned :done and is_synced_after_writes()
   }
 
   blocks.write(0, List.filled(copies * layout.block_size, u8(0)))

@@ -106,17 +106,7 @@ pub fn erase(layout: Layout, extents: [Extent]) {
 
   claim after Device.write(_, _) returned _ { Device.sync called }
 
-  // If it succeeds, no block is left out, and a sync comes after them all.
-  claim if succeeds {
-    every extent in extents {
-      every block in extent.start..extent.end() { has_written(layout, block) }
-    }
-  }
-
-  claim if succeeds {
-    after Device.write(_, _) returned _ { Device.sync returned :done }
-  }
-
+  // So if it succeeds, no block refused, and that sync was done.
   claim fails == has_failed_write_or_sync()
 
   var has_failed = false

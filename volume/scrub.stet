@@ -1,7 +1,10 @@
 // Reads all that a file system has on the device, and repairs each bad copy of its bookkeeping.
 
 import ../device { Device }
-import ../disk/blocks { Link, Place, has_failed_read, has_tried_each_copy }
+import ../disk/blocks {
+  Link, Place, has_failed_read, has_failed_sync, has_tried_each_copy, is_synced_after_reads,
+  is_synced_after_writes,
+}
 import ../disk/layout { Layout }
 import ../disk/log { Log }
 import ../problem { Problem }
@@ -41,18 +44,6 @@ pub fn scrub(volume: Volume) -> Findings {
   // If the device has died, this is what tells that from damage.
   sync()
   findings
-}
-
-pub spec fn has_failed_sync() -> Bool {
-  any Device.sync() returned answer { answer is not :done }
-}
-
-spec fn is_synced_after_reads() -> Bool {
-  after Device.read(_, _) returned _ { Device.sync returned :done }
-}
-
-spec fn is_synced_after_writes() -> Bool {
-  after Device.write(_, _) returned _ { Device.sync returned :done }
 }
 
 fn sync() {

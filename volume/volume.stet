@@ -3,7 +3,7 @@
 import ../catalog/catalog { Catalog }
 import ../catalog/shelf { Shelf }
 import ../device { Device }
-import ../disk/blocks { Link, has_read_intact_copy }
+import ../disk/blocks { Link, has_read_intact_copy, is_synced_after_writes }
 import ../disk/extent { Extent }
 import ../disk/layout { Layout, owner_of }
 import ../problem { Problem }
@@ -71,7 +71,7 @@ pub fn Volume.mount(max_loaded: MaxLoaded) -> Volume {
     last Root.load returned loaded
       and ((not loaded.other_copy.is_urgent() and result.other_root == loaded.other_copy)
         or (Device.write(block: loaded.other_copy.block) returned :done
-          and after Device.write(_, _) returned _ { Device.sync returned :done }))
+          and is_synced_after_writes()))
   }
 
   var loaded = Root.load()
@@ -103,10 +103,7 @@ pub fn Volume.commit(edit self) {
   claim before Device.write(block, _) { block < root.copies or OtherCopy.repair returned _ }
 
   // The root is saved only once the logs have been checked, and all that was written is durable.
-  claim before Root.save(_, _) {
-    Volume.write_logs returned _
-      and after Device.write(_, _) returned _ { Device.sync returned :done }
-  }
+  claim before Root.save(_, _) { Volume.write_logs returned _ and is_synced_after_writes() }
 
   // Unless there was nothing new, it saved a root that reaches the shared log's end.
   claim if succeeds { @committed == @shared.end() }
