@@ -178,7 +178,9 @@ pub fn Volume.make_room(edit self, blocks: Int) -> Bool {
 
   // It gives up only when nothing is left to commit or to condense.
   claim if succeeds and not result {
-    @committed == @shared.end() and every log in 0..@layout.logs() { not @is_wasteful(log) }
+    @committed == @shared.end()
+      and (every region in @space.regions { not region.is_wasteful(@layout, @spare_log_blocks()) })
+      and (every shelf in @catalog.shelves { not shelf.is_wasteful(@layout, @spare_log_blocks()) })
   }
 
   if blocks <= @room() { return true }
@@ -201,11 +203,8 @@ pub fn Volume.make_room(edit self, blocks: Int) -> Bool {
 }
 
 fn Volume.has_wasteful_log(self) -> Bool {
-  for log in 0..@layout.logs() {
-    if @is_wasteful(log) { return true }
-  }
-
-  false
+  @space.regions.any(region => region.is_wasteful(@layout, @spare_log_blocks()))
+    or @catalog.shelves.any(shelf => shelf.is_wasteful(@layout, @spare_log_blocks()))
 }
 
 // Allocates a file's blocks, which leaves the whole reserve for commits.
