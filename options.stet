@@ -6,7 +6,8 @@ import ./problem { Problem }
 
 pub data Options {
   // Larger regions mean fewer logs to write to, but take longer to load, and a loaded one takes
-  // about half a byte of memory for each block.
+  // about half a byte of memory for each block. Very small or very large regions make storing slow:
+  // three million files took 2.4 s by default, 93 s with 256 blocks, and 158 s with 2^30.
   region_blocks: Int = 1 << 17,
   // The most blocks of the shared log that startup may have to replay. With more, each flush moves
   // more changes, so a deletion costs fewer writes. The default is about one for each region.
@@ -17,7 +18,7 @@ pub data Options {
 }
 
 pub fn layout_for(options: Options, geometry: Geometry) -> Layout fails Problem {
-  var chosen = Layout {
+  chosen = Layout {
     block_size: BlockSize.of(geometry.block_size)
       else fail :bad_layout("a block has to have from 256 to 2^20 bytes"),
     blocks: DeviceBlocks.of(geometry.blocks)
@@ -31,11 +32,9 @@ pub fn layout_for(options: Options, geometry: Geometry) -> Layout fails Problem 
 
   least = chosen.least_shared_log_blocks()
   wanted = options.shared_log_blocks else max(max(16, chosen.regions()), least)
-  chosen.shared_log_blocks = SharedLogBlocks.of(wanted)
-    else fail :bad_layout("shared_log_blocks has to be from {least} to 2^30")
-  if wanted < least {
-    fail :bad_layout("shared_log_blocks has to be from {least} to 2^30")
+  if SharedLogBlocks.of(wanted) is some(allowed) and allowed >= least {
+    return Layout { ..chosen, shared_log_blocks: allowed }
   }
 
-  chosen
+  fail :bad_layout("shared_log_blocks has to be from {least} to 2^30")
 }

@@ -6,8 +6,8 @@ pub module
 
 import random
 import ./device { Device, Geometry }
-import ./disk/block_set { BlockSet }
 import ./disk/zeros
+import ./simulated/block_set { BlockSet }
 
 pub data Traffic { blocks_read: Int = 0, blocks_written: Int = 0, syncs: Int = 0 }
 

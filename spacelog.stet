@@ -36,7 +36,7 @@ pub type Problem = problem.Problem
 pub type Usage = audit.Usage
 
 // How many regions may have their free ranges in memory at once.
-pub type MaxLoaded = Int where it >= 1
+pub type MaxLoaded = space.MaxLoaded
 
 // This is unique because two copies would give out the same blocks.
 pub unique type FileSystem {

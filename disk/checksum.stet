@@ -1,5 +1,8 @@
 // CRC-32C, with a shortcut over the zeros that some bytes start with.
 //
+// Only the files of older devices need this. A newly formatted device checks its files by XXH64,
+// and the root and the logs of any device use std's CRC-32C as it is.
+//
 // The CRC's register is a polynomial with one bit for each coefficient, and x^0 in its top bit.
 // Taking in a zero byte just multiplies it by x^8, so any number of them can be taken in at once.
 

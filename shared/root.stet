@@ -1,4 +1,5 @@
-// The root, which is the only block that's ever overwritten. Writing it is what commits a change.
+// The root. Writing it is what commits a change, and it's the only block in use that a commit
+// overwrites. Scrubs and erases overwrite others.
 //
 // It has the layout, says where the shared log is, and holds that log's last few bytes, so a small
 // commit writes nothing else. There are two copies, in the device's first two blocks.
@@ -209,8 +210,8 @@ fn resembles_root(block: [u8]) -> Bool {
   wrong <= 2
 }
 
-// Erases both copies, so that an old file system can't be mounted while a new one overwrites it.
-pub fn erase(layout: Layout) {
+// Blanks both copies, so that an old file system can't be mounted while a new one overwrites it.
+pub fn invalidate(layout: Layout) {
   claim before Device.write(_, bytes) { bytes.size == copies * layout.block_size }
   claim if succeeds {
     Device.write(block: 0) returned :done and is_synced_after_writes()

@@ -35,13 +35,13 @@ test "a root survives damage to either copy, but not to both" {
 
   Device.corrupt(1 - damaged, 100)
   expect Root.load() fails :damaged
-  erase(small)
+  invalidate(small)
   expect Root.load() fails :not_formatted
 }
 
 test "power cuts during one save after another never bring back an older root" {
   for seed in 0..625 {
-    erase(small)
+    invalidate(small)
     root_at(10).save(0)
     var end: Size = 10
     for round in 0..4 {

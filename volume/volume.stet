@@ -30,14 +30,14 @@ pub type Volume {
 }
 
 pub fn Volume.format(layout: Layout, max_loaded: MaxLoaded) -> Volume {
-  claim before Volume.flush(_, _) { root.erase returned _ }
+  claim before Volume.flush(_, _) { root.invalidate returned _ }
 
   reserved = Reserve.new(layout)
   if layout.blocks <= 2 * root.copies + reserved.for_commits + reserved.for_condensing(0) {
     fail Problem.bad_layout("the device is too small for its logs")
   }
 
-  root.erase(layout)
+  root.invalidate(layout)
   var volume = Volume {
     layout,
     shared: SharedLog.new(layout),
