@@ -1,6 +1,6 @@
 import system { FakeLog, FakeStdout }
 
-test "the scrub finds what README.md shows" {
+test "the scrub repairs the log and names the damaged file" {
   var stdout = FakeStdout.new()
   code = with Console = edit stdout, Log = FakeLog.new() { main() }
   expect code == 0
