@@ -36,7 +36,7 @@ Each holds with one copy of the logs or two, and both copies count as bookkeepin
 - A commit may load a region, to find blocks for the logs themselves. Condensing a region's log isn't a load, so it isn't held to the summary or counted against `max_loaded`, and nor is the catalog, which may stay in memory with no cap.
 - A condensed log is compared with the log as it stands on the device, before its waiting changes are appended.
 - `shared_log_blocks` and a region's `log_blocks` count each block of a log once, however many copies it has.
-- A commit fails if either copy of a log's new block can't be written, since I'd rather be told than have one copy without knowing it. Apart from a scrub, a call reads a block's second copy only when the first is bad, even to check a new block.
+- Apart from a scrub, a call reads the second copy of a log's block only when the first is bad, even to check a new block.
 - A shelf's log is checked when it's first searched, and its entries are then kept in memory. Later damage to that log may go unnoticed, with the answers still right, until it's condensed, listed, audited, scrubbed or searched after another mount.
 
 ### Formatting and mounting
@@ -51,7 +51,7 @@ Each holds with one copy of the logs or two, and both copies count as bookkeepin
 - An erase zeros whole blocks, even an empty file's, and doesn't read them back. If a write of zeros fails, it tries each of those blocks alone, and fails even if they all take their zeros then.
 
 ### Scrubbing and damage
-- To a scrub, a copy of the root is intact only if it holds the last commit. If neither does, the scrub still ends with a sync, and stops the file system only if that fails.
+- To a scrub, a copy of the root is intact only if it holds the last commit. A scrub that finds neither intact doesn't stop the file system, unless its sync fails.
 - A scrub checks and repairs a lost log only from its newest block back to the one that's lost, since each block says where the one before it is.
 - A scrub names just the files that `read` would fail on. It doesn't mind wrong bytes in the padding after a file's end, and doesn't check a file that was deleted or replaced since the last commit.
 - Checksums catch accidents, not forgery. A forged device can give wrong answers, can make an erase zero blocks that aren't the file's, and can make a call ask for as much memory as the device has room.
